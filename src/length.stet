@@ -1,0 +1,83 @@
+// Lengths in whole inches, and how people write them.
+
+// The spec gives no limit. This one is far beyond any building, and keeps a length in 32 bits.
+pub const max_inches = 99_999 * 12
+
+pub type Inches = Int where 1 <= it <= max_inches
+
+pub table Flaw     | message: Str {
+  unreadable       | "isn't a length. Write one as 24, 24.5, 24' or 24'6\""
+  not_whole_inches | "isn't a whole number of inches. Write feet and inches, as in 24'4\""
+  too_many_inches  | "has 12 or more inches after its feet"
+  zero             | "is no length at all"
+  too_long         | "is over 99,999 feet"
+}
+
+const digits = ascii_set("0123456789")
+const numeral = ascii_set("0123456789.")
+const separators = ascii_set(" -")
+
+// Where one spelling begins another, the longer comes first.
+pub const foot_units: List<Text> = ["feet", "foot", "ft.", "ft", "'"]
+pub const inch_units: List<Text> = ["inches", "inch", "in.", "in", "\"", "''"]
+
+// Reads feet, inches or both. A number with no unit is in feet, unless it comes after the feet.
+pub fn parse(text: Str) -> Inches {
+  lower = text.lower_ascii()
+  (number, unit) = split_number(lower)
+  if inch_units.has(unit) { return in_range(to_inches(number, 1)) }
+
+  feet = to_inches(number, 12)
+  if unit.is_empty() { return in_range(feet) }
+
+  foot_unit = foot_units.first_where(each => unit.starts_with(each)) else fail Flaw.unreadable
+  rest = unit[foot_unit.size..]
+  if rest.is_empty() { return in_range(feet) }
+
+  (second_number, second_unit) = split_number(rest[rest.skip(0, separators)..])
+  if number.has('.') or not (second_unit.is_empty() or inch_units.has(second_unit)) {
+    fail Flaw.unreadable
+  }
+
+  inches = to_inches(second_number, 1)
+  if inches >= 12 { fail Flaw.too_many_inches }
+  in_range(feet + inches)
+}
+
+fn split_number(text: Str) -> (Str, Str) {
+  end = text.skip(0, numeral)
+  (text[..end], text[end..].trim_start())
+}
+
+// Converts a decimal number of units exactly.
+fn to_inches(number: Str, inches_per_unit: Int) -> Int {
+  (whole, after_point) = number.cut('.')
+  fraction = after_point else "0"
+  if not is_digits(whole) or not is_digits(fraction) { fail Flaw.unreadable }
+
+  units = whole.to_int() else fail Flaw.too_long
+  if units > max_inches { fail Flaw.too_long }
+
+  // A twelfth that can be written as a decimal at all needs at most two places.
+  places = fraction.pad_end(2, '0')
+  if places[2..].bytes.any(digit => digit != '0') { fail Flaw.not_whole_inches }
+  hundredths = (places[..2].to_int() else panic("two digits are a number")) * inches_per_unit
+  if hundredths % 100 != 0 { fail Flaw.not_whole_inches }
+
+  units * inches_per_unit + hundredths / 100
+}
+
+fn is_digits(text: Str) -> Bool { not text.is_empty() and text.skip(0, digits) == text.size }
+
+fn in_range(inches: Int) -> Inches {
+  if inches == 0 { fail Flaw.zero }
+  Inches.of(inches) else fail Flaw.too_long
+}
+
+// Writes a length as 24', 24'6" or 6".
+pub fn show(inches: Int) -> Text {
+  require inches >= 0
+
+  if inches < 12 { return "{inches}\"" }
+  if inches % 12 == 0 { "{inches / 12}'" } else { "{inches / 12}'{inches % 12}\"" }
+}
