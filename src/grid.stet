@@ -1,0 +1,103 @@
+// A sketch as rows of cells, each of which is blank, part of a wall, or lettering.
+import unicode
+
+// A cell's place, counted from 0.
+pub data Spot { row: Int, column: Int }
+
+pub Spot is Shown {
+  fn text(self) -> Text { "line {@row + 1}, column {@column + 1}" }
+}
+
+pub table Direction | rows: Int | columns: Int {
+  north             | -1        | 0
+  east              | 0         | 1
+  south             | 1         | 0
+  west              | 0         | -1
+}
+
+pub fn Spot.toward(self, direction: Direction, steps: Int = 1) -> Spot {
+  Spot { row: @row + direction.rows * steps, column: @column + direction.columns * steps }
+}
+
+// Why a sketch can't be read, and where to look.
+pub data Mistake { spot: Spot, message: Text }
+
+pub type Mark = blank | dash | bar | corner | letter(Char)
+
+// Rows have different lengths, and everything beyond them is blank.
+pub data Grid { rows: List<List<Mark>> }
+
+pub fn Grid.at(self, spot: Spot) -> Mark {
+  row = @rows.get(spot.row) else return :blank
+  row.get(spot.column) else :blank
+}
+
+pub fn Grid.put(edit self, spot: Spot, mark: Mark) { @rows[spot.row][spot.column] = mark }
+
+const tab_width = 8
+
+pub fn Grid.read(text: Str) -> Grid {
+  var rows = List<List<Mark>>()
+  for line in unicode.nfc(text.trim_prefix("\u{feff}")).lines() {
+    (drawn, _note) = line.cut('#')
+    var marks = read_row(drawn, rows.size)
+    sort_out_hyphens(edit marks)
+    rows.push(marks)
+  }
+
+  Grid { rows }
+}
+
+fn read_row(line: Str, row: Int) -> List<Mark> {
+  var marks = List<Mark>()
+  for char in line.chars {
+    if char == '\t' {
+      marks.grow_by(tab_width - marks.size % tab_width, :blank)
+    } else if unicode.char_width(char) == 1 and not char.is_unsafe_to_print() {
+      marks.push(mark_of(char))
+    } else {
+      fail Mistake {
+        spot: Spot { row, column: marks.size },
+        message: "character U+{Int(char).hex(4).upper_ascii()} isn't one column wide",
+      }
+    }
+  }
+
+  marks
+}
+
+// Word processors curl the marks for feet and inches, so those are straightened.
+fn mark_of(char: Char) -> Mark {
+  match char {
+    ' ' | '\u{a0}' => :blank
+    '-' | '─' => :dash
+    '|' | '│' => :bar
+    '+' | '┌' | '┐' | '└' | '┘' | '├' | '┤' | '┬' | '┴' | '┼' => :corner
+    '’' | '′' => :letter('\'')
+    '”' | '\u{2033}' => :letter('"')
+    else => :letter(char)
+  }
+}
+
+// A dash isn't a wall in 2-STORY or in 24'-6".
+fn sort_out_hyphens(edit marks: [Mark]) {
+  for at in 1..marks.size - 1 {
+    if marks[at] is :dash and marks[at - 1] is :letter(_) and marks[at + 1] is :letter(_) {
+      marks[at] = :letter('-')
+    }
+  }
+}
+
+expect Grid.read("+-| a").rows == [[:corner, :dash, :bar, :blank, :letter('a')]]
+expect Grid.read("\u{feff}┌─┐\r\n│6’│") == Grid.read("+-+\n|6'|")
+expect Grid.read("ab\t|\t|") == Grid.read("ab      |       |")
+expect Grid.read("|# Parcel 12-345").rows == [[:bar]]
+expect Grid.read("-2-S-").rows == [[:dash, :letter('2'), :letter('-'), :letter('S'), :dash]]
+expect Grid.read("+").at(Spot { row: each(-1, 1), column: each(-1, 0, 1) }) == :blank
+
+test "a character that would push the walls out of line is refused" {
+  expect Grid.read(each("\n |家", "\n |\u{1b}")) fails Mistake {
+    spot: Spot { row: 1, column: 2 },
+    ..,
+  }
+}

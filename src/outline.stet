@@ -1,0 +1,100 @@
+// Traces the walls of a sketch, from corner to corner.
+import ./grid { Direction, Grid, Mark, Mistake, Spot }
+
+pub type Axis = horizontal | vertical
+
+// A wall as it's drawn. It runs east or south, between two of the outline's corners.
+pub data Stroke { from: Size, to: Size, axis: Axis }
+
+// `arms` has the stroke that leaves in each Direction, if there is one.
+pub data Joint { spot: Spot, arms: [Size?; 4] }
+
+pub fn Joint.arm(self, direction: Direction) -> Size? { @arms[Int(direction)] }
+
+// Joints and strokes are in reading order.
+pub data Outline {
+  joints: List<Joint>,
+  strokes: List<Stroke>,
+  joint_at: Map<Spot, Size>,
+  stroke_at: Map<Spot, Size>,
+}
+
+pub fn trace(drawn: Grid) -> Outline {
+  sketch = with_implied_corners(drawn)
+  var outline = Outline { joints: [], strokes: [], joint_at: Map(), stroke_at: Map() }
+  for row, marks in sketch.rows {
+    for column, mark in marks {
+      spot = Spot { row, column }
+      if is_loose_end(sketch, spot) {
+        fail Mistake { spot, message: "a wall stops here, so the outline doesn't close" }
+      }
+
+      if mark is :corner {
+        outline.joint_at[spot] = outline.joints.size
+        outline.joints.push(Joint { spot, arms: [none; 4] })
+      }
+    }
+  }
+
+  for from in 0..outline.joints.size {
+    outline.follow(sketch, from, :horizontal)
+    outline.follow(sketch, from, :vertical)
+  }
+
+  outline
+}
+
+// Where a bar and a dash run into each other there's a corner, even if nobody typed a plus.
+fn with_implied_corners(drawn: Grid) -> Grid {
+  var sketch = copy drawn
+  for row, marks in drawn.rows {
+    for column, mark in marks {
+      spot = Spot { row, column }
+      is_met = Direction.all.any(direction => {
+        mark == line_across(direction) and drawn.at(spot.toward(direction)) == line_along(direction)
+      })
+
+      if is_met { sketch.put(spot, :corner) }
+    }
+  }
+
+  sketch
+}
+
+fn line_along(direction: Direction) -> Mark {
+  if direction is :east | :west { :dash } else { :bar }
+}
+
+fn line_across(direction: Direction) -> Mark {
+  if direction is :east | :west { :bar } else { :dash }
+}
+
+fn is_linked(sketch: Grid, spot: Spot, direction: Direction) -> Bool {
+  [spot, spot.toward(direction)].all(
+    end => sketch.at(end) is :corner or sketch.at(end) == line_along(direction)
+  )
+}
+
+fn is_loose_end(sketch: Grid, spot: Spot) -> Bool {
+  sketch.at(spot) is :dash | :bar | :corner
+    and Direction.all.count(direction => is_linked(sketch, spot, direction)) < 2
+}
+
+// Adds the stroke that leaves a joint to the east or to the south, if there is one.
+fn Outline.follow(edit self, sketch: Grid, from: Size, axis: Axis) {
+  onward: Direction = if axis is :horizontal { :east } else { :south }
+  back: Direction = if axis is :horizontal { :west } else { :north }
+  if not is_linked(sketch, @joints[from].spot, onward) { return }
+
+  stroke = @strokes.size
+  var spot = @joints[from].spot.toward(onward)
+  while sketch.at(spot) == line_along(onward) {
+    @stroke_at[spot] = stroke
+    spot = spot.toward(onward)
+  }
+
+  to = @joint_at.get(spot) else panic("a wall with no loose end reaches a corner")
+  @strokes.push(Stroke { from, to, axis })
+  @joints[from].arms[Int(onward)] = stroke
+  @joints[to].arms[Int(back)] = stroke
+}
