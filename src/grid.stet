@@ -79,12 +79,17 @@ fn mark_of(char: Char) -> Mark {
   }
 }
 
-// A dash isn't a wall in 2-STORY or in 24'-6".
+// A dash isn't a wall in 2-STORY, in 24'-6" or in HOUSE - 2 FLOORS.
 fn sort_out_hyphens(edit marks: [Mark]) {
-  for at in 1..marks.size - 1 {
-    if marks[at] is :dash and marks[at - 1] is :letter(_) and marks[at + 1] is :letter(_) {
-      marks[at] = :letter('-')
+  for at in 0..marks.size {
+    if marks[at] is not :dash { continue }
+    is_hyphen = match (marks[..at], marks[at + 1..]) {
+      ([.., :letter(_)], [:letter(_), ..]) => true
+      ([.., :letter(_), :blank], [:blank, :letter(_), ..]) => true
+      else => false
     }
+
+    if is_hyphen { marks[at] = :letter('-') }
   }
 }
 

@@ -1,0 +1,177 @@
+// Reads what's typed on a sketch: lengths, counts of floors and other words.
+import ./grid { Grid, Mark, Mistake, Spot }
+import ./length { Flaw, Inches }
+
+pub type Floors = Int where 1 <= it <= 999
+
+pub type Meaning = length(Inches) | floors(Floors) | word
+
+// Something that's typed, which takes up `width` cells from `spot` eastward.
+pub data Item { spot: Spot, width: Int, text: Text, meaning: Meaning }
+
+pub fn Item.cells(self) -> List<Spot> { List.filled_by(@width, at => @spot.toward(:east, at)) }
+
+// Returns the items in reading order.
+pub fn read(sketch: Grid) -> List<Item> {
+  var items = List<Item>()
+  for row, marks in sketch.rows {
+    for phrase in phrases(row, marks) { items.append(read_phrase(phrase)) }
+  }
+
+  items
+}
+
+// A phrase is words with single spaces between them.
+fn phrases(row: Int, marks: [Mark]) -> List<List<Item>> {
+  var found = List<List<Item>>(), column = 0, phrase_end: Int? = none
+  while column < marks.size {
+    start = column
+    var text = ""
+    while marks.get(column) is some(:letter(char)) {
+      text.push_char(char)
+      column += 1
+    }
+
+    if column > start {
+      if phrase_end != start - 1 or marks[start - 1] is not :blank { found.push([]) }
+      found[found.size - 1].push(Item {
+        spot: Spot { row, column: start },
+        width: column - start,
+        text: text.trim_chars(punctuation),
+        meaning: :word,
+      })
+
+      phrase_end = column
+    }
+
+    column += 1
+  }
+
+  found
+}
+
+const punctuation = ascii_set(",;:()[]?")
+const digits = ascii_set("0123456789")
+
+fn read_phrase(phrase: [Item]) -> List<Item> {
+  words = phrase.filter(word => word.text != "" and word.text != "-")
+  var items = List<Item>(), at = 0
+  while at < words.size {
+    (item, used) = read_item(words[at..])
+    items.push(item)
+    at += used
+  }
+
+  // The 2 in BEDROOM 2 or in HOUSE 2 is hardly a wall's length.
+  for index, item in items {
+    is_bare = item.meaning is :length(_) and not has_unit(item.text)
+    neighbors = items[max(index - 1, 0)..min(index + 2, items.size)]
+    if is_bare and neighbors.any(other => other.meaning is not :length(_)) {
+      fail item.mistake("is right beside a word. If it's a length, write {item.text}'")
+    }
+  }
+
+  items
+}
+
+fn Item.mistake(self, complaint: Str) -> Mistake {
+  Mistake { spot: @spot, message: "{@text} {complaint}" }
+}
+
+const longest_item = 4  // As in 24 ft 6 in.
+
+// Reads as many of the words as make one item, and returns it with their count.
+fn read_item(words: [Item]) -> (Item, Int) {
+  for used in reverse 1..min(longest_item, words.size) + 1 {
+    last = words[used - 1]
+    item = Item {
+      ..words[0],
+      width: last.spot.column + last.width - words[0].spot.column,
+      text: words[..used].map(word => word.text).join(" "),
+    }
+
+    if used <= 2 and read_count(item) is some(meaning) { return (Item { ..item, meaning }, used) }
+
+    if item.text[0].is_digit() and (used == 1 or has_unit(item.text)) {
+      inches = length.parse(item.text) catch flaw {
+        if flaw is :unreadable and used > 1 { continue }
+        fail item.mistake(flaw.message)
+      }
+
+      return (Item { ..item, meaning: :length(inches) }, used)
+    }
+  }
+
+  // Passing over either of these would lose a number.
+  word = words[0]
+  if word.text.bytes.any(byte => digits.has(byte)) { fail word.mistake(Flaw.unreadable.message) }
+  if floor_nouns.any(noun => word.text.lower_ascii().split('-').has(noun)) {
+    fail word.mistake("needs a whole number from 1 to 999 before it, as in 2 FLOORS")
+  }
+
+  (word, 1)
+}
+
+fn has_unit(text: Str) -> Bool {
+  (length.foot_units + length.inch_units).any(unit => text.lower_ascii().ends_with(unit))
+}
+
+const floor_nouns: List<Text> = ["floor", "floors", "story", "stories", "storey", "storeys", "sty"]
+
+const number_words: List<Text> = [
+  "one", "two", "three", "four", "five", "six", "seven", "eight", "nine", "ten",
+]
+
+// Reads 2 FLOORS or TWO-STORY, or the 2-CAR that describes a garage.
+fn read_count(item: Item) -> Meaning? {
+  lower = item.text.lower_ascii().replace("-", " ")
+  (number, rest) = lower.cut(' ')
+  noun = try rest
+  if noun != "car" and not floor_nouns.has(noun) { return none }
+
+  count: Int? = if number == "single" {
+    1
+  } else if number_words.find(number) is some(at) {
+    at + 1
+  } else if number.bytes.any(byte => digits.has(byte)) {
+    number.to_int()
+  } else {
+    return none
+  }
+
+  if noun == "car" { return :word }
+
+  if count is some(whole) and Floors.of(whole) is some(floors) { return :floors(floors) }
+  fail item.mistake("isn't a whole number of floors from 1 to 999")
+}
+
+// A length may be typed in a gap in its wall, as in +-- 24 --+. This draws the wall through it.
+pub fn mend_walls(drawn: Grid, items: [Item]) -> Grid {
+  var sketch = copy drawn
+  for item in items {
+    if item.meaning is not :length(_) { continue }
+
+    west = past_one_blank(drawn, item.spot, :west)
+    east = past_one_blank(drawn, item.spot.toward(:east, item.width - 1), :east)
+    if is_gap(drawn.at(west), drawn.at(east), :dash) {
+      for column in west.column + 1..east.column { sketch.put(Spot { ..west, column }, :dash) }
+    }
+
+    for cell in item.cells() {
+      if is_gap(drawn.at(cell.toward(:north)), drawn.at(cell.toward(:south)), :bar) {
+        sketch.put(cell, :bar)
+      }
+    }
+  }
+
+  sketch
+}
+
+fn past_one_blank(sketch: Grid, spot: Spot, direction: grid.Direction) -> Spot {
+  spot.toward(direction, if sketch.at(spot.toward(direction)) is :blank { 2 } else { 1 })
+}
+
+// Two corners don't make a gap, since they may be the mouth of a notch.
+fn is_gap(one_end: Mark, other_end: Mark, line: Mark) -> Bool {
+  [one_end, other_end].has(line) and [one_end, other_end].all(end => end == line or end is :corner)
+}

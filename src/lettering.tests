@@ -1,0 +1,48 @@
+fn meanings(text: Str) -> List<Meaning> { read(Grid.read(text)).map(item => item.meaning) }
+
+test "a length may take several words" {
+  expect meanings(each("24'6\"", "24' 6\"", "24'-6\"", "24' - 6\"", "24 ft 6 in", "(24.5)"))
+    == [:length(294)]
+}
+
+test "two lengths stay apart" {
+  expect meanings(each("12' 8'", "12 8", "12' 8", "12|8", "12'  96\""))
+    == [:length(144), :length(96)]
+}
+
+test "a count of floors isn't a length" {
+  expect meanings(each("2 floors", "2-STORY", "two story", "(2 Stories)", "2 sty")) == [:floors(2)]
+  expect meanings("12' 2 floors") == [:length(144), :floors(2)]
+  expect meanings("HOUSE - single story") == [:word, :floors(1)]
+}
+
+expect meanings(each("2 car garage", "2-CAR GARAGE", "history room")) == [:word, :word]
+expect meanings("? - ?") == []
+expect meanings(each("PORCH 8'", "PORCH  8")) == [:word, :length(96)]
+
+test "an item knows its cells" {
+  expect read(Grid.read("\n| 24' 6\" |"))
+    == [Item { spot: Spot { row: 1, column: 2 }, width: 6, text: "24' 6\"", meaning: :length(294) }]
+}
+
+test "a number that can't be understood is refused, and never passed over" {
+  expect meanings(
+    each("BEDROOM 2", "24 m", "HOUSE: 2", "x2", "20x30", "1,200", "24.3", "12' 14\"")
+  ) fails Mistake { .. }
+  expect meanings(
+    each("1.5 story", "1 1/2 STORY", "0 floors", "2nd floor", "floors: 2", "half-story")
+  ) fails Mistake { .. }
+}
+
+fn mended(text: Str) -> Grid {
+  sketch = Grid.read(text)
+  mend_walls(sketch, read(sketch))
+}
+
+expect mended(each("+-- 24 --+", "+---24'--+", "+ 24 ----+")) == Grid.read("+--------+")
+expect mended(" |\n24'\n +").at(Spot { row: 1, column: 1 }) == :bar
+
+test "only a length in a gap becomes a wall" {
+  text = each("-+ 10 +-", "| 10 |", "-- PORCH --", "--  10  --", "+\n8\n+")
+  expect mended(text) == Grid.read(text)
+}
