@@ -1,0 +1,64 @@
+// Decides what each enclosed space is, from the words inside it.
+import ./grid { Mistake }
+import ./lettering { Floors, Item }
+
+pub table Kind | title: Str {
+  living       | "house"
+  porch        | "porch"
+  garage       | "garage"
+  unlabeled    | "unlabeled"
+}
+
+// `name` is the label's words as they were typed, and may be empty.
+pub data Section { name: Text, kind: Kind, floors: Floors }
+
+// A courtyard is enclosed, but isn't part of the building.
+type Use = built(Kind) | courtyard
+
+table use_of(word: Str) -> Use? {
+  "house" or "living" or "home" or "dwelling" => :built(:living)
+  "porch"                                     => :built(:porch)
+  "garage"                                    => :built(:garage)
+  "courtyard"                                 => :courtyard
+  else                                        => none
+}
+
+// Reads the words and floors that are typed in one space. Returns none for a courtyard.
+pub fn read(items: [Item]) -> Section? {
+  var words = List<Text>(), use: Use? = none, floors: Floors? = none
+  for item in items {
+    if item.meaning is :floors(count) {
+      if floors is some(earlier) and earlier != count {
+        fail Mistake {
+          spot: item.spot,
+          message: "{item.text} disagrees with this section's other count of floors",
+        }
+      }
+
+      floors = count
+      continue
+    }
+
+    words.push(item.text)
+    for part in item.text.lower_ascii().split_in(joiners) {
+      named = use_of(part) else continue
+      if use is some(earlier) and earlier != named {
+        fail Mistake {
+          spot: item.spot,
+          message: "{item.text} gives this section a second use. Is a wall missing?",
+        }
+      }
+
+      use = named
+    }
+  }
+
+  // Assessors often label a house with just its floors, but a 2 STORY BARN isn't one.
+  implied: Kind = if words.is_empty() and floors is not none { :living } else { :unlabeled }
+  match use else Use.built(implied) {
+    :built(kind) => Section { name: words.join(" "), kind, floors: floors else 1 }
+    :courtyard => none
+  }
+}
+
+const joiners = ascii_set("-/.")

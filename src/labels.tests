@@ -1,0 +1,19 @@
+import ./grid { Grid }
+
+fn label(text: Str) -> Section? { read(lettering.read(Grid.read(text))) }
+
+expect label("Main House\n2 floors") == Section { name: "Main House", kind: :living, floors: 2 }
+expect label("2-car garage") == Section { name: "2-car garage", kind: :garage, floors: 1 }
+expect label("SUN-PORCH") == Section { name: "SUN-PORCH", kind: :porch, floors: 1 }
+expect label("3 STORY") == Section { name: "", kind: :living, floors: 3 }
+expect label("open courtyard") is none
+
+test "a section isn't taken for living space unless it says so" {
+  expect label(each("", "GARGE", "2 STORY BARN", "GREENHOUSE"))?.kind == :unlabeled
+}
+
+test "labels that disagree are refused" {
+  expect label(
+    each("HOUSE GARAGE", "LIVING/GARAGE", "1 floor\n2 floors", "PORCH COURTYARD")
+  ) fails Mistake { .. }
+}
