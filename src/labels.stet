@@ -1,5 +1,4 @@
 // Decides what each enclosed space is, from the words inside it.
-import ./grid { Mistake }
 import ./lettering { Floors, Item }
 
 pub table Kind | title: Str {
@@ -29,10 +28,7 @@ pub fn read(items: [Item]) -> Section? {
   for item in items {
     if item.meaning is :floors(count) {
       if floors is some(earlier) and earlier != count {
-        fail Mistake {
-          spot: item.spot,
-          message: "{item.text} disagrees with this section's other count of floors",
-        }
+        fail item.mistake("disagrees with this section's other count of floors")
       }
 
       floors = count
@@ -43,10 +39,7 @@ pub fn read(items: [Item]) -> Section? {
     for part in item.text.lower_ascii().split_in(joiners) {
       named = use_of(part) else continue
       if use is some(earlier) and earlier != named {
-        fail Mistake {
-          spot: item.spot,
-          message: "{item.text} gives this section a second use. Is a wall missing?",
-        }
+        fail item.mistake("gives this section a second use. Is a wall missing?")
       }
 
       use = named

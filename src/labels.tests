@@ -1,4 +1,4 @@
-import ./grid { Grid }
+import ./grid { Grid, Mistake }
 
 fn label(text: Str) -> Section? { read(lettering.read(Grid.read(text))) }
 

@@ -74,7 +74,7 @@ fn read_phrase(phrase: [Item]) -> List<Item> {
   items
 }
 
-fn Item.mistake(self, complaint: Str) -> Mistake {
+pub fn Item.mistake(self, complaint: Str) -> Mistake {
   Mistake { spot: @spot, message: "{@text} {complaint}" }
 }
 

@@ -1,20 +1,16 @@
 // Traces the walls of a sketch, from corner to corner.
 import ./grid { Direction, Grid, Mark, Mistake, Spot }
-
-pub type Axis = horizontal | vertical
-
-// A wall as it's drawn. It runs east or south, between two of the outline's corners.
-pub data Stroke { from: Size, to: Size, axis: Axis }
+import ./plan { Axis, Run }
 
 // `arms` has the stroke that leaves in each Direction, if there is one.
 pub data Joint { spot: Spot, arms: [Size?; 4] }
 
 pub fn Joint.arm(self, direction: Direction) -> Size? { @arms[Int(direction)] }
 
-// Joints and strokes are in reading order.
+// A joint is a corner as it's drawn, and a stroke is a wall. Both are in reading order.
 pub data Outline {
   joints: List<Joint>,
-  strokes: List<Stroke>,
+  strokes: List<Run>,
   joint_at: Map<Spot, Size>,
   stroke_at: Map<Spot, Size>,
 }
@@ -94,7 +90,7 @@ fn Outline.follow(edit self, sketch: Grid, from: Size, axis: Axis) {
   }
 
   to = @joint_at.get(spot) else panic("a wall with no loose end reaches a corner")
-  @strokes.push(Stroke { from, to, axis })
+  @strokes.push(Run { from, to, axis })
   @joints[from].arms[Int(onward)] = stroke
   @joints[to].arms[Int(back)] = stroke
 }

@@ -1,0 +1,85 @@
+// Turns the text of a sketch into a plan.
+import graph
+import ./grid { Grid, Mistake, Spot }
+import ./labels { Section }
+import ./lettering { Item }
+import ./outline { Outline }
+import ./plan { Axis, Corner, Line, Plan, Wall }
+import ./spaces { Spaces }
+
+pub data Sketch { plan: Plan }
+
+pub fn read(text: Str) -> Sketch {
+  typed = Grid.read(text)
+  items = lettering.read(typed)
+  drawn = outline.trace(lettering.mend_walls(typed, items))
+  Sketch { plan: make_plan(drawn, spaces.find(drawn), items) }
+}
+
+fn make_plan(drawn: Outline, enclosed: Spaces, items: [Item]) -> Plan {
+  var sections = List<Section>(), section_of = List<Size?>()
+  for label in labels_by_space(drawn, enclosed, items) {
+    section = labels.read(label)
+    section_of.push(section.map(_ => sections.size))
+    if section is some(built) { sections.push(built) }
+  }
+
+  if sections.is_empty() {
+    fail Mistake {
+      spot: Spot { row: 0, column: 0 },
+      message: "there's no building. Draw its outline with +, - and |",
+    }
+  }
+
+  var walls = List<Wall>()
+  for index, run in drawn.strokes {
+    sides = enclosed.sides[index]
+    walls.push(Wall {
+      run,
+      before: if sides.before is some(space) { section_of[space] } else { none },
+      after: if sides.after is some(space) { section_of[space] } else { none },
+    })
+  }
+
+  (xs, x_count) = number_lines(drawn, :vertical)
+  (ys, y_count) = number_lines(drawn, :horizontal)
+  corners = List.filled_by(drawn.joints.size, at => Corner {
+    x: xs[at],
+    y: x_count + ys[at],
+    building: enclosed.building_of[at],
+  })
+
+  Plan { line_count: x_count + y_count, corners, walls, sections }
+}
+
+fn labels_by_space(drawn: Outline, enclosed: Spaces, items: [Item]) -> List<List<Item>> {
+  var found = List.filled(enclosed.count, List<Item>())
+  for item in items {
+    if item.meaning is :length(_) { continue }
+    space = enclosed.around(drawn, item.spot)
+      else fail item.mistake("isn't inside an outline. Begin a note with #")
+    found[space].push(item)
+  }
+
+  found
+}
+
+// Returns the line that runs through each joint along an axis, and how many such lines there are.
+fn number_lines(drawn: Outline, axis: Axis) -> (List<Line>, Size) {
+  var joined = graph.UnionFind.new()
+  for stroke in drawn.strokes {
+    if stroke.axis == axis { _ = joined.union(stroke.from, stroke.to) }
+  }
+
+  first_joints = joined.labels(drawn.joints.size)
+
+  in_order = Set.of(first_joints).keys().sorted_by(joint => {
+    spot = drawn.joints[joint].spot
+    if axis is :vertical { spot.column } else { spot.row }
+  })
+
+  var line_of: List<Line> = List.filled(drawn.joints.size, 0)
+  for line, joint in in_order { line_of[joint] = line }
+
+  (first_joints.map(joint => line_of[joint]), in_order.size)
+}

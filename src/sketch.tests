@@ -1,0 +1,48 @@
+const house_and_garage = """
+  +-------+
+  | HOUSE +--------+
+  |       | GARAGE |
+  +-------+--------+
+  """
+
+test "each wall knows the sections on its two sides" {
+  shape = read(house_and_garage).plan
+  expect shape.sections.map(section => section.kind) == [:living, :garage]
+  expect shape.walls.map(wall => "{wall.run.name()} {wall.before else 9}{wall.after else 9}")
+    == ["A-B 90", "A-E 90", "B-C 09", "C-D 91", "C-F 01", "D-G 19", "E-F 09", "F-G 19"]
+}
+
+test "walls that run on from each other share a line" {
+  shape = read(house_and_garage).plan
+  expect shape.line_count == 6
+  expect shape.corners.map(corner => corner.x) == [0, 1, 1, 2, 0, 1, 2]
+  expect shape.corners.map(corner => corner.y) == [3, 3, 4, 4, 5, 5, 5]
+}
+
+test "walls that only line up in the sketch don't" {
+  shape = read("""
+    +--+  +--+
+    |  |  |  |
+    |  +--+  |
+    |        |
+    +--------+
+    """).plan
+  expect shape.corners[1].y != shape.corners[2].y
+}
+
+test "a courtyard counts as outdoors" {
+  shape = read("""
+    +-------+-----------+
+    | HOUSE | COURTYARD |
+    +-------+-----------+
+    """).plan
+  expect shape.sections.size == 1
+  expect shape.walls.count(wall => wall.before is none and wall.after is none) == 3
+}
+
+test "a label outdoors is refused, but a note isn't" {
+  expect read(house_and_garage + " PORCH") fails Mistake { spot: Spot { row: 3, column: 19 }, .. }
+  expect read(house_and_garage + " # PORCH") == read(house_and_garage)
+}
+
+expect read(each("", "# a note", "24")) fails Mistake { .. }
