@@ -1,19 +1,30 @@
-// Turns the text of a sketch into a plan.
+// Turns the text of a sketch into a plan and its measurements.
 import graph
 import ./grid { Grid, Mistake, Spot }
 import ./labels { Section }
 import ./lettering { Item }
 import ./outline { Outline }
-import ./plan { Axis, Corner, Line, Plan, Wall }
+import ./placing
+import ./plan { Axis, Corner, Line, Measurement, Plan, Wall }
 import ./spaces { Spaces }
 
-pub data Sketch { plan: Plan }
+// `typed_at` says where each of the measurements is in the text.
+pub data Sketch { plan: Plan, measurements: List<Measurement>, typed_at: List<Spot> }
 
 pub fn read(text: Str) -> Sketch {
   typed = Grid.read(text)
   items = lettering.read(typed)
   drawn = outline.trace(lettering.mend_walls(typed, items))
-  Sketch { plan: make_plan(drawn, spaces.find(drawn), items) }
+  shape = make_plan(drawn, spaces.find(drawn), items)
+
+  numbers = items.filter(item => item.meaning is :length(_))
+  var measurements = List<Measurement>()
+  for index, wall in placing.place(drawn, shape, numbers) {
+    :length(inches) = numbers[index].meaning else panic("only lengths were kept")
+    measurements.push(Measurement { run: drawn.strokes[wall], inches })
+  }
+
+  Sketch { plan: shape, measurements, typed_at: numbers.map(number => number.spot) }
 }
 
 fn make_plan(drawn: Outline, enclosed: Spaces, items: [Item]) -> Plan {

@@ -1,0 +1,129 @@
+import ./grid { Mistake }
+import ./length
+import ./sketch
+
+fn placed(text: Str) -> Text {
+  sketch.read(text).measurements
+    .map(each => "{each.run.name()} {length.show(each.inches)}")
+    .join(", ")
+}
+
+test "a number may be outside its wall, inside it or in it" {
+  expect placed("""
+           1
+      +---------+
+      |         |
+    2 |       3 |
+      |         |
+      +--- 4 ---+
+    """)
+    == "A-B 1', A-C 2', B-D 3', C-D 4'"
+  expect placed("""
+     +-------+
+     |       |
+    12'6"    |
+     |       |
+     +-------+
+    """)
+    == "A-C 12'6\""
+}
+
+test "the nearer wall wins" {
+  expect placed("""
+    +------+
+    |      |
+    |      |  8
+    |      |
+    |      |   9
+    |      +---------+
+    |                |
+    +----------------+
+    """)
+    == "B-C 8', C-D 9'"
+}
+
+test "in a corner, a wall that has no number yet wins" {
+  expect placed("""
+       20
+    +------+
+    | 12   |
+    |      |
+    |      |
+    |      |
+    +------+
+    """)
+    == "A-B 20', A-C 12'"
+}
+
+test "failing that, the wall whose middle it's at wins" {
+  expect placed("""
+    +--------------+
+    | PORCH     8' |
+    +--------------+
+    """)
+    == "B-D 8'"
+}
+
+test "a tie between walls of the same length is harmless" {
+  expect placed("""
+    +--------------+
+    |      20      |
+    +--------------+
+    """)
+    == "A-B 20'"
+}
+
+test "any other tie is refused" {
+  expect placed("""
+    +--------------+
+    | 12           |
+    |              |
+    |              |
+    |              |
+    +--------------+
+    """) fails Mistake { spot: Spot { row: 1, column: 2 }, .. }
+  expect placed("""
+    +---+
+    |   |
+    +---+ 12
+    |   |
+    +---+
+    """) fails Mistake { spot: Spot { row: 2, column: 6 }, .. }
+}
+
+test "a number that overlaps a plus goes to the wall that the rest of it is beside" {
+  expect placed("""
+            20
+    +-------+-------+
+    |       |       |
+    +-------+-------+
+    """)
+    == "B-C 20'"
+}
+
+test "a step that's only two pluses can be measured" {
+  expect placed("""
+    +-------+ 2
+    |       +--------------+
+    |                      |
+    +--------------20------+
+    """)
+    == "B-C 2', E-F 20'"
+}
+
+test "a number in the mouth of a notch isn't taken for the notch's depth" {
+  expect placed("""
+    +--+ 10 +--+
+    |  |    |  |
+    |  +----+  |
+    |          |
+    +----------+
+    """)
+    == "E-F 10'"
+}
+
+test "a number that's far from every wall is refused" {
+  box = "+---+\n|   |\n+---+\n"
+  expect placed(box + "\n\n  7") == "C-D 7'"
+  expect placed(box + each("\n\n\n  7", "      7")) fails Mistake { .. }
+}
