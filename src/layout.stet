@@ -1,0 +1,209 @@
+// Looks for a real building that has a plan's shape and some given measurements: one where every
+// outline closes, every wall is at least an inch long, and no two walls run into each other.
+import ./bounds { Bound, Cause }
+import ./groups
+import ./plan { Line, Measurement, Plan, Span }
+
+// Some measurements, by their indexes, that no building can have all at once.
+pub data Conflict { members: List<Size>, reason: Reason }
+
+pub type Reason =
+  | gap(Gap)
+  | collision(Size, Size)  // These two walls can't be kept apart, or not without others meeting.
+
+// Two ways between the same lines that can't be equally long. The longer is the measurements
+// `longer` and the walls `unmeasured`, and the other is the measurements `shorter`.
+pub data Gap { longer: List<Size>, unmeasured: List<Size>, shorter: List<Size> }
+
+// `places` has each line's place in inches. Where the measurements leave room, it's a guess.
+pub type Fit = places(List<Int>) | conflict(Conflict)
+
+// Keeping walls apart is a search, and a contrived sketch could keep one going for years.
+pub data Budget { tries: Int }
+pub data OutOfTries {}
+
+fn Budget.spend(edit self) {
+  if @tries <= 0 { fail OutOfTries {} }
+  @tries -= 1
+}
+
+// Uses only the measurements whose indexes are `included`.
+pub fn fit(shape: Plan, measurements: [Measurement], included: [Size], edit budget: Budget) -> Fit {
+  budget.spend()
+  var rules = List<Bound>()
+  for index in included {
+    Span { low, high } = shape.span(measurements[index].run)
+    inches = measurements[index].inches
+    rules.push(Bound { from: low, to: high, at_least: inches, cause: :measurement(index) })
+    rules.push(Bound { from: high, to: low, at_least: -inches, cause: :measurement(index) })
+  }
+
+  // Numbers that simply don't add up are the clearest kind of conflict, so they're looked for
+  // first.
+  if bounds.solve(shape.line_count, rules) is :contradiction(chain) {
+    return :conflict(gap_in(chain))
+  }
+
+  for index, wall in shape.walls {
+    Span { low, high } = shape.span(wall.run)
+    rules.push(Bound { from: low, to: high, at_least: 1, cause: :wall(index) })
+  }
+
+  if bounds.solve(shape.line_count, rules) is :contradiction(chain) {
+    return :conflict(gap_in(chain))
+  }
+
+  group_of =
+    groups.tie(shape.line_count, included.map(index => shape.span(measurements[index].run)))
+  match keep_apart(shape, group_of, edit rules, edit budget) {
+    :places(places) => :places(places)
+    :stuck(causes, walls) => {
+      (one, other) = walls else panic("the rules only contradict each other after a choice")
+      members =
+        causes.keys().filter_map(cause => if cause is :measurement(index) { index } else { none })
+      :conflict(Conflict { members: members.sorted(), reason: :collision(one, other) })
+    }
+  }
+}
+
+fn gap_in(chain: [Bound]) -> Conflict {
+  var gap = Gap { longer: [], unmeasured: [], shorter: [] }
+  for bound in chain {
+    match bound.cause {
+      :measurement(index) => if bound.at_least > 0 {
+        gap.longer.push(index)
+      } else {
+        gap.shorter.push(index)
+      }
+      :wall(index) => gap.unmeasured.push(index)
+      :choice(_) => panic("no choice has been made yet")
+    }
+  }
+
+  gap.longer.sort()
+  gap.unmeasured.sort()
+  gap.shorter.sort()
+  Conflict { members: (gap.longer + gap.shorter).sorted(), reason: :gap(gap) }
+}
+
+// A search that's stuck says which causes are to blame, and which two walls it couldn't separate.
+type Search = places(List<Int>) | stuck(Set<Cause>, (Size, Size)?)
+
+// Lays the lines out. If two walls then meet, one has to be wholly to the north, south, east or
+// west of the other, so this tries each of those in turn. It leaves `rules` as it found them.
+fn keep_apart(
+  shape: Plan,
+  group_of: [Line],
+  edit rules: List<Bound>,
+  edit budget: Budget,
+) -> Search {
+  budget.spend()
+  var places = match bounds.solve(shape.line_count, rules) {
+    :places(found) => found
+    :contradiction(chain) => return :stuck(Set.of(chain.map(bound => bound.cause)), none)
+  }
+
+  spread(edit places, group_of, rules)
+  (one, other) = find_collision(shape, places) else return :places(places)
+
+  choice: Cause = :choice(rules.size)
+  var blamed = Set<Cause>()
+  for way in ways_apart(box_of(shape, one), box_of(shape, other)) {
+    rules.push(Bound { from: way.low, to: way.high, at_least: 1, cause: choice })
+    outcome = keep_apart(shape, group_of, edit rules, edit budget)
+    _ = rules.pop()
+
+    // If this choice had no part in the failure, the others would fail in the same way.
+    :stuck(causes, _) = outcome else return outcome
+    if not causes.has(choice) { return outcome }
+    blamed.add_all(causes)
+  }
+
+  blamed.retain(cause => cause != choice)
+  :stuck(blamed, (one, other))
+}
+
+// The lines that a wall lies between. Two of them are the same.
+data Box { west: Line, east: Line, north: Line, south: Line }
+
+fn box_of(shape: Plan, wall: Size) -> Box {
+  from = shape.corners[shape.walls[wall].run.from]
+  to = shape.corners[shape.walls[wall].run.to]
+  Box { west: from.x, east: to.x, north: from.y, south: to.y }
+}
+
+// The ways that the sketch itself shows come first.
+fn ways_apart(one: Box, other: Box) -> List<Span> {
+  [
+    Span { low: one.east, high: other.west },
+    Span { low: other.east, high: one.west },
+    Span { low: one.south, high: other.north },
+    Span { low: other.south, high: one.north },
+  ].sorted_by(way => way.low >= way.high)
+}
+
+// Finds two walls of one building that touch, though they share no corner in the sketch.
+fn find_collision(shape: Plan, places: [Int]) -> (Size, Size)? {
+  boxes = List.filled_by(shape.walls.size, wall => box_of(shape, wall))
+  var west_to_east: List<Size> = List.filled_by(shape.walls.size, wall => wall)
+  west_to_east.sort_by_int(wall => places[boxes[wall].west])
+  for at, one in west_to_east {
+    for other in west_to_east[at + 1..] {
+      if places[boxes[other].west] > places[boxes[one].east] { break }
+      overlaps = places[boxes[other].north] <= places[boxes[one].south]
+        and places[boxes[one].north] <= places[boxes[other].south]
+      if overlaps and must_stay_apart(shape, one, other) {
+        return (min(one, other), max(one, other))
+      }
+    }
+  }
+
+  none
+}
+
+fn must_stay_apart(shape: Plan, one: Size, other: Size) -> Bool {
+  a = shape.walls[one].run
+  b = shape.walls[other].run
+  shape.corners[a.from].building == shape.corners[b.from].building
+    and not [a.from, a.to].any(corner => corner == b.from or corner == b.to)
+}
+
+const guessed_inches = 120
+const spreading_rounds = 30
+
+// The solver packs lines as tightly as it can, which would draw an unmeasured wall an inch long.
+// This slides each group to the middle of the room that the rules leave it, and so breaks none of
+// them.
+fn spread(edit places: [Int], group_of: [Line], rules: [Bound]) {
+  var touching = Map<Line, List<Bound>>()
+  for rule in rules {
+    if group_of[rule.from] == group_of[rule.to] { continue }
+    touching.get_or_insert(group_of[rule.from], []).push(rule)
+    touching.get_or_insert(group_of[rule.to], []).push(rule)
+  }
+
+  var moves = List.filled(places.size, 0)
+  for _ in 0..spreading_rounds {
+    for group, its_rules in touching {
+      var room_behind: Int? = none, room_ahead: Int? = none
+      for rule in its_rules {
+        slack = places[rule.to]
+          + moves[group_of[rule.to]]
+          - places[rule.from]
+          - moves[group_of[rule.from]]
+          - rule.at_least
+        edit room = if group_of[rule.to] == group { room_behind } else { room_ahead }
+        room = min(room else slack, slack)
+      }
+
+      moves[group] += match (room_behind, room_ahead) {
+        (some(behind), some(ahead)) => (ahead - behind) / 2
+        (some(behind), none) => guessed_inches - behind
+        (none, some(ahead)) => ahead - guessed_inches
+        (none, none) => 0
+      }
+    }
+  }
+
+  for line in 0..places.size { places[line] += moves[group_of[line]] }
+}
