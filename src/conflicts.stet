@@ -1,0 +1,68 @@
+// Finds every measurement that's part of some conflict.
+//
+// It isn't enough to set one conflict aside and look again. If a 20' wall holds a 25' porch and a
+// 30' deck, the deck's conflict would go unseen once the wall was set aside with the porch. So this
+// supposes in turn that each member of a conflict is the wrong one, and looks among all the others.
+import ./layout { Budget, Conflict, OutOfTries }
+import ./plan { Measurement, Plan }
+
+// Each of the conflicts has a suspect that none before it has. If the search ran out of tries, it
+// isn't complete, and any measurement may be in a conflict that it didn't reach.
+pub data Disputes { conflicts: List<Conflict>, suspects: Set<Size>, is_complete: Bool }
+
+pub fn find(shape: Plan, measurements: [Measurement], take budget: Budget) -> Disputes {
+  var found = Disputes { conflicts: [], suspects: Set(), is_complete: true }
+  all: List<Size> = List.filled_by(measurements.size, index => index)
+  found.search(shape, measurements, all, Set(), edit budget) catch OutOfTries(_) {
+    found.is_complete = false
+  }
+
+  found
+}
+
+// `spared` are measurements that an earlier branch has already tried doing without.
+fn Disputes.search(
+  edit self,
+  shape: Plan,
+  measurements: [Measurement],
+  included: [Size],
+  take spared: Set<Size>,
+  edit budget: Budget,
+) {
+  if included.all(index => @suspects.has(index)) { return }
+  :conflict(first) = layout.fit(shape, measurements, included, edit budget) else return
+
+  conflict = without_bystanders(shape, measurements, first, edit budget)
+  if conflict.members.any(member => not @suspects.has(member)) {
+    @conflicts.push(conflict)
+    @suspects.extend(conflict.members)
+  }
+
+  for member in conflict.members {
+    if spared.has(member) { continue }
+    @search(shape, measurements, included.filter(index => index != member), spared, edit budget)
+    spared.add(member)
+  }
+}
+
+// Drops the members that a conflict doesn't need. Numbers that don't add up are left whole, since
+// that's the sum that someone would check by hand.
+fn without_bystanders(
+  shape: Plan,
+  measurements: [Measurement],
+  first: Conflict,
+  edit budget: Budget,
+) -> Conflict {
+  if first.reason is :gap(gap) and gap.unmeasured.is_empty() { return first }
+
+  var conflict = first
+  for member in first.members {
+    if not conflict.members.has(member) { continue }
+    others = conflict.members.filter(index => index != member)
+    if layout.fit(shape, measurements, others, edit budget) is :conflict(smaller) {
+      conflict = smaller
+    }
+  }
+
+  conflict
+}

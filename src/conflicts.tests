@@ -1,0 +1,62 @@
+import ./sketch
+
+fn disputes(text: Str, tries: Int = 1000) -> Disputes {
+  drawn = sketch.read(text)
+  find(drawn.plan, drawn.measurements, Budget { tries })
+}
+
+// The feet of each suspect, from least to most.
+fn suspects(text: Str) -> List<Int> {
+  measurements = sketch.read(text).measurements
+  disputes(text).suspects.keys().map(index => measurements[index].inches / 12).sorted()
+}
+
+const two_boxes = """
+   +--40--+--20--+
+   |      |      |
+  30      |      |
+   |      |      |
+   +--41--+------+
+  """
+
+expect suspects(two_boxes.replace("41", "40")) == []
+expect suspects(two_boxes) == [40, 41]
+expect disputes(two_boxes.replace("+------+", "+--21--+")).conflicts.size == 2
+
+test "two numbers that agree aren't trusted over a third" {
+  expect suspects("+--40--+\n+--40--+\n+--41--+") == [40, 40, 41]
+}
+
+test "one conflict doesn't hide another" {
+  expect suspects("""
+        +--25--+
+        |      |
+    +---+------+---+
+    |              |
+    +--10--+--11---+
+    |              |
+    +---+------+---+
+        |      |
+        +--30--+
+    """)
+    == [10, 11, 25, 30]
+}
+
+test "a number that has no part in a collision isn't blamed for it" {
+  expect suspects("""
+     +--7--+       +--9--+
+     |     |       |     |
+     |    25       |     |
+    20     |       |     |
+     |     +---8---+     |
+     |                   |
+     +--------24---------+
+    """)
+    == [20, 25]
+}
+
+test "a search that's cut short says so, and keeps what it found" {
+  found = disputes(two_boxes, tries: 1)
+  expect not found.is_complete and found.conflicts.size == 1
+  expect disputes(two_boxes).is_complete
+}
