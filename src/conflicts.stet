@@ -10,7 +10,8 @@ import ./plan { Measurement, Plan }
 // isn't complete, and any measurement may be in a conflict that it didn't reach.
 pub data Disputes { conflicts: List<Conflict>, suspects: Set<Size>, is_complete: Bool }
 
-pub fn find(shape: Plan, measurements: [Measurement], take budget: Budget) -> Disputes {
+pub fn find(shape: Plan, measurements: [Measurement], tries: Int) -> Disputes {
+  var budget = Budget { tries }
   var found = Disputes { conflicts: [], suspects: Set(), is_complete: true }
   all: List<Size> = List.filled_by(measurements.size, index => index)
   found.search(shape, measurements, all, Set(), edit budget) catch OutOfTries(_) {
@@ -40,7 +41,13 @@ fn Disputes.search(
 
   for member in conflict.members {
     if spared.has(member) { continue }
-    @search(shape, measurements, included.filter(index => index != member), spared, edit budget)
+    @search(
+      shape,
+      measurements,
+      included.filter(index => index != member),
+      copy spared,
+      edit budget,
+    )
     spared.add(member)
   }
 }

@@ -2,7 +2,7 @@ import ./sketch
 
 fn disputes(text: Str, tries: Int = 1000) -> Disputes {
   drawn = sketch.read(text)
-  find(drawn.plan, drawn.measurements, Budget { tries })
+  find(drawn.plan, drawn.measurements, tries)
 }
 
 // The feet of each suspect, from least to most.

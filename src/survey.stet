@@ -1,0 +1,180 @@
+// Puts together all that a plan's measurements say: lengths, areas, conflicts and what's missing.
+import graph
+import ./area
+import ./conflicts
+import ./groups
+import ./labels { Kind }
+import ./layout { Budget, Conflict, OutOfTries }
+import ./plan { Line, Measurement, Plan, Span, Wall }
+
+// A figure is disputed if it rests on measurements that conflict.
+pub type Length = measured(Int) | deduced(Int) | disputed | unknown
+pub type Area = known(i128) | disputed | unknown
+
+// The sections of one kind, by the ground that they cover and with every floor counted.
+pub data Total { kind: Kind, ground: Area, all_floors: Area }
+
+// `places` is one building that fits, for drawing. It includes guesses, and no figure does.
+pub data Figures {
+  lengths: List<Length>,
+  sections: List<Area>,
+  footprint: Area,
+  totals: List<Total>,
+  places: List<Int>,
+}
+
+// There are no figures if the search ran out of tries.
+pub data Survey { conflicts: List<Conflict>, to_measure: List<Size>, figures: Figures? }
+
+// This is a few seconds' work. A try costs more on a larger plan, so that gets fewer of them.
+pub fn usual_tries(shape: Plan) -> Int { max(3_000_000 / shape.walls.size, 100) }
+
+pub fn make(shape: Plan, measurements: [Measurement], tries: Int) -> Survey {
+  claim if result.figures is some(figures) { adds_up(figures.sections, figures.footprint) }
+
+  disputes = conflicts.find(shape, measurements, tries)
+  var survey = Survey {
+    conflicts: disputes.conflicts,
+    to_measure: walls_to_measure(shape, measurements),
+    figures: none,
+  }
+
+  if not disputes.is_complete { return survey }
+
+  all: List<Size> = List.filled_by(measurements.size, index => index)
+  trusted = all.filter(index => not disputes.suspects.has(index))
+  var budget = Budget { tries }
+  fit = layout.fit(shape, measurements, trusted, edit budget) catch OutOfTries(_) { return survey }
+  :places(places) = fit else panic("a conflict was missed")
+
+  survey.figures = work_out(shape, places, trusted.map(index => measurements[index]), measurements)
+  survey
+}
+
+// If every section has an area then so does the footprint, and it's their exact sum.
+pub spec fn adds_up(sections: [Area], footprint: Area) -> Bool {
+  if every section in sections { section is :known(_) } {
+    footprint is :known(whole)
+      and whole == sections.sum(section => if section is :known(part) { part } else { 0 })
+  } else {
+    true
+  }
+}
+
+// The groups of lines that the trusted measurements make, and those that all of them would.
+data Ties { trusted: List<Line>, hoped: List<Line> }
+
+fn work_out(shape: Plan, places: [Int], trusted: [Measurement], all: [Measurement]) -> Figures {
+  claim adds_up(result.sections, result.footprint)
+
+  if not is_faithful(shape, places, trusted) { panic("the layout breaks a measurement") }
+  ties = Ties {
+    trusted: groups.tie(shape.line_count, trusted.map(each => shape.span(each.run))),
+    hoped: groups.tie(shape.line_count, all.map(each => shape.span(each.run))),
+  }
+
+  typed = Set.of(trusted.map(each => each.run))
+  lengths: List<Length> = shape.walls.map(wall => {
+    span = shape.span(wall.run)
+    inches = distance(places, span)
+    if is_tied(ties.trusted, span) {
+      if typed.has(wall.run) { Length.measured(inches) } else { Length.deduced(inches) }
+    } else {
+      if is_tied(ties.hoped, span) { Length.disputed } else { Length.unknown }
+    }
+  })
+
+  areas = area.measure(shape, places)
+  sections: List<Area> = List.filled_by(areas.sections.size, index => {
+    why_withheld(shape, places, ties, section => if section == index { 1 } else { 0 })
+      else Area.known(areas.sections[index])
+  })
+
+  footprint: Area = if sections.all(section => section is :known(_)) {
+    :known(areas.footprint)
+  } else {
+    why_withheld(shape, places, ties, _ => 1) else Area.known(areas.footprint)
+  }
+
+  totals = Kind.all.map(kind => Total {
+    kind,
+    ground: weighted_sum(
+      shape,
+      places,
+      ties,
+      areas.sections,
+      section => if shape.sections[section].kind == kind { 1 } else { 0 },
+    ),
+    all_floors: weighted_sum(
+      shape,
+      places,
+      ties,
+      areas.sections,
+      section => if shape.sections[section].kind == kind {
+        shape.sections[section].floors
+      } else {
+        0
+      },
+    ),
+  })
+
+  Figures { lengths, sections, footprint, totals, places }
+}
+
+fn is_faithful(shape: Plan, places: [Int], measurements: [Measurement]) -> Bool {
+  measurements.all(each => distance(places, shape.span(each.run)) == each.inches)
+    and shape.walls.all(wall => distance(places, shape.span(wall.run)) >= 1)
+}
+
+fn distance(places: [Int], span: Span) -> Int { places[span.high] - places[span.low] }
+
+fn is_tied(group_of: [Line], span: Span) -> Bool { group_of[span.low] == group_of[span.high] }
+
+fn weighted_sum(
+  shape: Plan,
+  places: [Int],
+  ties: Ties,
+  areas: [i128],
+  weight: fn(Size) -> Int,
+) -> Area {
+  var sum: i128 = 0
+  for section, square_inches in areas { sum += square_inches * weight(section) }
+  why_withheld(shape, places, ties, weight) else Area.known(sum)
+}
+
+// Returns none if the trusted measurements fix this weighted sum of the sections.
+fn why_withheld(shape: Plan, places: [Int], ties: Ties, weight: fn(Size) -> Int) -> Area? {
+  claim result is not some(:known(_))
+
+  if area.is_fixed(shape, places, ties.trusted, weight) { return none }
+  if area.is_fixed(shape, places, ties.hoped, weight) { return :disputed }
+
+  has_disputed_wall = shape.walls.any(wall => {
+    span = shape.span(wall.run)
+    (wall.before.map(weight) else 0) != (wall.after.map(weight) else 0)
+      and is_tied(ties.hoped, span)
+      and not is_tied(ties.trusted, span)
+  })
+
+  if has_disputed_wall { :disputed } else { :unknown }
+}
+
+// The fewest walls from which all the rest would follow, once any conflicts are settled. Outside
+// walls are preferred, since an assessor can reach those without going in.
+fn walls_to_measure(shape: Plan, measurements: [Measurement]) -> List<Size> {
+  var tied = graph.UnionFind.new()
+  for each in measurements {
+    _ = tied.union(shape.span(each.run).low, shape.span(each.run).high)
+  }
+
+  walls: List<Size> = List.filled_by(shape.walls.size, wall => wall)
+  var needed = List<Size>()
+  for wall in walls.sorted_by(each => is_inside(shape.walls[each])) {
+    span = shape.span(shape.walls[wall].run)
+    if tied.union(span.low, span.high) { needed.push(wall) }
+  }
+
+  needed.sorted()
+}
+
+fn is_inside(wall: Wall) -> Bool { wall.before is not none and wall.after is not none }

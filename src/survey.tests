@@ -1,0 +1,78 @@
+import ./sketch
+
+fn surveyed(text: Str) -> Survey {
+  drawn = sketch.read(text)
+  make(drawn.plan, drawn.measurements, 1000)
+}
+
+fn figures(text: Str) -> Figures { surveyed(text).figures else panic("it ran out of tries") }
+
+fn square_feet(count: Int) -> Area { :known(count * 144) }
+
+const home = """
+   +-----40-----+
+   |            |
+   |   HOUSE    +----20----+
+  30  2 FLOORS  |          |
+   |            |  GARAGE  22
+   |            |          |
+   +------------+----------+
+  """
+
+test "lengths are deduced, and floors are counted" {
+  found = figures(home)
+  expect found.lengths == [
+    :measured(480),
+    :measured(360),
+    :deduced(96),
+    :measured(240),
+    :deduced(264),
+    :measured(264),
+    :deduced(480),
+    :deduced(240),
+  ]
+  expect found.sections == [square_feet(1200), square_feet(440)]
+  expect found.footprint == square_feet(1640)
+  expect found.totals.map(total => total.all_floors)
+    == [2400, 0, 440, 0].map(count => square_feet(count))
+  expect surveyed(home).to_measure == []
+}
+
+test "a missing length withholds only the areas that need it" {
+  text = home.replace("20", "--")
+  expect figures(text).sections == [square_feet(1200), :unknown]
+  expect figures(text).footprint == :unknown
+  expect surveyed(text).to_measure == [3]
+}
+
+test "so does a conflict" {
+  text = home.replace("+------------+", "+-----41-----+")
+  found = figures(text)
+  expect found.sections == [:disputed, square_feet(440)]
+  expect found.footprint == :disputed
+  expect found.totals.map(total => total.all_floors)
+    == [:disputed, :known(0), square_feet(440), :known(0)]
+  expect found.lengths[0] == :disputed and found.lengths[6] == :disputed
+  expect surveyed(text).to_measure == []
+}
+
+test "an area is withheld if it needs a conflicting length from another section" {
+  found = figures("""
+     +--10--+--20--+--30--+
+     |      |      |      |
+     8      |      |      9
+     |      |      |      |
+     +------+------+------+
+    """)
+  expect found.sections == [:disputed, :disputed, :disputed]
+}
+
+test "an outside wall is asked for rather than an inside one" {
+  expect surveyed(home.replace("22", "| ")).to_measure == [2]
+  expect surveyed("+-----+\n+--+--+\n|  |  |\n+--+--+").to_measure == [0, 1, 4, 8]
+}
+
+test "nothing is given if the search is cut short" {
+  drawn = sketch.read(home)
+  expect make(drawn.plan, drawn.measurements, 1).figures is none
+}
