@@ -47,6 +47,10 @@ pub fn corner_name(corner: Size) -> Text {
   if corner < 26 { letter } else { corner_name(corner / 26 - 1) + letter }
 }
 
+pub fn Plan.section_name(self, section: Size) -> Text {
+  "[{section + 1}] {@sections[section].name}".trim_end()
+}
+
 pub fn Run.name(self) -> Text { "{corner_name(@from)}-{corner_name(@to)}" }
 
 expect [0, 25, 26, 701, 702].map(corner => corner_name(corner)) == ["A", "Z", "AA", "ZZ", "AAA"]

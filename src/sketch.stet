@@ -8,8 +8,13 @@ import ./placing
 import ./plan { Axis, Corner, Line, Measurement, Plan, Wall }
 import ./spaces { Spaces }
 
-// `typed_at` says where each of the measurements is in the text.
-pub data Sketch { plan: Plan, measurements: List<Measurement>, typed_at: List<Spot> }
+// `typed_at` and `corner_at` say where each measurement and corner is in the text, for messages.
+pub data Sketch {
+  plan: Plan,
+  measurements: List<Measurement>,
+  typed_at: List<Spot>,
+  corner_at: List<Spot>,
+}
 
 pub fn read(text: Str) -> Sketch {
   typed = Grid.read(text)
@@ -24,7 +29,12 @@ pub fn read(text: Str) -> Sketch {
     measurements.push(Measurement { run: drawn.strokes[wall], inches })
   }
 
-  Sketch { plan: shape, measurements, typed_at: numbers.map(number => number.spot) }
+  Sketch {
+    plan: shape,
+    measurements,
+    typed_at: numbers.map(number => number.spot),
+    corner_at: drawn.joints.map(joint => joint.spot),
+  }
 }
 
 fn make_plan(drawn: Outline, enclosed: Spaces, items: [Item]) -> Plan {

@@ -1,0 +1,11 @@
+       24
+   +--------+
+   |        |
+   |        |    15
+   |        +---------+
+30 |                  |    12
+   |   HOUSE          +----------+
+   |                  |  GARAGE  | 20
+   |                  |          |
+   +------------------+----------+
+            40
