@@ -20,6 +20,32 @@ STILL TO MEASURE
   Any other unknown wall will follow from these.
   B-C  right of [1] HOUSE  starts at line 2, column 13
 
+DRAWING
+  A column is 9" and a row is 1'6". Lengths in parentheses are deduced.
+  Dotted walls are drawn at a guess, since they're unknown (?) or in conflict (!).
+
+         A.... ! .....B
+         |            : ?
+         |            :
+         |            C..... ! .....D
+         |                          :
+         |                          : ?
+         |                          :
+         |                          E----- 12' -----F
+         |                          |               |
+         |                          |               |
+     30' |                          |               |
+         |        [1] HOUSE         |               |
+         |                          |               |
+         |                    (20') |   [2] GARAGE  | 20'
+         |                          |               |
+         |                          |               |
+         |                          |               |
+         |                          |               |
+         |                          |               |
+         |                          |               |
+         G........... ! ............H---- (12') ----I
+
 WALLS
   A-B  conflict  top of [1] HOUSE                  typed at line 1, column 8
   A-G       30'  left of [1] HOUSE                 typed at line 6, column 1

@@ -11,6 +11,30 @@ SECTIONS
   [3] PORCH   porch        1        128.00        18,432
   Footprint                       1,779.00       256,176
 
+DRAWING
+  A column is 1' and a row is 2'. Lengths in parentheses are deduced.
+
+         A----------------- 40' -----------------B
+         |                                       |
+         |                                       | (8')
+         |                                       |
+         |                                       C------ 20'6" -------D
+         |                                       |                    |
+         |                                       |                    |
+     30' |               [1] HOUSE               |                    |
+         |                                       |                    |
+         |                                 (22') |     [2] GARAGE     | 22'
+         |                                       |                    |
+         |                                       |                    |
+         |                                       |                    |
+         |                                       |                    |
+         |                                       |                    |
+         E--- 12' ---F---- (16') ----G-- (12') --H----- (20'6") ------I
+                     |               |
+                (8') |   [3] PORCH   | 8'
+                     |               |
+                     J----- 16' -----K
+
 WALLS
   A-B    40'  top of [1] HOUSE                  typed at line 2, column 13
   A-E    30'  left of [1] HOUSE                 typed at line 6, column 1

@@ -1,19 +1,24 @@
-// floor-area [SKETCH]
+// floor-area [--width COLUMNS] [SKETCH]
 import cli
 import io
 import system
+import ./drawing { Width }
 import ./report
 import ./sketch
 import ./survey
 
 // Reads a building's outline that isn't to scale, deduces the lengths of its unlabeled walls, and
-// prints the areas of the house, porch and garage. With no SKETCH, it reads standard input.
+// prints the areas of the house, porch and garage, with a drawing to scale. With no SKETCH, it
+// reads standard input.
 //
 // Draw walls with +, - and |. Type lengths such as 24 or 24'6" beside them or in them. Label each
 // section HOUSE, PORCH or GARAGE, and add 2 FLOORS if it has them.
-data Options { sketch: cli.FileOrDash? }
+data Options {
+  sketch: cli.FileOrDash?,
+  width: Width = 80,  // how wide the drawing may be
+}
 
-Options is cli.Cli { sketch as "SKETCH" }
+Options is cli.Cli { sketch as "SKETCH", width as "-w --width COLUMNS" }
 
 table Exit   | code: u8 {
   finished   | 0
@@ -38,7 +43,7 @@ fn main() -> u8 {
   }
 
   found = survey.make(drawn.plan, drawn.measurements, survey.usual_tries(drawn.plan))
-  io.with_stdout(add => add(report.write(drawn, found))) catch e {
+  io.with_stdout(add => add(report.write(drawn, found, options.width))) catch e {
     return complain(:unwritten, "the output is incomplete: {e.text()}")
   }
 

@@ -1,12 +1,13 @@
 // Puts a survey into words.
 import unicode { Align }
+import ./drawing { Width }
 import ./layout { Conflict }
 import ./length
 import ./plan { Plan }
 import ./sketch { Sketch }
 import ./survey { Area, Figures, Survey }
 
-pub fn write(drawn: Sketch, found: Survey) -> Text {
+pub fn write(drawn: Sketch, found: Survey, width: Width) -> Text {
   var parts = List<Text>()
   if found.figures is some(figures) {
     parts.push(totals(drawn.plan, figures))
@@ -17,7 +18,10 @@ pub fn write(drawn: Sketch, found: Survey) -> Text {
 
   for conflict in found.conflicts { parts.push(conflict_text(drawn, conflict)) }
   if not found.to_measure.is_empty() { parts.push(to_measure(drawn, found)) }
-  if found.figures is some(figures) { parts.push(walls(drawn, figures)) }
+  if found.figures is some(figures) {
+    parts.push("DRAWING\n" + drawing.draw(drawn.plan, figures, width))
+    parts.push(walls(drawn, figures))
+  }
 
   parts.join("\n")
 }
