@@ -1,0 +1,159 @@
+// Makes up buildings whose true sizes are known, and sketches them out of scale. It calls none of
+// the program's code.
+import random { Rng }
+
+// A building is a square table of cells, and a region is the cells of one color that touch. Region
+// 0 is the outdoors. `xs` and `ys` are the true places of the table's lines, in inches.
+pub data Building { regions: List<List<Int>>, rooms: List<Room>, xs: List<Int>, ys: List<Int> }
+
+// What a region is. `cell` is the first of its cells.
+pub data Room { word: Text, floors: Int, cell: Point }
+
+// A cell, or the crossing at its top left.
+pub data Point { row: Int, column: Int }
+
+pub data Side { from: Point, to: Point }
+
+pub fn Side.is_horizontal(self) -> Bool { @from.row == @to.row }
+
+pub fn points(size: Int) -> List<Point> {
+  List.filled_by(size * size, at => Point { row: at / size, column: at % size })
+}
+
+fn Point.neighbors(self) -> List<Point> {
+  [(-1, 0), (1, 0), (0, -1), (0, 1)].map(((down, across)) => Point {
+    row: @row + down,
+    column: @column + across,
+  })
+}
+
+const words: List<Text> = ["COURTYARD", "HOUSE", "HOUSE", "PORCH", "GARAGE"]
+
+// The table has a border of empty cells around `inner` by `inner` random ones.
+pub fn make(edit rng: Rng, inner: Int) -> Building {
+  size = inner + 2
+  var colors = List.filled(size, List.filled(size, 0))
+  for point in points(inner) {
+    colors[point.row + 1][point.column + 1] = [0, 0, 1, 1, 1, 1, 2, 3, 4][rng.below(9)]
+  }
+
+  colors[1][1] = 1
+
+  var regions = List.filled(size, List.filled(size, -1)), rooms = List<Room>()
+  for first in points(size) {
+    if regions[first.row][first.column] >= 0 { continue }
+    color = colors[first.row][first.column]
+    var waiting: List<Point> = [first]
+    while waiting.pop() is some(cell) {
+      if not (0 <= cell.row < size and 0 <= cell.column < size) { continue }
+      if regions[cell.row][cell.column] >= 0 or colors[cell.row][cell.column] != color { continue }
+      regions[cell.row][cell.column] = rooms.size
+      waiting.append(cell.neighbors())
+    }
+
+    rooms.push(Room { word: words[color], floors: 1 + rng.below(3), cell: first })
+  }
+
+  Building {
+    regions,
+    rooms,
+    xs: rising(edit rng, size, 1, 300),
+    ys: rising(edit rng, size, 1, 300),
+  }
+}
+
+fn rising(edit rng: Rng, steps: Int, least: Int, spread: Int) -> List<Int> {
+  var places: List<Int> = [0]
+  for at in 0..steps { places.push(places[at] + least + rng.below(spread)) }
+  places
+}
+
+pub fn Building.region(self, row: Int, column: Int) -> Int {
+  if 0 <= row < @regions.size and 0 <= column < @regions.size { @regions[row][column] } else { 0 }
+}
+
+pub fn Building.has_wall_east(self, at: Point) -> Bool {
+  @region(at.row - 1, at.column) != @region(at.row, at.column)
+}
+
+pub fn Building.has_wall_south(self, at: Point) -> Bool {
+  @region(at.row, at.column - 1) != @region(at.row, at.column)
+}
+
+fn Building.is_corner(self, at: Point) -> Bool {
+  (@has_wall_east(at) or @has_wall_east(Point { ..at, column: at.column - 1 }))
+    and (@has_wall_south(at) or @has_wall_south(Point { ..at, row: at.row - 1 }))
+}
+
+// Every wall, in reading order.
+pub fn Building.sides(self) -> List<Side> {
+  var sides = List<Side>()
+  for from in points(@regions.size).filter(point => @is_corner(point)) {
+    for (has_wall, down, across) in [(@has_wall_east(from), 0, 1), (@has_wall_south(from), 1, 0)] {
+      if not has_wall { continue }
+      var to = Point { row: from.row + down, column: from.column + across }
+      while not @is_corner(to) {
+        to = Point { row: to.row + down, column: to.column + across }
+      }
+
+      sides.push(Side { from, to })
+    }
+  }
+
+  sides
+}
+
+pub fn Building.length(self, side: Side) -> Int {
+  @xs[side.to.column] - @xs[side.from.column] + @ys[side.to.row] - @ys[side.from.row]
+}
+
+pub fn Building.area(self, region: Int) -> Int {
+  points(@regions.size).filter(cell => @region(cell.row, cell.column) == region).sum(cell => {
+    (@xs[cell.column + 1] - @xs[cell.column]) * (@ys[cell.row + 1] - @ys[cell.row])
+  })
+}
+
+// The regions that are sections, in reading order.
+pub fn Building.built(self) -> List<Int> {
+  List.filled_by(@rooms.size, region => region).filter(region => @rooms[region].word != "COURTYARD")
+}
+
+// Stretches each row and column at random. `numbers` has the inches to type for each of the sides,
+// which go in the wall or to either side of it.
+pub fn Building.sketch(self, edit rng: Rng, numbers: [Int?]) -> Text {
+  size = @regions.size
+  columns = rising(edit rng, size, 22, 12)
+  rows = rising(edit rng, size, 7, 4)
+  var page = List.filled(rows[size], List.filled(columns[size], u8(' ')))
+  for index, side in @sides() {
+    (top, bottom) = (rows[side.from.row], rows[side.to.row])
+    (left, right) = (columns[side.from.column], columns[side.to.column])
+    for column in left..right { page[top][column] = '-' }
+    for row in top..bottom { page[row][left] = '|' }
+    page[top][left] = '+'
+    page[bottom][right] = '+'
+
+    inches = numbers[index] else continue
+    number = "{inches / 12}'{inches % 12}\""
+    if side.is_horizontal() {
+      write(edit page, top + rng.below(3) - 1, left + 8, number)
+    } else {
+      write(edit page, top + 4, left + [-number.size - 1, -1, 2][rng.below(3)], number)
+    }
+  }
+
+  for room in @rooms[1..] {
+    write(
+      edit page,
+      rows[room.cell.row] + 2,
+      columns[room.cell.column] + 2,
+      "{room.word} {room.floors} STORY",
+    )
+  }
+
+  page.join("\n").utf8_lossy()
+}
+
+fn write(edit page: [List<u8>], row: Int, column: Int, text: Str) {
+  for offset, byte in text.bytes { page[row][column + offset] = byte }
+}

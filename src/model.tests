@@ -1,0 +1,217 @@
+// Checks whole surveys against made-up buildings, whose true lengths and areas are known.
+import random { Rng }
+import ./buildings { Building, Point, Side }
+import ./drawing
+import ./layout { Budget }
+import ./sketch { Sketch }
+import ./survey { Area, Figures, Survey }
+
+// Makes a building. One with an outline inside another has to be refused, and is made again.
+fn new_building(edit rng: Rng, size: Int) -> Building {
+  loop {
+    building = buildings.make(edit rng, size)
+    _ = sketch.read(building.sketch(edit rng, building.sides().map(_ => none))) catch mistake {
+      expect mistake.message.contains("floats inside") and has_separate_outlines(building)
+      continue
+    }
+
+    return building
+  }
+}
+
+fn has_separate_outlines(building: Building) -> Bool {
+  sides = building.sides()
+  class = classes(building, sides)
+  sides.any(side => class_of(class, side.from) != class_of(class, sides[0].from))
+}
+
+// Gives the same class to the crossings that these sides connect.
+fn classes(building: Building, links: [Side]) -> Map<Point, Int> {
+  var class = Map<Point, Int>()
+  for index, point in buildings.points(building.regions.size) { class[point] = index }
+  for link in links {
+    (kept, lost) = (class_of(class, link.from), class_of(class, link.to))
+    for point in class.keys() {
+      if class_of(class, point) == lost { class[point] = kept }
+    }
+  }
+
+  class
+}
+
+fn class_of(class: Map<Point, Int>, point: Point) -> Int {
+  class.get(point) else panic("it's in the table")
+}
+
+// The true lengths of some of the walls.
+fn some_numbers(edit rng: Rng, building: Building) -> List<Int?> {
+  share = rng.float()
+  var numbers = List<Int?>()
+  for side in building.sides() {
+    numbers.push(if rng.chance(share) { building.length(side) } else { none })
+  }
+
+  numbers
+}
+
+fn run(edit rng: Rng, building: Building, numbers: [Int?]) -> (Sketch, Survey, Figures) {
+  drawn = sketch.read(building.sketch(edit rng, numbers))
+  found = survey.make(drawn.plan, drawn.measurements, survey.usual_tries(drawn.plan))
+  figures = found.figures else panic("it ran out of tries")
+  _ = drawing.draw(drawn.plan, figures, 80)
+  (drawn, found, figures)
+}
+
+fn expect_nothing_false(building: Building, figures: Figures) {
+  for index, side in building.sides() {
+    if figures.lengths[index] is :measured(inches) | :deduced(inches) {
+      expect inches == building.length(side)
+    }
+  }
+
+  built = building.built()
+  expect figures.sections.size == built.size
+  for index, region in built { expect_area(figures.sections[index], building.area(region)) }
+  expect_area(figures.footprint, built.sum(region => building.area(region)))
+  for total in figures.totals {
+    regions = built.filter(region => building.rooms[region].word == total.kind.title.upper_ascii())
+    expect_area(total.ground, regions.sum(region => building.area(region)))
+    expect_area(
+      total.all_floors,
+      regions.sum(region => building.area(region) * building.rooms[region].floors),
+    )
+  }
+}
+
+fn expect_area(given: Area, truth: Int) {
+  if given is :known(inches) { expect inches == truth }
+}
+
+test "true measurements give no conflict, and only true figures" (seed: u64) {
+  var rng = random.new(seed)
+  building = new_building(edit rng, 1 + rng.below(5))
+  numbers = some_numbers(edit rng, building)
+  (drawn, found, figures) = run(edit rng, building, numbers)
+
+  expect found.conflicts == []
+  expect_nothing_false(building, figures)
+  expect drawn.measurements.size == numbers.count(number => number is not none)
+  for wall, number in numbers {
+    expect (figures.lengths[wall] is :measured(_)) == (number is not none)
+  }
+}
+
+test "a figure is given exactly when no wall can be moved to change it" (seed: u64) {
+  var rng = random.new(seed)
+  building = new_building(edit rng, 1 + rng.below(4))
+  numbers = some_numbers(edit rng, building)
+  (_, _, figures) = run(edit rng, building, numbers)
+
+  // Two corners move east together if a vertical wall or a measured one joins them.
+  sides = building.sides()
+  var x_links = List<Side>(), y_links = List<Side>()
+  for index, side in sides {
+    if not side.is_horizontal() or numbers[index] is not none { x_links.push(side) }
+    if side.is_horizontal() or numbers[index] is not none { y_links.push(side) }
+  }
+
+  (x_class, y_class) = (classes(building, x_links), classes(building, y_links))
+
+  for index, side in sides {
+    class = if side.is_horizontal() { x_class } else { y_class }
+    expect (figures.lengths[index] is :unknown)
+      == (class_of(class, side.from) != class_of(class, side.to))
+  }
+
+  var moves = List<Int>()
+  for _ in 0..2 * x_class.size { moves.push(rng.below(100_000_000)) }
+  for index, region in building.built() {
+    var moved_area = 0
+    for side in sides.filter(each => not each.is_horizontal()) {
+      Point { row, column } = side.from
+      x = building.xs[column] + moves[2 * class_of(x_class, side.from)]
+      height = building.length(side)
+        + moves[2 * class_of(y_class, side.to) + 1]
+        - moves[2 * class_of(y_class, side.from) + 1]
+      if building.region(row, column - 1) == region { moved_area += x * height }
+      if building.region(row, column) == region { moved_area -= x * height }
+    }
+
+    expect (figures.sections[index] is :known(_)) == (moved_area == building.area(region))
+  }
+}
+
+test "stretching the sketch changes nothing" (seed: u64) {
+  var rng = random.new(seed)
+  building = new_building(edit rng, 1 + rng.below(4))
+  numbers = some_numbers(edit rng, building)
+  (_, first, _) = run(edit rng, building, numbers)
+  (_, second, _) = run(edit rng, building, numbers)
+  expect first.to_measure == second.to_measure
+  expect first.figures?.lengths == second.figures?.lengths
+  expect first.figures?.sections == second.figures?.sections
+}
+
+test "the walls that are asked for are enough, and each is needed" (seed: u64) {
+  var rng = random.new(seed)
+  building = new_building(edit rng, 1 + rng.below(4))
+  var numbers = some_numbers(edit rng, building)
+  (_, found, _) = run(edit rng, building, numbers)
+
+  sides = building.sides()
+  for wall in found.to_measure { numbers[wall] = building.length(sides[wall]) }
+  (_, after, figures) = run(edit rng, building, numbers)
+  expect after.to_measure == []
+  expect figures.lengths.all(each => each is :measured(_) | :deduced(_))
+  expect figures.sections.all(each => each is :known(_))
+  expect_nothing_false(building, figures)
+
+  skipped = rng.choice(found.to_measure) else return
+  numbers[skipped] = none
+  expect run(edit rng, building, numbers).2.lengths[skipped] == :unknown
+}
+
+test "a wrong number is in every conflict, and then no figure rests on it" (seed: u64) {
+  var rng = random.new(seed)
+  building = new_building(edit rng, 1 + rng.below(4))
+  var numbers = some_numbers(edit rng, building)
+  wrong = rng.below(numbers.size)
+  numbers[wrong] = 1 + rng.below(1100)
+  (drawn, found, figures) = run(edit rng, building, numbers)
+
+  for conflict in found.conflicts {
+    expect conflict.members.any(
+      index => drawn.measurements[index].run == drawn.plan.walls[wrong].run
+    )
+  }
+
+  if not found.conflicts.is_empty() { expect_nothing_false(building, figures) }
+}
+
+test "with numbers at random, every set that can't fit has all its needed members shown" (
+  seed: u64,
+) {
+  var rng = random.new(seed)
+  building = new_building(edit rng, 2 + rng.below(2))
+  var numbers: List<Int?> = building.sides().map(_ => none)
+  for _ in 0..7 { numbers[rng.below(numbers.size)] = 1 + rng.below(6) }
+  (drawn, found, figures) = run(edit rng, building, numbers)
+  expect figures.sections.all(each => each is not :known(..=0))
+
+  // This tries every subset of the numbers, as the bits of an index.
+  all: List<Size> = List.filled_by(drawn.measurements.size, index => index)
+  var budget = Budget { tries: 1_000_000 }, fits = List<Bool>()
+  for bits in 0..1 << all.size {
+    included = all.filter(index => ((bits >> index) & 1) == 1)
+    fits.push(layout.fit(drawn.plan, drawn.measurements, included, edit budget) is :places(_))
+  }
+
+  for conflict in found.conflicts { expect not fits[conflict.members.sum(index => 1 << index)] }
+  for bits, does_fit in fits {
+    for index in all {
+      if does_fit and not fits[bits | (1 << index)] {
+        expect found.conflicts.any(conflict => conflict.members.has(index))
+      }
+    }
+  }
+}
