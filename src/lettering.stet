@@ -6,8 +6,9 @@ pub type Floors = Int where 1 <= it <= 999
 
 pub type Meaning = length(Inches) | floors(Floors) | word
 
-// Something that's typed, which takes up `width` cells from `spot` eastward.
-pub data Item { spot: Spot, width: Int, text: Text, meaning: Meaning }
+// Something that's typed, which takes up `width` cells from `spot` eastward. A length that's
+// followed by OVERALL measures a whole side.
+pub data Item { spot: Spot, width: Int, text: Text, meaning: Meaning, is_overall: Bool = false }
 
 pub fn Item.cells(self) -> List<Spot> { List.filled_by(@width, at => @spot.toward(:east, at)) }
 
@@ -58,13 +59,19 @@ fn read_phrase(phrase: [Item]) -> List<Item> {
   var items = List<Item>(), at = 0
   while at < words.size {
     (item, used) = read_item(words[at..])
-    items.push(item)
     at += used
+    if not item.text.equals_no_case_ascii("overall") {
+      items.push(item)
+    } else if items.pop() is some(number) and number.meaning is :length(_) {
+      items.push(Item { ..number.through(item), is_overall: true })
+    } else {
+      fail item.mistake("needs a length just before it")
+    }
   }
 
   // The 2 in BEDROOM 2 or in HOUSE 2 is hardly a wall's length.
   for index, item in items {
-    is_bare = item.meaning is :length(_) and not has_unit(item.text)
+    is_bare = item.meaning is :length(_) and not has_unit(item.text) and not item.is_overall
     neighbors = items[max(index - 1, 0)..min(index + 2, items.size)]
     if is_bare and neighbors.any(other => other.meaning is not :length(_)) {
       fail item.mistake("is right beside a word. If it's a length, write {item.text}'")
@@ -78,18 +85,18 @@ pub fn Item.mistake(self, complaint: Str) -> Mistake {
   Mistake { spot: @spot, message: "{@text} {complaint}" }
 }
 
+// Joins an item with the next one in its phrase.
+fn Item.through(self, next: Item) -> Item {
+  Item { ..self, width: next.spot.column + next.width - @spot.column, text: "{@text} {next.text}" }
+}
+
 const longest_item = 4  // As in 24 ft 6 in.
 
 // Reads as many of the words as make one item, and returns it with their count.
 fn read_item(words: [Item]) -> (Item, Int) {
   for used in reverse 1..min(longest_item, words.size) + 1 {
-    last = words[used - 1]
-    item = Item {
-      ..words[0],
-      width: last.spot.column + last.width - words[0].spot.column,
-      text: words[..used].map(word => word.text).join(" "),
-    }
-
+    var item = words[0]
+    for word in words[1..used] { item = item.through(word) }
     if used <= 2 and read_count(item) is some(meaning) { return (Item { ..item, meaning }, used) }
 
     if item.text[0].is_digit() and (used == 1 or has_unit(item.text)) {

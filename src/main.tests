@@ -46,6 +46,16 @@ test "so does a missing label, or a missing length that an area needs" with scen
   })
 }
 
+test "an overall length is used, and listed" with scenarios {
+  with_tool(() => {
+    text =
+      home.utf8_lossy().replace("20'6\"", "").replace("+------------+\n  ", "+-61 overall-+\n  ")
+    overall = run_command("", input: text)
+    expect overall.exit_code == 0 and overall.stdout.contains("  garage        462.00")
+    expect overall.stdout.contains("  E-I  61'  overall  ")
+  })
+}
+
 test "each kind of conflict is explained" with scenarios {
   with_tool(() => {
     expect run_changed("16", "30").stdout

@@ -3,41 +3,40 @@
 import ./grid { Direction, Spot }
 import ./lettering { Item }
 import ./outline { Outline }
-import ./plan { Plan }
+import ./plan { Axis, Plan, Run }
 
-// Returns the wall of each number.
-pub fn place(drawn: Outline, shape: Plan, numbers: [Item]) -> List<Size> {
-  var choices = numbers.map(number => nearest_walls(drawn, number))
+// Returns what each number measures. That's one wall, unless the number is marked OVERALL.
+pub fn place(drawn: Outline, shape: Plan, numbers: [Item]) -> List<Run> {
+  var choices = numbers.map(number => nearest_runs(drawn, number))
   loop {
-    taken = Set.of(choices.filter(walls => walls.size == 1).map(walls => walls[0]))
+    taken = Set.of(choices.filter(runs => runs.size == 1).map(runs => runs[0]))
 
     // Each tiebreak only gets its turn once those before it can do no more.
-    is_narrowed = narrow(edit choices, (_, wall) => not taken.has(wall))
-      or narrow(edit choices, (index, wall) => is_at_middle(drawn, numbers[index], wall))
+    is_narrowed = narrow(edit choices, (_, run) => not taken.has(run))
+      or narrow(edit choices, (index, run) => is_at_middle(drawn, numbers[index], run))
     if not is_narrowed { break }
   }
 
-  for index, walls in choices {
+  for index, runs in choices {
     number = numbers[index]
-    first = walls.first() else fail number.mistake("isn't beside any wall")
+    first = runs.first() else fail number.mistake("isn't beside any wall")
 
     // A tie doesn't matter between walls that have to be equally long, like a box's top and bottom.
-    span = shape.span(drawn.strokes[first])
-    if walls.any(wall => shape.span(drawn.strokes[wall]) != span) {
+    if runs.any(run => shape.span(run) != shape.span(first)) {
       fail number.mistake(
-        "is equally near {walls.size} walls. Move it to the middle of one, or into it"
+        "is equally near {runs.size} walls. Move it to the middle of one, or into it"
       )
     }
   }
 
-  choices.map(walls => walls[0])
+  choices.map(runs => runs[0])
 }
 
-// Keeps the preferred walls of each number that has any. Returns whether that ruled a wall out.
-fn narrow(edit choices: [List<Size>], is_preferred: fn(Int, Size) -> Bool) -> Bool {
+// Keeps the preferred runs of each number that has any. Returns whether that ruled one out.
+fn narrow(edit choices: [List<Run>], is_preferred: fn(Int, Run) -> Bool) -> Bool {
   var is_narrowed = false
   for index in 0..choices.size {
-    preferred = choices[index].filter(wall => is_preferred(index, wall))
+    preferred = choices[index].filter(run => is_preferred(index, run))
     if 0 < preferred.size < choices[index].size {
       choices[index] = preferred
       is_narrowed = true
@@ -45,6 +44,47 @@ fn narrow(edit choices: [List<Size>], is_preferred: fn(Int, Size) -> Bool) -> Bo
   }
 
   is_narrowed
+}
+
+fn nearest_runs(drawn: Outline, number: Item) -> List<Run> {
+  runs = nearest_walls(drawn, number).map(wall => drawn.strokes[wall])
+  if not number.is_overall { return runs }
+
+  Set.of(runs.map(run => whole_side(drawn, number, run))).keys()
+}
+
+// Extends a wall both ways, as far as a tape could be run along the face that the number is on.
+fn whole_side(drawn: Outline, number: Item, wall: Run) -> Run {
+  (back, onward): (Direction, Direction) = if wall.axis is :horizontal {
+    (:west, :east)
+  } else {
+    (:north, :south)
+  }
+
+  face = face_toward(drawn.joints[wall.from].spot, wall.axis, number)
+
+  var run = wall
+  while next_wall(drawn, run.from, back, face) is some(next) { run.from = next.from }
+  while next_wall(drawn, run.to, onward, face) is some(next) { run.to = next.to }
+  run
+}
+
+// Which side of a wall a number is on, or none if it's in the wall.
+fn face_toward(wall_start: Spot, axis: Axis, number: Item) -> Direction? {
+  Spot { row, column } = number.spot
+  match axis {
+    :horizontal if row < wall_start.row => :north
+    :horizontal if row > wall_start.row => :south
+    :vertical if column + number.width <= wall_start.column => :west
+    :vertical if column > wall_start.column => :east
+    else => none
+  }
+}
+
+fn next_wall(drawn: Outline, corner: Size, direction: Direction, face: Direction?) -> Run? {
+  joint = drawn.joints[corner]
+  if face is some(side) and joint.arm(side) is not none { return none }
+  drawn.strokes[try joint.arm(direction)]
 }
 
 // A wall that a number can see. It's at distance 0 if the number is typed in it, and at 1 if it's
@@ -70,7 +110,7 @@ fn nearest_walls(drawn: Outline, number: Item) -> List<Size> {
 // wide, so it takes two columns to add one to the distance.
 fn look(drawn: Outline, from: Spot, direction: Direction) -> List<Sighting> {
   is_sideways = direction is :east | :west
-  facing: plan.Axis = if is_sideways { :vertical } else { :horizontal }
+  facing: Axis = if is_sideways { :vertical } else { :horizontal }
   cells_per_step = if is_sideways { 2 } else { 1 }
   for gap in 0..reach * cells_per_step {
     spot = from.toward(direction, gap + 1)
@@ -86,7 +126,7 @@ fn look(drawn: Outline, from: Spot, direction: Direction) -> List<Sighting> {
 
     // Facing an outer corner isn't being beside its wall, unless the wall is nothing but its ends.
     return arms.filter_map(wall => {
-      (start, end) = extent(drawn, wall)
+      (start, end) = extent(drawn, drawn.strokes[wall])
       is_short = end - start == 1
       if is_short or arms.size == 2 {
         Sighting { wall, distance, is_by_end: not is_short }
@@ -100,17 +140,16 @@ fn look(drawn: Outline, from: Spot, direction: Direction) -> List<Sighting> {
 }
 
 // The columns or the rows of a wall's ends.
-fn extent(drawn: Outline, wall: Size) -> (Int, Int) {
-  run = drawn.strokes[wall]
+fn extent(drawn: Outline, run: Run) -> (Int, Int) {
   from = drawn.joints[run.from].spot
   to = drawn.joints[run.to].spot
   if run.axis is :horizontal { (from.column, to.column) } else { (from.row, to.row) }
 }
 
 // Whether some of a number is level with the middle third of a wall.
-fn is_at_middle(drawn: Outline, number: Item, wall: Size) -> Bool {
-  (start, end) = extent(drawn, wall)
-  (first, last) = match drawn.strokes[wall].axis {
+fn is_at_middle(drawn: Outline, number: Item, run: Run) -> Bool {
+  (start, end) = extent(drawn, run)
+  (first, last) = match run.axis {
     :horizontal => (number.spot.column, number.spot.column + number.width - 1)
     :vertical => (number.spot.row, number.spot.row)
   }

@@ -127,3 +127,35 @@ test "a number that's far from every wall is refused" {
   expect placed(box + "\n\n  7") == "C-D 7'"
   expect placed(box + each("\n\n\n  7", "      7")) fails Mistake { .. }
 }
+
+test "an overall length runs along its own face of a side, until a wall blocks it" {
+  expect placed("""
+         60 overall
+    +------------------+-----+
+    |    40 overall    |     |
+    |                  |     |
+    |    41' OVERALL   |     |
+    +--+------------+--+-----+
+       |  9 overall |
+       |            |
+       |            |
+       |            |
+       +------------+
+    """)
+    == "A-C 60', A-B 40', D-G 41', E-F 9'"
+  expect placed("""
+               +---+
+               |   |
+     8 overall +---+--------------+
+               |   |              |
+               |   |              |
+               +---+ 3 overall    |
+               |   |              |
+               |   |              |
+               +---+--------------+
+    """)
+    == "A-H 8', D-I 3'"
+}
+
+expect placed("+--9 overall--+--+\n|             |  |\n+-------------+--+") == "A-C 9'"
+expect placed(" overall\n+-+\n+-+") fails Mistake { .. }

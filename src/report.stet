@@ -174,6 +174,13 @@ fn walls(drawn: Sketch, figures: Figures) -> Text {
     rows.push(row)
   }
 
+  single_walls = Set.of(drawn.plan.walls.map(wall => wall.run))
+  for index, measurement in drawn.measurements {
+    if single_walls.has(measurement.run) { continue }
+    figure = length.show(measurement.inches)
+    rows.push([measurement.run.name(), figure, "overall", "typed at {drawn.typed_at[index]}"])
+  }
+
   "WALLS\n" + table_text(rows, [:left, :right])
 }
 

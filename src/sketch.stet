@@ -24,9 +24,9 @@ pub fn read(text: Str) -> Sketch {
 
   numbers = items.filter(item => item.meaning is :length(_))
   var measurements = List<Measurement>()
-  for index, wall in placing.place(drawn, shape, numbers) {
+  for index, run in placing.place(drawn, shape, numbers) {
     :length(inches) = numbers[index].meaning else panic("only lengths were kept")
-    measurements.push(Measurement { run: drawn.strokes[wall], inches })
+    measurements.push(Measurement { run, inches })
   }
 
   Sketch {
