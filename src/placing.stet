@@ -14,6 +14,7 @@ pub fn place(drawn: Outline, shape: Plan, numbers: [Item]) -> List<Run> {
     // Each tiebreak only gets its turn once those before it can do no more.
     is_narrowed = narrow(edit choices, (_, run) => not taken.has(run))
       or narrow(edit choices, (index, run) => is_at_middle(drawn, numbers[index], run))
+      or narrow(edit choices, (index, run) => is_centered(drawn, numbers[index], run))
     if not is_narrowed { break }
   }
 
@@ -146,14 +147,26 @@ fn extent(drawn: Outline, run: Run) -> (Int, Int) {
   if run.axis is :horizontal { (from.column, to.column) } else { (from.row, to.row) }
 }
 
-// Whether some of a number is level with the middle third of a wall.
-fn is_at_middle(drawn: Outline, number: Item, run: Run) -> Bool {
-  (start, end) = extent(drawn, run)
-  (first, last) = match run.axis {
+// The columns or the rows of a number's ends.
+fn number_extent(number: Item, axis: Axis) -> (Int, Int) {
+  match axis {
     :horizontal => (number.spot.column, number.spot.column + number.width - 1)
     :vertical => (number.spot.row, number.spot.row)
   }
+}
+
+// Whether some of a number is level with the middle third of a wall.
+fn is_at_middle(drawn: Outline, number: Item, run: Run) -> Bool {
+  (start, end) = extent(drawn, run)
+  (first, last) = number_extent(number, run.axis)
 
   // This is in thirds of a cell, and a cell reaches one of those to each side of its center.
   3 * last + 1 >= 2 * start + end and 3 * first - 1 <= start + 2 * end
+}
+
+// Whether a number is as near a wall's center as it can be typed.
+fn is_centered(drawn: Outline, number: Item, run: Run) -> Bool {
+  (start, end) = extent(drawn, run)
+  (first, last) = number_extent(number, run.axis)
+  (first + last - start - end).abs() <= 1
 }

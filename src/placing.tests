@@ -64,6 +64,16 @@ test "failing that, the wall whose middle it's at wins" {
     == "B-D 8'"
 }
 
+test "and then the wall that it's exactly centered on" {
+  expect placed("""
+    +----------------+
+    +--+-------+-----+
+       | PORCH | 8
+       +-------+
+    """)
+    == "E-H 8'"
+}
+
 test "a tie between walls of the same length is harmless" {
   expect placed("""
     +--------------+
