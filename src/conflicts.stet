@@ -3,6 +3,7 @@
 // It isn't enough to set one conflict aside and look again. If a 20' wall holds a 25' porch and a
 // 30' deck, the deck's conflict would go unseen once the wall was set aside with the porch. So this
 // supposes in turn that each member of a conflict is the wrong one, and looks among all the others.
+import graph
 import ./layout { Budget, Conflict, OutOfTries }
 import ./plan { Measurement, Plan }
 
@@ -72,4 +73,19 @@ fn without_bystanders(
   }
 
   conflict
+}
+
+// Puts conflicts together if they share a measurement, since one wrong number may explain them all.
+pub fn cluster(found: [Conflict]) -> List<List<Conflict>> {
+  var linked = graph.UnionFind.new()
+  for conflict in found {
+    for member in conflict.members { _ = linked.union(conflict.members[0], member) }
+  }
+
+  var clusters = Map<Size, List<Conflict>>()
+  for conflict in found {
+    clusters.get_or_insert(linked.find(conflict.members[0]), []).push(conflict)
+  }
+
+  clusters.values()
 }

@@ -67,6 +67,22 @@ test "each kind of conflict is explained" with scenarios {
   })
 }
 
+test "conflicts that share a measurement are shown as one, and others apart" with scenarios {
+  with_tool(() => {
+    text = "+--40--+--7--+\n+--40--+-----+\n+--41--+--8--+\n"
+    blocks = run_command("", input: text).stdout
+      .split_text("\n\n")
+      .filter(block => block.starts_with("CONFLICT"))
+    expect blocks.map(block => block.count(", column ")).sorted() == [2, 3]
+  })
+}
+
+test "a sketch with too many conflicts to sort out gives no areas" {
+  drawn = sketch.read(conflict.utf8_lossy())
+  text = report.write(drawn, survey.make(drawn.plan, drawn.measurements, 1), 80)
+  expect text.starts_with("NO AREAS") and text.contains("CONFLICT") and not text.contains("240")
+}
+
 test "a sketch that can't be read exits with 2" with scenarios {
   with_tool(() => {
     expect run_changed("20'6\"", "20.3") == CommandResult {

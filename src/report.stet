@@ -1,5 +1,6 @@
 // Puts a survey into words.
 import unicode { Align }
+import ./conflicts
 import ./drawing { Width }
 import ./layout { Conflict }
 import ./length
@@ -16,7 +17,7 @@ pub fn write(drawn: Sketch, found: Survey, width: Width) -> Text {
     parts.push(gave_up)
   }
 
-  for conflict in found.conflicts { parts.push(conflict_text(drawn, conflict)) }
+  for cluster in conflicts.cluster(found.conflicts) { parts.push(conflict_text(drawn, cluster)) }
   if not found.to_measure.is_empty() { parts.push(to_measure(drawn, found)) }
   if found.figures is some(figures) {
     parts.push("DRAWING\n" + drawing.draw(drawn.plan, figures, width))
@@ -102,13 +103,15 @@ fn with_commas(number: i128) -> Text {
   }
 }
 
-fn conflict_text(drawn: Sketch, conflict: Conflict) -> Text {
-  rows: List<List<Text>> = conflict.members.map(index => {
+fn conflict_text(drawn: Sketch, cluster: [Conflict]) -> Text {
+  members = Set.of(cluster.flat_map(conflict => conflict.members)).keys().sorted()
+  rows: List<List<Text>> = members.map(index => {
     measurement = drawn.measurements[index]
     [measurement.run.name(), length.show(measurement.inches), "{drawn.typed_at[index]}"]
   })
 
-  "CONFLICT\n  {explain(drawn, conflict)}\n" + table_text(rows, [:left, :right])
+  reasons = cluster.map(conflict => "  {explain(drawn, conflict)}\n").join("")
+  "CONFLICT\n" + reasons + table_text(rows, [:left, :right])
 }
 
 fn explain(drawn: Sketch, conflict: Conflict) -> Text {
