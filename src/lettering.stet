@@ -1,4 +1,5 @@
 // Reads what's typed on a sketch: lengths, counts of floors and other words.
+import unicode
 import ./grid { Grid, Mark, Mistake, Spot }
 import ./length { Flaw, Inches }
 
@@ -69,10 +70,17 @@ fn read_phrase(phrase: [Item]) -> List<Item> {
     }
   }
 
-  // The 2 in BEDROOM 2 or in HOUSE 2 is hardly a wall's length.
   for index, item in items {
-    is_bare = item.meaning is :length(_) and not has_unit(item.text) and not item.is_overall
+    if item.meaning is not :length(_) { continue }
     neighbors = items[max(index - 1, 0)..min(index + 2, items.size)]
+
+    // In 20' x 22', where a number is typed says nothing about its wall.
+    if neighbors.any(other => other.text.lower_ascii() is "x" | "×" | "by") {
+      fail item.mistake("is half of a size. Type each length beside its own wall")
+    }
+
+    // The 2 in BEDROOM 2 or in HOUSE 2 is hardly a wall's length.
+    is_bare = not has_unit(item.text) and not item.is_overall
     if is_bare and neighbors.any(other => other.meaning is not :length(_)) {
       fail item.mistake("is right beside a word. If it's a length, write {item.text}'")
     }
@@ -111,13 +119,19 @@ fn read_item(words: [Item]) -> (Item, Int) {
 
   // Passing over either of these would lose a number.
   word = words[0]
-  if word.text.bytes.any(byte => digits.has(byte)) { fail word.mistake(Flaw.unreadable.message) }
+  if word.text.char_list().any(char => is_numeral(char)) {
+    fail word.mistake(Flaw.unreadable.message)
+  }
+
   if floor_nouns.any(noun => word.text.lower_ascii().split('-').has(noun)) {
     fail word.mistake("needs a whole number from 1 to 999 before it, as in 2 FLOORS")
   }
 
   (word, 1)
 }
+
+// This includes fractions such as ½.
+fn is_numeral(char: Char) -> Bool { unicode.category(char).label.starts_with("N") }
 
 fn has_unit(text: Str) -> Bool {
   (length.foot_units + length.inch_units).any(unit => text.lower_ascii().ends_with(unit))

@@ -46,3 +46,7 @@ test "only a length in a gap becomes a wall" {
   text = each("-+ 10 +-", "| 10 |", "-- PORCH --", "--  10  --", "+\n8\n+")
   expect mended(text) == Grid.read(text)
 }
+
+test "so is a size, or a fraction that stands by itself" {
+  expect meanings(each("20' x 22'", "20' × 22'", "20 BY 22", "24' ½")) fails Mistake { .. }
+}

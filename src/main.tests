@@ -104,3 +104,22 @@ test "a reader that goes away ends the tool with 141" with scenarios {
     expect process.wait_for_exit(1m) == 141
   })
 }
+
+// The characters that mean something in a sketch, and a few that don't.
+const keys = "+-|+-|    0129'\".#\n\tXé"
+
+test "a damaged sketch is refused or surveyed, without a panic" (
+  edits: List<(u16, u8)>,
+  width: Width,
+) {
+  var chars = home.utf8_lossy().char_list()
+  for (position, key) in edits.first_items(3) {
+    chars[Int(position) % chars.size] = keys.char_list()[Int(key) % keys.char_count()]
+  }
+
+  var text = ""
+  for char in chars { text.push_char(char) }
+  drawn = sketch.read(text) catch _ { return }
+  expect report.write(drawn, survey.make(drawn.plan, drawn.measurements, 1000), width)
+    .starts_with("AREAS")
+}
