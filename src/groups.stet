@@ -34,6 +34,53 @@ pub fn tie(line_count: Size, measured: [Span]) -> List<Line> {
   group_of
 }
 
+// Returns the length of each wanted span that the measured ones fix. `places` is any one layout
+// that has the right lengths for those.
+pub fn fixed_lengths(places: [Int], measured: [Span], wanted: [Span]) -> List<Int?> {
+  claim result.size == wanted.size
+
+  // What was measured is always given.
+  claim every at, span in wanted {
+    if measured.has(span) { result[at] is not none }
+  }
+
+  // A length that's given is the same in every other layout with those measurements.
+  claim every other: [Int] {
+    if agree(places, other, measured) {
+      every at, span in wanted {
+        if result[at] is some(inches) { inches == other[span.high] - other[span.low] }
+      }
+    }
+  }
+
+  group_of = tie(places.size, measured)
+  prove every other: [Int] {
+    if agree(places, other, measured) { moves_as_one(moves_between(places, other), group_of) }
+  } by {
+    if agree(places, other, measured) { prove keeps(moves_between(places, other), measured) }
+  }
+
+  wanted.map(span => {
+    if group_of[span.low] == group_of[span.high] {
+      some(places[span.high] - places[span.low])
+    } else {
+      none
+    }
+  })
+}
+
+pub spec fn agree(one: [Int], other: [Int], measured: [Span]) -> Bool {
+  one.size == other.size and every span in measured {
+    span.low < one.size
+      and span.high < one.size
+      and one[span.high] - one[span.low] == other[span.high] - other[span.low]
+  }
+}
+
+spec fn moves_between(one: [Int], other: [Int]) -> [Int] {
+  range_list(0, min(one.size, other.size)).map(line => other[line] - one[line])
+}
+
 pub spec fn keeps(moves: [Int], measured: [Span]) -> Bool {
   every span in measured {
     span.low < moves.size and span.high < moves.size and moves[span.low] == moves[span.high]

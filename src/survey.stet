@@ -74,15 +74,20 @@ fn work_out(shape: Plan, places: [Int], trusted: [Measurement], all: [Measuremen
   }
 
   typed = Set.of(trusted.map(each => each.run))
-  lengths: List<Length> = shape.walls.map(wall => {
-    span = shape.span(wall.run)
-    inches = distance(places, span)
-    if is_tied(ties.trusted, span) {
-      if typed.has(wall.run) { Length.measured(inches) } else { Length.deduced(inches) }
-    } else {
-      if is_tied(ties.hoped, span) { Length.disputed } else { Length.unknown }
-    }
-  })
+  spans = shape.walls.map(wall => shape.span(wall.run))
+  var lengths = List<Length>()
+  for index, fixed in groups.fixed_lengths(
+    places,
+    trusted.map(each => shape.span(each.run)),
+    spans,
+  ) {
+    lengths.push(match fixed {
+      some(inches) if typed.has(shape.walls[index].run) => :measured(inches)
+      some(inches) => :deduced(inches)
+      none if is_tied(ties.hoped, spans[index]) => :disputed
+      none => :unknown
+    })
+  }
 
   areas = area.measure(shape, places)
   sections: List<Area> = List.filled_by(areas.sections.size, index => {
