@@ -1,0 +1,36 @@
+#!/bin/sh
+# Runs the built program on a sketch that's far larger than any building's.
+set -eu
+
+# A block of 60 by 60 garages, each 99,999 feet square, with every wall measured. That's 7,320 walls.
+# The top left wall is given the length $1, and the one below it $2.
+block() {
+  awk -v first="$1" -v second="$2" 'BEGIN {
+    for (row = 0; row <= 60; row++) {
+      for (column = 0; column < 60; column++) {
+        printf "+--%s--", (column > 0 || row > 1) ? 99999 : (row == 0) ? first : second
+      }
+      print "+"
+      if (row == 60) break
+      for (column = 0; column < 60; column++) printf "| GARAGE  "
+      print "|"
+      for (column = 0; column <= 60; column++) printf "99999     "
+      print ""
+      for (column = 0; column <= 60; column++) printf "|         "
+      print ""
+    }
+  }'
+}
+
+block 99999 99999 > agreeing
+"$PROGRAM" agreeing > out
+grep -q 'Footprint .* 35,999,280,003,600.00  5,183,896,320,518,400$' out
+
+# The first column's 60 garages rest on the conflict, and the others don't.
+block 99998 99997 > conflicting
+code=0
+"$PROGRAM" conflicting > out || code=$?
+test "$code" = 1
+test "$(grep -c '^CONFLICT' out)" = 1
+test "$(grep -c 'GARAGE  *garage  *1  *conflict' out)" = 60
+test "$(grep -c 'GARAGE  *garage  *1  *9,999,800,001.00' out)" = 3540
