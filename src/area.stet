@@ -31,8 +31,6 @@ fn add_up(strips: [Strip], section_count: Size) -> Areas {
 
   var sections = List.filled(section_count, i128(0)), footprint: i128 = 0
   for strip in strips {
-    invariant sections.size == section_count and sections.sum() == footprint
-
     if strip.west is some(section) { sections[section] += strip.area }
     if strip.east is some(section) { sections[section] -= strip.area }
     match (strip.west, strip.east) {

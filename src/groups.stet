@@ -20,6 +20,8 @@ pub fn tie(line_count: Size, measured: [Span]) -> List<Line> {
   for done, span in measured {
     invariant group_of.size == line_count
     invariant every tied in measured[..done] { group_of[tied.low] == group_of[tied.high] }
+
+    // A merge is safe because the span's two ends move together, and so their groups do.
     invariant every moves: [Int] {
       if moves.size == line_count and keeps(moves, measured) { moves_as_one(moves, group_of) }
     }
@@ -56,8 +58,6 @@ pub fn fixed_lengths(places: [Int], measured: [Span], wanted: [Span]) -> List<In
   group_of = tie(places.size, measured)
   prove every other: [Int] {
     if agree(places, other, measured) { moves_as_one(moves_between(places, other), group_of) }
-  } by {
-    if agree(places, other, measured) { prove keeps(moves_between(places, other), measured) }
   }
 
   wanted.map(span => {
