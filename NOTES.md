@@ -6,7 +6,9 @@
 - **Half floors.** `1.5 story` is refused, since counties weigh a half floor in different ways. Which
   way does this one use?
 - **A side that other walls join.** A number is taken to measure one wall, from `+` to `+`, even if
-  the side runs straight on. Is that how assessors mean it?
+  the side runs straight on, unless it's marked `overall`. Is that how assessors mean it?
+- **Decks, carports and sheds.** The spec names three uses, so any other section is reported as
+  unlabeled. Should some of those count as a porch or a garage?
 
 ## Rules that must always hold
 1. How long I draw a wall never changes its length, or any area.
@@ -15,4 +17,37 @@
 4. Measurements that can't all be right are shown together, and no area rests on any of them.
 5. I'm never told of a conflict that isn't one.
 6. Once I've measured the walls that it asks for, it asks for no more.
-7. Every number that I type is used for a wall that I'm told of, or the sketch is refused.
+7. No length that I type is passed over: it goes to a wall, or the sketch is refused.
+
+## Other rules
+### Walls
+- Pluses that touch are joined, and a `-` that meets a `|` makes a corner even with no plus.
+- Walls that line up in the sketch, but aren't joined in a straight line, aren't taken to line up.
+- An outline inside another is refused unless a wall joins the two.
+- Tab stops are 8 columns apart. A character that isn't one column wide is refused.
+
+### Numbers
+- A number has to be within two blank rows or five spaces of its wall. Two columns count as one row.
+- In a tie, a wall with no other number wins, then one whose middle third the number is at, and then
+  one that it's centered on. A tie that's left is refused, unless the walls have to be equally long.
+- A number's value never helps to choose its wall.
+- A length that's typed in a wall needs a `-` or `|` of that wall left beside it.
+- `12' 8"` is one length, but `12' 8` and `12 8` are two.
+- A number with no unit is refused if it's one space from a word, as in `BEDROOM 2`. So is a size,
+  such as `20' x 22'`. `2 CAR` is part of a label.
+- A length is at most 99,999 feet, and a section has from 1 to 999 floors.
+
+### Labels
+- A section has one floor unless it says otherwise. Floors multiply a porch or a garage too.
+- A label that's only a count of floors is living space.
+- A section with no known use is in the footprint, and has its own total, "unlabeled".
+- A courtyard is in no area. Two uses in one section are refused, and so is a word outdoors.
+
+### Conflicts and gaps
+- It's a conflict if lengths don't add up, leave a wall under an inch, or make walls touch or cross.
+  There's no tolerance, and two numbers that agree don't outvote a third.
+- An area or a total is given whenever it's fixed, even if some of its walls aren't, as with a bay
+  whose place along its wall is unknown.
+- It asks for the fewest walls that would fix all the rest, and prefers outside walls.
+- The search for conflicts stops after a few seconds' worth of tries, which takes many wrong numbers
+  in one sketch. It then shows the conflicts that it found, and gives no areas and no drawing.
