@@ -160,7 +160,10 @@ fn read_count(item: Item) -> Meaning? {
     return none
   }
 
-  if noun == "car" { return :word }
+  // A garage may hold 2.5 cars, but the 20' in 20' CAR PORCH is a length.
+  if noun == "car" {
+    return if count is none and number.to_float() is none { none } else { :word }
+  }
 
   if count is some(whole) and Floors.of(whole) is some(floors) { return :floors(floors) }
   fail item.mistake("isn't a whole number of floors from 1 to 999")

@@ -50,3 +50,35 @@ test "only a length in a gap becomes a wall" {
 test "so is a size, or a fraction that stands by itself" {
   expect meanings(each("20' x 22'", "20' × 22'", "20 BY 22", "24' ½")) fails Mistake { .. }
 }
+
+test "a length isn't taken for a count of cars" {
+  expect meanings(each("20' CAR PORCH", "20ft car porch", "240\" CAR PORCH", "20 ft CAR PORCH"))
+    == [:length(240), :word, :word]
+  expect meanings("2.5 CAR GARAGE") == [:word, :word]
+  expect meanings(each("20'-CAR", "20x30 CAR", "20' STORY")) fails Mistake { .. }
+}
+
+// The things that may stand side by side in a cramped sketch, and the inches that each one means.
+table Token  | text: Str  | inches: Int {
+  feet       | "7'"       | 84
+  spelled    | "9 ft"     | 108
+  short      | "5\""      | 5
+  both       | "3'-4\""   | 40
+  bracketed  | "(6.5')"   | 78
+  overall    | "OVERALL"  | 0
+  car        | "CAR"      | 0
+  two_cars   | "2-CAR"    | 0
+  story      | "STORY"    | 0
+  two_floors | "2 FLOORS" | 0
+  porch      | "PORCH"    | 0
+  dash       | "-"        | 0
+}
+
+test "whatever stands beside a length, it's read or the line is refused" {
+  tokens = [each(Token.all), each(Token.all), each(Token.all)]
+  found = meanings(tokens.map(token => token.text).join(" ")) catch _ { return }
+
+  // This goes by the sum, since 7' 5" is one length.
+  expect found.sum(meaning => if meaning is :length(inches) { inches } else { 0 })
+    == tokens.sum(token => token.inches)
+}
