@@ -62,7 +62,7 @@ pub fn make(edit rng: Rng, inner: Int) -> Building {
   }
 }
 
-fn rising(edit rng: Rng, steps: Int, least: Int, spread: Int) -> List<Int> {
+pub fn rising(edit rng: Rng, steps: Int, least: Int, spread: Int) -> List<Int> {
   var places: List<Int> = [0]
   for at in 0..steps { places.push(places[at] + least + rng.below(spread)) }
   places

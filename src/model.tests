@@ -7,7 +7,7 @@ import ./sketch { Sketch }
 import ./survey { Area, Figures, Survey }
 
 // Makes a building. One with an outline inside another has to be refused, and is made again.
-fn new_building(edit rng: Rng, size: Int) -> Building {
+pub fn new_building(edit rng: Rng, size: Int) -> Building {
   loop {
     building = buildings.make(edit rng, size)
     _ = sketch.read(building.sketch(edit rng, building.sides().map(_ => none))) catch mistake {
@@ -62,7 +62,7 @@ fn run(edit rng: Rng, building: Building, numbers: [Int?]) -> (Sketch, Survey, F
   (drawn, found, figures)
 }
 
-fn expect_nothing_false(building: Building, figures: Figures) {
+pub fn expect_nothing_false(building: Building, figures: Figures) {
   for index, side in building.sides() {
     if figures.lengths[index] is :measured(inches) | :deduced(inches) {
       expect inches == building.length(side)

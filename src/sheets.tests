@@ -1,0 +1,256 @@
+// Sketches a made-up building as tightly as an assessor would, and says which walls a number is
+// near. It calls none of the program's code.
+import random { Rng }
+import ./buildings { Building, Point, Side }
+
+// `rows` and `columns` say where the building's table is on the page. `bare` has only the walls.
+pub data Sheet {
+  building: Building,
+  sides: List<Side>,
+  rows: List<Int>,
+  columns: List<Int>,
+  bare: List<List<u8>>,
+  page: List<List<u8>>,
+}
+
+// The least and the most cells from one line of the table to the next.
+pub table Spacing | rows: (Int, Int) | columns: (Int, Int) {
+  cramped         | (1, 4)           | (1, 12)
+  roomy           | (9, 11)          | (36, 44)
+}
+
+// Something that's typed, and the place of its first character on the page.
+pub data Note { at: Point, text: Text }
+
+fn Note.last_column(self) -> Int { @at.column + @text.size - 1 }
+
+// Draws the walls, and each label that there's room for. The sheet's own building says which.
+pub fn draw(edit rng: Rng, building: Building, spacing: Spacing) -> Sheet {
+  size = building.regions.size
+  loop {
+    var sheet = Sheet {
+      building,
+      sides: building.sides(),
+      rows: spaced(edit rng, size, 5, spacing.rows),
+      columns: spaced(edit rng, size, 24, spacing.columns),
+      bare: [],
+      page: [],
+    }
+
+    if sheet.has_stray_joint() { continue }
+    sheet.draw_walls()
+    for region in 1..building.rooms.size { sheet.label(region) }
+    return sheet
+  }
+}
+
+// The border of the table is left as a margin.
+fn spaced(edit rng: Rng, size: Int, margin: Int, range: (Int, Int)) -> List<Int> {
+  var places: List<Int> = [0, margin]
+  for at in 1..size - 1 {
+    places.push(places[at] + range.0 + rng.below(range.1 - range.0 + 1))
+  }
+
+  places + [places[size - 1] + margin]
+}
+
+pub fn Sheet.on_page(self, side: Side) -> Side {
+  Side {
+    from: Point { row: @rows[side.from.row], column: @columns[side.from.column] },
+    to: Point { row: @rows[side.to.row], column: @columns[side.to.column] },
+  }
+}
+
+fn cells_long(wall: Side) -> Int {
+  (wall.to.row - wall.from.row).abs() + (wall.to.column - wall.from.column).abs()
+}
+
+// Pluses that touch are joined, so a sketch with these would be of some other building.
+fn Sheet.has_stray_joint(self) -> Bool {
+  walls = @sides.map(side => @on_page(side))
+  pluses = Set.of(walls.flat_map(wall => [wall.from, wall.to]))
+  pluses.any(from => {
+    [Point { ..from, row: from.row + 1 }, Point { ..from, column: from.column + 1 }].any(
+      to => pluses.has(to) and not walls.has(Side { from, to })
+    )
+  })
+}
+
+fn Sheet.draw_walls(edit self) {
+  size = @building.regions.size
+  @bare = List.filled(@rows[size], List.filled(@columns[size], u8(' ')))
+  for side in @sides {
+    Side { from, to } = @on_page(side)
+    for column in from.column..to.column { @bare[from.row][column] = '-' }
+    for row in from.row..to.row { @bare[row][from.column] = '|' }
+    @bare[from.row][from.column] = '+'
+    @bare[to.row][to.column] = '+'
+  }
+
+  @page = @bare
+}
+
+fn Sheet.label(edit self, region: Int) {
+  room = copy @building.rooms[region]
+  if not @write_inside(region, room.word) {
+    @building.rooms[region] = buildings.Room { ..room, word: "UNLABELED", floors: 1 }
+  } else if not @write_inside(region, "{room.floors} STORY") {
+    @building.rooms[region].floors = 1
+  }
+}
+
+fn Sheet.write_inside(edit self, region: Int, text: Str) -> Bool {
+  for cell in buildings.points(@building.regions.size) {
+    if @building.region(cell.row, cell.column) != region { continue }
+    for row in @rows[cell.row] + 1..@rows[cell.row + 1] {
+      note = Note { at: Point { row, column: @columns[cell.column] + 1 }, text }
+      if @under(note).is_blank() and @has_room(note) {
+        @write(note)
+        return true
+      }
+    }
+  }
+
+  false
+}
+
+fn Sheet.under(self, note: Note) -> Text {
+  @bare[note.at.row][note.at.column..note.last_column() + 1].utf8_lossy()
+}
+
+pub fn Sheet.write(edit self, note: Note) {
+  for offset, byte in note.text.bytes { @page[note.at.row][note.at.column + offset] = byte }
+}
+
+pub fn Sheet.text(self) -> Text {
+  @page.map(row => copy row.trim_end()).join("\n").utf8_lossy()
+}
+
+// Whether a note may be typed there, by the rules in README.md and NOTES.md.
+pub fn Sheet.has_room(self, note: Note) -> Bool {
+  Point { row, column } = note.at
+  last = note.last_column()
+  gap = if note.text.bytes.all(byte => byte.is_digit() or byte == '.') { 2 } else { 1 }
+  if @page[row][column - gap..last + gap + 1] != @bare[row][column - gap..last + gap + 1] {
+    return false
+  }
+
+  covered = @under(note)
+  if covered.is_blank() { return true }
+
+  // It's in a wall. That has to be one wall, which keeps its pluses and some of its line.
+  [side] = @sides.filter(each => @distance(note, each) == 0) else return false
+  Side { from, to } = @on_page(side)
+  is_untouched = (List.filled_by(cells_long(@on_page(side)), step => {
+    if side.is_horizontal() { (row, from.column + step) } else { (from.row + step, from.column) }
+  })).all(((down, across)) => @page[down][across] == @bare[down][across])
+
+  is_untouched
+    and if side.is_horizontal() {
+      to.column - from.column > note.text.size + 1
+    } else {
+      to.row - from.row > 2
+    }
+}
+
+// How far a note is from a wall, if any of it is level with the wall or with one of its pluses.
+pub fn Sheet.distance(self, note: Note, side: Side) -> Int? {
+  Side { from, to } = @on_page(side)
+  if side.is_horizontal() {
+    if note.last_column() < from.column or to.column < note.at.column { return none }
+    return (note.at.row - from.row).abs()
+  }
+
+  if note.at.row < from.row or to.row < note.at.row { return none }
+  (from.column.clamp(note.at.column, note.last_column()) - from.column).abs().ceil_div(2)
+}
+
+// The cells of a wall that a note is level with. Pluses only count if the wall has nothing else.
+fn Sheet.faced(self, note: Note, side: Side) -> List<Point> {
+  Side { from, to } = @on_page(side)
+  count = cells_long(@on_page(side))
+  cells = List.filled_by(count + 1, step => {
+    if side.is_horizontal() {
+      Point { ..from, column: from.column + step }
+    } else {
+      Point { ..to, row: from.row + step }
+    }
+  })
+
+  (if count == 1 { cells[..] } else { cells[1..count] }).filter(cell => {
+    if side.is_horizontal() {
+      note.at.column <= cell.column <= note.last_column()
+    } else {
+      cell.row == note.at.row
+    }
+  })
+}
+
+pub const reach = 3
+
+// Whether a note is within reach of a wall and squarely beside it, with no other wall in between.
+pub fn Sheet.is_beside(self, note: Note, side: Side) -> Bool {
+  @distance(note, side) is some(steps) and steps <= reach and @faced(note, side).any(cell => {
+    near = Point { ..note.at, column: cell.column.clamp(note.at.column, note.last_column()) }
+    List
+      .filled_by(cells_long(Side { from: near, to: cell }), step => Point {
+        row: near.row + step * (cell.row - near.row).sign(),
+        column: near.column + step * (cell.column - near.column).sign(),
+      })
+      .all(between => between == near or @bare[between.row][between.column] == ' ')
+  })
+}
+
+// The other walls that a reader might take a note to be for.
+pub fn Sheet.rivals(self, note: Note, side: Side) -> List<Side> {
+  own = @distance(note, side) else panic("it's beside its own wall")
+  @sides.filter(other => {
+    other != side
+      and @distance(note, other) is some(distance)
+      and (distance < own or (distance == own and not @faced(note, other).is_empty()))
+  })
+}
+
+// A place for a number that's roughly by a wall. It may be past the wall's end, or out of reach.
+pub fn Sheet.somewhere_near(self, edit rng: Rng, side: Side, text: Str) -> Note {
+  Side { from, to } = @on_page(side)
+  (down, across) = if side.is_horizontal() { (4, 1) } else { (0, 7) }
+  (more_down, more_across) = (rng.below(down + 1), rng.below(across + 1))
+  top = from.row - more_down
+  left = from.column - more_across - text.size + 1
+  Note {
+    at: Point {
+      row: top + rng.below(to.row + more_down + 1 - top),
+      column: left + rng.below(to.column + more_across + 1 - left),
+    },
+    text,
+  }
+}
+
+// -1 if a note is above a wall or to its left, 1 if it's on the other face, and 0 if it's in it.
+pub fn Sheet.face(self, note: Note, side: Side) -> Int {
+  from = @on_page(side).from
+  if side.is_horizontal() { return (note.at.row - from.row).sign() }
+  (from.column.clamp(note.at.column, note.last_column()) - from.column).sign()
+}
+
+// How far a tape runs both ways along one face of a wall. A wall that leaves that face stops it.
+pub fn Sheet.whole_side(self, side: Side, face: Int) -> Side {
+  var whole = side
+  for _ in 0..@building.regions.size {
+    for next in @sides {
+      if next.is_horizontal() != side.is_horizontal() { continue }
+      if next.to == whole.from and not @blocks(side, face, next.to) { whole.from = next.from }
+      if next.from == whole.to and not @blocks(side, face, next.from) { whole.to = next.to }
+    }
+  }
+
+  whole
+}
+
+fn Sheet.blocks(self, side: Side, face: Int, corner: Point) -> Bool {
+  @sides.any(other => {
+    other.is_horizontal() != side.is_horizontal()
+      and ((face < 0 and other.to == corner) or (face > 0 and other.from == corner))
+  })
+}
