@@ -2,6 +2,7 @@
 import random { Rng }
 import ./buildings { Building, Point, Side }
 import ./drawing
+import ./judge
 import ./layout { Budget }
 import ./sketch { Sketch }
 import ./survey { Area, Figures, Survey }
@@ -188,30 +189,72 @@ test "a wrong number is in every conflict, and then no figure rests on it" (seed
   if not found.conflicts.is_empty() { expect_nothing_false(building, figures) }
 }
 
-test "with numbers at random, every set that can't fit has all its needed members shown" (
+// A building with a few small numbers at random, which often leave walls no room.
+data Trial {
+  drawn: Sketch,
+  found: Survey,
+  figures: Figures,
+  building: Building,
+  typed: List<judge.Number>,
+}
+
+fn random_trial(edit rng: Rng, size: Int) -> Trial {
+  building = new_building(edit rng, size)
+  sides = building.sides()
+  var numbers: List<Int?> = sides.map(_ => none)
+  most = 2 + rng.below(5)
+  for _ in 0..7 { numbers[rng.below(numbers.size)] = 1 + rng.below(most) }
+  (drawn, found, figures) = run(edit rng, building, numbers)
+
+  typed = drawn.measurements.map(measurement => {
+    wall = drawn.plan.walls.find_where(each => each.run == measurement.run)
+      else panic("no number is marked overall")
+    expect numbers[wall] == measurement.inches
+    judge.Number { side: sides[wall], inches: measurement.inches }
+  })
+
+  Trial { drawn, found, figures, building, typed }
+}
+
+fn members_of(bits: Int, count: Size) -> List<Size> {
+  all: List<Size> = List.filled_by(count, index => index)
+  all.filter(index => ((bits >> index) & 1) == 1)
+}
+
+fn expect_judged_right(trial: Trial) {
+  Trial { drawn, found, figures, building, typed } = trial
+  fits = judge.fitting_subsets(building, typed)
+  expect figures.sections.all(each => each is not :known(..=0))
+  for conflict in found.conflicts { expect not fits[conflict.members.sum(index => 1 << index)] }
+
+  var budget = Budget { tries: 1_000_000 }
+  for bits, does_fit in fits {
+    included = members_of(bits, drawn.measurements.size)
+    fit = layout.fit(drawn.plan, drawn.measurements, included, edit budget)
+    expect (fit is :places(_)) == does_fit
+
+    // Each member is needed if the rest would fit without it.
+    if not does_fit and included.all(index => fits[bits - (1 << index)]) {
+      expect included.all(index => found.conflicts.any(conflict => conflict.members.has(index)))
+    }
+  }
+}
+
+test "with numbers at random, every conflict is real, and every set that can't fit is shown" (
   seed: u64,
 ) {
   var rng = random.new(seed)
-  building = new_building(edit rng, 2 + rng.below(2))
-  var numbers: List<Int?> = building.sides().map(_ => none)
-  for _ in 0..7 { numbers[rng.below(numbers.size)] = 1 + rng.below(6) }
-  (drawn, found, figures) = run(edit rng, building, numbers)
-  expect figures.sections.all(each => each is not :known(..=0))
+  expect_judged_right(random_trial(edit rng, 2 + rng.below(2)))
+}
 
-  // This tries every subset of the numbers, as the bits of an index.
-  all: List<Size> = List.filled_by(drawn.measurements.size, index => index)
-  var budget = Budget { tries: 1_000_000 }, fits = List<Bool>()
-  for bits in 0..1 << all.size {
-    included = all.filter(index => ((bits >> index) & 1) == 1)
-    fits.push(layout.fit(drawn.plan, drawn.measurements, included, edit budget) is :places(_))
-  }
-
-  for conflict in found.conflicts { expect not fits[conflict.members.sum(index => 1 << index)] }
-  for bits, does_fit in fits {
-    for index in all {
-      if does_fit and not fits[bits | (1 << index)] {
-        expect found.conflicts.any(conflict => conflict.members.has(index))
-      }
+// Only about one trial in 25 has walls that meet, so this looks for one that does.
+test "that's so where walls would touch or cross" (seed: u64) {
+  var rng = random.new(seed)
+  loop {
+    trial = random_trial(edit rng, 3 + rng.below(2))
+    if trial.found.conflicts.any(conflict => conflict.reason is :collision(_, _)) {
+      expect_judged_right(trial)
+      return
     }
   }
 }
