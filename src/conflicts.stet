@@ -7,8 +7,9 @@ import graph
 import ./layout { Budget, Conflict, OutOfTries }
 import ./plan { Measurement, Plan }
 
-// Each of the conflicts has a suspect that none before it has. If the search ran out of tries, it
-// isn't complete, and any measurement may be in a conflict that it didn't reach.
+// Each of the conflicts has a suspect that none before it has, or links two that weren't linked. If
+// the search ran out of tries, it isn't complete, and any measurement may be in a conflict that it
+// didn't reach.
 pub data Disputes { conflicts: List<Conflict>, suspects: Set<Size>, is_complete: Bool }
 
 pub fn find(shape: Plan, measurements: [Measurement], tries: Int) -> Disputes {
@@ -31,11 +32,11 @@ fn Disputes.search(
   take spared: Set<Size>,
   edit budget: Budget,
 ) {
-  if included.all(index => @suspects.has(index)) { return }
+  if @are_shown_together(included) { return }
   :conflict(first) = layout.fit(shape, measurements, included, edit budget) else return
 
   conflict = without_bystanders(shape, measurements, first, edit budget)
-  if conflict.members.any(member => not @suspects.has(member)) {
+  if not @are_shown_together(conflict.members) {
     @conflicts.push(conflict)
     @suspects.extend(conflict.members)
   }
@@ -51,6 +52,13 @@ fn Disputes.search(
     )
     spared.add(member)
   }
+}
+
+// If these are, then a conflict among them would show nothing new.
+fn Disputes.are_shown_together(self, members: [Size]) -> Bool {
+  if not members.all(member => @suspects.has(member)) { return false }
+  var linked = link(@conflicts)
+  members.all(member => linked.find(member) == linked.find(members[0]))
 }
 
 // Drops the members that a conflict doesn't need. Numbers that don't add up are left whole, since
@@ -77,15 +85,19 @@ fn without_bystanders(
 
 // Puts conflicts together if they share a measurement, since one wrong number may explain them all.
 pub fn cluster(found: [Conflict]) -> List<List<Conflict>> {
-  var linked = graph.UnionFind.new()
-  for conflict in found {
-    for member in conflict.members { _ = linked.union(conflict.members[0], member) }
-  }
-
-  var clusters = Map<Size, List<Conflict>>()
+  var linked = link(found), clusters = Map<Size, List<Conflict>>()
   for conflict in found {
     clusters.get_or_insert(linked.find(conflict.members[0]), []).push(conflict)
   }
 
   clusters.values()
+}
+
+fn link(found: [Conflict]) -> graph.UnionFind {
+  var linked = graph.UnionFind.new()
+  for conflict in found {
+    for member in conflict.members { _ = linked.union(conflict.members[0], member) }
+  }
+
+  linked
 }

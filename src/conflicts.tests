@@ -60,3 +60,13 @@ test "a search that's cut short says so, and keeps what it found" {
   expect not found.is_complete and found.conflicts.size == 1
   expect disputes(two_boxes).is_complete
 }
+
+test "two conflicts are shown together if a member of one conflicts with a member of the other" {
+  // The 31 and the 20 differ, the 40 doesn't fit in the 30, and nor does the 31.
+  found = disputes("""
+    +---------30---------+
+    +--40--+--31--+------+
+    +------+--20--+------+
+    """)
+  expect found.suspects.size == 4 and cluster(found.conflicts).size == 1
+}

@@ -1,6 +1,7 @@
 // Checks whole surveys against made-up buildings, whose true lengths and areas are known.
 import random { Rng }
 import ./buildings { Building, Point, Side }
+import ./conflicts
 import ./drawing
 import ./judge
 import ./layout { Budget }
@@ -227,15 +228,16 @@ fn expect_judged_right(trial: Trial) {
   expect figures.sections.all(each => each is not :known(..=0))
   for conflict in found.conflicts { expect not fits[conflict.members.sum(index => 1 << index)] }
 
+  blocks = conflicts.cluster(found.conflicts).map(block => block.flat_map(each => each.members))
   var budget = Budget { tries: 1_000_000 }
   for bits, does_fit in fits {
     included = members_of(bits, drawn.measurements.size)
     fit = layout.fit(drawn.plan, drawn.measurements, included, edit budget)
     expect (fit is :places(_)) == does_fit
 
-    // Each member is needed if the rest would fit without it.
+    // A set that needs each of its members to go wrong has to be shown in one block.
     if not does_fit and included.all(index => fits[bits - (1 << index)]) {
-      expect included.all(index => found.conflicts.any(conflict => conflict.members.has(index)))
+      expect blocks.any(block => included.all(index => block.has(index)))
     }
   }
 }
