@@ -10,7 +10,7 @@ import ./survey { Figures, Survey }
 import ./plan
 
 // What an assessor means to type: a length, by one face of a wall.
-data Intent { side: Side, face: Int, is_overall: Bool, inches: Int }
+pub data Intent { side: Side, face: Int, is_overall: Bool, inches: Int }
 
 fn Intent.measures(self, sheet: Sheet) -> Side {
   if @is_overall { sheet.whole_side(@side, @face) } else { @side }
@@ -107,13 +107,13 @@ fn measured(drawn: Sketch, index: Size) -> Side {
   Side { from: point(drawn.corner_at[run.from]), to: point(drawn.corner_at[run.to]) }
 }
 
-fn surveyed(drawn: Sketch) -> (Survey, Figures) {
+pub fn surveyed(drawn: Sketch) -> (Survey, Figures) {
   found = survey.make(drawn.plan, drawn.measurements, survey.usual_tries(drawn.plan))
   (found, found.figures else panic("it ran out of tries"))
 }
 
 // A cramped sketch with true numbers, or with one wrong, and the numbers that are on it.
-fn filled_in(edit rng: Rng, has_wrong_number: Bool) -> (Sheet, List<Intent>) {
+pub fn filled_in(edit rng: Rng, has_wrong_number: Bool) -> (Sheet, List<Intent>) {
   var sheet = sheets.draw(edit rng, small_building(edit rng), :cramped)
   var intents = true_intents(edit rng, sheet)
   if has_wrong_number { intents[0].inches = 12 * (1 + rng.below(40)) }

@@ -56,6 +56,13 @@ test "an overall length is used, and listed" with scenarios {
   })
 }
 
+test "one that's in a conflict isn't given as its side's length" with scenarios {
+  with_tool(() => {
+    text = "+--40 overall--+--+\n|              |  |\n+--41 overall--+--+\n"
+    expect run_command("", input: text).stdout.contains("  A-C  conflict  overall  ")
+  })
+}
+
 test "each kind of conflict is explained" with scenarios {
   with_tool(() => {
     expect run_changed("16", "30").stdout

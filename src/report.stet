@@ -21,7 +21,7 @@ pub fn write(drawn: Sketch, found: Survey, width: Width) -> Text {
   if not found.to_measure.is_empty() { parts.push(to_measure(drawn, found)) }
   if found.figures is some(figures) {
     parts.push("DRAWING\n" + drawing.draw(drawn.plan, figures, width))
-    parts.push(walls(drawn, figures))
+    parts.push(walls(drawn, figures, found.conflicts))
   }
 
   parts.join("\n")
@@ -152,7 +152,7 @@ fn to_measure(drawn: Sketch, found: Survey) -> Text {
   "STILL TO MEASURE\n  {note}\n" + table_text(rows, [])
 }
 
-fn walls(drawn: Sketch, figures: Figures) -> Text {
+fn walls(drawn: Sketch, figures: Figures, in_conflict: [Conflict]) -> Text {
   var typed = Map<plan.Run, List<Text>>()
   for index, measurement in drawn.measurements {
     typed.get_or_insert(measurement.run, []).push("{drawn.typed_at[index]}")
@@ -180,7 +180,8 @@ fn walls(drawn: Sketch, figures: Figures) -> Text {
   single_walls = Set.of(drawn.plan.walls.map(wall => wall.run))
   for index, measurement in drawn.measurements {
     if single_walls.has(measurement.run) { continue }
-    figure = length.show(measurement.inches)
+    is_disputed = in_conflict.any(conflict => conflict.members.has(index))
+    figure: Text = if is_disputed { "conflict" } else { length.show(measurement.inches) }
     rows.push([measurement.run.name(), figure, "overall", "typed at {drawn.typed_at[index]}"])
   }
 
