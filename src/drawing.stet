@@ -154,6 +154,13 @@ fn Room.merit(self) -> (Int, Int) { (min(@width / 4, @clearance), @clearance) }
 
 // Finds the best place for each section's name, by looking east from the walls on its west.
 fn Canvas.roomiest(self, spots: [Spot], walls: [Wall]) -> Map<Size, Room> {
+  var sides = Map<Size, List<Wall>>()
+  for wall in walls {
+    for section in [wall.before, wall.after].filter_map(side => side) {
+      sides.get_or_insert(section, []).push(wall)
+    }
+  }
+
   var best = Map<Size, Room>()
   for wall in walls {
     section = wall.after else continue
@@ -172,12 +179,24 @@ fn Canvas.roomiest(self, spots: [Spot], walls: [Wall]) -> Map<Size, Room> {
         clearance: min(@blanks(middle, :north), @blanks(middle, :south)),
       }
 
-      edit kept = best.get_or_insert(section, room)
-      if room.merit() > kept.merit() { kept = room }
+      if best.get(section) is some(kept) and room.merit() <= kept.merit() { continue }
+
+      // Where a section is too thin to show, the blank beside its wall is its neighbor's.
+      if encloses(sides[section], spots, middle) { best[section] = room }
     }
   }
 
   best
+}
+
+// Whether a blank spot is among a section's walls as they're drawn.
+fn encloses(sides: [Wall], spots: [Spot], spot: Spot) -> Bool {
+  crossed = sides.count(wall => {
+    (from, to) = (spots[wall.run.from], spots[wall.run.to])
+    from.row <= spot.row < to.row and from.column < spot.column
+  })
+
+  crossed % 2 == 1
 }
 
 fn Canvas.blanks(self, from: Spot, direction: Direction) -> Int {
