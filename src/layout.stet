@@ -1,6 +1,7 @@
 // Looks for a real building that has a plan's shape and some given measurements: one where every
 // outline closes, every wall is at least an inch long, and no two walls run into each other.
 import ./bounds { Bound, Cause }
+import ./crossing
 import ./groups
 import ./plan { Line, Measurement, Plan, Span }
 
@@ -104,11 +105,11 @@ fn keep_apart(
   }
 
   spread(edit places, group_of, rules)
-  (one, other) = find_collision(shape, places) else return :places(places)
+  (one, other) = crossing.find(shape, places) else return :places(places)
 
   choice: Cause = :choice(rules.size)
   var blamed = Set<Cause>()
-  for way in ways_apart(box_of(shape, one), box_of(shape, other)) {
+  for way in crossing.ways_apart(shape, one, other) {
     rules.push(Bound { from: way.low, to: way.high, at_least: 1, cause: choice })
     outcome = keep_apart(shape, group_of, edit rules, edit budget)
     _ = rules.pop()
@@ -121,51 +122,6 @@ fn keep_apart(
 
   blamed.retain(cause => cause != choice)
   :stuck(blamed, (one, other))
-}
-
-// The lines that a wall lies between. Two of them are the same.
-data Box { west: Line, east: Line, north: Line, south: Line }
-
-fn box_of(shape: Plan, wall: Size) -> Box {
-  from = shape.corners[shape.walls[wall].run.from]
-  to = shape.corners[shape.walls[wall].run.to]
-  Box { west: from.x, east: to.x, north: from.y, south: to.y }
-}
-
-// The ways that the sketch itself shows come first.
-fn ways_apart(one: Box, other: Box) -> List<Span> {
-  [
-    Span { low: one.east, high: other.west },
-    Span { low: other.east, high: one.west },
-    Span { low: one.south, high: other.north },
-    Span { low: other.south, high: one.north },
-  ].sorted_by(way => way.low >= way.high)
-}
-
-// Finds two walls of one building that touch, though they share no corner in the sketch.
-fn find_collision(shape: Plan, places: [Int]) -> (Size, Size)? {
-  boxes = List.filled_by(shape.walls.size, wall => box_of(shape, wall))
-  var west_to_east: List<Size> = List.filled_by(shape.walls.size, wall => wall)
-  west_to_east.sort_by_int(wall => places[boxes[wall].west])
-  for at, one in west_to_east {
-    for other in west_to_east[at + 1..] {
-      if places[boxes[other].west] > places[boxes[one].east] { break }
-      overlaps = places[boxes[other].north] <= places[boxes[one].south]
-        and places[boxes[one].north] <= places[boxes[other].south]
-      if overlaps and must_stay_apart(shape, one, other) {
-        return (min(one, other), max(one, other))
-      }
-    }
-  }
-
-  none
-}
-
-fn must_stay_apart(shape: Plan, one: Size, other: Size) -> Bool {
-  a = shape.walls[one].run
-  b = shape.walls[other].run
-  shape.corners[a.from].building == shape.corners[b.from].building
-    and not [a.from, a.to].any(corner => corner == b.from or corner == b.to)
 }
 
 const guessed_inches = 120

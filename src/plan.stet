@@ -19,13 +19,21 @@ pub data Run { from: Size, to: Size, axis: Axis }
 // `before` is the section to the wall's north or west, and `after` the one to its south or east.
 pub data Wall { run: Run, before: Size?, after: Size? }
 
-// The lines of each axis are numbered in the order that the sketch has them.
+// The vertical lines come first. Those of each axis are in the order that the sketch has them.
 pub data Plan {
+  vertical_count: Size,
   line_count: Size,
   corners: List<Corner>,
   walls: List<Wall>,
   sections: List<Section>,
 }
+  where every corner in corners { corner.x < vertical_count <= corner.y < line_count }
+    and every wall in walls {
+      wall.run.from < corners.size
+        and wall.run.to < corners.size
+        and (wall.before else -1) < sections.size
+        and (wall.after else -1) < sections.size
+    }
 
 pub data Measurement { run: Run, inches: Inches }
 

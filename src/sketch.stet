@@ -70,7 +70,7 @@ fn make_plan(drawn: Outline, enclosed: Spaces, items: [Item]) -> Plan {
     building: enclosed.building_of[at],
   })
 
-  Plan { line_count: x_count + y_count, corners, walls, sections }
+  Plan { vertical_count: x_count, line_count: x_count + y_count, corners, walls, sections }
 }
 
 fn labels_by_space(drawn: Outline, enclosed: Spaces, items: [Item]) -> List<List<Item>> {

@@ -2,6 +2,8 @@
 import graph
 import ./area
 import ./conflicts
+import ./crossing
+import ./geometry { has_length, is_building }
 import ./groups
 import ./labels { Kind }
 import ./layout { Budget, Conflict, OutOfTries }
@@ -31,6 +33,7 @@ pub fn usual_tries(shape: Plan) -> Int { max(3_000_000 / shape.walls.size, 100) 
 
 pub fn make(shape: Plan, measurements: [Measurement], tries: Int) -> Survey {
   claim if result.figures is some(figures) { adds_up(figures.sections, figures.footprint) }
+  claim if result.figures is some(figures) { is_building(shape, figures.places) }
 
   disputes = conflicts.find(shape, measurements, tries)
   var survey = Survey {
@@ -66,8 +69,12 @@ data Ties { trusted: List<Line>, hoped: List<Line> }
 
 fn work_out(shape: Plan, places: [Int], trusted: [Measurement], all: [Measurement]) -> Figures {
   claim adds_up(result.sections, result.footprint)
+  claim is_building(shape, result.places)
 
-  if not is_faithful(shape, places, trusted) { panic("the layout breaks a measurement") }
+  if not is_faithful(shape, places, trusted) {
+    panic("the layout couldn't be built as it's measured")
+  }
+
   ties = Ties {
     trusted: groups.tie(shape.line_count, trusted.map(each => shape.span(each.run))),
     hoped: groups.tie(shape.line_count, all.map(each => shape.span(each.run))),
@@ -127,8 +134,14 @@ fn work_out(shape: Plan, places: [Int], trusted: [Measurement], all: [Measuremen
 }
 
 fn is_faithful(shape: Plan, places: [Int], measurements: [Measurement]) -> Bool {
-  measurements.all(each => distance(places, shape.span(each.run)) == each.inches)
+  claim if result {
+    is_building(shape, places) and every each in measurements { has_length(shape, places, each) }
+  }
+
+  places.size == shape.line_count
+    and measurements.all(each => distance(places, shape.span(each.run)) == each.inches)
     and shape.walls.all(wall => distance(places, shape.span(wall.run)) >= 1)
+    and crossing.find(shape, places) is none
 }
 
 fn distance(places: [Int], span: Span) -> Int { places[span.high] - places[span.low] }

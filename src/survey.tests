@@ -76,3 +76,23 @@ test "nothing is given if the search is cut short" {
   drawn = sketch.read(home)
   expect make(drawn.plan, drawn.measurements, 1).figures is none
 }
+
+test "the check on every run refuses a wrong length, a wall with none, and walls that meet" {
+  drawn = sketch.read("""
+     +----+     +----+
+     |    |     |    |
+    20    +-----+    |
+     |               |
+     +---------------+
+    """)
+
+  // The lines are the four vertical ones, the two tops, the end of the notch and the bottom.
+  expect is_faithful(drawn.plan, [0, 1, 2, 3, 0, 0, 239, 240], drawn.measurements)
+  places: List<Int> = each(
+    [0, 1, 2, 3, 0, 0, 239, 241],
+    [0, 1, 1, 3, 0, 0, 239, 240],
+    [0, 1, 2, 3, 0, 0, 240, 240],
+    [0, 1, 2, 3, 0, 0, 300, 240],
+  )
+  expect not is_faithful(drawn.plan, places, drawn.measurements)
+}

@@ -1,0 +1,61 @@
+// The terms that the claims are stated in. None of this runs, and it calls none of the program's
+// code, so that a slip there can't change what a claim means.
+//
+// A layout, `places`, has a place in inches for each of a plan's lines.
+import ./plan { Corner, Line, Measurement, Plan, Run }
+
+pub spec fn place(places: [Int], line: Int) -> Int { places.get(line) else 0 }
+
+pub spec fn corner_of(shape: Plan, corner: Int) -> Corner {
+  shape.corners.get(corner) else Corner { x: 0, y: 0, building: 0 }
+}
+
+pub spec fn x_of(shape: Plan, places: [Int], corner: Int) -> Int {
+  place(places, corner_of(shape, corner).x)
+}
+
+pub spec fn y_of(shape: Plan, places: [Int], corner: Int) -> Int {
+  place(places, corner_of(shape, corner).y)
+}
+
+pub spec fn length_of(shape: Plan, places: [Int], run: Run) -> Int {
+  match run.axis {
+    :horizontal => x_of(shape, places, run.to) - x_of(shape, places, run.from)
+    :vertical => y_of(shape, places, run.to) - y_of(shape, places, run.from)
+  }
+}
+
+pub spec fn has_length(shape: Plan, places: [Int], measurement: Measurement) -> Bool {
+  length_of(shape, places, measurement.run) == measurement.inches
+}
+
+pub spec fn touch(shape: Plan, places: [Int], one: Run, other: Run) -> Bool {
+  x_of(shape, places, one.from) <= x_of(shape, places, other.to)
+    and x_of(shape, places, other.from) <= x_of(shape, places, one.to)
+    and y_of(shape, places, one.from) <= y_of(shape, places, other.to)
+    and y_of(shape, places, other.from) <= y_of(shape, places, one.to)
+}
+
+// Walls meet at their own corners. Buildings that stand apart are each laid out by themselves.
+pub spec fn may_touch(shape: Plan, one: Run, other: Run) -> Bool {
+  one.from == other.from
+    or one.from == other.to
+    or one.to == other.from
+    or one.to == other.to
+    or corner_of(shape, one.from).building != corner_of(shape, other.from).building
+}
+
+pub spec fn walls_are_apart(shape: Plan, places: [Int]) -> Bool {
+  every one in shape.walls {
+    every other in shape.walls {
+      may_touch(shape, one.run, other.run) or not touch(shape, places, one.run, other.run)
+    }
+  }
+}
+
+// Whether a layout could be built: no wall is under an inch, and none runs into another.
+pub spec fn is_building(shape: Plan, places: [Int]) -> Bool {
+  places.size == shape.line_count
+    and walls_are_apart(shape, places)
+    and every wall in shape.walls { length_of(shape, places, wall.run) >= 1 }
+}
