@@ -4,7 +4,8 @@
 // 30' deck, the deck's conflict would go unseen once the wall was set aside with the porch. So this
 // supposes in turn that each member of a conflict is the wrong one, and looks among all the others.
 import graph
-import ./layout { Budget, Conflict, OutOfTries }
+import ./geometry { is_impossible }
+import ./layout { Budget, Conflict, OutOfTries, are_real, is_in_conflict }
 import ./plan { Measurement, Plan }
 
 // Each of the conflicts has a suspect that none before it has, or links two that weren't linked. If
@@ -12,7 +13,15 @@ import ./plan { Measurement, Plan }
 // didn't reach.
 pub data Disputes { conflicts: List<Conflict>, suspects: Set<Size>, is_complete: Bool }
 
+// The suspects are just the members of the conflicts.
+pub spec fn Disputes.lists_its_suspects(self) -> Bool {
+  every index: Size { @suspects.has(index) == is_in_conflict(@conflicts, index) }
+}
+
 pub fn find(shape: Plan, measurements: [Measurement], tries: Int) -> Disputes {
+  claim are_real(shape, measurements, result.conflicts) and result.lists_its_suspects()
+  claim result.is_complete or layout.fit failed
+
   var budget = Budget { tries }
   var found = Disputes { conflicts: [], suspects: Set(), is_complete: true }
   all: List<Size> = List.filled_by(measurements.size, index => index)
@@ -32,6 +41,10 @@ fn Disputes.search(
   take spared: Set<Size>,
   edit budget: Budget,
 ) {
+  proved require are_real(shape, measurements, @conflicts) and @lists_its_suspects()
+  claim are_real(shape, measurements, @conflicts) and @lists_its_suspects()
+  claim if fails { layout.fit failed }
+
   if @are_shown_together(included) { return }
   :conflict(first) = layout.fit(shape, measurements, included, edit budget) else return
 
@@ -69,6 +82,9 @@ fn without_bystanders(
   first: Conflict,
   edit budget: Budget,
 ) -> Conflict {
+  proved require is_impossible(shape, measurements, first.members)
+  claim if succeeds { is_impossible(shape, measurements, result.members) }
+
   if first.reason is :gap(gap) and gap.unmeasured.is_empty() { return first }
 
   var conflict = first

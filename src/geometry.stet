@@ -59,3 +59,22 @@ pub spec fn is_building(shape: Plan, places: [Int]) -> Bool {
     and walls_are_apart(shape, places)
     and every wall in shape.walls { length_of(shape, places, wall.run) >= 1 }
 }
+
+// Whether a layout has the measurements with these indexes.
+pub spec fn has_all(
+  shape: Plan,
+  places: [Int],
+  measurements: [Measurement],
+  indexes: [Size],
+) -> Bool {
+  every index in indexes {
+    index < measurements.size and has_length(shape, places, measurements[index])
+  }
+}
+
+// Whether these are the indexes of measurements that no building has all at once.
+pub spec fn is_impossible(shape: Plan, measurements: [Measurement], indexes: [Size]) -> Bool {
+  (every index in indexes { index < measurements.size }) and every places: [Int] {
+    not (is_building(shape, places) and has_all(shape, places, measurements, indexes))
+  }
+}

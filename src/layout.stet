@@ -2,6 +2,7 @@
 // outline closes, every wall is at least an inch long, and no two walls run into each other.
 import ./bounds { Bound, Cause }
 import ./crossing
+import ./geometry { has_all, has_length, is_building, is_impossible, length_of, place }
 import ./groups
 import ./plan { Line, Measurement, Plan, Span }
 
@@ -19,6 +20,16 @@ pub data Gap { longer: List<Size>, unmeasured: List<Size>, shorter: List<Size> }
 // `places` has each line's place in inches. Where the measurements leave room, it's a guess.
 pub type Fit = places(List<Int>) | conflict(Conflict)
 
+pub spec fn are_real(shape: Plan, measurements: [Measurement], found: [Conflict]) -> Bool {
+  every conflict in found { is_impossible(shape, measurements, conflict.members) }
+}
+
+pub spec fn is_in_conflict(found: [Conflict], measurement: Int) -> Bool {
+  any conflict in found {
+    any member in conflict.members { member == measurement }
+  }
+}
+
 // Keeping walls apart is a search, and a contrived sketch could keep one going for years.
 pub data Budget { tries: Int }
 pub data OutOfTries {}
@@ -30,9 +41,17 @@ fn Budget.spend(edit self) {
 
 // Uses only the measurements whose indexes are `included`.
 pub fn fit(shape: Plan, measurements: [Measurement], included: [Size], edit budget: Budget) -> Fit {
+  claim if succeeds and result is :conflict(conflict) {
+    is_impossible(shape, measurements, conflict.members)
+  }
+
+  claim if fails { budget.tries <= 0 }
+
   budget.spend()
   var rules = List<Bound>()
   for index in included {
+    invariant every rule in rules { follows(shape, measurements, rule) }
+
     Span { low, high } = shape.span(measurements[index].run)
     inches = measurements[index].inches
     rules.push(Bound { from: low, to: high, at_least: inches, cause: :measurement(index) })
@@ -46,6 +65,8 @@ pub fn fit(shape: Plan, measurements: [Measurement], included: [Size], edit budg
   }
 
   for index, wall in shape.walls {
+    invariant every rule in rules { follows(shape, measurements, rule) }
+
     Span { low, high } = shape.span(wall.run)
     rules.push(Bound { from: low, to: high, at_least: 1, cause: :wall(index) })
   }
@@ -67,9 +88,39 @@ pub fn fit(shape: Plan, measurements: [Measurement], included: [Size], edit budg
   }
 }
 
+spec fn obeys(places: [Int], rule: Bound) -> Bool {
+  place(places, rule.to) - place(places, rule.from) >= rule.at_least
+}
+
+// Whether a rule says no more than its measurement or its wall does.
+spec fn follows(shape: Plan, measurements: [Measurement], rule: Bound) -> Bool {
+  rule.from < shape.line_count and rule.to < shape.line_count and match rule.cause {
+    :measurement(index) => index < measurements.size and every places: [Int] {
+      if has_length(shape, places, measurements[index]) { obeys(places, rule) }
+    }
+    :wall(_) => every places: [Int] {
+      if is_building(shape, places) { obeys(places, rule) }
+    }
+    :choice(_) => false
+  }
+}
+
 fn gap_in(chain: [Bound]) -> Conflict {
+  claim every bound in chain {
+    if bound.cause is :measurement(index) { result.members.has(index) }
+  }
+
+  claim every index in result.members { chain.any(bound => bound.cause == :measurement(index)) }
+
   var gap = Gap { longer: [], unmeasured: [], shorter: [] }
-  for bound in chain {
+  for at, bound in chain {
+    invariant every done in chain[..at] {
+      if done.cause is :measurement(index) { gap.longer.has(index) or gap.shorter.has(index) }
+    }
+
+    invariant every index in gap.longer { chain.any(each => each.cause == :measurement(index)) }
+    invariant every index in gap.shorter { chain.any(each => each.cause == :measurement(index)) }
+
     match bound.cause {
       :measurement(index) => if bound.at_least > 0 {
         gap.longer.push(index)
@@ -90,6 +141,15 @@ fn gap_in(chain: [Bound]) -> Conflict {
 // A search that's stuck says which causes are to blame, and which two walls it couldn't separate.
 type Search = places(List<Int>) | stuck(Set<Cause>, (Size, Size)?)
 
+// Whether no building obeys all the rules that have these causes.
+spec fn are_to_blame(shape: Plan, rules: [Bound], causes: Set<Cause>) -> Bool {
+  every places: [Int] {
+    if is_building(shape, places) {
+      any rule in rules { causes.has(rule.cause) and not obeys(places, rule) }
+    }
+  }
+}
+
 // Lays the lines out. If two walls then meet, one has to be wholly to the north, south, east or
 // west of the other, so this tries each of those in turn. It leaves `rules` as it found them.
 fn keep_apart(
@@ -98,6 +158,18 @@ fn keep_apart(
   edit rules: List<Bound>,
   edit budget: Budget,
 ) -> Search {
+  proved require every rule in rules {
+    rule.from < shape.line_count
+      and rule.to < shape.line_count
+      and if rule.cause is :choice(earlier) { earlier < rules.size } else { true }
+  }
+
+  claim if succeeds { rules == old rules } else { budget.tries <= 0 }
+  claim if succeeds and result is :stuck(causes, _) { are_to_blame(shape, rules, causes) }
+  claim if succeeds and result is :stuck(causes, _) {
+    every cause in causes { rules.any(rule => rule.cause == cause) }
+  }
+
   budget.spend()
   var places = match bounds.solve(shape.line_count, rules) {
     :places(found) => found
@@ -109,7 +181,19 @@ fn keep_apart(
 
   choice: Cause = :choice(rules.size)
   var blamed = Set<Cause>()
-  for way in crossing.ways_apart(shape, one, other) {
+  ways = crossing.ways_apart(shape, one, other)
+  for tried, way in ways {
+    invariant rules == old rules
+    invariant every cause in blamed { cause == choice or rules.any(rule => rule.cause == cause) }
+
+    // A building that parts the two walls in a way that's been tried breaks a rule that's blamed.
+    invariant every built: [Int] {
+      if is_building(shape, built)
+          and any apart in ways[..tried] { place(built, apart.high) > place(built, apart.low) } {
+        any rule in rules { blamed.has(rule.cause) and not obeys(built, rule) }
+      }
+    }
+
     rules.push(Bound { from: way.low, to: way.high, at_least: 1, cause: choice })
     outcome = keep_apart(shape, group_of, edit rules, edit budget)
     _ = rules.pop()

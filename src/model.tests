@@ -226,7 +226,14 @@ fn expect_judged_right(trial: Trial) {
   Trial { drawn, found, figures, building, typed } = trial
   fits = judge.fitting_subsets(building, typed)
   expect figures.sections.all(each => each is not :known(..=0))
-  for conflict in found.conflicts { expect not fits[conflict.members.sum(index => 1 << index)] }
+  for conflict in found.conflicts {
+    expect not fits[conflict.members.sum(index => 1 << index)]
+
+    // The report asks its reader to check this sum.
+    :gap(gap) = conflict.reason else continue
+    expect gap.longer.sum(index => typed[index].inches) + gap.unmeasured.size
+      > gap.shorter.sum(index => typed[index].inches)
+  }
 
   blocks = conflicts.cluster(found.conflicts).map(block => block.flat_map(each => each.members))
   var budget = Budget { tries: 1_000_000 }

@@ -35,6 +35,12 @@ pub fn make(shape: Plan, measurements: [Measurement], tries: Int) -> Survey {
   claim if result.figures is some(figures) { adds_up(figures.sections, figures.footprint) }
   claim if result.figures is some(figures) { is_building(shape, figures.places) }
 
+  // Rule 5.
+  claim layout.are_real(shape, measurements, result.conflicts)
+
+  // The only reason to give no figures is that the tries ran out.
+  claim result.figures is not none or layout.fit failed
+
   disputes = conflicts.find(shape, measurements, tries)
   var survey = Survey {
     conflicts: disputes.conflicts,
