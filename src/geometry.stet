@@ -2,7 +2,7 @@
 // code, so that a slip there can't change what a claim means.
 //
 // A layout, `places`, has a place in inches for each of a plan's lines.
-import ./plan { Corner, Line, Measurement, Plan, Run }
+import ./plan { Corner, Measurement, Part, Plan, Run, Wall }
 
 pub spec fn place(places: [Int], line: Int) -> Int { places.get(line) else 0 }
 
@@ -77,4 +77,36 @@ pub spec fn is_impossible(shape: Plan, measurements: [Measurement], indexes: [Si
   (every index in indexes { index < measurements.size }) and every places: [Int] {
     not (is_building(shape, places) and has_all(shape, places, measurements, indexes))
   }
+}
+
+// The rectangle between a vertical wall and the place where x is 0.
+pub spec fn strip_of(shape: Plan, places: [Int], run: Run) -> Int {
+  if run.axis is :horizontal { return 0 }
+  x_of(shape, places, run.from) * length_of(shape, places, run)
+}
+
+// The surveyor's formula: the strips of a section's east walls, less those of its west walls.
+pub spec fn section_area(shape: Plan, places: [Int], section: Int) -> Int {
+  shape.walls.sum(wall => share_of(wall, section, strip_of(shape, places, wall.run)))
+}
+
+pub spec fn share_of(wall: Wall, section: Int, strip: Int) -> Int {
+  (if wall.before is some(west) and west == section { strip } else { 0 })
+    - (if wall.after is some(east) and east == section { strip } else { 0 })
+}
+
+pub spec fn times_counted(shape: Plan, part: Part, index: Int) -> Int {
+  section = shape.sections.get(index) else return 0
+  match part {
+    :section(only) => if index == only { 1 } else { 0 }
+    :footprint => 1
+    :ground(kind) => if section.kind == kind { 1 } else { 0 }
+    :all_floors(kind) => if section.kind == kind { section.floors } else { 0 }
+  }
+}
+
+pub spec fn area_of(shape: Plan, places: [Int], part: Part) -> Int {
+  range_list(0, shape.sections.size).sum(section => {
+    times_counted(shape, part, section) * section_area(shape, places, section)
+  })
 }

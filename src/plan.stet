@@ -1,6 +1,6 @@
 // A building's shape with no sizes. Nothing here says where anything was typed, so the code that
 // works from a Plan can't take a count of characters for a length.
-import ./labels { Section }
+import ./labels { Kind, Section }
 import ./length { Inches }
 
 pub type Axis = horizontal | vertical
@@ -36,6 +36,9 @@ pub data Plan {
     }
 
 pub data Measurement { run: Run, inches: Inches }
+
+// Something that has an area. `all_floors` counts each section once for every floor that it has.
+pub type Part = section(Size) | footprint | ground(Kind) | all_floors(Kind)
 
 // The lines at the two ends of a run, whose distance is its length.
 pub data Span { low: Line, high: Line }

@@ -1,13 +1,13 @@
 // Puts together all that a plan's measurements say: lengths, areas, conflicts and what's missing.
 import graph
-import ./area
+import ./area { Areas }
 import ./conflicts
 import ./crossing
 import ./geometry { has_length, is_building }
 import ./groups
 import ./labels { Kind }
 import ./layout { Budget, Conflict, OutOfTries }
-import ./plan { Line, Measurement, Plan, Span, Wall }
+import ./plan { Line, Measurement, Part, Plan, Span, Wall }
 
 // A figure is disputed if it rests on measurements that conflict.
 pub type Length = measured(Int) | deduced(Int) | disputed | unknown
@@ -103,37 +103,20 @@ fn work_out(shape: Plan, places: [Int], trusted: [Measurement], all: [Measuremen
   }
 
   areas = area.measure(shape, places)
-  sections: List<Area> = List.filled_by(areas.sections.size, index => {
-    why_withheld(shape, places, ties, section => if section == index { 1 } else { 0 })
-      else Area.known(areas.sections[index])
+  sections: List<Area> = List.filled_by(shape.sections.size, index => {
+    figure(shape, places, ties, areas, :section(index))
   })
 
   footprint: Area = if sections.all(section => section is :known(_)) {
     :known(areas.footprint)
   } else {
-    why_withheld(shape, places, ties, _ => 1) else Area.known(areas.footprint)
+    figure(shape, places, ties, areas, :footprint)
   }
 
   totals = Kind.all.map(kind => Total {
     kind,
-    ground: weighted_sum(
-      shape,
-      places,
-      ties,
-      areas.sections,
-      section => if shape.sections[section].kind == kind { 1 } else { 0 },
-    ),
-    all_floors: weighted_sum(
-      shape,
-      places,
-      ties,
-      areas.sections,
-      section => if shape.sections[section].kind == kind {
-        shape.sections[section].floors
-      } else {
-        0
-      },
-    ),
+    ground: figure(shape, places, ties, areas, :ground(kind)),
+    all_floors: figure(shape, places, ties, areas, :all_floors(kind)),
   })
 
   Figures { lengths, sections, footprint, totals, places }
@@ -154,28 +137,16 @@ fn distance(places: [Int], span: Span) -> Int { places[span.high] - places[span.
 
 fn is_tied(group_of: [Line], span: Span) -> Bool { group_of[span.low] == group_of[span.high] }
 
-fn weighted_sum(
-  shape: Plan,
-  places: [Int],
-  ties: Ties,
-  areas: [i128],
-  weight: fn(Size) -> Int,
-) -> Area {
-  var sum: i128 = 0
-  for section, square_inches in areas { sum += square_inches * weight(section) }
-  why_withheld(shape, places, ties, weight) else Area.known(sum)
-}
+// A part's area if the trusted measurements fix it, and otherwise why it's withheld.
+fn figure(shape: Plan, places: [Int], ties: Ties, areas: Areas, part: Part) -> Area {
+  claim if result is :known(inches) and part is :section(index) { inches == areas.sections[index] }
 
-// Returns none if the trusted measurements fix this weighted sum of the sections.
-fn why_withheld(shape: Plan, places: [Int], ties: Ties, weight: fn(Size) -> Int) -> Area? {
-  claim result is not some(:known(_))
-
-  if area.is_fixed(shape, places, ties.trusted, weight) { return none }
-  if area.is_fixed(shape, places, ties.hoped, weight) { return :disputed }
+  if area.is_fixed(shape, places, ties.trusted, part) { return :known(areas.of(shape, part)) }
+  if area.is_fixed(shape, places, ties.hoped, part) { return :disputed }
 
   has_disputed_wall = shape.walls.any(wall => {
     span = shape.span(wall.run)
-    (wall.before.map(weight) else 0) != (wall.after.map(weight) else 0)
+    area.net_weight(shape, part, wall) != 0
       and is_tied(ties.hoped, span)
       and not is_tied(ties.trusted, span)
   })
