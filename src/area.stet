@@ -1,6 +1,9 @@
 // Works out areas in square inches, and which of them the measurements fix.
-import ./geometry { area_of, section_area, share_of, strip_of, times_counted }
-import ./plan { Line, Part, Plan, Wall }
+part proofs/area
+
+import ./geometry { area_of, place, section_area, share_of, strip_of, times_counted }
+import ./groups { Moves, keeps_axes_apart, moved }
+import ./plan { Corner, Line, Part, Plan, Run, Wall }
 
 // The footprint comes from the outside walls alone, and not from the sections.
 pub data Areas { sections: List<i128>, footprint: i128 }
@@ -75,29 +78,93 @@ fn weight(shape: Plan, part: Part, index: Size) -> Int {
 
 // How many times a wall's strip counts toward a part. It's 0 unless the wall bounds that part.
 pub fn net_weight(shape: Plan, part: Part, wall: Wall) -> Int {
+  claim result == net_count(shape, part, wall)
+
   (wall.before.map(section => weight(shape, part, section)) else 0)
     - (wall.after.map(section => weight(shape, part, section)) else 0)
 }
 
-// Whether a part's area stays the same however the groups of lines are
-// moved. That can be so with walls unmeasured, since a bay adds as much wherever it is along its
-// wall.
-//
-// The sum has a term ±x·y for each end of a vertical wall. Moving x's group by s and y's by t adds
-// ±(s·t + s·y + t·x) to that, so the sum is fixed if the factors of every s·t, s and t cancel.
+// Whether a part's area stays the same however the groups of lines are moved. That can be so with
+// walls unmeasured, since a bay adds as much wherever it is along its wall.
 pub fn is_fixed(shape: Plan, places: [Int], group_of: [Line], part: Part) -> Bool {
-  var of_pair = Map<(Line, Line), Int>(), of_group = Map<Line, i128>()
-  for wall in shape.walls {
-    net = net_weight(shape, part, wall)
+  proved require places.size == shape.line_count and keeps_axes_apart(shape, group_of)
+  claim result == every moves: Moves {
+    area_of(shape, moved(places, group_of, moves), part) == area_of(shape, places, part)
+  }
+
+  terms = change_in_area(shape, places, group_of, part)
+  var totals = Map<Pair, i128>()
+  for at, term in terms {
+    invariant every pair: Pair { (totals.get(pair) else 0) == total_of(terms[..at], pair) }
+
+    totals.get_or_insert(term.pair, 0) += term.factor
+  }
+
+  proof cancel_or_show(shape, terms)
+  totals.all((_, factor) => factor == 0)
+}
+
+// A factor times the moves of a group of vertical lines, a group of horizontal ones, or both.
+data Term { pair: Pair, factor: i128 }
+data Pair { x: Line?, y: Line? }
+
+// A wall's strip is x·(bottom - top). Moving those three lines by s, b and t adds
+// s·(bottom - top) + x·b - x·t + s·b - s·t to it.
+fn change_in_area(shape: Plan, places: [Int], group_of: [Line], part: Part) -> List<Term> {
+  proved require places.size == shape.line_count and keeps_axes_apart(shape, group_of)
+  claim every term in result { is_in(shape, term.pair) }
+  claim every moves: Moves {
+    area_of(shape, moved(places, group_of, moves), part)
+      == area_of(shape, places, part) + worth(result, moves)
+  }
+
+  var terms = List<Term>()
+  for at, wall in shape.walls {
+    invariant every term in terms { is_in(shape, term.pair) }
+    invariant every moves: Moves {
+      by_walls(shape, moved(places, group_of, moves), part, shape.walls[..at])
+        == by_walls(shape, places, part, shape.walls[..at]) + worth(terms, moves)
+    }
+
+    net = i128(net_weight(shape, part, wall))
     if wall.run.axis is :horizontal or net == 0 { continue }
 
-    for (end, factor) in [(wall.run.to, net), (wall.run.from, -net)] {
-      corner = shape.corners[end]
-      of_pair.get_or_insert((group_of[corner.x], group_of[corner.y]), 0) += factor
-      of_group.get_or_insert(group_of[corner.x], 0) += i128(factor) * places[corner.y]
-      of_group.get_or_insert(group_of[corner.y], 0) += i128(factor) * places[corner.x]
+    spec earlier = terms
+    Corner { x, y: top, .. } = shape.corners[wall.run.from]
+    bottom = shape.corners[wall.run.to].y
+    (s, b, t) = (group_of[x], group_of[bottom], group_of[top])
+    terms.extend([
+      Term { pair: Pair { x: s, y: none }, factor: net * (places[bottom] - places[top]) },
+      Term { pair: Pair { x: none, y: b }, factor: net * places[x] },
+      Term { pair: Pair { x: none, y: t }, factor: -net * places[x] },
+      Term { pair: Pair { x: s, y: b }, factor: net },
+      Term { pair: Pair { x: s, y: t }, factor: -net },
+    ])
+
+    prove every moves: Moves {
+      worth(terms, moves) - worth(earlier, moves)
+        == net_count(shape, part, wall) * strip_of(shape, moved(places, group_of, moves), wall.run)
+          - net_count(shape, part, wall) * strip_of(shape, places, wall.run)
+    } by {
+      (by_s, by_b, by_t) = (place(moves.inches, s), place(moves.inches, b), place(moves.inches, t))
+      moved_strip(shape, places, group_of, moves, wall.run)
+      prove strip_of(shape, places, wall.run) == places[x] * (places[bottom] - places[top])
+      prove worth(terms, moves) - worth(earlier, moves)
+        == net * (places[bottom] - places[top]) * by_s
+          + net * places[x] * by_b
+          - net * places[x] * by_t
+          + net * by_s * by_b
+          - net * by_s * by_t
     }
   }
 
-  of_pair.all((_, factor) => factor == 0) and of_group.all((_, factor) => factor == 0)
+  prove every moves: Moves {
+    area_of(shape, moved(places, group_of, moves), part)
+      == by_walls(shape, moved(places, group_of, moves), part, shape.walls)
+  } by {
+    area_by_walls(shape, moved(places, group_of, moves), part)
+  }
+
+  proof area_by_walls(shape, places, part)
+  terms
 }

@@ -4,7 +4,7 @@ import ./area { Areas }
 import ./conflicts
 import ./crossing
 import ./geometry { has_length, is_building }
-import ./groups
+import ./groups { keeps_axes_apart }
 import ./labels { Kind }
 import ./layout { Budget, Conflict, OutOfTries }
 import ./plan { Line, Measurement, Part, Plan, Span, Wall }
@@ -81,10 +81,7 @@ fn work_out(shape: Plan, places: [Int], trusted: [Measurement], all: [Measuremen
     panic("the layout couldn't be built as it's measured")
   }
 
-  ties = Ties {
-    trusted: groups.tie(shape.line_count, trusted.map(each => shape.span(each.run))),
-    hoped: groups.tie(shape.line_count, all.map(each => shape.span(each.run))),
-  }
+  ties = Ties { trusted: groups.of(shape, trusted), hoped: groups.of(shape, all) }
 
   typed = Set.of(trusted.map(each => each.run))
   spans = shape.walls.map(wall => shape.span(wall.run))
@@ -139,6 +136,8 @@ fn is_tied(group_of: [Line], span: Span) -> Bool { group_of[span.low] == group_o
 
 // A part's area if the trusted measurements fix it, and otherwise why it's withheld.
 fn figure(shape: Plan, places: [Int], ties: Ties, areas: Areas, part: Part) -> Area {
+  proved require places.size == shape.line_count
+  proved require keeps_axes_apart(shape, ties.trusted) and keeps_axes_apart(shape, ties.hoped)
   claim if result is :known(inches) and part is :section(index) { inches == areas.sections[index] }
 
   if area.is_fixed(shape, places, ties.trusted, part) { return :known(areas.of(shape, part)) }
