@@ -110,3 +110,24 @@ pub spec fn area_of(shape: Plan, places: [Int], part: Part) -> Int {
     times_counted(shape, part, section) * section_area(shape, places, section)
   })
 }
+
+// This lets a claim speak of every layout, and not just of those whose numbers fit in 64 bits.
+pub spec data Layout { places: List<Int> }
+
+pub spec fn fits(shape: Plan, places: [Int], measurements: [Measurement]) -> Bool {
+  places.size == shape.line_count and every each in measurements { has_length(shape, places, each) }
+}
+
+// Whether some measurements leave a run no other length. This and the next go by every layout that
+// fits, whether or not it could be built.
+pub spec fn fix_length(shape: Plan, measurements: [Measurement], run: Run, inches: Int) -> Bool {
+  every layout: Layout {
+    if fits(shape, layout.places, measurements) { length_of(shape, layout.places, run) == inches }
+  }
+}
+
+pub spec fn fix_area(shape: Plan, measurements: [Measurement], part: Part, inches: Int) -> Bool {
+  every layout: Layout {
+    if fits(shape, layout.places, measurements) { area_of(shape, layout.places, part) == inches }
+  }
+}

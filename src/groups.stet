@@ -1,10 +1,12 @@
 // Works out which lines the measurements tie together. This is where lengths are deduced: two lines
 // in one group are a fixed distance apart, whichever way round an outline you go between them.
-import ./geometry { place }
-import ./plan { Line, Measurement, Plan, Span }
+part proofs/groups
+
+import ./geometry { Layout, corner_of, fits, fix_length, length_of, place }
+import ./plan { Line, Measurement, Plan, Run, Span }
 
 pub fn of(shape: Plan, measurements: [Measurement]) -> List<Line> {
-  claim keeps_axes_apart(shape, result)
+  claim are_made_by(shape, result, measurements)
 
   spans = measurements.map(each => shape.span(each.run))
   group_of = tie(shape.line_count, spans)
@@ -17,6 +19,14 @@ pub fn of(shape: Plan, measurements: [Measurement]) -> List<Line> {
 
   prove keeps(vertical.inches, spans)
   prove moves_as_one(vertical.inches, group_of)
+  prove every at in 0..spans.size { group_of[spans[at].low] == group_of[spans[at].high] }
+  prove every moves: Moves {
+    if moves.inches.size == shape.line_count
+        and every each in measurements { length_of(shape, moves.inches, each.run) == 0 } {
+      keeps(moves.inches, spans)
+    }
+  }
+
   group_of
 }
 
@@ -58,51 +68,34 @@ pub fn tie(line_count: Size, measured: [Span]) -> List<Line> {
   group_of
 }
 
-// Returns the length of each wanted span that the measured ones fix. `places` is any one layout
-// that has the right lengths for those.
-pub fn fixed_lengths(places: [Int], measured: [Span], wanted: [Span]) -> List<Int?> {
-  claim result.size == wanted.size
+// Returns a run's length if the measurements fix it. `places` is any one layout that has them.
+pub fn fixed_length(shape: Plan, places: [Int], group_of: [Line], run: Run) -> Int? {
+  claim (result is not none) == joins(shape, group_of, run)
+  claim if result is some(inches) { inches == length_of(shape, places, run) }
 
-  // What was measured is always given.
-  claim every at, span in wanted {
-    if measured.has(span) { result[at] is not none }
+  Span { low, high } = shape.span(run)
+  if group_of[low] == group_of[high] { places[high] - places[low] } else { none }
+}
+
+// Whether a run's two ends are in one group.
+pub spec fn joins(shape: Plan, group_of: [Line], run: Run) -> Bool {
+  (from, to) = (corner_of(shape, run.from), corner_of(shape, run.to))
+  run.from < shape.corners.size and run.to < shape.corners.size and match run.axis {
+    :horizontal => group_of.get(from.x) == group_of.get(to.x)
+    :vertical => group_of.get(from.y) == group_of.get(to.y)
   }
+}
 
-  // A length that's given is the same in every other layout with those measurements.
-  claim every other: [Int] {
-    if agree(places, other, measured) {
-      every at, span in wanted {
-        if result[at] is some(inches) { inches == other[span.high] - other[span.low] }
+// Whether these groups tie together all that the measurements do, and nothing more.
+pub spec fn are_made_by(shape: Plan, group_of: [Line], measurements: [Measurement]) -> Bool {
+  keeps_axes_apart(shape, group_of)
+    and (every each in measurements { joins(shape, group_of, each.run) })
+    and every moves: Moves {
+      if moves.inches.size == shape.line_count
+          and every each in measurements { length_of(shape, moves.inches, each.run) == 0 } {
+        moves_as_one(moves.inches, group_of)
       }
     }
-  }
-
-  group_of = tie(places.size, measured)
-  prove every other: [Int] {
-    if agree(places, other, measured) {
-      moves_as_one(moves_between(places, other).inches, group_of)
-    }
-  }
-
-  wanted.map(span => {
-    if group_of[span.low] == group_of[span.high] {
-      some(places[span.high] - places[span.low])
-    } else {
-      none
-    }
-  })
-}
-
-pub spec fn agree(one: [Int], other: [Int], measured: [Span]) -> Bool {
-  one.size == other.size and every span in measured {
-    span.low < one.size
-      and span.high < one.size
-      and one[span.high] - one[span.low] == other[span.high] - other[span.low]
-  }
-}
-
-spec fn moves_between(one: [Int], other: [Int]) -> Moves {
-  Moves { inches: range_list(0, min(one.size, other.size)).map(line => other[line] - one[line]) }
 }
 
 pub spec fn keeps(moves: [Int], measured: [Span]) -> Bool {

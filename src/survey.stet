@@ -1,13 +1,17 @@
 // Puts together all that a plan's measurements say: lengths, areas, conflicts and what's missing.
+part proofs/survey
+
 import graph
 import ./area { Areas }
 import ./conflicts
 import ./crossing
-import ./geometry { has_length, is_building }
-import ./groups { keeps_axes_apart }
+import ./geometry {
+  Layout, area_of, fits, fix_area, fix_length, is_building, length_of, section_area, times_counted,
+}
+import ./groups { Moves, are_made_by, keeps_axes_apart, moved }
 import ./labels { Kind }
 import ./layout { Budget, Conflict, OutOfTries }
-import ./plan { Line, Measurement, Part, Plan, Span, Wall }
+import ./plan { Line, Measurement, Part, Plan, Run, Span, Wall }
 
 // A figure is disputed if it rests on measurements that conflict.
 pub type Length = measured(Int) | deduced(Int) | disputed | unknown
@@ -32,8 +36,14 @@ pub data Survey { conflicts: List<Conflict>, to_measure: List<Size>, figures: Fi
 pub fn usual_tries(shape: Plan) -> Int { max(3_000_000 / shape.walls.size, 100) }
 
 pub fn make(shape: Plan, measurements: [Measurement], tries: Int) -> Survey {
+  // Rule 2.
   claim if result.figures is some(figures) { adds_up(figures.sections, figures.footprint) }
-  claim if result.figures is some(figures) { is_building(shape, figures.places) }
+
+  // Rules 3 and 4. The figures are just those that follow without any measurement that's shown in a
+  // conflict.
+  claim if result.figures is some(figures) {
+    figures.follow_from(shape, undisputed(measurements, result.conflicts))
+  }
 
   // Rule 5.
   claim layout.are_real(shape, measurements, result.conflicts)
@@ -56,8 +66,70 @@ pub fn make(shape: Plan, measurements: [Measurement], tries: Int) -> Survey {
   fit = layout.fit(shape, measurements, trusted, edit budget) catch OutOfTries(_) { return survey }
   :places(places) = fit else panic("a conflict was missed")
 
-  survey.figures = work_out(shape, places, trusted.map(index => measurements[index]), measurements)
+  kept = trusted.map(index => measurements[index])
+  prove kept == undisputed(measurements, survey.conflicts) by {
+    prove all == range_list(0, measurements.size)
+    prove trusted == range_list(0, measurements.size)
+      .filter(index => not layout.is_in_conflict(survey.conflicts, index))
+  }
+
+  survey.figures = work_out(shape, places, kept, measurements)
   survey
+}
+
+pub spec fn undisputed(measurements: [Measurement], shown: [Conflict]) -> [Measurement] {
+  range_list(0, measurements.size)
+    .filter(index => not layout.is_in_conflict(shown, index))
+    .map(index => measurements[index])
+}
+
+// Some real building has these measurements, and each figure is given if they fix it, and only
+// then.
+pub spec fn Figures.follow_from(self, shape: Plan, trusted: [Measurement]) -> Bool {
+  is_building(shape, @places)
+    and fits(shape, @places, trusted)
+    and @lengths.size == shape.walls.size
+    and (every index, wall in shape.walls {
+      @lengths[index].follows_from(shape, trusted, @places, wall.run)
+    })
+    and @sections.size == shape.sections.size
+    and (every index in 0..shape.sections.size {
+      @sections[index].follows_from(shape, trusted, @places, :section(index))
+    })
+    and @footprint.follows_from(shape, trusted, @places, :footprint)
+    and @totals.map(total => total.kind) == Kind.all
+    and every total in @totals {
+      total.ground.follows_from(shape, trusted, @places, :ground(total.kind))
+        and total.all_floors.follows_from(shape, trusted, @places, :all_floors(total.kind))
+    }
+}
+
+pub spec fn Length.follows_from(
+  self,
+  shape: Plan,
+  trusted: [Measurement],
+  places: [Int],
+  run: Run,
+) -> Bool {
+  is_typed = any each in trusted { each.run == run }
+  match self {
+    :measured(inches) => is_typed and fix_length(shape, trusted, run, inches)
+    :deduced(inches) => not is_typed and fix_length(shape, trusted, run, inches)
+    :disputed | :unknown => not fix_length(shape, trusted, run, length_of(shape, places, run))
+  }
+}
+
+pub spec fn Area.follows_from(
+  self,
+  shape: Plan,
+  trusted: [Measurement],
+  places: [Int],
+  part: Part,
+) -> Bool {
+  match self {
+    :known(inches) => fix_area(shape, trusted, part, inches)
+    :disputed | :unknown => not fix_area(shape, trusted, part, area_of(shape, places, part))
+  }
 }
 
 // If every section has an area then so does the footprint, and it's their exact sum.
@@ -70,58 +142,59 @@ pub spec fn adds_up(sections: [Area], footprint: Area) -> Bool {
   }
 }
 
-// The groups of lines that the trusted measurements make, and those that all of them would.
-data Ties { trusted: List<Line>, hoped: List<Line> }
+// What the figures are worked out from. `places` is one layout that has the trusted measurements.
+// `tied` is the groups of lines that those make, and `hoped` the ones that all of them would.
+data Evidence { places: List<Int>, areas: Areas, tied: List<Line>, hoped: List<Line> }
+
+spec fn Evidence.rests_on(self, shape: Plan, trusted: [Measurement]) -> Bool {
+  fits(shape, @places, trusted)
+    and @areas.are_of(shape, @places)
+    and are_made_by(shape, @tied, trusted)
+    and keeps_axes_apart(shape, @hoped)
+}
 
 fn work_out(shape: Plan, places: [Int], trusted: [Measurement], all: [Measurement]) -> Figures {
   claim adds_up(result.sections, result.footprint)
-  claim is_building(shape, result.places)
+  claim result.follow_from(shape, trusted)
 
   if not is_faithful(shape, places, trusted) {
     panic("the layout couldn't be built as it's measured")
   }
 
-  ties = Ties { trusted: groups.of(shape, trusted), hoped: groups.of(shape, all) }
+  evidence = Evidence {
+    places,
+    areas: area.measure(shape, places),
+    tied: groups.of(shape, trusted),
+    hoped: groups.of(shape, all),
+  }
 
   typed = Set.of(trusted.map(each => each.run))
-  spans = shape.walls.map(wall => shape.span(wall.run))
-  var lengths = List<Length>()
-  for index, fixed in groups.fixed_lengths(
-    places,
-    trusted.map(each => shape.span(each.run)),
-    spans,
-  ) {
-    lengths.push(match fixed {
-      some(inches) if typed.has(shape.walls[index].run) => :measured(inches)
-      some(inches) => :deduced(inches)
-      none if is_tied(ties.hoped, spans[index]) => :disputed
-      none => :unknown
-    })
-  }
-
-  areas = area.measure(shape, places)
-  sections: List<Area> = List.filled_by(shape.sections.size, index => {
-    figure(shape, places, ties, areas, :section(index))
-  })
-
-  footprint: Area = if sections.all(section => section is :known(_)) {
-    :known(areas.footprint)
-  } else {
-    figure(shape, places, ties, areas, :footprint)
-  }
-
+  lengths = shape.walls.map(wall => evidence.length(shape, wall.run, is_typed: typed.has(wall.run)))
+  sections = List.filled_by(shape.sections.size, index => evidence.area(shape, :section(index)))
+  footprint = evidence.area(shape, :footprint)
   totals = Kind.all.map(kind => Total {
     kind,
-    ground: figure(shape, places, ties, areas, :ground(kind)),
-    all_floors: figure(shape, places, ties, areas, :all_floors(kind)),
+    ground: evidence.area(shape, :ground(kind)),
+    all_floors: evidence.area(shape, :all_floors(kind)),
   })
 
-  Figures { lengths, sections, footprint, totals, places }
+  prove evidence.rests_on(shape, trusted)
+  prove every index, wall in shape.walls {
+    lengths[index].follows_from(shape, trusted, places, wall.run)
+  }
+
+  prove every index in 0..shape.sections.size {
+    sections[index].follows_from(shape, trusted, places, :section(index))
+  }
+
+  figures = Figures { lengths, sections, footprint, totals, places }
+  proof footprint_adds_up(shape, trusted, figures)
+  figures
 }
 
 fn is_faithful(shape: Plan, places: [Int], measurements: [Measurement]) -> Bool {
   claim if result {
-    is_building(shape, places) and every each in measurements { has_length(shape, places, each) }
+    is_building(shape, places) and fits(shape, places, measurements)
   }
 
   places.size == shape.line_count
@@ -134,20 +207,39 @@ fn distance(places: [Int], span: Span) -> Int { places[span.high] - places[span.
 
 fn is_tied(group_of: [Line], span: Span) -> Bool { group_of[span.low] == group_of[span.high] }
 
-// A part's area if the trusted measurements fix it, and otherwise why it's withheld.
-fn figure(shape: Plan, places: [Int], ties: Ties, areas: Areas, part: Part) -> Area {
-  proved require places.size == shape.line_count
-  proved require keeps_axes_apart(shape, ties.trusted) and keeps_axes_apart(shape, ties.hoped)
-  claim if result is :known(inches) and part is :section(index) { inches == areas.sections[index] }
+fn Evidence.length(self, shape: Plan, run: Run, is_typed: Bool) -> Length {
+  claim every trusted: [Measurement] {
+    if @rests_on(shape, trusted) and is_typed == any each in trusted { each.run == run } {
+      result.follows_from(shape, trusted, @places, run)
+    }
+  } by {
+    groups.joined_if_fixed(shape, @tied, trusted, @places, run)
+  }
 
-  if area.is_fixed(shape, places, ties.trusted, part) { return :known(areas.of(shape, part)) }
-  if area.is_fixed(shape, places, ties.hoped, part) { return :disputed }
+  match groups.fixed_length(shape, @places, @tied, run) {
+    some(inches) if is_typed => :measured(inches)
+    some(inches) => :deduced(inches)
+    none if is_tied(@hoped, shape.span(run)) => :disputed
+    none => :unknown
+  }
+}
+
+// A part's area if the trusted measurements fix it, and otherwise why it's withheld.
+fn Evidence.area(self, shape: Plan, part: Part) -> Area {
+  proved require @places.size == shape.line_count
+  proved require keeps_axes_apart(shape, @tied) and keeps_axes_apart(shape, @hoped)
+  claim every trusted: [Measurement] {
+    if @rests_on(shape, trusted) { result.follows_from(shape, trusted, @places, part) }
+  } by {
+    unmoved_if_fixed(shape, @tied, trusted, @places, part)
+  }
+
+  if area.is_fixed(shape, @places, @tied, part) { return :known(@areas.of(shape, part)) }
+  if area.is_fixed(shape, @places, @hoped, part) { return :disputed }
 
   has_disputed_wall = shape.walls.any(wall => {
     span = shape.span(wall.run)
-    area.net_weight(shape, part, wall) != 0
-      and is_tied(ties.hoped, span)
-      and not is_tied(ties.trusted, span)
+    area.net_weight(shape, part, wall) != 0 and is_tied(@hoped, span) and not is_tied(@tied, span)
   })
 
   if has_disputed_wall { :disputed } else { :unknown }

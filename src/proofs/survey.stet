@@ -1,0 +1,95 @@
+// Why the areas follow from the measurements, and add up.
+part of survey
+
+// An area that no move of the groups can change is one that the measurements fix.
+proof fn unmoved_if_fixed(
+  shape: Plan,
+  tied: [Line],
+  trusted: [Measurement],
+  places: [Int],
+  part: Part,
+) {
+  require are_made_by(shape, tied, trusted), fits(shape, places, trusted)
+
+  spec inches = area_of(shape, places, part)
+  claim fix_area(shape, trusted, part, inches)
+    == every moves: Moves { area_of(shape, moved(places, tied, moves), part) == inches }
+
+  if fix_area(shape, trusted, part, inches) {
+    prove every moves: Moves { area_of(shape, moved(places, tied, moves), part) == inches } by {
+      other = Layout { places: moved(places, tied, moves) }
+      groups.moving_keeps_fit(shape, tied, trusted, places, moves)
+      prove area_of(shape, other.places, part) == inches
+    }
+  } else if every moves: Moves { area_of(shape, moved(places, tied, moves), part) == inches } {
+    prove every other: Layout {
+      if fits(shape, other.places, trusted) { area_of(shape, other.places, part) == inches }
+    } by {
+      groups.moving_reaches(shape, tied, trusted, places, other.places)
+    }
+  }
+}
+
+spec fn inches_in(figure: Area) -> Int {
+  if figure is :known(inches) { inches } else { 0 }
+}
+
+spec fn weighted_sum(shape: Plan, sections: [Area], part: Part) -> Int {
+  range_list(0, sections.size)
+    .sum(index => times_counted(shape, part, index) * inches_in(sections[index]))
+}
+
+// If each section of a part has an area then so does the part, and it's their sum.
+proof fn known_from_sections(
+  shape: Plan,
+  trusted: [Measurement],
+  figures: Figures,
+  part: Part,
+  figure: Area,
+) {
+  require figures.follow_from(shape, trusted),
+    figure.follows_from(shape, trusted, figures.places, part)
+  require every index, section in figures.sections {
+    times_counted(shape, part, index) == 0 or section is :known(_)
+  }
+
+  claim figure is :known(inches) and inches == weighted_sum(shape, figures.sections, part)
+
+  prove every other: Layout {
+    if fits(shape, other.places, trusted) {
+      area_of(shape, other.places, part) == weighted_sum(shape, figures.sections, part)
+    }
+  } by {
+    prove every index in 0..shape.sections.size {
+      times_counted(shape, part, index) * section_area(shape, other.places, index)
+        == times_counted(shape, part, index) * inches_in(figures.sections[index])
+    } by {
+      area_of_section(shape, other.places, index)
+    }
+  }
+
+  own = Layout { places: figures.places }
+  prove area_of(shape, own.places, part) == weighted_sum(shape, figures.sections, part)
+}
+
+proof fn area_of_section(shape: Plan, places: [Int], index: Size) {
+  require index < shape.sections.size
+  claim area_of(shape, places, :section(index)) == section_area(shape, places, index)
+
+  sum_differs_at(
+    range_list(0, shape.sections.size),
+    index,
+    section => times_counted(shape, :section(index), section)
+      * section_area(shape, places, section),
+    _ => 0,
+  )
+}
+
+proof fn footprint_adds_up(shape: Plan, trusted: [Measurement], figures: Figures) {
+  require figures.follow_from(shape, trusted)
+  claim adds_up(figures.sections, figures.footprint)
+
+  if every section in figures.sections { section is :known(_) } {
+    known_from_sections(shape, trusted, figures, :footprint, figures.footprint)
+  }
+}
