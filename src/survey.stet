@@ -39,6 +39,10 @@ pub fn make(shape: Plan, measurements: [Measurement], tries: Int) -> Survey {
   // Rule 2.
   claim if result.figures is some(figures) { adds_up(figures.sections, figures.footprint) }
 
+  claim if result.figures is some(figures) {
+    every total in figures.totals { total.adds_up(shape, figures.sections) }
+  }
+
   // Rules 3 and 4. The figures are just those that follow without any measurement that's shown in a
   // conflict.
   claim if result.figures is some(figures) {
@@ -142,6 +146,23 @@ pub spec fn adds_up(sections: [Area], footprint: Area) -> Bool {
   }
 }
 
+// If every section of a kind has an area then so do its totals. One is the exact sum of those
+// areas, and the other has each of them times its floors.
+pub spec fn Total.adds_up(self, shape: Plan, areas: [Area]) -> Bool {
+  if areas.size != shape.sections.size { return false }
+  own = range_list(0, areas.size).filter(index => shape.sections[index].kind == @kind)
+  if any index in own { areas[index] is not :known(_) } { return true }
+
+  @ground is :known(ground)
+    and ground == own.sum(index => inches_in(areas[index]))
+    and @all_floors is :known(all_floors)
+    and all_floors == own.sum(index => shape.sections[index].floors * inches_in(areas[index]))
+}
+
+pub spec fn inches_in(figure: Area) -> Int {
+  if figure is :known(inches) { inches } else { 0 }
+}
+
 // What the figures are worked out from. `places` is one layout that has the trusted measurements.
 // `tied` is the groups of lines that those make, and `hoped` the ones that all of them would.
 data Evidence { places: List<Int>, areas: Areas, tied: List<Line>, hoped: List<Line> }
@@ -155,6 +176,7 @@ spec fn Evidence.rests_on(self, shape: Plan, trusted: [Measurement]) -> Bool {
 
 fn work_out(shape: Plan, places: [Int], trusted: [Measurement], all: [Measurement]) -> Figures {
   claim adds_up(result.sections, result.footprint)
+  claim every total in result.totals { total.adds_up(shape, result.sections) }
   claim result.follow_from(shape, trusted)
 
   if not is_faithful(shape, places, trusted) {
@@ -189,6 +211,10 @@ fn work_out(shape: Plan, places: [Int], trusted: [Measurement], all: [Measuremen
 
   figures = Figures { lengths, sections, footprint, totals, places }
   proof footprint_adds_up(shape, trusted, figures)
+  prove every total in figures.totals { total.adds_up(shape, figures.sections) } by {
+    total_adds_up(shape, trusted, figures, total)
+  }
+
   figures
 }
 

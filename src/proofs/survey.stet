@@ -30,10 +30,6 @@ proof fn unmoved_if_fixed(
   }
 }
 
-spec fn inches_in(figure: Area) -> Int {
-  if figure is :known(inches) { inches } else { 0 }
-}
-
 spec fn weighted_sum(shape: Plan, sections: [Area], part: Part) -> Int {
   range_list(0, sections.size)
     .sum(index => times_counted(shape, part, index) * inches_in(sections[index]))
@@ -91,5 +87,26 @@ proof fn footprint_adds_up(shape: Plan, trusted: [Measurement], figures: Figures
 
   if every section in figures.sections { section is :known(_) } {
     known_from_sections(shape, trusted, figures, :footprint, figures.footprint)
+  }
+}
+
+proof fn total_adds_up(shape: Plan, trusted: [Measurement], figures: Figures, total: Total) {
+  require figures.follow_from(shape, trusted), figures.totals.has(total)
+  claim total.adds_up(shape, figures.sections)
+
+  areas = figures.sections
+  all = range_list(0, areas.size)
+  own = all.filter(index => shape.sections[index].kind == total.kind)
+  if every index in own { areas[index] is :known(_) } {
+    prove every index in 0..areas.size {
+      shape.sections[index].kind != total.kind or own.has(index)
+    }
+
+    known_from_sections(shape, trusted, figures, :ground(total.kind), total.ground)
+    known_from_sections(shape, trusted, figures, :all_floors(total.kind), total.all_floors)
+    prove weighted_sum(shape, areas, :ground(total.kind))
+      == own.sum(index => inches_in(areas[index]))
+    prove weighted_sum(shape, areas, :all_floors(total.kind))
+      == own.sum(index => shape.sections[index].floors * inches_in(areas[index]))
   }
 }
