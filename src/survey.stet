@@ -1,7 +1,6 @@
 // Puts together all that a plan's measurements say: lengths, areas, conflicts and what's missing.
 part proofs/survey
 
-import graph
 import ./area { Areas }
 import ./conflicts
 import ./crossing
@@ -11,7 +10,8 @@ import ./geometry {
 import ./groups { Moves, are_made_by, keeps_axes_apart, moved }
 import ./labels { Kind }
 import ./layout { Budget, Conflict, OutOfTries }
-import ./plan { Line, Measurement, Part, Plan, Run, Span, Wall }
+import ./missing
+import ./plan { Line, Measurement, Part, Plan, Run, Span }
 
 // A figure is disputed if it rests on measurements that conflict.
 pub type Length = measured(Int) | deduced(Int) | disputed | unknown
@@ -52,13 +52,16 @@ pub fn make(shape: Plan, measurements: [Measurement], tries: Int) -> Survey {
   // Rule 5.
   claim layout.are_real(shape, measurements, result.conflicts)
 
+  // Rule 6.
+  claim missing.are_just_enough(shape, measurements, result.to_measure)
+
   // The only reason to give no figures is that the tries ran out.
   claim result.figures is not none or layout.fit failed
 
   disputes = conflicts.find(shape, measurements, tries)
   var survey = Survey {
     conflicts: disputes.conflicts,
-    to_measure: walls_to_measure(shape, measurements),
+    to_measure: missing.walls_to_measure(shape, measurements),
     figures: none,
   }
 
@@ -270,23 +273,3 @@ fn Evidence.area(self, shape: Plan, part: Part) -> Area {
 
   if has_disputed_wall { :disputed } else { :unknown }
 }
-
-// The fewest walls from which all the rest would follow, once any conflicts are settled. Outside
-// walls are preferred, since an assessor can reach those without going in.
-fn walls_to_measure(shape: Plan, measurements: [Measurement]) -> List<Size> {
-  var tied = graph.UnionFind.new()
-  for each in measurements {
-    _ = tied.union(shape.span(each.run).low, shape.span(each.run).high)
-  }
-
-  walls: List<Size> = List.filled_by(shape.walls.size, wall => wall)
-  var needed = List<Size>()
-  for wall in walls.sorted_by(each => is_inside(shape.walls[each])) {
-    span = shape.span(shape.walls[wall].run)
-    if tied.union(span.low, span.high) { needed.push(wall) }
-  }
-
-  needed.sorted()
-}
-
-fn is_inside(wall: Wall) -> Bool { wall.before is not none and wall.after is not none }
