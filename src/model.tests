@@ -190,6 +190,33 @@ test "a wrong number is in every conflict, and then no figure rests on it" (seed
   if not found.conflicts.is_empty() { expect_nothing_false(building, figures) }
 }
 
+test "what a wrong number takes away is marked as a conflict, and nothing is without one" (
+  seed: u64,
+) {
+  var rng = random.new(seed)
+  building = new_building(edit rng, 1 + rng.below(4))
+  var numbers = some_numbers(edit rng, building)
+  wrong = rng.below(numbers.size)
+  numbers[wrong] = building.length(building.sides()[wrong])
+  (_, _, before) = run(edit rng, building, numbers)
+  expect not before.lengths.has(:disputed) and not areas_in(before).has(:disputed)
+
+  numbers[wrong] = 1 + rng.below(1100)
+  (_, found, after) = run(edit rng, building, numbers)
+  for wall, length in after.lengths {
+    expect (length is :unknown) == (before.lengths[wall] is :unknown)
+  }
+
+  // With walls unmeasured, an area may be unknown for a new reason: a bay's sides no longer match.
+  if found.to_measure.is_empty() { expect not areas_in(after).has(:unknown) }
+}
+
+fn areas_in(figures: Figures) -> List<Area> {
+  figures.sections
+    + [figures.footprint]
+    + figures.totals.flat_map(total => [total.ground, total.all_floors])
+}
+
 // A building with a few small numbers at random, which often leave walls no room.
 data Trial {
   drawn: Sketch,
