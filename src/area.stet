@@ -126,8 +126,9 @@ fn change_in_area(shape: Plan, places: [Int], group_of: [Line], part: Part) -> L
         == by_walls(shape, places, part, shape.walls[..at]) + worth(terms, moves)
     }
 
+    if wall.run.axis is :horizontal { continue }
     net = i128(net_weight(shape, part, wall))
-    if wall.run.axis is :horizontal or net == 0 { continue }
+    if net == 0 { continue }
 
     spec earlier = terms
     Corner { x, y: top, .. } = shape.corners[wall.run.from]
