@@ -7,6 +7,8 @@ import ./plan { Axis, Plan, Run }
 
 // Returns what each number measures. That's one wall, unless the number is marked OVERALL.
 pub fn place(drawn: Outline, shape: Plan, numbers: [Item]) -> List<Run> {
+  claim if succeeds { result.size == numbers.size }
+
   var choices = numbers.map(number => nearest_runs(drawn, number))
   loop {
     taken = Set.of(choices.filter(runs => runs.size == 1).map(runs => runs[0]))

@@ -17,6 +17,9 @@ pub data Sketch {
 }
 
 pub fn read(text: Str) -> Sketch {
+  // Rule 7, from where the lettering has been read.
+  claim if succeeds { has_every_length(result, lettering.read(Grid.read(text))) }
+
   typed = Grid.read(text)
   items = lettering.read(typed)
   drawn = outline.trace(lettering.mend_walls(typed, items))
@@ -25,6 +28,9 @@ pub fn read(text: Str) -> Sketch {
   numbers = items.filter(item => item.meaning is :length(_))
   var measurements = List<Measurement>()
   for index, run in placing.place(drawn, shape, numbers) {
+    invariant measurements.size == index
+    invariant every done, each in measurements { numbers[done].meaning == :length(each.inches) }
+
     :length(inches) = numbers[index].meaning else panic("only lengths were kept")
     measurements.push(Measurement { run, inches })
   }
@@ -35,6 +41,16 @@ pub fn read(text: Str) -> Sketch {
     typed_at: numbers.map(number => number.spot),
     corner_at: drawn.joints.map(joint => joint.spot),
   }
+}
+
+// Whether the measurements are the lengths among these items, each once and as it was typed.
+pub spec fn has_every_length(drawn: Sketch, items: [Item]) -> Bool {
+  numbers = items.filter(item => item.meaning is :length(_))
+  drawn.measurements.size == numbers.size
+    and drawn.typed_at == numbers.map(number => number.spot)
+    and every index, number in numbers {
+      number.meaning is :length(inches) and inches == drawn.measurements[index].inches
+    }
 }
 
 fn make_plan(drawn: Outline, enclosed: Spaces, items: [Item]) -> Plan {
