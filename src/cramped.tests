@@ -198,3 +198,26 @@ test "a number that's typed anywhere goes to a nearest wall, or is refused as un
     })
   }
 }
+
+// If a tie went to whichever wall came first, turning the page over would give it to another.
+test "a sketch that's upside down is read in the same way, or refused as well" (seed: u64) {
+  var rng = random.new(seed)
+  var sheet = sheets.draw(edit rng, small_building(edit rng), :cramped)
+  _ = scatter(edit rng, edit sheet)
+  flipped = Sheet { ..sheet, page: sheet.page.reversed() }
+  expect stretches(sheet, row => row) == stretches(flipped, row => sheet.page.size - 1 - row)
+}
+
+// Each number's place, and the columns or the rows that it measures. It's none for a refusal.
+fn stretches(sheet: Sheet, upright: fn(Int) -> Int) -> Set<(Point, plan.Axis, Int, Int)>? {
+  drawn = sketch.read(sheet.text()) catch _ { return none }
+  Set.of(List.filled_by(drawn.measurements.size, index => {
+    at = Point { row: upright(drawn.typed_at[index].row), column: drawn.typed_at[index].column }
+    Side { from, to } = measured(drawn, index)
+    (one, other) = (upright(from.row), upright(to.row))
+    match drawn.measurements[index].run.axis {
+      :horizontal => (at, plan.Axis.horizontal, from.column, to.column)
+      :vertical => (at, plan.Axis.vertical, min(one, other), max(one, other))
+    }
+  }))
+}

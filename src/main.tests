@@ -26,6 +26,17 @@ test "a conflict exits with 1" with scenarios {
   })
 }
 
+test "it does so even if every section has its area" with scenarios {
+  with_tool(() => {
+    outcome = run_command("", input: """
+       +---10---+-----7-----+
+      9| HOUSE  | COURTYARD |
+       +--------+-----8-----+
+      """)
+    expect outcome.exit_code == 1 and outcome.stdout.contains("  house          90.00")
+  })
+}
+
 // Runs the tool on the home, with one change to it.
 fn run_changed(from: Str, to: Str) -> CommandResult {
   run_command("", input: home.utf8_lossy().replace(from, to))

@@ -206,7 +206,7 @@ fn table_text(rows: [List<Text>], alignments: [Align]) -> Text {
   unicode.format_table(rows, alignments).lines().map(line => "  {line}\n").join("")
 }
 
-expect [1, 143, 144, 172_872].map(inches => square_feet(:known(inches)))
-  == ["0.01", "0.99", "1.00", "1,200.50"]
+expect [1, 18, 143, 144, 172_872].map(inches => square_feet(:known(inches)))
+  == ["0.01", "0.13", "0.99", "1.00", "1,200.50"]
 
 expect square_inches(:known(1_002_003)) == "1,002,003"
