@@ -30,7 +30,6 @@ pub fn measure(shape: Plan, places: [Int]) -> Areas {
     if wall.run.axis is :horizontal { continue }
     span = shape.span(wall.run)
     strip = i128(places[shape.corners[wall.run.from].x]) * (places[span.high] - places[span.low])
-    prove strip == strip_of(shape, places, wall.run)
     if wall.before is some(section) { sections[section] += strip }
     if wall.after is some(section) { sections[section] -= strip }
     match (wall.before, wall.after) {

@@ -47,9 +47,8 @@ pub fn tie(line_count: Size, measured: [Span]) -> List<Line> {
   }
 
   var group_of: List<Line> = List.filled_by(line_count, line => line)
-  for done, span in measured {
+  for span in measured {
     invariant group_of.size == line_count
-    invariant every tied in measured[..done] { group_of[tied.low] == group_of[tied.high] }
 
     // A merge is safe because the span's two ends move together, and so their groups do.
     invariant every moves: Moves {

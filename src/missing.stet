@@ -23,8 +23,9 @@ pub fn walls_to_measure(shape: Plan, measurements: [Measurement]) -> List<Size> 
   outside_first = walls.sorted_by(each => is_inside(shape.walls[each]))
   var needed = List<Size>()
   for at, wall in outside_first {
-    invariant every each in measurements { is_tied(shape, tied, each.run) }
     invariant every done in outside_first[..at] { is_tied(shape, tied, shape.walls[done].run) }
+
+    // A wall is only asked for while its ends are in different sets, which could be moved apart.
     invariant every asked in needed { is_open(shape, measurements, asked) }
     invariant every moves: Moves {
       if keeps(shape, moves, measurements, needed) { moves_as_one(moves, tied) }
@@ -35,13 +36,8 @@ pub fn walls_to_measure(shape: Plan, measurements: [Measurement]) -> List<Size> 
     if tied.union(span.low, span.high) { needed.push(wall) }
   }
 
-  prove every wall in 0..shape.walls.size { outside_first.has(wall) }
   prove every wall in shape.walls { is_tied(shape, tied, wall.run) }
-  spec unsorted = needed
   asked = needed.sorted()
-  prove every moves: Moves {
-    if keeps(shape, moves, measurements, asked) { keeps(shape, moves, measurements, unsorted) }
-  }
 
   asked
 }
@@ -93,12 +89,6 @@ pub proof fn asks_only_once(
   }
 
   claim asked_again.is_empty()
-
-  prove every moves: Moves {
-    if keeps(shape, moves, after, []) { keeps(shape, moves, before, asked) }
-  }
-
-  if asked_again.size > 0 { prove is_open(shape, after, asked_again[0]) }
 }
 
 spec fn is_tied(shape: Plan, tied: graph.UnionFind, run: Run) -> Bool {

@@ -74,9 +74,7 @@ proof fn moved_strip(shape: Plan, places: [Int], group_of: [Line], moves: Moves,
     )
 
   after = moved(places, group_of, moves)
-  prove place(after, x) == places[x] + place(moves.inches, group_of[x])
   prove place(after, top) == places[top] + place(moves.inches, group_of[top])
-  prove place(after, bottom) == places[bottom] + place(moves.inches, group_of[bottom])
 }
 
 spec fn is_in(shape: Plan, pair: Pair) -> Bool {
@@ -126,7 +124,6 @@ proof fn worth_nothing(terms: [Term], moves: Moves) {
     first = terms[0].pair
     rest = terms.filter(term => term.pair != first)
     take_out(terms, first, moves)
-    prove every pair: Pair { total_of(rest, pair) == 0 } by { totals_left(terms, first, pair) }
     worth_nothing(rest, moves)
   }
 }
@@ -137,11 +134,6 @@ proof fn take_out(terms: [Term], pair: Pair, moves: Moves) {
       + worth(terms.filter(term => term.pair != pair), moves)
 
   if terms.size > 0 { take_out(terms[..terms.size - 1], pair, moves) }
-}
-
-proof fn totals_left(terms: [Term], gone: Pair, pair: Pair) {
-  claim total_of(terms.filter(term => term.pair != gone), pair)
-    == if pair == gone { 0 } else { total_of(terms, pair) }
 }
 
 // Moves a pair's groups by an inch, and no others.

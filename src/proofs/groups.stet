@@ -24,10 +24,6 @@ pub proof fn moving_reaches(
   require are_made_by(shape, group_of, measurements)
   require fits(shape, places, measurements), fits(shape, other, measurements)
   claim moved(places, group_of, moves_between(places, other)) == other
-
-  moves = moves_between(places, other)
-  prove every each in measurements { length_of(shape, moves.inches, each.run) == 0 }
-  prove moves_as_one(moves.inches, group_of)
 }
 
 // So a run's length is fixed exactly when its ends are in one group.

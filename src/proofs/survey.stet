@@ -17,9 +17,7 @@ proof fn unmoved_if_fixed(
 
   if fix_area(shape, trusted, part, inches) {
     prove every moves: Moves { area_of(shape, moved(places, tied, moves), part) == inches } by {
-      other = Layout { places: moved(places, tied, moves) }
       groups.moving_keeps_fit(shape, tied, trusted, places, moves)
-      prove area_of(shape, other.places, part) == inches
     }
   } else if every moves: Moves { area_of(shape, moved(places, tied, moves), part) == inches } {
     prove every other: Layout {
@@ -63,9 +61,6 @@ proof fn known_from_sections(
       area_of_section(shape, other.places, index)
     }
   }
-
-  own = Layout { places: figures.places }
-  prove area_of(shape, own.places, part) == weighted_sum(shape, figures.sections, part)
 }
 
 proof fn area_of_section(shape: Plan, places: [Int], index: Size) {
@@ -98,10 +93,6 @@ proof fn total_adds_up(shape: Plan, trusted: [Measurement], figures: Figures, to
   all = range_list(0, areas.size)
   own = all.filter(index => shape.sections[index].kind == total.kind)
   if every index in own { areas[index] is :known(_) } {
-    prove every index in 0..areas.size {
-      shape.sections[index].kind != total.kind or own.has(index)
-    }
-
     known_from_sections(shape, trusted, figures, :ground(total.kind), total.ground)
     known_from_sections(shape, trusted, figures, :all_floors(total.kind), total.all_floors)
     prove weighted_sum(shape, areas, :ground(total.kind))
