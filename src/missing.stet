@@ -37,9 +37,7 @@ pub fn walls_to_measure(shape: Plan, measurements: [Measurement]) -> List<Size> 
   }
 
   prove every wall in shape.walls { is_tied(shape, tied, wall.run) }
-  asked = needed.sorted()
-
-  asked
+  needed.sorted()
 }
 
 fn is_inside(wall: Wall) -> Bool { wall.before is not none and wall.after is not none }
