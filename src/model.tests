@@ -5,6 +5,7 @@ import ./conflicts
 import ./drawing
 import ./judge
 import ./layout { Budget }
+import ./plan { Span }
 import ./sketch { Sketch }
 import ./survey { Area, Figures, Survey }
 
@@ -249,12 +250,37 @@ fn members_of(bits: Int, count: Size) -> List<Size> {
   all.filter(index => ((bits >> index) & 1) == 1)
 }
 
+// Whether these lead from line to line and back to the first, through none of them twice.
+fn is_one_loop(take spans: List<Span>) -> Bool {
+  first = spans.pop() else return false
+  var line = first.high
+  while line != first.low {
+    if spans.count(span => span.low == line or span.high == line) != 1 { return false }
+    at = spans.find_where(span => span.low == line or span.high == line) else panic("there's one")
+    next = spans.remove(at)
+    line = if next.low == line { next.high } else { next.low }
+  }
+
+  spans.is_empty()
+}
+
 fn expect_judged_right(trial: Trial) {
   Trial { drawn, found, figures, building, typed } = trial
   fits = judge.fitting_subsets(building, typed)
   expect figures.sections.all(each => each is not :known(..=0))
   for conflict in found.conflicts {
-    expect not fits[conflict.members.sum(index => 1 << index)]
+    bits = conflict.members.sum(index => 1 << index)
+    expect not fits[bits]
+
+    // No bystander is blamed. A sum that doesn't close is shown whole, and any other conflict needs
+    // each of its members.
+    if conflict.reason is :gap(sum) and sum.unmeasured.is_empty() {
+      expect is_one_loop(
+        conflict.members.map(index => drawn.plan.span(drawn.measurements[index].run))
+      )
+    } else {
+      expect conflict.members.all(index => fits[bits - (1 << index)])
+    }
 
     // The report asks its reader to check this sum.
     :gap(gap) = conflict.reason else continue
