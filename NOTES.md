@@ -34,7 +34,8 @@
 - A length that's typed in a wall needs a `-` or `|` of that wall left beside it.
 - `12' 8"` is one length, but `12' 8` and `12 8` are two.
 - A number with no unit is refused if it's one space from a word, as in `BEDROOM 2`. So is a size,
-  such as `20' x 22'`. `2 CAR` is part of a label, but the `20'` in `20' CAR PORCH` is a length.
+  such as `20' x 22'`.
+- A number with no unit before `CAR` is part of a label, but the `20'` in `20' CAR PORCH` is a length.
 - A length is at most 99,999 feet, and a section has from 1 to 999 floors.
 
 ### Labels
@@ -47,7 +48,13 @@
 - It's a conflict if lengths don't add up, leave a wall under an inch, or make walls touch or cross.
   There's no tolerance, and two numbers that agree don't outvote a third.
 - An area or a total is given whenever it's fixed, even if some of its walls aren't, as with a bay
-  whose place along its wall is unknown.
+  whose place along its wall is unknown. A figure that's fixed only because the walls have no room to
+  move is withheld, as when two of them share 2 inches.
+- Conflicts that share a measurement are shown in one block. The list of walls says "conflict" in
+  place of any length that's in one, including an `overall`.
 - It asks for the fewest walls that would fix all the rest, and prefers outside walls.
 - The search for conflicts stops after a few seconds' worth of tries, which takes many wrong numbers
   in one sketch. It then shows the conflicts that it found, and gives no areas and no drawing.
+
+### The drawing
+- A section that's too thin to show at the drawing's scale has no name in it.

@@ -110,21 +110,41 @@ STILL TO MEASURE
 NOTES.md has the finer rules.
 
 ## How sure the answers are
-**Proved**
-- When every section has an area, so does the footprint, and in square inches it's their exact sum.
-  The square feet that are printed beside them are rounded.
-- A deduced length is the same in every layout that has the measurements that were trusted. Finding
-  the walls and numbers that this works from, and printing it, are only tested.
+The proofs cover the survey: they start from the walls, labels and numbers as they were read, and
+stop before the report is printed. They don't rule out a crash. A *layout* is any way to place the
+walls, and an area is what the surveyor's formula gives for a section's walls. src/geometry.stet
+defines those terms, and most of the claims are at the top of `make` in src/survey.stet.
 
-**Checked on every run**
-- The layout that the figures come from has every trusted measurement, and no wall under an inch.
-- A set of lengths that's said not to close is added up again, by a check that's proved to pass only
-  if no layout could have them.
+**Proved**
+- A length, an area or a total that's given is the same in every layout that has your measurements,
+  leaving out all those that are shown in a conflict. So no figure rests on one of those.
+- One is withheld only if two such layouts disagree on it, though they may be ones that couldn't be
+  built. The survey gives up altogether only if a search ran out of tries.
+- When every section has an area, so does the footprint, and in square inches it's their exact sum.
+- When every section of one use has an area, so do its totals. One is the exact sum of those areas,
+  and the other has each times its floors. The square feet that are printed are rounded.
+- None of the walls that it asks for follows from your measurements, and with them every wall does.
+  Once each has a number, it asks for no more.
+- In a sketch that's accepted, each length that was recognized in the lettering becomes one
+  measurement with that value. Recognizing it, and choosing its wall, are only tested.
+
+**Checked on every run,** by checks that are proved to pass nothing wrong. If one fails, the program
+stops with no report.
+- Some real building has all the measurements that aren't shown in a conflict. It has no wall under an
+  inch, and no walls that touch or cross.
+- No real building has all the measurements of a conflict. Each sum that's said not to work out is
+  added up again. Where walls would cross, it's proved that every way to part them was ruled out by
+  such a sum.
 
 **Only tested,** mostly against made-up buildings whose true sizes are known
-- Reading the sketch, and deciding which wall each number belongs to.
-- Each area is the true one, and is given exactly when the measurements fix it.
-- Stretching a sketch changes no length or area.
-- Every conflicting measurement is shown and no area rests on one, including where walls would cross.
-- The walls that it asks for are enough, and each is needed.
-- The drawing, and the rest of the report.
+- Reading the sketch, and deciding which wall or whole side each number belongs to. That's tried on
+  cramped sketches as well as roomy ones, but on none from a real assessor.
+- Each area is the true one, and stretching a sketch changes no length or area.
+- Every set of measurements that can't all be right is found and shown in one block, and no conflict
+  includes a measurement that has no part in it. That's compared with a search of every order that the
+  walls could come in, for up to seven numbers.
+- Whether a withheld figure is called a conflict or unknown, the sentence that explains a conflict,
+  and that no wall that it asks for would follow from the others that it asks for.
+- The printed figures are the survey's, and the exit code agrees with them.
+- The drawing is to the scale that it states, with each length by its wall and each name in its
+  section.
