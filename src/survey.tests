@@ -96,3 +96,32 @@ test "the check on every run refuses a wrong length, a wall with none, and walls
   )
   expect not is_faithful(drawn.plan, places, drawn.measurements)
 }
+
+test "two slips in a well measured house don't take away the garage's area" {
+  // The 17 near the top should be 7, and the 8 at the top right should be 7.
+  drawn = sketch.read("""
+            +---15-----------+--12---+---8---+
+            |                |       |       |
+            4                4       4       4
+            |                |       |       |
+            +--17---+        +--12---+   +-3-+
+                    |                    |   |
+                    8      HOUSE         8   8
+                    |                    |   |
+     +------17------+        +--12---+-4-+-3-+
+     |                       |       |       |
+     4                       4       4       4
+     |                       |       |       |
+     +------17------+---8----+--12---+---7---+
+                    |                |
+                    8                8
+                    |                |
+     +------17------+                +---7---+
+     |              |                        |
+    11    GARAGE   11                       11
+     |              |                        |
+     +------17------+----------27------------+
+    """)
+  found = make(drawn.plan, drawn.measurements, usual_tries(drawn.plan))
+  expect found.figures?.sections == List.filled(6, Area.disputed) + [square_feet(187)]
+}
