@@ -212,6 +212,17 @@ test "what a wrong number takes away is marked as a conflict, and nothing is wit
   if found.to_measure.is_empty() { expect not areas_in(after).has(:unknown) }
 }
 
+test "a few wrong numbers in a fully measured building don't make the search give up" (seed: u64) {
+  var rng = random.new(seed)
+  building = new_building(edit rng, 4)
+  var numbers: List<Int?> = building.sides().map(side => some(building.length(side)))
+  for _ in 0..3 { numbers[rng.below(numbers.size)] = 1 + rng.below(1100) }
+
+  drawn = sketch.read(building.sketch(edit rng, numbers))
+  found = survey.make(drawn.plan, drawn.measurements, survey.usual_tries(drawn.plan))
+  expect found.figures is not none
+}
+
 fn areas_in(figures: Figures) -> List<Area> {
   figures.sections
     + [figures.footprint]
