@@ -70,3 +70,21 @@ test "two conflicts are shown together if a member of one conflicts with a membe
     """)
   expect found.suspects.size == 4 and cluster(found.conflicts).size == 1
 }
+
+test "a sum that doesn't close is shown whole, even if part of it is a conflict already" {
+  // The 3 and the 31 don't fit in the 30, and each 6 closes a sum with those three.
+  expect suspects("""
+     +------+------+
+     |      3      |
+     |      |      |
+     |      +------+
+     |      |      |
+    30      |     31
+     |      |      |
+     |      +------+
+     |      |      |
+     |      6      6
+     +------+------+
+    """)
+    == [3, 6, 6, 30, 31]
+}

@@ -5,7 +5,6 @@ import ./conflicts
 import ./drawing
 import ./judge
 import ./layout { Budget }
-import ./plan { Span }
 import ./sketch { Sketch }
 import ./survey { Area, Figures, Survey }
 
@@ -261,18 +260,25 @@ fn members_of(bits: Int, count: Size) -> List<Size> {
   all.filter(index => ((bits >> index) & 1) == 1)
 }
 
-// Whether these lead from line to line and back to the first, through none of them twice.
-fn is_one_loop(take spans: List<Span>) -> Bool {
-  first = spans.pop() else return false
-  var line = first.high
+// If these lead from line to line and back to the first, through none of them twice, this is how
+// many inches they're out by.
+fn misclosure(drawn: Sketch, members: [Size]) -> Int? {
+  var legs = members.map(index => {
+    (drawn.plan.span(drawn.measurements[index].run), Int(drawn.measurements[index].inches))
+  })
+
+  (first, first_inches) = try legs.pop()
+  var line = first.high, sum = first_inches
   while line != first.low {
-    if spans.count(span => span.low == line or span.high == line) != 1 { return false }
-    at = spans.find_where(span => span.low == line or span.high == line) else panic("there's one")
-    next = spans.remove(at)
+    if legs.count(((span, _)) => span.low == line or span.high == line) != 1 { return none }
+    at = legs.find_where(((span, _)) => span.low == line or span.high == line)
+      else panic("there's one")
+    (next, inches) = legs.remove(at)
+    sum += if next.low == line { inches } else { -inches }
     line = if next.low == line { next.high } else { next.low }
   }
 
-  spans.is_empty()
+  if legs.is_empty() { sum } else { none }
 }
 
 fn expect_judged_right(trial: Trial) {
@@ -286,9 +292,7 @@ fn expect_judged_right(trial: Trial) {
     // No bystander is blamed. A sum that doesn't close is shown whole, and any other conflict needs
     // each of its members.
     if conflict.reason is :gap(sum) and sum.unmeasured.is_empty() {
-      expect is_one_loop(
-        conflict.members.map(index => drawn.plan.span(drawn.measurements[index].run))
-      )
+      expect misclosure(drawn, conflict.members) is not none
     } else {
       expect conflict.members.all(index => fits[bits - (1 << index)])
     }
@@ -306,8 +310,10 @@ fn expect_judged_right(trial: Trial) {
     fit = layout.fit(drawn.plan, drawn.measurements, included, edit budget)
     expect (fit is :places(_)) == does_fit
 
-    // A set that needs each of its members to go wrong has to be shown in one block.
-    if not does_fit and included.all(index => fits[bits - (1 << index)]) {
+    // A set that needs each of its members to go wrong has to be shown in one block, and so does a
+    // sum that doesn't close.
+    needs_each = not does_fit and included.all(index => fits[bits - (1 << index)])
+    if needs_each or (misclosure(drawn, included) is some(inches) and inches != 0) {
       expect blocks.any(block => included.all(index => block.has(index)))
     }
   }
