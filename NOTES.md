@@ -9,6 +9,9 @@
   the side runs straight on, unless it's marked `overall`. Is that how assessors mean it?
 - **Decks, carports and sheds.** The spec names three uses, so any other section is reported as
   unlabeled. Should some of those count as a porch or a garage?
+- **Giving up.** In a winding outline of 50 walls or more, nearly all measured, even one wrong number
+  can use up the search for conflicts. Then no area is given until it's corrected. Would you rather
+  have the areas that no conflict was found for, marked as unchecked? That would loosen rule 4.
 
 ## Rules that must always hold
 1. How long I draw a wall never changes its length, or any area.
@@ -53,8 +56,8 @@
 - Conflicts that share a measurement are shown in one block. The list of walls says "conflict" in
   place of any length that's in one, including an `overall`.
 - It asks for the fewest walls that would fix all the rest, and prefers outside walls.
-- The search for conflicts stops after a few seconds' worth of tries, which takes many wrong numbers
-  in one sketch. It then shows the conflicts that it found, and gives no areas and no drawing.
+- The search for conflicts stops after a few seconds' worth of tries. It then shows the conflicts
+  that it found, and gives no areas and no drawing.
 
 ### The drawing
 - A section that's too thin to show at the drawing's scale has no name in it.

@@ -20,51 +20,88 @@ pub spec fn Disputes.lists_its_suspects(self) -> Bool {
 
 pub fn find(shape: Plan, measurements: [Measurement], tries: Int) -> Disputes {
   claim are_real(shape, measurements, result.conflicts) and result.lists_its_suspects()
-  claim result.is_complete or layout.fit failed
+  claim result.is_complete or Budget.spend failed
 
-  var budget = Budget { tries }
+  var budget = Budget { tries }, seen = List<Conflict>()
   var found = Disputes { conflicts: [], suspects: Set(), is_complete: true }
-  all: List<Size> = List.filled_by(measurements.size, index => index)
-  found.search(shape, measurements, all, Set(), edit budget) catch OutOfTries(_) {
+  found.search(shape, measurements, Branch {}, edit seen, edit budget) catch OutOfTries(_) {
     found.is_complete = false
   }
 
   found
 }
 
-// `spared` are measurements that an earlier branch has already tried doing without.
+// A branch looks for the conflicts that have all the `spared` measurements, and none of the
+// `dropped`. An earlier branch has already tried doing without each of those that are spared.
+data Branch { dropped: Set<Size> = Set(), spared: Set<Size> = Set() }
+
+// Looking through more of the latest conflicts than this would cost more than a try is meant to.
+const remembered = 200
+
+// `seen` has each conflict that has been met, whether or not it's one that's shown.
 fn Disputes.search(
   edit self,
   shape: Plan,
   measurements: [Measurement],
-  included: [Size],
-  take spared: Set<Size>,
+  take branch: Branch,
+  edit seen: List<Conflict>,
   edit budget: Budget,
 ) {
   proved require are_real(shape, measurements, @conflicts) and @lists_its_suspects()
   claim are_real(shape, measurements, @conflicts) and @lists_its_suspects()
-  claim if fails { layout.fit failed }
+  claim if fails { Budget.spend failed }
 
-  if @are_shown_together(included) { return }
-  :conflict(first) = layout.fit(shape, measurements, included, edit budget) else return
+  all: List<Size> = List.filled_by(measurements.size, index => index)
+  included = all.filter(index => not branch.dropped.has(index))
+  if @are_shown_together(included) or @is_redundant(shape, measurements, branch) { return }
 
-  conflict = without_bystanders(shape, measurements, first, edit budget)
-  if not @are_shown_together(conflict.members) {
-    @conflicts.push(conflict)
-    @suspects.extend(conflict.members)
+  // Sums that don't close go first, or one with a smaller conflict inside it would never be shown.
+  wants_sum = not layout.add_up(shape, measurements, included)
+  var members = List<Size>()
+  if branch.narrowest(seen.last_items(remembered), wants_sum) is some(known) {
+    members = known
+  } else {
+    :conflict(first) = layout.fit(shape, measurements, included, edit budget) else return
+    conflict = without_bystanders(shape, measurements, first, edit budget)
+    if not @are_shown_together(conflict.members) {
+      @conflicts.push(conflict)
+      @suspects.extend(conflict.members)
+    }
+
+    members = conflict.members
+    seen.push(conflict)
   }
 
-  for member in conflict.members {
-    if spared.has(member) { continue }
-    @search(
-      shape,
-      measurements,
-      included.filter(index => index != member),
-      copy spared,
-      edit budget,
-    )
-    spared.add(member)
+  // A number that measures the same as a dropped one goes first, since sparing it tends to make all
+  // the later branches redundant.
+  reopened = Set.of(branch.dropped.keys().map(index => shape.span(measurements[index].run)))
+  for member in members.sorted_by(index => not reopened.has(shape.span(measurements[index].run))) {
+    if branch.spared.has(member) { continue }
+    budget.spend()
+    var without = copy branch
+    without.dropped.add(member)
+    @search(shape, measurements, without, edit seen, edit budget)
+    branch.spared.add(member)
   }
+}
+
+// Of the sums that are still in this branch, or else of its other conflicts, the members of the one
+// that splits it the fewest ways.
+fn Branch.narrowest(self, seen: [Conflict], wants_sum: Bool) -> List<Size>? {
+  seen
+    .filter(each => each.is_sum() == wants_sum and not each.members.any(one => @dropped.has(one)))
+    .min_by(each => each.members.count(member => not @spared.has(member)))?.members
+}
+
+// Dropping a number changes nothing if spared ones add up to it, so the branch that keeps it finds
+// all that this one would. They have to be shown with it already, or a link between two blocks of
+// conflicts could be missed.
+fn Disputes.is_redundant(self, shape: Plan, measurements: [Measurement], branch: Branch) -> Bool {
+  block_of = link(@conflicts).labels(measurements.size)
+  branch.spared.keys().group_by(index => block_of[index]).any((block, spared) => {
+    dropped = branch.dropped.keys().filter(index => block_of[index] == block)
+    layout.imply_any(shape, measurements, spared, dropped)
+  })
 }
 
 // If these are, then a conflict among them would show nothing new.
@@ -85,7 +122,7 @@ fn without_bystanders(
   proved require is_impossible(shape, measurements, first.members)
   claim if succeeds { is_impossible(shape, measurements, result.members) }
 
-  if first.reason is :gap(gap) and gap.unmeasured.is_empty() { return first }
+  if first.is_sum() { return first }
 
   var conflict = first
   for member in first.members {

@@ -1,5 +1,6 @@
 // Looks for a real building that has a plan's shape and some given measurements: one where every
 // outline closes, every wall is at least an inch long, and no two walls run into each other.
+import graph
 import ./bounds { Bound, Cause }
 import ./crossing
 import ./geometry { has_all, has_length, is_building, is_impossible, length_of, place }
@@ -16,6 +17,9 @@ pub type Reason =
 // Two ways between the same lines that can't be equally long. The longer is the measurements
 // `longer` and the walls `unmeasured`, and the other is the measurements `shorter`.
 pub data Gap { longer: List<Size>, unmeasured: List<Size>, shorter: List<Size> }
+
+// Whether it's only that the numbers don't add up.
+pub fn Conflict.is_sum(self) -> Bool { @reason is :gap(gap) and gap.unmeasured.is_empty() }
 
 // `places` has each line's place in inches. Where the measurements leave room, it's a guess.
 pub type Fit = places(List<Int>) | conflict(Conflict)
@@ -34,7 +38,9 @@ pub spec fn is_in_conflict(found: [Conflict], measurement: Int) -> Bool {
 pub data Budget { tries: Int }
 pub data OutOfTries {}
 
-fn Budget.spend(edit self) {
+pub fn Budget.spend(edit self) {
+  claim if fails { @tries <= 0 }
+
   if @tries <= 0 { fail OutOfTries {} }
   @tries -= 1
 }
@@ -45,18 +51,10 @@ pub fn fit(shape: Plan, measurements: [Measurement], included: [Size], edit budg
     is_impossible(shape, measurements, conflict.members)
   }
 
-  claim if fails { budget.tries <= 0 }
+  claim if fails { budget.tries <= 0 and Budget.spend failed }
 
   budget.spend()
-  var rules = List<Bound>()
-  for index in included {
-    invariant every rule in rules { follows(shape, measurements, rule) }
-
-    Span { low, high } = shape.span(measurements[index].run)
-    inches = measurements[index].inches
-    rules.push(Bound { from: low, to: high, at_least: inches, cause: :measurement(index) })
-    rules.push(Bound { from: high, to: low, at_least: -inches, cause: :measurement(index) })
-  }
+  var rules = measured_rules(shape, measurements, included)
 
   // Numbers that simply don't add up are the clearest kind of conflict, so they're looked for
   // first.
@@ -86,6 +84,44 @@ pub fn fit(shape: Plan, measurements: [Measurement], included: [Size], edit budg
       :conflict(Conflict { members: members.sorted(), reason: :collision(one, other) })
     }
   }
+}
+
+fn measured_rules(shape: Plan, measurements: [Measurement], included: [Size]) -> List<Bound> {
+  claim every rule in result { follows(shape, measurements, rule) }
+
+  var rules = List<Bound>()
+  for index in included {
+    invariant every rule in rules { follows(shape, measurements, rule) }
+
+    Span { low, high } = shape.span(measurements[index].run)
+    inches = measurements[index].inches
+    rules.push(Bound { from: low, to: high, at_least: inches, cause: :measurement(index) })
+    rules.push(Bound { from: high, to: low, at_least: -inches, cause: :measurement(index) })
+  }
+
+  rules
+}
+
+// Whether every sum of these measurements closes, even if no building could have them.
+pub fn add_up(shape: Plan, measurements: [Measurement], included: [Size]) -> Bool {
+  bounds.solve(shape.line_count, measured_rules(shape, measurements, included)) is :places(_)
+}
+
+// Whether one of the `others` has to be right if all the `given` measurements are.
+pub fn imply_any(shape: Plan, measurements: [Measurement], given: [Size], others: [Size]) -> Bool {
+  :places(places) = bounds.solve(shape.line_count, measured_rules(shape, measurements, given))
+    else return not others.is_empty()
+
+  var tied = graph.UnionFind.new()
+  for index in given {
+    Span { low, high } = shape.span(measurements[index].run)
+    _ = tied.union(low, high)
+  }
+
+  others.any(index => {
+    Span { low, high } = shape.span(measurements[index].run)
+    tied.find(low) == tied.find(high) and places[high] - places[low] == measurements[index].inches
+  })
 }
 
 spec fn obeys(places: [Int], rule: Bound) -> Bool {

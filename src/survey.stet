@@ -33,7 +33,7 @@ pub data Figures {
 pub data Survey { conflicts: List<Conflict>, to_measure: List<Size>, figures: Figures? }
 
 // This is a few seconds' work. A try costs more on a larger plan, so that gets fewer of them.
-pub fn usual_tries(shape: Plan) -> Int { max(3_000_000 / shape.walls.size, 100) }
+pub fn usual_tries(shape: Plan) -> Int { max(15_000_000 / shape.walls.size, 500) }
 
 pub fn make(shape: Plan, measurements: [Measurement], tries: Int) -> Survey {
   // Rule 2.
@@ -56,7 +56,7 @@ pub fn make(shape: Plan, measurements: [Measurement], tries: Int) -> Survey {
   claim missing.are_just_enough(shape, measurements, result.to_measure)
 
   // The only reason to give no figures is that the tries ran out.
-  claim result.figures is not none or layout.fit failed
+  claim result.figures is not none or Budget.spend failed
 
   disputes = conflicts.find(shape, measurements, tries)
   var survey = Survey {

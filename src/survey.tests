@@ -125,3 +125,11 @@ test "two slips in a well measured house don't take away the garage's area" {
   found = make(drawn.plan, drawn.measurements, usual_tries(drawn.plan))
   expect found.figures?.sections == List.filled(6, Area.disputed) + [square_feet(187)]
 }
+
+test "nor does one slip beside a row of units that's measured along both sides" {
+  row = "+--10--".repeat(30) + "+\n"
+  sides = "|".pad_end(row.size - 2) + "|\n"
+  text = row + row + sides + "+--301".pad_end(row.size - 2, '-') + "+"
+  drawn = sketch.read(text)
+  expect make(drawn.plan, drawn.measurements, usual_tries(drawn.plan)).figures is not none
+}
