@@ -95,6 +95,14 @@ test "conflicts that share a measurement are shown as one, and others apart" wit
   })
 }
 
+test "a conflict's explanation isn't repeated" with scenarios {
+  with_tool(() => {
+    // Each 9 on the left is a conflict with the one in the notch, for the same two walls.
+    notched = " +-+   +-+\n9| |   | |\n9| |9  | |\n | |   | |\n | +---+ |\n +-------+\n"
+    expect run_command("", input: notched).stdout.count("These make walls run into each other") == 1
+  })
+}
+
 test "a sketch with too many conflicts to sort out gives no areas" {
   drawn = sketch.read(conflict.utf8_lossy())
   text = report.write(drawn, survey.make(drawn.plan, drawn.measurements, 1), 80)
