@@ -110,7 +110,7 @@ fn conflict_text(drawn: Sketch, cluster: [Conflict]) -> Text {
     [measurement.run.name(), length.show(measurement.inches), "{drawn.typed_at[index]}"]
   })
 
-  reasons = cluster.map(conflict => "  {explain(drawn, conflict)}\n").join("")
+  reasons = Set.of(cluster.map(conflict => "  {explain(drawn, conflict)}\n")).keys().join("")
   "CONFLICT\n" + reasons + table_text(rows, [:left, :right])
 }
 
