@@ -17,3 +17,13 @@ test "labels that disagree are refused" {
     each("HOUSE GARAGE", "LIVING/GARAGE", "1 floor\n2 floors", "PORCH COURTYARD")
   ) fails Mistake { .. }
 }
+
+test "punctuation doesn't hide a count of floors" {
+  expect label(each("HOUSE, TWO FLOORS.", "HOUSE TWO STY.", "HOUSE TWO–STORY"))
+    == Section { name: "HOUSE", kind: :living, floors: 2 }
+  expect label(each("TWO-STORY/HOUSE", "HOUSE TWO STORY/BSMT")) fails Mistake { .. }
+}
+
+test "nor a second use" {
+  expect label(each("HOUSE GARAGE*", "HOUSE &GARAGE")) fails Mistake { .. }
+}

@@ -82,3 +82,7 @@ test "whatever stands beside a length, it's read or the line is refused" {
   expect found.sum(meaning => if meaning is :length(inches) { inches } else { 0 })
     == tokens.sum(token => token.inches)
 }
+
+test "an OVERALL with a period after it still measures the whole side" {
+  expect read(Grid.read("40' OVERALL.")).map(item => item.is_overall) == [true]
+}
