@@ -46,3 +46,40 @@ test "a label outdoors is refused, but a note isn't" {
 }
 
 expect read(each("", "# a note", "24")) fails Mistake { .. }
+
+// What a sketch with these two lines in its upper section is taken to say.
+fn gist(first: Str, second: Str) -> (labels.Kind, Int, List<Measurement>) {
+  drawn = read("""
+    +------------------------------+
+    | {first.pad_end(29)}|
+    |                              |
+    |         {second.pad_end(21)}|
+    +---------------------------+--+
+    |                           |
+    +---------------------------+
+    """)
+  (drawn.plan.sections[0].kind, drawn.plan.sections[0].floors, drawn.measurements)
+}
+
+const marks = `!"#$%&'()*+,-./:;<=>?@[\]^_{|}~‐‑–—“”‘’…•·`
+
+test "whatever mark touches a phrase, it means the same or the sketch is refused" {
+  (label, phrase) = each(
+    ("HOUSE", "TWO STORY"),
+    ("HOUSE", "THREE-FLOOR"),
+    ("HOUSE", "2 FLOORS"),
+    ("", "GARAGE"),
+    ("PORCH", "40' OVERALL"),
+  )
+  mark = each(marks.char_list())
+  marked = each(
+    "{mark}{phrase}",
+    "{phrase}{mark}",
+    "{phrase}{mark}OLD",
+    "OLD{mark}{phrase}",
+    phrase.replace(" ", "{mark}").replace("-", "{mark}"),
+  )
+
+  plain = gist(label, phrase)
+  expect (gist(label, marked) catch _ { return }) == plain
+}
