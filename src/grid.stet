@@ -66,7 +66,7 @@ fn read_row(line: Str, row: Int) -> List<Mark> {
   marks
 }
 
-// Word processors curl the marks for feet and inches, so those are straightened.
+// Word processors curl the marks for feet and inches, and change hyphens, so those are put back.
 fn mark_of(char: Char) -> Mark {
   match char {
     ' ' | '\u{a0}' => :blank
@@ -75,6 +75,7 @@ fn mark_of(char: Char) -> Mark {
     '+' | '┌' | '┐' | '└' | '┘' | '├' | '┤' | '┬' | '┴' | '┼' => :corner
     '’' | '′' => :letter('\'')
     '”' | '\u{2033}' => :letter('"')
+    '\u{2010}'..='\u{2014}' => :letter('-')
     else => :letter(char)
   }
 }

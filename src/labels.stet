@@ -36,7 +36,7 @@ pub fn read(items: [Item]) -> Section? {
     }
 
     words.push(item.text)
-    for part in item.text.lower_ascii().split_in(joiners) {
+    for part in item.parts() {
       named = use_of(part) else continue
       if use is some(earlier) and earlier != named {
         fail item.mistake("gives this section a second use. Is a wall missing?")
@@ -53,5 +53,3 @@ pub fn read(items: [Item]) -> Section? {
     :courtyard => none
   }
 }
-
-const joiners = ascii_set("-/.")

@@ -13,6 +13,14 @@ pub data Item { spot: Spot, width: Int, text: Text, meaning: Meaning, is_overall
 
 pub fn Item.cells(self) -> List<Spot> { List.filled_by(@width, at => @spot.toward(:east, at)) }
 
+// The runs of letters in an item, in lower case. Keywords are looked for among these, so that no
+// mark can hide one.
+pub fn Item.parts(self) -> List<Text> {
+  unicode
+    .split_where(@text.lower_ascii(), char => not unicode.is_letter(char))
+    .filter_map(part => if part.is_empty() { none } else { copy part })
+}
+
 // Returns the items in reading order.
 pub fn read(sketch: Grid) -> List<Item> {
   var items = List<Item>()
@@ -61,12 +69,14 @@ fn read_phrase(phrase: [Item]) -> List<Item> {
   while at < words.size {
     (item, used) = read_item(words[at..])
     at += used
-    if not item.text.equals_no_case_ascii("overall") {
+    if not item.parts().has("overall") {
       items.push(item)
-    } else if items.pop() is some(number) and number.meaning is :length(_) {
+    } else if item.parts().size == 1
+        and items.pop() is some(number)
+        and number.meaning is :length(_) {
       items.push(Item { ..number.through(item), is_overall: true })
     } else {
-      fail item.mistake("needs a length just before it")
+      fail item.mistake("has to be a word by itself, just after a length")
     }
   }
 
@@ -123,8 +133,8 @@ fn read_item(words: [Item]) -> (Item, Int) {
     fail word.mistake(Flaw.unreadable.message)
   }
 
-  if floor_nouns.any(noun => word.text.lower_ascii().split('-').has(noun)) {
-    fail word.mistake("needs a whole number from 1 to 999 before it, as in 2 FLOORS")
+  if word.parts().any(part => floor_nouns.has(part)) {
+    fail word.mistake("isn't a count of floors. Write one as 2 FLOORS or TWO-STORY")
   }
 
   (word, 1)
@@ -143,9 +153,9 @@ const number_words: List<Text> = [
   "one", "two", "three", "four", "five", "six", "seven", "eight", "nine", "ten",
 ]
 
-// Reads 2 FLOORS or TWO-STORY, or the 2-CAR that describes a garage.
+// Reads 2 FLOORS, TWO-STORY or 2 STY., or the 2-CAR that describes a garage.
 fn read_count(item: Item) -> Meaning? {
-  lower = item.text.lower_ascii().replace("-", " ")
+  lower = item.text.lower_ascii().trim_suffix(".").replace("-", " ")
   (number, rest) = lower.cut(' ')
   noun = try rest
   if noun != "car" and not floor_nouns.has(noun) { return none }
