@@ -27,3 +27,5 @@ test "punctuation doesn't hide a count of floors" {
 test "nor a second use" {
   expect label(each("HOUSE GARAGE*", "HOUSE &GARAGE")) fails Mistake { .. }
 }
+
+expect label("STORAGE, NON-LIVING")?.kind == :unlabeled
