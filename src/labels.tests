@@ -29,3 +29,10 @@ test "nor a second use" {
 }
 
 expect label("STORAGE, NON-LIVING")?.kind == :unlabeled
+
+test "a use that a label denies counts for nothing" {
+  use = each("HOUSE", "LIVING", "HOME", "DWELLING", "PORCH", "GARAGE", "COURTYARD")
+  denial = each("NON", "Not", "no") + each("-", " ", "  ", "\n") + use
+  expect label(denial)?.kind == :unlabeled
+  expect label(each("PORCH ({denial})", "{denial} PORCH"))?.kind == :porch
+}
