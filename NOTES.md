@@ -45,6 +45,7 @@
 - A section has one floor unless it says otherwise. Floors multiply a porch or a garage too.
 - Punctuation doesn't hide a word, so `GARAGE*` is a garage. A word for floors that isn't part of a
   plain count is refused, as in `TWO STORY/BSMT`.
+- A use right after `NON`, `NOT` or `NO` doesn't count, so `NON-LIVING` is unlabeled.
 - A label that's only a count of floors is living space.
 - A section with no known use is in the footprint, and has its own total, "unlabeled".
 - A courtyard is in no area. Two uses in one section are refused, and so is a word outdoors.

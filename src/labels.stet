@@ -22,9 +22,13 @@ table use_of(word: Str) -> Use? {
   else                                        => none
 }
 
+// As in NON-LIVING.
+const denials: List<Text> = ["non", "not", "no"]
+
 // Reads the words and floors that are typed in one space. Returns none for a courtyard.
 pub fn read(items: [Item]) -> Section? {
   var words = List<Text>(), use: Use? = none, floors: Floors? = none
+  var follows_denial = false
   for item in items {
     if item.meaning is :floors(count) {
       if floors is some(earlier) and earlier != count {
@@ -37,7 +41,9 @@ pub fn read(items: [Item]) -> Section? {
 
     words.push(item.text)
     for part in item.parts() {
+      is_denied = replace(edit follows_denial, denials.has(part))
       named = use_of(part) else continue
+      if is_denied { continue }
       if use is some(earlier) and earlier != named {
         fail item.mistake("gives this section a second use. Is a wall missing?")
       }
