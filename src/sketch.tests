@@ -83,3 +83,11 @@ test "whatever mark touches a phrase, it means the same or the sketch is refused
   plain = gist(label, phrase)
   expect (gist(label, marked) catch _ { return }) == plain
 }
+
+test "the 20 in 20 CAR PORCH isn't swallowed by the label" {
+  expect read("""
+       +------------------+
+    22 | 20 CAR PORCH     |
+       +--------12--------+
+    """) fails Mistake { spot: Spot { row: 1, column: 5 }, .. }
+}
