@@ -91,3 +91,10 @@ test "the 20 in 20 CAR PORCH isn't swallowed by the label" {
        +--------12--------+
     """) fails Mistake { spot: Spot { row: 1, column: 5 }, .. }
 }
+
+test "a number with no unit is a length, floors or a garage's cars, or the sketch is refused" {
+  words = ["CAR", "PORCH", "HOUSE", "GARAGE", "PORT", "STORY", "OVERALL", "-", ""]
+  line = "{each("20", "7.5")} {each(words)} {each(words)}"
+  (kind, floors, measurements) = gist(line, each(words)) catch _ { return }
+  expect measurements.size == 1 or floors == 20 or (kind is :garage and line.contains("CAR"))
+}
