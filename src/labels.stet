@@ -52,6 +52,11 @@ pub fn read(items: [Item]) -> Section? {
     }
   }
 
+  if use != :built(:garage) and items.first_where(item => item.meaning is :cars) is some(item) {
+    number = item.text.cut(' ').0
+    fail item.mistake("isn't in a garage. Write {number}' for a length, or {number}-CAR")
+  }
+
   // Assessors often label a house with just its floors, but a 2 STORY BARN isn't one.
   implied: Kind = if words.is_empty() and floors is not none { :living } else { :unlabeled }
   match use else Use.built(implied) {

@@ -4,6 +4,8 @@ fn label(text: Str) -> Section? { read(lettering.read(Grid.read(text))) }
 
 expect label("Main House\n2 floors") == Section { name: "Main House", kind: :living, floors: 2 }
 expect label("2-car garage") == Section { name: "2-car garage", kind: :garage, floors: 1 }
+expect label(each("2 CAR GARAGE", "GARAGE\n2 CAR"))?.kind == :garage
+expect label("2-CAR PORCH")?.kind == :porch
 expect label("SUN-PORCH") == Section { name: "SUN-PORCH", kind: :porch, floors: 1 }
 expect label("3 STORY") == Section { name: "", kind: :living, floors: 3 }
 expect label("open courtyard") is none

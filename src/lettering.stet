@@ -5,7 +5,8 @@ import ./length { Flaw, Inches }
 
 pub type Floors = Int where 1 <= it <= 999
 
-pub type Meaning = length(Inches) | floors(Floors) | word
+// `cars` is a number and then CAR, which might be a length that's beside CAR PORCH.
+pub type Meaning = length(Inches) | floors(Floors) | cars | word
 
 // Something that's typed, which takes up `width` cells from `spot` eastward. A length that's
 // followed by OVERALL measures a whole side.
@@ -172,6 +173,7 @@ fn read_count(item: Item) -> Meaning? {
 
   // A garage may hold 2.5 cars, but the 20' in 20' CAR PORCH is a length.
   if noun == "car" {
+    if number.to_float() is not none and item.text.has(' ') { return :cars }
     return if count is none and number.to_float() is none { none } else { :word }
   }
 

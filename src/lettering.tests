@@ -16,7 +16,8 @@ test "a count of floors isn't a length" {
   expect meanings("HOUSE - single story") == [:word, :floors(1)]
 }
 
-expect meanings(each("2 car garage", "2-CAR GARAGE", "history room")) == [:word, :word]
+expect meanings("2 car garage") == [:cars, :word]
+expect meanings(each("two car garage", "2-CAR GARAGE", "history room")) == [:word, :word]
 expect meanings("? - ?") == []
 expect meanings(each("PORCH 8'", "PORCH  8")) == [:word, :length(96)]
 
@@ -54,7 +55,7 @@ test "so is a size, or a fraction that stands by itself" {
 test "a length isn't taken for a count of cars" {
   expect meanings(each("20' CAR PORCH", "20ft car porch", "240\" CAR PORCH", "20 ft CAR PORCH"))
     == [:length(240), :word, :word]
-  expect meanings("2.5 CAR GARAGE") == [:word, :word]
+  expect meanings("2.5 CAR GARAGE") == [:cars, :word]
   expect meanings(each("20'-CAR", "20x30 CAR", "20' STORY")) fails Mistake { .. }
 }
 
