@@ -87,3 +87,5 @@ test "whatever stands beside a length, it's read or the line is refused" {
 test "an OVERALL with a period after it still measures the whole side" {
   expect read(Grid.read("40' OVERALL.")).map(item => item.is_overall) == [true]
 }
+
+expect meanings("20'  x  22'") fails Mistake { .. }
