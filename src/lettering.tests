@@ -89,3 +89,10 @@ test "an OVERALL with a period after it still measures the whole side" {
 }
 
 expect meanings("20'  x  22'") fails Mistake { .. }
+
+test "a size is refused however it's spaced, but not if a wall divides it" {
+  (first, second) = each(("20'", "22'"), ("20", "22"), ("20 ft", "22'6\""))
+  sign = " ".repeat(each(0..5)) + each("x", "X", "×", "*", "by") + " ".repeat(each(0..5))
+  expect meanings(first + sign + second) fails Mistake { .. }
+  expect meanings("{first} |{sign}| {second}").size == 3
+}
