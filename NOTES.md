@@ -37,7 +37,7 @@
 - A length that's typed in a wall needs a `-` or `|` of that wall left beside it.
 - `12' 8"` is one length, but `12' 8` and `12 8` are two.
 - A number with no unit is refused if it's one space from a word, as in `BEDROOM 2`. So is a size,
-  such as `20' x 22'`.
+  such as `20' x 22'`, however it's spaced.
 - `2 CAR` is part of a garage's label. Anywhere else it's refused, since the number in `20 CAR PORCH`
   may be a length. `20' CAR PORCH` and `2-CAR PORCH` are both read.
 - A length is at most 99,999 feet, and a section has from 1 to 999 floors.

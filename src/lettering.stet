@@ -26,10 +26,33 @@ pub fn Item.parts(self) -> List<Text> {
 pub fn read(sketch: Grid) -> List<Item> {
   var items = List<Item>()
   for row, marks in sketch.rows {
-    for phrase in phrases(row, marks) { items.append(read_phrase(phrase)) }
+    var in_row = List<Item>()
+    for phrase in phrases(row, marks) { in_row.append(read_phrase(phrase)) }
+    refuse_sizes(in_row, marks)
+    items.append(in_row)
   }
 
   items
+}
+
+fn Item.is_times(self) -> Bool { @text.lower_ascii() is "x" | "×" | "*" | "by" }
+
+// In 20' x 22', where a number is typed says nothing about its wall.
+fn Item.half_of_size(self) -> Mistake {
+  @mistake("is half of a size. Type each length beside its own wall")
+}
+
+// A size may be spread over several phrases, though not across a wall.
+fn refuse_sizes(in_row: [Item], marks: [Mark]) {
+  for at in 2..in_row.size {
+    (first, sign, second) = (in_row[at - 2], in_row[at - 1], in_row[at])
+    if first.meaning is :length(_)
+        and sign.is_times()
+        and second.meaning is :length(_)
+        and marks[first.spot.column..second.spot.column].all(mark => mark is :blank | :letter(_)) {
+      fail first.half_of_size()
+    }
+  }
 }
 
 // A phrase is words with single spaces between them.
@@ -84,11 +107,7 @@ fn read_phrase(phrase: [Item]) -> List<Item> {
   for index, item in items {
     if item.meaning is not :length(_) { continue }
     neighbors = items[max(index - 1, 0)..min(index + 2, items.size)]
-
-    // In 20' x 22', where a number is typed says nothing about its wall.
-    if neighbors.any(other => other.text.lower_ascii() is "x" | "×" | "by") {
-      fail item.mistake("is half of a size. Type each length beside its own wall")
-    }
+    if neighbors.any(other => other.is_times()) { fail item.half_of_size() }
 
     // The 2 in BEDROOM 2 or in HOUSE 2 is hardly a wall's length.
     is_bare = not has_unit(item.text) and not item.is_overall
