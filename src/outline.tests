@@ -25,3 +25,7 @@ test "an outline that doesn't close is refused at its first loose end" {
   expect strokes_of("+--+\n|   |\n+--+") fails Mistake { spot: Spot { row: 0, column: 3 }, .. }
   expect strokes_of("+--+\n|  |\n+--+-") fails Mistake { spot: Spot { row: 2, column: 4 }, .. }
 }
+
+test "box-drawing corners that turn away from each other aren't joined" {
+  expect strokes_of("┌─┐┌─┐\n└─┘└─┘") == "0-1 0|4 1|5 2-3 2|6 3|7 4-5 6-7"
+}
