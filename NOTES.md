@@ -25,6 +25,7 @@
 ## Other rules
 ### Walls
 - Pluses that touch are joined, and a `-` that meets a `|` makes a corner even with no plus.
+- Box-drawing corners that touch are joined only if they point at each other, so `┐┌` aren't.
 - Walls that line up in the sketch, but aren't joined in a straight line, aren't taken to line up.
 - An outline inside another is refused unless a wall joins the two.
 - Tab stops are 8 columns apart. A character that isn't one column wide is refused.

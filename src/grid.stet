@@ -15,6 +15,8 @@ pub table Direction | rows: Int | columns: Int {
   west              | 0         | -1
 }
 
+pub fn Direction.opposite(self) -> Direction { Direction.all[(Int(self) + 2) % 4] }
+
 pub fn Spot.toward(self, direction: Direction, steps: Int = 1) -> Spot {
   Spot { row: @row + direction.rows * steps, column: @column + direction.columns * steps }
 }
@@ -22,7 +24,19 @@ pub fn Spot.toward(self, direction: Direction, steps: Int = 1) -> Spot {
 // Why a sketch can't be read, and where to look.
 pub data Mistake { spot: Spot, message: Text }
 
-pub type Mark = blank | dash | bar | corner | letter(Char)
+pub type Mark = blank | dash | bar | corner(Char) | letter(Char)
+
+// Whether a mark is a corner with an arm that way. A plus has all four.
+pub fn Mark.has_arm(self, direction: Direction) -> Bool {
+  self is :corner(char) and corners_toward(direction).char_list().has(char)
+}
+
+table corners_toward(direction: Direction) -> Str {
+  :north => "+┼├┤┴└┘"
+  :east  => "+┼┬┴├┌└"
+  :south => "+┼├┤┬┌┐"
+  :west  => "+┼┬┴┤┐┘"
+}
 
 // Rows have different lengths, and everything beyond them is blank.
 pub data Grid { rows: List<List<Mark>> }
@@ -72,7 +86,7 @@ fn mark_of(char: Char) -> Mark {
     ' ' | '\u{a0}' => :blank
     '-' | '─' => :dash
     '|' | '│' => :bar
-    '+' | '┌' | '┐' | '└' | '┘' | '├' | '┤' | '┬' | '┴' | '┼' => :corner
+    '+' | '┌' | '┐' | '└' | '┘' | '├' | '┤' | '┬' | '┴' | '┼' => :corner(char)
     '’' | '′' => :letter('\'')
     '”' | '\u{2033}' => :letter('"')
     '\u{2010}'..='\u{2014}' => :letter('-')
@@ -94,8 +108,8 @@ fn sort_out_hyphens(edit marks: [Mark]) {
   }
 }
 
-expect Grid.read("+-| a").rows == [[:corner, :dash, :bar, :blank, :letter('a')]]
-expect Grid.read("\u{feff}┌─┐\r\n│6’│") == Grid.read("+-+\n|6'|")
+expect Grid.read("+-| a").rows == [[:corner('+'), :dash, :bar, :blank, :letter('a')]]
+expect Grid.read("\u{feff}┌─┐\r\n│6’│") == Grid.read("┌-┐\n|6'|")
 expect Grid.read("ab\t|\t|") == Grid.read("ab      |       |")
 expect Grid.read("|# Parcel 12-345").rows == [[:bar]]
 expect Grid.read("-2-S-").rows == [[:dash, :letter('2'), :letter('-'), :letter('S'), :dash]]

@@ -228,5 +228,6 @@ fn past_one_blank(sketch: Grid, spot: Spot, direction: grid.Direction) -> Spot {
 
 // Two corners don't make a gap, since they may be the mouth of a notch.
 fn is_gap(one_end: Mark, other_end: Mark, line: Mark) -> Bool {
-  [one_end, other_end].has(line) and [one_end, other_end].all(end => end == line or end is :corner)
+  [one_end, other_end].has(line)
+    and [one_end, other_end].all(end => end == line or end is :corner(_))
 }

@@ -25,7 +25,7 @@ pub fn trace(drawn: Grid) -> Outline {
         fail Mistake { spot, message: "a wall stops here, so the outline doesn't close" }
       }
 
-      if mark is :corner {
+      if mark is :corner(_) {
         outline.joint_at[spot] = outline.joints.size
         outline.joints.push(Joint { spot, arms: [none; 4] })
       }
@@ -50,7 +50,7 @@ fn with_implied_corners(drawn: Grid) -> Grid {
         mark == line_across(direction) and drawn.at(spot.toward(direction)) == line_along(direction)
       })
 
-      if is_met { sketch.put(spot, :corner) }
+      if is_met { sketch.put(spot, :corner('+')) }
     }
   }
 
@@ -66,13 +66,16 @@ fn line_across(direction: Direction) -> Mark {
 }
 
 fn is_linked(sketch: Grid, spot: Spot, direction: Direction) -> Bool {
-  [spot, spot.toward(direction)].all(
-    end => sketch.at(end) is :corner or sketch.at(end) == line_along(direction)
-  )
+  (near, far) = (sketch.at(spot), sketch.at(spot.toward(direction)))
+  if near is :corner(_) and far is :corner(_) {
+    return near.has_arm(direction) and far.has_arm(direction.opposite())
+  }
+
+  [near, far].all(end => end is :corner(_) or end == line_along(direction))
 }
 
 fn is_loose_end(sketch: Grid, spot: Spot) -> Bool {
-  sketch.at(spot) is :dash | :bar | :corner
+  sketch.at(spot) is :dash | :bar | :corner(_)
     and Direction.all.count(direction => is_linked(sketch, spot, direction)) < 2
 }
 
