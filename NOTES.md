@@ -6,7 +6,20 @@
 - **Half floors.** `1.5 story` is refused, since counties weigh a half floor in different ways. Which
   way does this one use?
 - **A side that other walls join.** A number is taken to measure one wall, from `+` to `+`, even if
-  the side runs straight on, unless it's marked `overall`. Is that how assessors mean it?
+  the side runs straight on, unless it's marked `overall`. Is that how assessors mean it? A `60`
+  that's meant for a house and its garage together goes to the house alone, with no warning.
+- **Lengths that aren't of walls.** The 16' in `16' DOOR`, or the 9' in `9' CEILING`, goes to the
+  nearest wall like any other, and can give a wrong area with no warning. Should a length that's one
+  space from a word be refused? `PORCH 8'` would then need a second space.
+- **Inches with no mark.** `24' 6` is two lengths. In a corner they can go to two walls, with no
+  warning. Should it be 24'6", or be refused?
+- **Other words for floors.** Only FLOOR, STORY, STOREY, their plurals and STY count them.
+  `HOUSE TWO LEVELS`, `BI-LEVEL HOUSE` and `TWO-STORIED HOUSE` get one floor, and `ONE & TWO STORY
+  HOUSE` gets two, with no warning. Which words does this county use?
+- **Other houses.** Any label with HOUSE in it is living space, including `POOL HOUSE` and
+  `HEN HOUSE`. Should some be left out?
+- **Outlines drawn side by side.** Pluses that touch are joined, so `++` puts a thin section between a
+  house and a garage, and can make their depths a conflict. Do assessors draw a shared wall twice?
 - **Decks, carports and sheds.** The spec names three uses, so any other section is reported as
   unlabeled. Should some of those count as a porch or a garage?
 - **Giving up.** In a winding outline of 50 walls or more, nearly all measured, even one wrong number

@@ -119,7 +119,9 @@ defines those terms, and most of the claims are at the top of `make` in src/surv
 - A length, an area or a total that's given is the same in every layout that has your measurements,
   leaving out all those that are shown in a conflict. So no figure rests on one of those.
 - One is withheld only if two such layouts disagree on it, though they may be ones that couldn't be
-  built. The survey gives up altogether only if a search ran out of tries.
+  built.
+- The survey gives up, with no figures at all, only if its search for conflicts ran out of tries. That
+  the tries are enough is only tested, for three wrong numbers among up to 40 walls.
 - When every section has an area, so does the footprint, and in square inches it's their exact sum.
 - When every section of one use has an area, so do its totals. One is the exact sum of those areas,
   and the other has each times its floors. The square feet that are printed are rounded.
@@ -130,15 +132,17 @@ defines those terms, and most of the claims are at the top of `make` in src/surv
 
 **Checked on every run,** by checks that are proved to pass nothing wrong. If one fails, the program
 stops with no report.
-- Some real building has all the measurements that aren't shown in a conflict. It has no wall under an
-  inch, and no walls that touch or cross.
+- If there are figures, some real building has all the measurements that aren't shown in a conflict.
+  It has no wall under an inch, and no walls that touch or cross.
 - No real building has all the measurements of a conflict. Each sum that's said not to work out is
   added up again. Where walls would cross, it's proved that every way to part them was ruled out by
   such a sum.
 
 **Only tested,** mostly against made-up buildings whose true sizes are known
-- Reading the sketch, and deciding which wall or whole side each number belongs to. That's tried on
-  cramped sketches as well as roomy ones, but on none from a real assessor.
+- Reading the sketch: its walls, each section's use and floors, and which wall or whole side each
+  number belongs to. That's tried on cramped sketches as well as roomy ones, but on none from a real
+  assessor. A misread sketch gives wrong areas that no proof would notice, so check the report's
+  SECTIONS and WALLS against what you meant.
 - Each area is the true one, and stretching a sketch changes no length or area.
 - Every set of measurements that can't all be right is found and shown in one block, and no conflict
   includes a measurement that has no part in it. That's compared with a search of every order that the
