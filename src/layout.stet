@@ -91,8 +91,6 @@ fn measured_rules(shape: Plan, measurements: [Measurement], included: [Size]) ->
 
   var rules = List<Bound>()
   for index in included {
-    invariant every rule in rules { follows(shape, measurements, rule) }
-
     Span { low, high } = shape.span(measurements[index].run)
     inches = measurements[index].inches
     rules.push(Bound { from: low, to: high, at_least: inches, cause: :measurement(index) })

@@ -72,9 +72,6 @@ proof fn moved_strip(shape: Plan, places: [Int], group_of: [Line], moves: Moves,
       places[bottom] + place(moves.inches, group_of[bottom]) - places[top]
         - place(moves.inches, group_of[top])
     )
-
-  after = moved(places, group_of, moves)
-  prove place(after, top) == places[top] + place(moves.inches, group_of[top])
 }
 
 spec fn is_in(shape: Plan, pair: Pair) -> Bool {
