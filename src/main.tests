@@ -149,3 +149,38 @@ test "a damaged sketch is refused or surveyed, without a panic" (
   expect report.write(drawn, survey.make(drawn.plan, drawn.measurements, 1000), width)
     .starts_with("AREAS")
 }
+
+const levels: [u8] = embed "../examples/levels.txt"
+const levels_report: [u8] = embed "../examples/levels.out"
+
+test "TWO LEVELS, 2 ST. and TWO-STORIED are two floors" with scenarios {
+  with_tool(() => {
+    expect run_command("", input: levels.utf8_lossy())
+      == CommandResult { stdout: levels_report.utf8_lossy() }
+  })
+}
+
+// Runs the tool on a 40 by 30 house, with more lettering at line 5, column 7.
+fn run_house(lettering: Str) -> CommandResult {
+  run_command("", input: """
+                   40
+       +------------------------+
+       |                        |
+    30 |  HOUSE                 |
+       |  {lettering.pad_end(22)}|
+       |                        |
+       +------------------------+
+    """)
+}
+
+fn expect_refusal(outcome: CommandResult, message: Str) {
+  expect outcome == CommandResult { exit_code: 2, stderr: "floor-area: {message}\n" }
+}
+
+test "a house with levels that aren't counted is refused" with scenarios {
+  with_tool(() => {
+    advice = "isn't a count of floors. Write one as 2 FLOORS or TWO-STORY"
+    expect_refusal(run_house("BI-LEVEL"), "line 5, column 7: BI-LEVEL {advice}")
+    expect_refusal(run_house("SPLIT LEVEL"), "line 5, column 13: LEVEL {advice}")
+  })
+}
