@@ -38,3 +38,30 @@ test "a use that a label denies counts for nothing" {
   expect label(denial)?.kind == :unlabeled
   expect label(each("PORCH ({denial})", "{denial} PORCH"))?.kind == :porch
 }
+
+// README.md's lists, written out here so that a word can't drop out of the code unnoticed.
+const floor_words = "FLOOR FLOORS FLR FLRS STORY STORIES STOREY STOREYS STORIED STY ST LEVEL LEVELS"
+const counting_words = "ONE TWO THREE FOUR FIVE SIX SEVEN EIGHT NINE TEN"
+
+test "every word for floors is counted, however its count is written" {
+  noun = each(floor_words.words().list())
+  counts = counting_words.words().list()
+  floors = each(1..=10)
+  for count in [copy counts[floors - 1], "{floors}"] {
+    for phrase in ["{count} {noun}", "{count}-{noun}.", "({count} - {noun})".lower_ascii()] {
+      expect label("HOUSE {phrase}") == Section { name: "HOUSE", kind: :living, floors }
+      expect label(phrase) == Section { name: "", kind: :living, floors }
+    }
+  }
+}
+
+test "and it's refused if it has no plain count" {
+  noun = each(floor_words.words().list())
+  before = each("", "SPLIT ", "BI-", "TWO  ", "TWO\n", "TWO/", "1.5 ", "0 ", "2ND ", "2 FLOORS ")
+  expect label("HOUSE {before}{noun}{each("", ".", "/BSMT")}") fails Mistake { .. }
+}
+
+test "a word that only has one in it changes nothing" {
+  name = each("EAST HOUSE", "STONE HOUSE", "LEVELED HOUSE", "TWO FAMILY HOUSE")
+  expect label(name) == Section { name, kind: :living, floors: 1 }
+}
