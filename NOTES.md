@@ -13,9 +13,6 @@
   space from a word be refused? `PORCH 8'` would then need a second space.
 - **Inches with no mark.** `24' 6` is two lengths. In a corner they can go to two walls, with no
   warning. Should it be 24'6", or be refused?
-- **Other words for floors.** Only FLOOR, STORY, STOREY, their plurals and STY count them.
-  `HOUSE TWO LEVELS`, `BI-LEVEL HOUSE` and `TWO-STORIED HOUSE` get one floor, and `ONE & TWO STORY
-  HOUSE` gets two, with no warning. Which words does this county use?
 - **Other houses.** Any label with HOUSE in it is living space, including `POOL HOUSE` and
   `HEN HOUSE`. Should some be left out?
 - **Outlines drawn side by side.** Pluses that touch are joined, so `++` puts a thin section between a
@@ -34,6 +31,7 @@
 5. I'm never told of a conflict that isn't one.
 6. Once I've measured the walls that it asks for, it asks for no more.
 7. No length that I type is passed over: it goes to a wall, or the sketch is refused.
+8. A section's word for floors is always counted or refused.
 
 ## Other rules
 ### Walls

@@ -107,6 +107,14 @@ STILL TO MEASURE
   it, and may say `2 FLOORS` or `TWO-STORY`. Label enclosed open ground `COURTYARD`.
 - **Notes** begin with `#`, and run to the end of the line.
 
+### The words that it knows
+Any other word changes nothing, so `TWO FAMILY HOUSE` and `BILEVEL HOUSE` are houses with one floor.
+Capitals don't matter.
+
+- **Floors** are FLOOR, FLOORS, FLR, FLRS, LEVEL, LEVELS, STORY, STORIES, STOREY, STOREYS, STORIED,
+  STY and ST. Each needs a count just before it: a whole number, ONE to TEN, or SINGLE. So `2 ST.` is
+  two floors, and `BI-LEVEL` and `SPLIT LEVEL` are refused.
+
 NOTES.md has the finer rules.
 
 ## How sure the answers are

@@ -167,7 +167,10 @@ fn has_unit(text: Str) -> Bool {
   (length.foot_units + length.inch_units).any(unit => text.lower_ascii().ends_with(unit))
 }
 
-const floor_nouns: List<Text> = ["floor", "floors", "story", "stories", "storey", "storeys", "sty"]
+const floor_nouns: List<Text> = [
+  "floor", "floors", "flr", "flrs", "level", "levels",
+  "story", "stories", "storey", "storeys", "storied", "sty", "st",
+]
 
 const number_words: List<Text> = [
   "one", "two", "three", "four", "five", "six", "seven", "eight", "nine", "ten",
