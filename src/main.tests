@@ -184,3 +184,12 @@ test "a house with levels that aren't counted is refused" with scenarios {
     expect_refusal(run_house("SPLIT LEVEL"), "line 5, column 13: LEVEL {advice}")
   })
 }
+
+test "a ONE & TWO STORY house is refused" with scenarios {
+  with_tool(() => {
+    expect_refusal(
+      run_house("ONE & TWO STORY"),
+      "line 5, column 13: TWO STORY is one of several counts. Draw each part as its own section",
+    )
+  })
+}
