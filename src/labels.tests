@@ -1,4 +1,4 @@
-import ./grid { Grid, Mistake }
+import ./grid { Grid, Mistake, Spot }
 
 fn label(text: Str) -> Section? { read(lettering.read(Grid.read(text))) }
 
@@ -64,4 +64,50 @@ test "and it's refused if it has no plain count" {
 test "a word that only has one in it changes nothing" {
   name = each("EAST HOUSE", "STONE HOUSE", "LEVELED HOUSE", "TWO FAMILY HOUSE")
   expect label(name) == Section { name, kind: :living, floors: 1 }
+}
+
+test "a count of floors that's the last of several is refused, however the label is laid out" {
+  first = each(counting_words.words().list())
+  joiner = each("&", "AND", "or", "To", "AND/OR")
+  count = each("TWO STORY", "3 LEVELS", "single-storied")
+  for before in [copy " ", "  ", "\n", ", ", " - ", "", "-"] {
+    // These would run together into some other word.
+    if before == "" and joiner != "&" { continue }
+
+    for after in [copy " ", "  ", "\n", " - "] {
+      lead = "HOUSE {first}{before}{joiner}{after}"
+      lines = "{lead}.".lines()
+      spot = Spot { row: lines.size - 1, column: lines[lines.size - 1].size - 1 }
+      refusal = refusal_of(lead + count)
+      expect refusal.spot == spot and refusal.message.starts_with(count)
+      expect refusal.message.contains("each part as its own section")
+    }
+  }
+}
+
+fn refusal_of(text: Str) -> Mistake {
+  _ = label(text) catch mistake { return mistake }
+  panic("it was accepted")
+}
+
+test "the advice is the same if they're typed as one word" {
+  text = each("ONE&TWO STORY", "ONE &TWO STORY", "ONE-TO-TWO-STORY")
+  expect refusal_of(text).message.contains("each part as its own section")
+}
+
+test "other number words stay words" {
+  expect label("THREE SEASON PORCH")
+    == Section { name: "THREE SEASON PORCH", kind: :porch, floors: 1 }
+  expect label(
+    each(
+      "ONE FAMILY TWO STORY",
+      "UNIT ONE TWO STORY",
+      "BRICK & TWO STORY",
+      "ONE FAMILY & TWO STORY",
+      "ONE OR TWO FAMILY TWO STORY",
+      "TWO STORY ONE & TWO",
+      "TWO STORY & TWO STORY",
+      "UNIT ONE TWO STORY & TWO STORY",
+    )
+  )?.floors == 2
 }
