@@ -58,6 +58,8 @@
 - A section has one floor unless it says otherwise. Floors multiply a porch or a garage too.
 - Punctuation doesn't hide a word, so `GARAGE*` is a garage. A word for floors that isn't part of a
   plain count is refused, as in `TWO STORY/BSMT`.
+- A label is read straight through its lines, past any lengths and punctuation, so `ONE &` above
+  `TWO STORY` is refused, and so is `ONE AND/OR TWO STORY`.
 - A use right after `NON`, `NOT` or `NO` doesn't count, so `NON-LIVING` is unlabeled.
 - A label that's only a count of floors is living space.
 - A section with no known use is in the footprint, and has its own total, "unlabeled".

@@ -114,6 +114,9 @@ Capitals don't matter.
 - **Floors** are FLOOR, FLOORS, FLR, FLRS, LEVEL, LEVELS, STORY, STORIES, STOREY, STOREYS, STORIED,
   STY and ST. Each needs a count just before it: a whole number, ONE to TEN, or SINGLE. So `2 ST.` is
   two floors, and `BI-LEVEL` and `SPLIT LEVEL` are refused.
+- **A count is refused** if its label has ONE to TEN, and then `&`, AND, OR or TO, just before it, as
+  in `ONE & TWO STORY`. Draw each part as its own section. Other number words stay words, as in
+  `THREE SEASON PORCH`.
 
 NOTES.md has the finer rules.
 

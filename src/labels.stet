@@ -25,12 +25,31 @@ table use_of(word: Str) -> Use? {
 // As in NON-LIVING.
 const denials: List<Text> = ["non", "not", "no"]
 
+const joiners: List<Text> = ["and", "or", "to"]
+
+// Whether a label so far ends as in ONE & or ONE AND/OR, so that a count would be its second.
+fn opens_range(label: [Item]) -> Bool {
+  var is_joined = false
+  for item in reverse label {
+    for part in reverse Item { ..item, text: item.text.replace("&", " and ") }.parts() {
+      if not joiners.has(part) { return is_joined and lettering.number_words.has(part) }
+      is_joined = true
+    }
+  }
+
+  false
+}
+
 // Reads the words and floors that are typed in one space. Returns none for a courtyard.
 pub fn read(items: [Item]) -> Section? {
   var words = List<Text>(), use: Use? = none, floors: Floors? = none
   var follows_denial = false
-  for item in items {
+  for index, item in items {
     if item.meaning is :floors(count) {
+      if opens_range(items[..index]) {
+        fail item.mistake("is one of several counts. Draw each part as its own section")
+      }
+
       if floors is some(earlier) and earlier != count {
         fail item.mistake("disagrees with this section's other count of floors")
       }

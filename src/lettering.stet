@@ -154,7 +154,10 @@ fn read_item(words: [Item]) -> (Item, Int) {
   }
 
   if word.parts().any(part => floor_nouns.has(part)) {
-    fail word.mistake("isn't a count of floors. Write one as 2 FLOORS or TWO-STORY")
+    fail word.mistake(
+      "isn't a count of floors. Write one as 2 FLOORS or TWO-STORY. "
+        + "If the floors vary, draw each part as its own section"
+    )
   }
 
   (word, 1)
@@ -172,7 +175,7 @@ const floor_nouns: List<Text> = [
   "story", "stories", "storey", "storeys", "storied", "sty", "st",
 ]
 
-const number_words: List<Text> = [
+pub const number_words: List<Text> = [
   "one", "two", "three", "four", "five", "six", "seven", "eight", "nine", "ten",
 ]
 

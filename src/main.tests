@@ -179,7 +179,8 @@ fn expect_refusal(outcome: CommandResult, message: Str) {
 
 test "a house with levels that aren't counted is refused" with scenarios {
   with_tool(() => {
-    advice = "isn't a count of floors. Write one as 2 FLOORS or TWO-STORY"
+    advice = "isn't a count of floors. Write one as 2 FLOORS or TWO-STORY. "
+      + "If the floors vary, draw each part as its own section"
     expect_refusal(run_house("BI-LEVEL"), "line 5, column 7: BI-LEVEL {advice}")
     expect_refusal(run_house("SPLIT LEVEL"), "line 5, column 13: LEVEL {advice}")
   })
