@@ -194,3 +194,54 @@ test "a ONE & TWO STORY house is refused" with scenarios {
     )
   })
 }
+
+const beside_a_word = "If it's a wall's length, add a second space and drop any dash between them. "
+  + "Otherwise move it to a note, after a # at the end of a line"
+
+test "a door's width or a ceiling's height isn't a wall's length" with scenarios {
+  with_tool(() => {
+    garage = run_command("", input: """
+         +----------------+
+         |                |
+         |     GARAGE     |
+      22 |                |
+         |    16' DOOR    |
+         +----------------+
+      """)
+    expect_refusal(garage, "line 5, column 9: 16' is one space from DOOR. {beside_a_word}")
+
+    house = run_command("", input: """
+         +----------------------+
+         |                      |
+      30 |        HOUSE         |
+         |                      |
+         |     CEILING: 9'      |
+         +----------------------+
+      """)
+    expect_refusal(house, "line 5, column 19: 9' is one space from CEILING. {beside_a_word}")
+  })
+}
+
+test "no message advises a foot mark, which would be refused too" with scenarios {
+  with_tool(() => {
+    expect_refusal(
+      run_house("BEDROOM 2"),
+      "line 5, column 15: 2 is one space from BEDROOM. {beside_a_word}",
+    )
+    expect_refusal(
+      run_house("2 CAR"),
+      "line 5, column 7: 2 CAR isn't in a garage. If 2 is a wall's length, add a second space. "
+        + "Otherwise write 2-CAR, or move it to a note",
+    )
+  })
+}
+
+const two_car: [u8] = embed "../examples/two-car.txt"
+const two_car_report: [u8] = embed "../examples/two-car.out"
+
+test "2 CAR GARAGE is a label, and a length may be two spaces from a word" with scenarios {
+  with_tool(() => {
+    expect run_command("", input: two_car.utf8_lossy())
+      == CommandResult { stdout: two_car_report.utf8_lossy() }
+  })
+}
