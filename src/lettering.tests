@@ -96,3 +96,41 @@ test "a size is refused however it's spaced, but not if a wall divides it" {
   expect meanings(first + sign + second) fails Mistake { .. }
   expect meanings("{first} |{sign}| {second}").size == 3
 }
+
+// What has to be said of a line that's refused: where, of what, and each piece of advice.
+fn expect_refusal(line: Str, column: Int, culprit: Str, advice: [Str]) {
+  _ = meanings(line) catch mistake {
+    expect mistake.spot == Spot { row: 0, column } and mistake.message.starts_with("{culprit} ")
+    expect advice.all(piece => mistake.message.contains(piece))
+    return
+  }
+
+  panic("{line} was accepted")
+}
+
+const lengths: List<Text> = [
+  "16", "7.5", "16'", "16 ft", "16FT.", "30\"", "30 in", "6'8", "6'8\"", "6' 8\"", "6 ft 8 in",
+  "40 overall", "40' OVERALL",
+]
+
+const wording: List<Text> = ["DOOR", "cabin", "Ø", "&", "2 FLOORS", "TWO-STORY", "2 CAR", "2-CAR"]
+
+test "a length that's one space from a word is refused, whatever punctuation is between them" {
+  (number, word) = (each(lengths), each(wording))
+  advice: List<Str> = ["add a second space", "move it to a note"]
+  for gap in [copy " ", ": ", ", ", "; ", " - ", " – ", " (", ") ", "? ", " : ", "\u{a0}"] {
+    expect_refusal(number + gap + word, 0, number, advice)
+
+    // An item's place is that of any bracket that touches it.
+    column = (word + gap.trim_suffix("(")).char_count()
+    expect_refusal(word + gap + number, column, number, advice)
+  }
+}
+
+test "two spaces or a wall part them" {
+  (number, word) = (each(lengths), each(wording))
+  for gap in [copy "  ", ":  ", "|", " |", "| ", " | ", " + ", " -- ", "\n"] {
+    expect meanings(number + gap + word) == meanings(number) + meanings(word)
+    expect meanings(word + gap + number) == meanings(word) + meanings(number)
+  }
+}
