@@ -8,9 +8,6 @@
 - **A side that other walls join.** A number is taken to measure one wall, from `+` to `+`, even if
   the side runs straight on, unless it's marked `overall`. Is that how assessors mean it? A `60`
   that's meant for a house and its garage together goes to the house alone, with no warning.
-- **Lengths that aren't of walls.** The 16' in `16' DOOR`, or the 9' in `9' CEILING`, goes to the
-  nearest wall like any other, and can give a wrong area with no warning. Should a length that's one
-  space from a word be refused? `PORCH 8'` would then need a second space.
 - **Inches with no mark.** `24' 6` is two lengths. In a corner they can go to two walls, with no
   warning. Should it be 24'6", or be refused?
 - **Other houses.** Any label with HOUSE in it is living space, including `POOL HOUSE` and
@@ -32,6 +29,7 @@
 6. Once I've measured the walls that it asks for, it asks for no more.
 7. No length that I type is passed over: it goes to a wall, or the sketch is refused.
 8. A section's word for floors is always counted or refused.
+9. A length that I type one space from a word never goes to a wall.
 
 ## Other rules
 ### Walls
@@ -48,10 +46,12 @@
 - A number's value never helps to choose its wall.
 - A length that's typed in a wall needs a `-` or `|` of that wall left beside it.
 - `12' 8"` is one length, but `12' 8` and `12 8` are two.
-- A number with no unit is refused if it's one space from a word, as in `BEDROOM 2`. So is a size,
-  such as `20' x 22'`, however it's spaced.
+- A mark that stands alone, such as `=` or `~`, is a word, so `~ 16'` is refused. A dash and
+  `, ; : ( ) [ ] ?` are only punctuation.
+- A size, such as `20' x 22'`, is refused however it's spaced.
 - `2 CAR` is part of a garage's label. Anywhere else it's refused, since the number in `20 CAR PORCH`
-  may be a length. `20' CAR PORCH` and `2-CAR PORCH` are both read.
+  may be a length. `2-CAR PORCH` is read.
+- No message advises lettering that would be refused.
 - A length is at most 99,999 feet, and a section has from 1 to 999 floors.
 
 ### Labels

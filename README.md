@@ -101,6 +101,9 @@ STILL TO MEASURE
 - **Lengths** look like `24`, `24.5`, `24'6"`, `24 ft 6 in` or `294"`, and have to be whole inches.
   Type one on either side of its wall, or in a gap in the wall, as in `+-- 24 --+`. It goes to the
   nearest wall, and the report's WALLS list says which that was.
+- **Keep a length two spaces from any word,** or across a wall from it. `16' DOOR`, `DOOR: 16'`,
+  `DOOR - 16'` and `PORCH 8` are all refused. If it isn't a wall's length, put it in a note. A length's
+  units and its `overall` are part of it, and `2 CAR GARAGE` is a label.
 - **A whole side** that other walls divide is measured by `40 overall`. That runs both ways along the
   face that it's typed on, until the side turns or a wall blocks it.
 - **Labels** go inside. Each needs `HOUSE` (or `LIVING`, `HOME` or `DWELLING`), `PORCH` or `GARAGE` in

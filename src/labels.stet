@@ -73,7 +73,10 @@ pub fn read(items: [Item]) -> Section? {
 
   if use != :built(:garage) and items.first_where(item => item.meaning is :cars) is some(item) {
     number = item.text.cut(' ').0
-    fail item.mistake("isn't in a garage. Write {number}' for a length, or {number}-CAR")
+    fail item.mistake(
+      "isn't in a garage. If {number} is a wall's length, add a second space. "
+        + "Otherwise write {number}-CAR, or move it to a note"
+    )
   }
 
   // Assessors often label a house with just its floors, but a 2 STORY BARN isn't one.

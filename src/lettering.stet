@@ -109,15 +109,20 @@ fn read_phrase(phrase: [Item]) -> List<Item> {
     neighbors = items[max(index - 1, 0)..min(index + 2, items.size)]
     if neighbors.any(other => other.is_times()) { fail item.half_of_size() }
 
-    // The 2 in BEDROOM 2 or in HOUSE 2 is hardly a wall's length.
-    is_bare = not has_unit(item.text) and not item.is_overall
-    if is_bare and neighbors.any(other => other.meaning is not :length(_)) {
-      fail item.mistake("is right beside a word. If it's a length, write {item.text}'")
+    // The number in BEDROOM 2 or in 16' DOOR is hardly a wall's length.
+    if neighbors.first_where(other => other.meaning is not :length(_)) is some(word) {
+      fail item.mistake(
+        "is one space from {word.text}. If it's a wall's length, {how_to_part}. "
+          + "Otherwise move it to a note, after a # at the end of a line"
+      )
     }
   }
 
   items
 }
+
+// A dash with two spaces beside it would be a wall.
+const how_to_part = "add a second space and drop any dash between them"
 
 pub fn Item.mistake(self, complaint: Str) -> Mistake {
   Mistake { spot: @spot, message: "{@text} {complaint}" }

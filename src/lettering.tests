@@ -12,14 +12,15 @@ test "two lengths stay apart" {
 
 test "a count of floors isn't a length" {
   expect meanings(each("2 floors", "2-STORY", "two story", "(2 Stories)", "2 sty")) == [:floors(2)]
-  expect meanings("12' 2 floors") == [:length(144), :floors(2)]
+  expect meanings("12'  2 floors") == [:length(144), :floors(2)]
   expect meanings("HOUSE - single story") == [:word, :floors(1)]
 }
 
 expect meanings("2 car garage") == [:cars, :word]
 expect meanings(each("two car garage", "2-CAR GARAGE", "history room")) == [:word, :word]
 expect meanings("? - ?") == []
-expect meanings(each("PORCH 8'", "PORCH  8")) == [:word, :length(96)]
+expect meanings(each("PORCH  8'", "PORCH  8")) == [:word, :length(96)]
+expect meanings(each("PORCH 8'", "12' 2 floors")) fails Mistake { .. }
 
 test "an item knows its cells" {
   expect read(Grid.read("\n| 24' 6\" |"))
@@ -53,8 +54,9 @@ test "so is a size, or a fraction that stands by itself" {
 }
 
 test "a length isn't taken for a count of cars" {
-  expect meanings(each("20' CAR PORCH", "20ft car porch", "240\" CAR PORCH", "20 ft CAR PORCH"))
-    == [:length(240), :word, :word]
+  (number, words) = (each("20'", "20ft", "240\"", "20 ft"), each("CAR PORCH", "car porch"))
+  expect meanings("{number} {words}") fails Mistake { .. }
+  expect meanings("{number}  {words}") == [:length(240), :word, :word]
   expect meanings("2.5 CAR GARAGE") == [:cars, :word]
   expect meanings(each("20'-CAR", "20x30 CAR", "20' STORY")) fails Mistake { .. }
 }
@@ -77,7 +79,7 @@ table Token  | text: Str  | inches: Int {
 
 test "whatever stands beside a length, it's read or the line is refused" {
   tokens = [each(Token.all), each(Token.all), each(Token.all)]
-  found = meanings(tokens.map(token => token.text).join(" ")) catch _ { return }
+  found = meanings(tokens.map(token => token.text).join(each(" ", "  "))) catch _ { return }
 
   // This goes by the sum, since 7' 5" is one length.
   expect found.sum(meaning => if meaning is :length(inches) { inches } else { 0 })

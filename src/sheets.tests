@@ -11,6 +11,7 @@ pub data Sheet {
   columns: List<Int>,
   bare: List<List<u8>>,
   page: List<List<u8>>,
+  notes: List<Note> = [],
 }
 
 // The least and the most cells from one line of the table to the next.
@@ -23,6 +24,11 @@ pub table Spacing | rows: (Int, Int) | columns: (Int, Int) {
 pub data Note { at: Point, text: Text }
 
 fn Note.last_column(self) -> Int { @at.column + @text.size - 1 }
+
+fn Note.is_length(self) -> Bool { @text[0].is_digit() and not @text.ends_with("STORY") }
+
+// Whether two notes may have just one space between them.
+fn may_adjoin(west: Note, east: Note) -> Bool { west.is_length() == east.is_length() }
 
 // Draws the walls, and each label that there's room for. The sheet's own building says which.
 pub fn draw(edit rng: Rng, building: Building, spacing: Spacing) -> Sheet {
@@ -120,10 +126,18 @@ fn Sheet.under(self, note: Note) -> Text {
 
 pub fn Sheet.write(edit self, note: Note) {
   for offset, byte in note.text.bytes { @page[note.at.row][note.at.column + offset] = byte }
+  @notes.push(note)
 }
 
 pub fn Sheet.text(self) -> Text {
   @page.map(row => copy row.trim_end()).join("\n").utf8_lossy()
+}
+
+fn Sheet.is_too_close(self, west: Note, east: Note) -> Bool {
+  between = Point { ..west.at, column: west.last_column() + 1 }
+  east.at == Point { ..between, column: between.column + 1 }
+    and @bare[between.row][between.column] == ' '
+    and not may_adjoin(west, east)
 }
 
 // Whether a note may be typed there, by the rules in README.md and NOTES.md.
@@ -134,6 +148,8 @@ pub fn Sheet.has_room(self, note: Note) -> Bool {
   if @page[row][column - gap..last + gap + 1] != @bare[row][column - gap..last + gap + 1] {
     return false
   }
+
+  if @notes.any(other => @is_too_close(other, note) or @is_too_close(note, other)) { return false }
 
   covered = @under(note)
   if covered.is_blank() { return true }
