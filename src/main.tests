@@ -245,3 +245,21 @@ test "2 CAR GARAGE is a label, and a length may be two spaces from a word" with 
       == CommandResult { stdout: two_car_report.utf8_lossy() }
   })
 }
+
+test "the inches in 24' 6 don't become another wall" with scenarios {
+  with_tool(() => {
+    house = run_command("", input: """
+         +----------------+
+         |                |
+         |     HOUSE      |
+         |                |
+         |          24' 6 |
+         +----------------+
+      """)
+    expect_refusal(
+      house,
+      "line 5, column 15: 24' is one space from 6. If they're feet and inches, write both marks, "
+        + "as in 24'6\". Otherwise add a second space and drop any dash between them",
+    )
+  })
+}
