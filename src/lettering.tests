@@ -136,3 +136,41 @@ test "two spaces or a wall part them" {
     expect meanings(word + gap + number) == meanings(word) + meanings(number)
   }
 }
+
+// The ways to write a number, by which units it has.
+const unmarked: List<Text> = ["6", "06", "2.5", "24"]
+const feet_alone: List<Text> = ["24'", "24’", "24 ft", "24FT.", "24 feet", "1 foot", "24 '"]
+const inches_alone: List<Text> = ["6\"", "6''", "6 in", "6IN.", "6 inches", "1 inch", "6 \""]
+const feet_and_inches: List<Text> = ["7'3\"", "7'3", "7'-3''", "7 ft 3 in"]
+
+test "two numbers that may be feet and inches are one length or refused, and others are two" {
+  spellings = unmarked + feet_alone + inches_alone + feet_and_inches
+  (first, second) = (each(spellings), each(spellings))
+  apart = meanings(first) + meanings(second)
+  for gap in [copy " ", " - ", ", "] {
+    for ending in [copy "", " overall"] {
+      line = first + gap + second + ending
+      if feet_alone.has(first) and inches_alone.has(second) {
+        [:length(feet), :length(inches)] = apart else panic("each is a length")
+        expect meanings(line) == [:length(feet + inches)]
+      } else if (feet_alone.has(first) and unmarked.has(second))
+          or (unmarked.has(first) and inches_alone.has(second)) {
+        expect_refusal(line, 0, first.replace("’", "'"), ["both marks", "add a second space"])
+      } else {
+        expect meanings(line) == apart
+      }
+    }
+  }
+
+  for gap in [copy "  ", "|", " | ", "\n"] { expect meanings(first + gap + second) == apart }
+}
+
+test "it's the missing mark that's reported, whatever the numbers are" {
+  (first, second) = each(("24'", "0"), ("24", "0\""), ("24'", "6.3"), ("24'", "14"), ("2.5'", "6"))
+  expect_refusal("12 {first} {second}", 3, first, ["both marks"])
+}
+
+test "a number after OVERALL isn't inches, and nor is a count" {
+  expect meanings(each("24' overall 1", "24 overall 12\"")) == [:length(288), :length(12)]
+  expect_refusal("24' {each("2 FLOORS", "2 CAR GARAGE")}", 0, "24'", ["move it to a note"])
+}
