@@ -8,8 +8,6 @@
 - **A side that other walls join.** A number is taken to measure one wall, from `+` to `+`, even if
   the side runs straight on, unless it's marked `overall`. Is that how assessors mean it? A `60`
   that's meant for a house and its garage together goes to the house alone, with no warning.
-- **Inches with no mark.** `24' 6` is two lengths. In a corner they can go to two walls, with no
-  warning. Should it be 24'6", or be refused?
 - **Other houses.** Any label with HOUSE in it is living space, including `POOL HOUSE` and
   `HEN HOUSE`. Should some be left out?
 - **Outlines drawn side by side.** Pluses that touch are joined, so `++` puts a thin section between a
@@ -45,7 +43,8 @@
   one that it's centered on. A tie that's left is refused, unless the walls have to be equally long.
 - A number's value never helps to choose its wall.
 - A length that's typed in a wall needs a `-` or `|` of that wall left beside it.
-- `12' 8"` is one length, but `12' 8` and `12 8` are two.
+- Punctuation doesn't part feet from inches, so `24' - 6` is refused. An `overall` does, so
+  `24' overall 6` is two lengths.
 - A mark that stands alone, such as `=` or `~`, is a word, so `~ 16'` is refused. A dash and
   `, ; : ( ) [ ] ?` are only punctuation.
 - A size, such as `20' x 22'`, is refused however it's spaced.

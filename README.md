@@ -101,6 +101,8 @@ STILL TO MEASURE
 - **Lengths** look like `24`, `24.5`, `24'6"`, `24 ft 6 in` or `294"`, and have to be whole inches.
   Type one on either side of its wall, or in a gap in the wall, as in `+-- 24 --+`. It goes to the
   nearest wall, and the report's WALLS list says which that was.
+- **Feet and inches** with a space between them need both marks, so `24' 6` and `24 6"` are refused.
+  `24'6`, `24' 6"` and `24' - 6"` are one length, and `12 8` and `12' 8'` are two.
 - **Keep a length two spaces from any word,** or across a wall from it. `16' DOOR`, `DOOR: 16'`,
   `DOOR - 16'` and `PORCH 8` are all refused. If it isn't a wall's length, put it in a note. A length's
   units and its `overall` are part of it, and `2 CAR GARAGE` is a label.

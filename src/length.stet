@@ -44,6 +44,16 @@ pub fn parse(text: Str) -> Inches {
   in_range(feet + inches)
 }
 
+// Whether two numbers may be feet and inches with only one of their units, as in 24' 6 or 24 6".
+pub fn lacks_a_unit(first: Str, second: Str) -> Bool {
+  (first_unit, second_unit) = (unit_of(first), unit_of(second))
+  (foot_units.has(first_unit) and second_unit.is_empty())
+    or (first_unit.is_empty() and inch_units.has(second_unit))
+}
+
+// All that follows the first number in a text.
+fn unit_of(text: Str) -> Text { split_number(text).1.lower_ascii() }
+
 fn split_number(text: Str) -> (Str, Str) {
   end = text.skip(0, numeral)
   (text[..end], text[end..].trim_start())

@@ -91,7 +91,7 @@ fn read_phrase(phrase: [Item]) -> List<Item> {
   words = phrase.filter(word => word.text != "" and word.text != "-")
   var items = List<Item>(), at = 0
   while at < words.size {
-    (item, used) = read_item(words[at..])
+    (item, used) = read_item(words[at..], items.last())
     at += used
     if not item.parts().has("overall") {
       items.push(item)
@@ -135,14 +135,18 @@ fn Item.through(self, next: Item) -> Item {
 
 const longest_item = 4  // As in 24 ft 6 in.
 
-// Reads as many of the words as make one item, and returns it with their count.
-fn read_item(words: [Item]) -> (Item, Int) {
+// Reads as many of the words as make one item, and returns it with their count. `previous` is
+// the item before them in their phrase.
+fn read_item(words: [Item], previous: read Item?) -> (Item, Int) {
   for used in reverse 1..min(longest_item, words.size) + 1 {
     var item = words[0]
     for word in words[1..used] { item = item.through(word) }
     if used <= 2 and read_count(item) is some(meaning) { return (Item { ..item, meaning }, used) }
 
     if item.text[0].is_digit() and (used == 1 or has_unit(item.text)) {
+      // This comes before parsing, which would blame the 0 in 24' 0.
+      if previous is some(feet) { refuse_half_marked(feet, item) }
+
       inches = length.parse(item.text) catch flaw {
         if flaw is :unreadable and used > 1 { continue }
         fail item.mistake(flaw.message)
@@ -166,6 +170,16 @@ fn read_item(words: [Item]) -> (Item, Int) {
   }
 
   (word, 1)
+}
+
+// In a corner, the two halves of 24' 6 would go to different walls.
+fn refuse_half_marked(feet: Item, inches: Item) {
+  if feet.meaning is :length(_) and length.lacks_a_unit(feet.text, inches.text) {
+    fail feet.mistake(
+      "is one space from {inches.text}. If they're feet and inches, write both marks, "
+        + "as in 24'6\". Otherwise {how_to_part}"
+    )
+  }
 }
 
 // This includes fractions such as ½.

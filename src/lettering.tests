@@ -6,7 +6,7 @@ test "a length may take several words" {
 }
 
 test "two lengths stay apart" {
-  expect meanings(each("12' 8'", "12 8", "12' 8", "12|8", "12'  96\""))
+  expect meanings(each("12' 8'", "12 8", "12'  8", "12|8", "12'  96\""))
     == [:length(144), :length(96)]
 }
 

@@ -28,7 +28,12 @@ fn Note.last_column(self) -> Int { @at.column + @text.size - 1 }
 fn Note.is_length(self) -> Bool { @text[0].is_digit() and not @text.ends_with("STORY") }
 
 // Whether two notes may have just one space between them.
-fn may_adjoin(west: Note, east: Note) -> Bool { west.is_length() == east.is_length() }
+// No length here is in inches alone, so 24 6" doesn't come up.
+fn may_adjoin(west: Note, east: Note) -> Bool {
+  is_feet = west.text.ends_with("'") or west.text.ends_with("ft")
+  is_unmarked = east.text.trim_suffix(" overall").to_float() is not none
+  west.is_length() == east.is_length() and not (is_feet and is_unmarked)
+}
 
 // Draws the walls, and each label that there's room for. The sheet's own building says which.
 pub fn draw(edit rng: Rng, building: Building, spacing: Spacing) -> Sheet {
