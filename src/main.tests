@@ -263,3 +263,13 @@ test "the inches in 24' 6 don't become another wall" with scenarios {
     )
   })
 }
+
+const pool_house: [u8] = embed "../examples/pool-house.txt"
+const pool_house_report: [u8] = embed "../examples/pool-house.out"
+
+test "a pool house isn't living space" with scenarios {
+  with_tool(() => {
+    expect run_command("", input: pool_house.utf8_lossy())
+      == CommandResult { exit_code: 1, stdout: pool_house_report.utf8_lossy() }
+  })
+}

@@ -1,0 +1,7 @@
+          40                     12
+   +---------------+       +------------+
+   |               |       |            |
+30 |  TWO FAMILY   |       | POOL HOUSE | 10
+   |  HOUSE        |       |            |
+   |               |       +------------+
+   +---------------+
