@@ -8,8 +8,6 @@
 - **A side that other walls join.** A number is taken to measure one wall, from `+` to `+`, even if
   the side runs straight on, unless it's marked `overall`. Is that how assessors mean it? A `60`
   that's meant for a house and its garage together goes to the house alone, with no warning.
-- **Other houses.** Any label with HOUSE in it is living space, including `POOL HOUSE` and
-  `HEN HOUSE`. Should some be left out?
 - **Outlines drawn side by side.** Pluses that touch are joined, so `++` puts a thin section between a
   house and a garage, and can make their depths a conflict. Do assessors draw a shared wall twice?
 - **Decks, carports and sheds.** The spec names three uses, so any other section is reported as
@@ -59,7 +57,7 @@
   plain count is refused, as in `TWO STORY/BSMT`.
 - A label is read straight through its lines, past any lengths and punctuation, so `ONE &` above
   `TWO STORY` is refused, and so is `ONE AND/OR TWO STORY`.
-- A use right after `NON`, `NOT` or `NO` doesn't count, so `NON-LIVING` is unlabeled.
+- A count of floors doesn't part a use from the word before it, so `POOL 2 STORY HOUSE` is unlabeled.
 - A label that's only a count of floors is living space.
 - A section with no known use is in the footprint, and has its own total, "unlabeled".
 - A courtyard is in no area. Two uses in one section are refused, and so is a word outdoors.

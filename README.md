@@ -116,6 +116,10 @@ STILL TO MEASURE
 Any other word changes nothing, so `TWO FAMILY HOUSE` and `BILEVEL HOUSE` are houses with one floor.
 Capitals don't matter.
 
+- **Uses** are HOUSE, LIVING, HOME and DWELLING for living space, and PORCH, GARAGE and COURTYARD.
+  None of them counts right after NON, NOT or NO.
+- **HOUSE** also names no use right after POOL, HEN, GREEN, BOAT, PUMP or WELL. A section with no other
+  use is unlabeled, but `POOL PORCH` is a porch.
 - **Floors** are FLOOR, FLOORS, FLR, FLRS, LEVEL, LEVELS, STORY, STORIES, STOREY, STOREYS, STORIED,
   STY and ST. Each needs a count just before it: a whole number, ONE to TEN, or SINGLE. So `2 ST.` is
   two floors, and `BI-LEVEL` and `SPLIT LEVEL` are refused.

@@ -25,6 +25,14 @@ table use_of(word: Str) -> Use? {
 // As in NON-LIVING.
 const denials: List<Text> = ["non", "not", "no"]
 
+// As in POOL HOUSE.
+const outbuildings: List<Text> = ["pool", "hen", "green", "boat", "pump", "well"]
+
+// Whether a word names no use because of the one before it.
+fn is_canceled(previous: Str, word: Str) -> Bool {
+  denials.has(previous) or (word == "house" and outbuildings.has(previous))
+}
+
 const joiners: List<Text> = ["and", "or", "to"]
 
 // Whether a label so far ends as in ONE & or ONE AND/OR, so that a count would be its second.
@@ -43,7 +51,7 @@ fn opens_range(label: [Item]) -> Bool {
 // Reads the words and floors that are typed in one space. Returns none for a courtyard.
 pub fn read(items: [Item]) -> Section? {
   var words = List<Text>(), use: Use? = none, floors: Floors? = none
-  var follows_denial = false
+  var last_part = ""
   for index, item in items {
     if item.meaning is :floors(count) {
       if opens_range(items[..index]) {
@@ -60,9 +68,9 @@ pub fn read(items: [Item]) -> Section? {
 
     words.push(item.text)
     for part in item.parts() {
-      is_denied = replace(edit follows_denial, denials.has(part))
+      previous = replace(edit last_part, part)
       named = use_of(part) else continue
-      if is_denied { continue }
+      if is_canceled(previous, part) { continue }
       if use is some(earlier) and earlier != named {
         fail item.mistake("gives this section a second use. Is a wall missing?")
       }

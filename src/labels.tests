@@ -112,10 +112,10 @@ test "other number words stay words" {
   )?.floors == 2
 }
 
-const outbuildings: List<Text> = ["POOL", "Hen", "green", "BOAT", "PUMP", "WELL"]
+const outbuilding_words: List<Text> = ["POOL", "Hen", "green", "BOAT", "PUMP", "WELL"]
 
 test "an outbuilding's HOUSE counts for nothing, just as after NON" {
-  name = each(outbuildings) + each("-", " ", "  ", "\n", "/", ", ", " 2 STORY ") + "HOUSE"
+  name = each(outbuilding_words) + each("-", " ", "  ", "\n", "/", ", ", " 2 STORY ") + "HOUSE"
   expect label(each(copy name, "OLD {name}.", "2 STORY {name}"))?.kind == :unlabeled
   for (use, kind) in [("PORCH", Kind.porch), ("GARAGE", Kind.garage), ("HOUSE", Kind.living)] {
     expect label("{use} ({name})")?.kind == kind and label("{name} {use}")?.kind == kind
@@ -123,7 +123,7 @@ test "an outbuilding's HOUSE counts for nothing, just as after NON" {
 }
 
 test "its first word takes away no other use, and no HOUSE that isn't right after it" {
-  word = each(outbuildings)
+  word = each(outbuilding_words)
   expect label("{word} PORCH")?.kind == :porch and label("{word} GARAGE")?.kind == :garage
   expect label("{word} COURTYARD") is none
   expect label(
