@@ -1,20 +1,11 @@
 # Notes
 
 ## Open questions about the spec
-- **Tenths of a foot.** Areas are whole square inches, so lengths are whole inches. `24.5` is read,
-  but `24.3` is refused, since rounding it could invent a conflict. Do assessors need tenths?
-- **Half floors.** `1.5 story` is refused, since counties weigh a half floor in different ways. Which
-  way does this one use?
-- **A side that other walls join.** A number is taken to measure one wall, from `+` to `+`, even if
-  the side runs straight on, unless it's marked `overall`. Is that how assessors mean it? A `60`
-  that's meant for a house and its garage together goes to the house alone, with no warning.
-- **Outlines drawn side by side.** Pluses that touch are joined, so `++` puts a thin section between a
-  house and a garage, and can make their depths a conflict. Do assessors draw a shared wall twice?
-- **Decks, carports and sheds.** The spec names three uses, so any other section is reported as
-  unlabeled. Should some of those count as a porch or a garage?
-- **Giving up.** In a winding outline of 50 walls or more, nearly all measured, even one wrong number
-  can use up the search for conflicts. Then no area is given until it's corrected. Would you rather
-  have the areas that no conflict was found for, marked as unchecked? That would loosen rule 4.
+- **Other ways to give two counts.** Only ONE to TEN, with `&`, AND, OR or TO, get a count refused.
+  `SINGLE & TWO STORY`, `ONE - TWO STORY` and `ONE / TWO STORY` get two floors, with no warning.
+  Should they be refused too?
+- **Inches after a decimal.** `24.5' 6"` has both marks but isn't one length, so it's two, and in a
+  corner they can go to two walls. Should it be refused?
 
 ## Rules that must always hold
 1. How long I draw a wall never changes its length, or any area.
@@ -29,7 +20,7 @@
 
 ## Other rules
 ### Walls
-- Pluses that touch are joined, and a `-` that meets a `|` makes a corner even with no plus.
+- A `-` that meets a `|` makes a corner even with no plus.
 - Box-drawing corners that touch are joined only if they point at each other, so `┐┌` aren't.
 - Walls that line up in the sketch, but aren't joined in a straight line, aren't taken to line up.
 - An outline inside another is refused unless a wall joins the two.
@@ -48,7 +39,6 @@
 - A size, such as `20' x 22'`, is refused however it's spaced.
 - `2 CAR` is part of a garage's label. Anywhere else it's refused, since the number in `20 CAR PORCH`
   may be a length. `2-CAR PORCH` is read.
-- No message advises lettering that would be refused.
 - A length is at most 99,999 feet, and a section has from 1 to 999 floors.
 
 ### Labels
@@ -59,7 +49,6 @@
   `TWO STORY` is refused, and so is `ONE AND/OR TWO STORY`.
 - A count of floors doesn't part a use from the word before it, so `POOL 2 STORY HOUSE` is unlabeled.
 - A label that's only a count of floors is living space.
-- A section with no known use is in the footprint, and has its own total, "unlabeled".
 - A courtyard is in no area. Two uses in one section are refused, and so is a word outdoors.
 
 ### Conflicts and gaps
@@ -71,8 +60,6 @@
 - Conflicts that share a measurement are shown in one block. The list of walls says "conflict" in
   place of any length that's in one, including an `overall`.
 - It asks for the fewest walls that would fix all the rest, and prefers outside walls.
-- The search for conflicts stops after a few seconds' worth of tries. It then shows the conflicts
-  that it found, and gives no areas and no drawing.
 
 ### The drawing
 - A section that's too thin to show at the drawing's scale has no name in it.

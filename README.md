@@ -127,6 +127,21 @@ Capitals don't matter.
   in `ONE & TWO STORY`. Draw each part as its own section. Other number words stay words, as in
   `THREE SEASON PORCH`.
 
+### Limits
+- **A number measures one wall** unless it's marked `overall`. A `60` that's meant for a house and its
+  garage together goes to one of them, with no warning.
+- **A number that stands by itself near a wall is a length,** even if it was meant as a year or an
+  area. Put those in a note.
+- **Pluses that touch are joined,** so draw a shared wall once. `++` puts a thin section between two
+  outlines, and can make their depths a conflict.
+- **When the search for conflicts gives up, no area is given,** and no drawing. It stops after a few
+  seconds' worth of tries, and shows the conflicts that it found. In a winding outline of 50 walls or
+  more, nearly all measured, even one wrong number can use it up.
+- **Tenths that aren't whole inches are refused,** so `24.5` is read and `24.3` isn't. So are half
+  floors, as in `1.5 STORY`.
+- **Decks, carports and sheds are unlabeled,** like any section with no known use. They're in the
+  footprint, and have their own total.
+
 NOTES.md has the finer rules.
 
 ## How sure the answers are
@@ -163,6 +178,8 @@ stops with no report.
   number belongs to. That's tried on cramped sketches as well as roomy ones, but on none from a real
   assessor. A misread sketch gives wrong areas that no proof would notice, so check the report's
   SECTIONS and WALLS against what you meant.
+- A word for floors is counted or refused, and a length that's one space from a word is refused, as
+  are feet and inches that lack a mark. Each of the words listed above is tried, in several layouts.
 - Each area is the true one, and stretching a sketch changes no length or area.
 - Every set of measurements that can't all be right is found and shown in one block, and no conflict
   includes a measurement that has no part in it. That's compared with a search of every order that the
