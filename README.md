@@ -104,8 +104,8 @@ STILL TO MEASURE
 - **Feet and inches** with a space between them need both marks, so `24' 6` and `24 6"` are refused.
   `24'6`, `24' 6"` and `24' - 6"` are one length, and `12 8` and `12' 8'` are two.
 - **Keep a length two spaces from any word,** or across a wall from it. `16' DOOR`, `DOOR: 16'`,
-  `DOOR - 16'` and `PORCH 8` are all refused. If it isn't a wall's length, put it in a note. A length's
-  units and its `overall` are part of it, and `2 CAR GARAGE` is a label.
+  `DOOR - 16'` and `PORCH 8` are all refused. If it isn't a wall's length, put it in a note. A
+  length's units and its `overall` are part of it, and `2 CAR GARAGE` is a label.
 - **A whole side** that other walls divide is measured by `40 overall`. That runs both ways along the
   face that it's typed on, until the side turns or a wall blocks it.
 - **Labels** go inside. Each needs `HOUSE` (or `LIVING`, `HOME` or `DWELLING`), `PORCH` or `GARAGE` in
@@ -118,14 +118,16 @@ Capitals don't matter.
 
 - **Uses** are HOUSE, LIVING, HOME and DWELLING for living space, and PORCH, GARAGE and COURTYARD.
   None of them counts right after NON, NOT or NO.
-- **HOUSE** also names no use right after POOL, HEN, GREEN, BOAT, PUMP or WELL. A section with no other
-  use is unlabeled, but `POOL PORCH` is a porch.
+- **HOUSE** also names no use right after POOL, HEN, GREEN, BOAT, PUMP or WELL. A section with no
+  other use is unlabeled, but `POOL PORCH` is a porch.
 - **Floors** are FLOOR, FLOORS, FLR, FLRS, LEVEL, LEVELS, STORY, STORIES, STOREY, STOREYS, STORIED,
   STY and ST. Each needs a count just before it: a whole number, ONE to TEN, or SINGLE. So `2 ST.` is
   two floors, and `BI-LEVEL` and `SPLIT LEVEL` are refused.
 - **A count is refused** if its label has ONE to TEN, and then `&`, AND, OR or TO, just before it, as
   in `ONE & TWO STORY`. Draw each part as its own section. Other number words stay words, as in
   `THREE SEASON PORCH`.
+- **With a number,** it also knows units, OVERALL, the CAR in `2 CAR`, and the X or BY in a size,
+  which is refused.
 
 ### Limits
 - **A number measures one wall** unless it's marked `overall`. A `60` that's meant for a house and its
