@@ -1,11 +1,9 @@
 # Notes
 
 ## Open questions about the spec
-- **Other ways to give two counts.** Only ONE to TEN, with `&`, AND, OR or TO, get a count refused.
-  `SINGLE & TWO STORY`, `ONE - TWO STORY` and `ONE / TWO STORY` get two floors, with no warning.
-  Should they be refused too?
-- **Inches after a decimal.** `24.5' 6"` has both marks but isn't one length, so it's two, and in a
-  corner they can go to two walls. Should it be refused?
+- **A whole number before a fraction.** `20 1/2 STORY` is 20.5 floors, even if the 20 was meant for a
+  wall. With two spaces or a line break after the 1, `1  1/2 STORY OVER GARAGE` is a length and half
+  a floor. Neither gets a warning. Should they be refused?
 
 ## Rules that must always hold
 1. How long I draw a wall never changes its length, or any area.
@@ -17,6 +15,9 @@
 7. No length that I type is passed over: it goes to a wall, or the sketch is refused.
 8. A section's word for floors is always counted or refused.
 9. A length that I type one space from a word never goes to a wall.
+10. Every floor of every section is counted exactly once, under its own use. A basement, an attic or
+    a garage never adds to the house.
+11. Before rounding, the Ground totals add up exactly to the footprint.
 
 ## Other rules
 ### Walls
@@ -37,19 +38,31 @@
 - A mark that stands alone, such as `=` or `~`, is a word, so `~ 16'` is refused. A dash and
   `, ; : ( ) [ ] ?` are only punctuation.
 - A size, such as `20' x 22'`, is refused however it's spaced.
-- `2 CAR` is part of a garage's label. Anywhere else it's refused, since the number in `20 CAR PORCH`
-  may be a length. `2-CAR PORCH` is read.
-- A length is at most 99,999 feet, and a section has from 1 to 999 floors.
+- `2 CAR` is part of a garage's or a carport's layer. Anywhere else it's refused, since the number in
+  `20 CAR PORCH` may be a length. `2-CAR PORCH` is read.
+- A length is at most 99,999 feet, and a layer has from 0.25 to 999 floors.
+- A count's fraction is 1/4, 1/2, 2/4 or 3/4. So `11/2 STORY` is refused, since it may be 1 1/2 with
+  no space. A decimal needs a digit on each side of its point.
+- A fraction is refused right after a number word, as in `ONE 1/2 STORY`.
 
 ### Labels
-- A section has one floor unless it says otherwise. Floors multiply a porch or a garage too.
+- A layer has one floor unless it says otherwise. Floors multiply a porch or a garage too.
 - Punctuation doesn't hide a word, so `GARAGE*` is a garage. A word for floors that isn't part of a
   plain count is refused, as in `TWO STORY/BSMT`.
 - A label is read straight through its lines, past any lengths and punctuation, so `ONE &` above
   `TWO STORY` is refused, and so is `ONE AND/OR TWO STORY`.
-- A count of floors doesn't part a use from the word before it, so `POOL 2 STORY HOUSE` is unlabeled.
-- A label that's only a count of floors is living space.
-- A courtyard is in no area. Two uses in one section are refused, and so is a word outdoors.
+- A count of floors doesn't part a use from the word before it, so `POOL 2 STORY HOUSE` is an
+  outbuilding. `NO POOL HOUSE` names no use.
+- A layer that's only a count of floors is living space.
+- A courtyard is in no area. Two uses in one layer are refused, and so is a word outdoors.
+
+### Layers
+- Punctuation doesn't hide OVER either, so `LIVING-OVER-GARAGE` has two layers, and
+  `OVER-SIZED GARAGE` is refused. `OVERSIZED` is just a word.
+- No word reaches past an OVER, so `POOL OVER HOUSE` is unlabeled over house.
+- A slab isn't a layer, so a basement may be over one, and `SHOP OVER SLAB` gets the note for a
+  section with one layer. Its name still keeps its counts.
+- A section gets one note, however many of its layers are unlabeled.
 
 ### Conflicts and gaps
 - It's a conflict if lengths don't add up, leave a wall under an inch, or make walls touch or cross.
