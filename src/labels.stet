@@ -40,7 +40,10 @@ fn opens_range(label: [Item]) -> Bool {
   var is_joined = false
   for item in reverse label {
     for part in reverse Item { ..item, text: item.text.replace("&", " and ") }.parts() {
-      if not joiners.has(part) { return is_joined and lettering.number_words.has(part) }
+      if not joiners.has(part) {
+        return is_joined and lettering.number_named(part) is not none
+      }
+
       is_joined = true
     }
   }

@@ -67,7 +67,7 @@ test "a word that only has one in it changes nothing" {
 }
 
 test "a count of floors that's the last of several is refused, however the label is laid out" {
-  first = each(counting_words.words().list())
+  first = each("SINGLE {counting_words}".words().list())
   joiner = each("&", "AND", "or", "To", "AND/OR")
   count = each("TWO STORY", "3 LEVELS", "single-storied")
   for before in [copy " ", "  ", "\n", ", ", " - ", "", "-"] {
@@ -101,6 +101,9 @@ test "other number words stay words" {
   expect label(
     each(
       "ONE FAMILY TWO STORY",
+      "SINGLE FAMILY TWO STORY",
+      "ONE - TWO STORY",
+      "ONE / TWO STORY",
       "UNIT ONE TWO STORY",
       "BRICK & TWO STORY",
       "ONE FAMILY & TWO STORY",

@@ -194,9 +194,14 @@ const floor_nouns: List<Text> = [
   "story", "stories", "storey", "storeys", "storied", "sty", "st",
 ]
 
-pub const number_words: List<Text> = [
+const number_words: List<Text> = [
   "one", "two", "three", "four", "five", "six", "seven", "eight", "nine", "ten",
 ]
+
+// The number that a word in lower case stands for.
+pub fn number_named(word: Str) -> Int? {
+  if word == "single" { 1 } else { number_words.find(word).map(at => at + 1) }
+}
 
 // Reads 2 FLOORS, TWO-STORY or 2 STY., or the 2-CAR that describes a garage.
 fn read_count(item: Item) -> Meaning? {
@@ -205,10 +210,8 @@ fn read_count(item: Item) -> Meaning? {
   noun = try rest
   if noun != "car" and not floor_nouns.has(noun) { return none }
 
-  count: Int? = if number == "single" {
-    1
-  } else if number_words.find(number) is some(at) {
-    at + 1
+  count: Int? = if number_named(number) is some(named) {
+    named
   } else if number.bytes.any(byte => digits.has(byte)) {
     number.to_int()
   } else {
