@@ -1,16 +1,15 @@
 AREAS
-             Ground sq ft  All floors sq ft
-  house          1,200.00          1,200.00
-  porch              0.00              0.00
-  garage             0.00              0.00
-  unlabeled        120.00            120.00
+               Ground sq ft  All floors sq ft
+  house            1,200.00          1,200.00
+  porch                0.00              0.00
+  garage               0.00              0.00
+  outbuilding        120.00            120.00
 
 SECTIONS
-                        Use        Floors  Ground sq ft  Ground sq in
-  [1] TWO FAMILY HOUSE  house           1      1,200.00       172,800
-  [2] POOL HOUSE        unlabeled       1        120.00        17,280
-  Footprint                                    1,320.00       190,080
-  [2] POOL HOUSE needs a label with HOUSE, PORCH, GARAGE or COURTYARD in it.
+                        Use          Floors  Ground sq ft  Ground sq in
+  [1] TWO FAMILY HOUSE  house             1      1,200.00       172,800
+  [2] POOL HOUSE        outbuilding       1        120.00        17,280
+  Footprint                                      1,320.00       190,080
 
 DRAWING
   A column is 9" and a row is 1'6". Lengths in parentheses are deduced.

@@ -28,6 +28,7 @@ fn Point.neighbors(self) -> List<Point> {
 }
 
 const words: List<Text> = ["COURTYARD", "HOUSE", "HOUSE", "PORCH", "GARAGE"]
+const other_words: List<Text> = ["DECK", "PATIO", "CARPORT", "OUTBUILDING"]
 
 // The table has a border of empty cells around `inner` by `inner` random ones.
 pub fn make(edit rng: Rng, inner: Int) -> Building {
@@ -51,7 +52,8 @@ pub fn make(edit rng: Rng, inner: Int) -> Building {
       waiting.append(cell.neighbors())
     }
 
-    rooms.push(Room { word: words[color], floors: 1 + rng.below(3), cell: first })
+    word = if color > 0 and rng.chance(0.25) { other_words[rng.below(4)] } else { words[color] }
+    rooms.push(Room { word, floors: 1 + rng.below(3), cell: first })
   }
 
   Building {

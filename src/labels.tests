@@ -11,7 +11,7 @@ expect label("3 STORY") == Section { name: "", kind: :living, floors: 3 }
 expect label("open courtyard") is none
 
 test "a section isn't taken for living space unless it says so" {
-  expect label(each("", "GARGE", "2 STORY BARN", "GREENHOUSE"))?.kind == :unlabeled
+  expect label(each("", "GARGE", "2 STORY SHOP", "WAREHOUSE"))?.kind == :unlabeled
 }
 
 test "labels that disagree are refused" {
@@ -32,8 +32,47 @@ test "nor a second use" {
 
 expect label("STORAGE, NON-LIVING")?.kind == :unlabeled
 
+// README.md's words for uses, with the report's name for each.
+const use_words: List<(Text, Text)> = [
+  ("HOUSE", "house"),
+  ("LIVING", "house"),
+  ("HOME", "house"),
+  ("DWELLING", "house"),
+  ("PORCH", "porch"),
+  ("GARAGE", "garage"),
+  ("DECK", "deck"),
+  ("PATIO", "patio"),
+  ("CARPORT", "carport"),
+  ("OUTBUILDING", "outbuilding"),
+  ("SHED", "outbuilding"),
+  ("BARN", "outbuilding"),
+  ("POOL HOUSE", "outbuilding"),
+  ("GREENHOUSE", "outbuilding"),
+]
+
+test "each word names its use, and two different uses are refused" {
+  (word, use) = each(use_words)
+  expect label(each(copy word, "old {word.lower_ascii()}*", "2 STORY {word}"))?.kind.title == use
+
+  (other_word, other_use) = each(use_words)
+  if other_use == use {
+    expect label("{word} {other_word}")?.kind.title == use
+  } else {
+    expect refusal_of("{word} {other_word}").message.contains("second use")
+  }
+}
+
+test "only a garage or a carport may have 2 CAR" {
+  (word, use) = each(use_words)
+  if use is "garage" | "carport" {
+    expect label("2 CAR {word}")?.kind.title == use
+  } else {
+    expect refusal_of("2 CAR {word}").message.starts_with("2 CAR isn't in")
+  }
+}
+
 test "a use that a label denies counts for nothing" {
-  use = each("HOUSE", "LIVING", "HOME", "DWELLING", "PORCH", "GARAGE", "COURTYARD")
+  use = each(use_words.map(((word, _)) => word) + ["COURTYARD"])
   denial = each("NON", "Not", "no") + each("-", " ", "  ", "\n") + use
   expect label(denial)?.kind == :unlabeled
   expect label(each("PORCH ({denial})", "{denial} PORCH"))?.kind == :porch
@@ -117,11 +156,13 @@ test "other number words stay words" {
 
 const outbuilding_words: List<Text> = ["POOL", "Hen", "green", "BOAT", "PUMP", "WELL"]
 
-test "an outbuilding's HOUSE counts for nothing, just as after NON" {
-  name = each(outbuilding_words) + each("-", " ", "  ", "\n", "/", ", ", " 2 STORY ") + "HOUSE"
-  expect label(each(copy name, "OLD {name}.", "2 STORY {name}"))?.kind == :unlabeled
-  for (use, kind) in [("PORCH", Kind.porch), ("GARAGE", Kind.garage), ("HOUSE", Kind.living)] {
-    expect label("{use} ({name})")?.kind == kind and label("{name} {use}")?.kind == kind
+test "an outbuilding's HOUSE is never living space" {
+  gap = each("", "-", " ", "  ", "\n", "/", ", ", " 2 STORY ")
+  name = each(outbuilding_words) + gap + "HOUSE"
+  expect label(each(copy name, "OLD {name}.", "2 STORY {name}"))?.kind == :outbuilding
+  for use in ["PORCH", "GARAGE", "HOUSE"] {
+    expect refusal_of("{use} ({name})").message.contains("second use")
+    expect refusal_of("{name} {use}").message.contains("second use")
   }
 }
 
@@ -133,4 +174,5 @@ test "its first word takes away no other use, and no HOUSE that isn't right afte
     each("{word} HOME", "{word} LIVING", "{word} DWELLING", "HOUSE {word}", "{word} SIDE HOUSE")
   )?.kind == :living
   expect label("MAX{word} HOUSE")?.kind == :living
+  expect label(each("MAX{word}HOUSE", "{word}HOUSEBOAT"))?.kind == :unlabeled
 }

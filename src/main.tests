@@ -45,7 +45,7 @@ fn run_changed(from: Str, to: Str) -> CommandResult {
 test "so does a missing label, or a missing length that an area needs" with scenarios {
   with_tool(() => {
     unlabeled = run_changed("PORCH", "PORHC")
-    expect unlabeled.exit_code == 1 and unlabeled.stdout.contains("[3] PORHC needs a label")
+    expect unlabeled.exit_code == 1 and unlabeled.stdout.contains("[3] PORHC needs a use")
     expect unlabeled.stdout.contains("  unlabeled        128.00            128.00\n")
 
     unmeasured = run_changed("| 8", "|")
@@ -230,8 +230,8 @@ test "no message advises a foot mark, which would be refused too" with scenarios
     )
     expect_refusal(
       run_house("2 CAR"),
-      "line 5, column 7: 2 CAR isn't in a garage. If 2 is a wall's length, add a second space. "
-        + "Otherwise write 2-CAR, or move it to a note",
+      "line 5, column 7: 2 CAR isn't in a garage or a carport. If 2 is a wall's length, "
+        + "add a second space. Otherwise write 2-CAR, or move it to a note",
     )
   })
 }
@@ -267,9 +267,9 @@ test "the inches in 24' 6 don't become another wall" with scenarios {
 const pool_house: [u8] = embed "../examples/pool-house.txt"
 const pool_house_report: [u8] = embed "../examples/pool-house.out"
 
-test "a pool house isn't living space" with scenarios {
+test "a pool house is an outbuilding, and not living space" with scenarios {
   with_tool(() => {
     expect run_command("", input: pool_house.utf8_lossy())
-      == CommandResult { exit_code: 1, stdout: pool_house_report.utf8_lossy() }
+      == CommandResult { stdout: pool_house_report.utf8_lossy() }
   })
 }

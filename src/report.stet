@@ -48,7 +48,7 @@ const gave_up = """
 fn totals(shape: Plan, figures: Figures) -> Text {
   var rows: List<List<Text>> = [["", "Ground sq ft", "All floors sq ft"]]
   for total in figures.totals {
-    if total.kind is :unlabeled and not shape.sections.any(each => each.kind is :unlabeled) {
+    if not total.kind.is_always_listed and not shape.sections.any(each => each.kind == total.kind) {
       continue
     }
 
@@ -71,7 +71,7 @@ fn sections(shape: Plan, figures: Figures) -> Text {
       square_inches(area),
     ])
     if section.kind is :unlabeled {
-      notes.add("  {name} needs a label with HOUSE, PORCH, GARAGE or COURTYARD in it.\n")
+      notes.add("  {name} needs a use, such as HOUSE, PORCH, GARAGE, OUTBUILDING or COURTYARD.\n")
     }
   }
 

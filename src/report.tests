@@ -68,8 +68,8 @@ test "the printed areas are the survey's" (seed: u64) {
   if printed.is_true { model.expect_nothing_false(building, figures) }
 
   var totals: List<Text> = ["Ground sq ft / All floors sq ft"]
-  for index, use in ["house", "porch", "garage", "unlabeled"] {
-    if use == "unlabeled" and building.rooms.all(room => room.word != "UNLABELED") { continue }
+  for index, use in "house porch garage deck patio carport outbuilding unlabeled".words().list() {
+    if index >= 3 and building.rooms.all(room => room.word != use.upper_ascii()) { continue }
     total = figures.totals[index]
     expect total.kind.title == use
     totals.push("{use} / {in_feet(total.ground)} / {in_feet(total.all_floors)}")
@@ -86,7 +86,7 @@ test "the printed areas are the survey's" (seed: u64) {
       "{name} / {room.word.lower_ascii()} / {room.floors} / {in_feet(area)} / {in_inches(area)}"
     )
     if room.word == "UNLABELED" {
-      notes.push("{name} needs a label with HOUSE, PORCH, GARAGE or COURTYARD in it.")
+      notes.push("{name} needs a use, such as HOUSE, PORCH, GARAGE, OUTBUILDING or COURTYARD.")
     }
   }
 
