@@ -69,9 +69,9 @@ fn weight(shape: Plan, part: Part, index: Size) -> Int {
   match part {
     :section(only) => if index == only { 1 } else { 0 }
     :footprint => 1
-    :ground(kind) | :all_floors(kind) if shape.sections[index].kind != kind => 0
+    :ground(kind) | :quarter_floors(kind) if shape.sections[index].kind != kind => 0
     :ground(_) => 1
-    :all_floors(_) => shape.sections[index].floors
+    :quarter_floors(_) => shape.sections[index].quarters
   }
 }
 

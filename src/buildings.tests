@@ -7,7 +7,9 @@ import random { Rng }
 pub data Building { regions: List<List<Int>>, rooms: List<Room>, xs: List<Int>, ys: List<Int> }
 
 // What a region is. `cell` is the first of its cells.
-pub data Room { word: Text, floors: Int, cell: Point }
+pub data Room { word: Text, quarters: Int, cell: Point }
+
+pub fn Room.floors(self) -> F64 { F64(@quarters) / 4.0 }
 
 // A cell, or the crossing at its top left.
 pub data Point { row: Int, column: Int }
@@ -53,7 +55,7 @@ pub fn make(edit rng: Rng, inner: Int) -> Building {
     }
 
     word = if color > 0 and rng.chance(0.25) { other_words[rng.below(4)] } else { words[color] }
-    rooms.push(Room { word, floors: 1 + rng.below(3), cell: first })
+    rooms.push(Room { word, quarters: 4 + rng.below(9), cell: first })
   }
 
   Building {
@@ -149,7 +151,7 @@ pub fn Building.sketch(self, edit rng: Rng, numbers: [Int?]) -> Text {
       edit page,
       rows[room.cell.row] + 2,
       columns[room.cell.column] + 2,
-      "{room.word} {room.floors} STORY",
+      "{room.word} {room.floors()} ST",
     )
   }
 

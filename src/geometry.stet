@@ -101,7 +101,7 @@ pub spec fn times_counted(shape: Plan, part: Part, index: Int) -> Int {
     :section(only) => if index == only { 1 } else { 0 }
     :footprint => 1
     :ground(kind) => if section.kind == kind { 1 } else { 0 }
-    :all_floors(kind) => if section.kind == kind { section.floors } else { 0 }
+    :quarter_floors(kind) => if section.kind == kind { section.quarters } else { 0 }
   }
 }
 

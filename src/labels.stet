@@ -1,5 +1,6 @@
 // Decides what each enclosed space is, from the words inside it.
-import ./lettering { Floors, Item }
+import ./floors { Quarters, one_floor }
+import ./lettering { Item }
 
 // The report's totals come in this order. Most are left out of it unless the sketch has that use.
 pub table Kind | title: Str    | is_always_listed: Bool {
@@ -14,7 +15,7 @@ pub table Kind | title: Str    | is_always_listed: Bool {
 }
 
 // `name` is the label's words as they were typed, and may be empty.
-pub data Section { name: Text, kind: Kind, floors: Floors }
+pub data Section { name: Text, kind: Kind, quarters: Quarters }
 
 // A courtyard is enclosed, but isn't part of the building.
 type Use = built(Kind) | courtyard
@@ -54,9 +55,10 @@ fn last_use(parts: [Text]) -> Use? {
 
 const joiners: List<Text> = ["and", "or", "to"]
 
-// Whether a label so far ends as in ONE & or ONE AND/OR, so that a count would be its second.
-fn opens_range(label: [Item]) -> Bool {
-  var is_joined = false
+// Whether a label so far ends as in ONE & or ONE AND/OR, so that a count would be its second. A
+// fraction needs nothing to join it, as in ONE 1/2 STORY.
+fn opens_range(label: [Item], count: Quarters) -> Bool {
+  var is_joined = count < one_floor
   for item in reverse label {
     for part in reverse Item { ..item, text: item.text.replace("&", " and ") }.parts() {
       if not joiners.has(part) {
@@ -72,19 +74,19 @@ fn opens_range(label: [Item]) -> Bool {
 
 // Reads the words and floors that are typed in one space. Returns none for a courtyard.
 pub fn read(items: [Item]) -> Section? {
-  var words = List<Text>(), use: Use? = none, floors: Floors? = none
+  var words = List<Text>(), use: Use? = none, quarters: Quarters? = none
   var parts = List<Text>()
   for index, item in items {
     if item.meaning is :floors(count) {
-      if opens_range(items[..index]) {
+      if opens_range(items[..index], count) {
         fail item.mistake("is one of several counts. Draw each part as its own section")
       }
 
-      if floors is some(earlier) and earlier != count {
+      if quarters is some(earlier) and earlier != count {
         fail item.mistake("disagrees with this section's other count of floors")
       }
 
-      floors = count
+      quarters = count
       continue
     }
 
@@ -109,10 +111,23 @@ pub fn read(items: [Item]) -> Section? {
     )
   }
 
+  if quarters is not none { refuse_vague_share(items) }
+
   // Assessors often label a house with just its floors, but a 2 STORY SHOP isn't one.
-  implied: Kind = if words.is_empty() and floors is not none { :living } else { :unlabeled }
-  match use else Use.built(implied) {
-    :built(kind) => Section { name: words.join(" "), kind, floors: floors else 1 }
-    :courtyard => none
+  implied: Kind = if words.is_empty() and quarters is not none { :living } else { :unlabeled }
+  :built(kind) = (use else Use.built(implied)) else return none
+  if items.first_where(item => item.meaning is :floors(count) and count < one_floor) is some(item) {
+    fail item.mistake("is less than the one floor that a section needs on the ground")
+  }
+
+  Section { name: words.join(" "), kind, quarters: quarters else one_floor }
+}
+
+// In TWO STORY AND A HALF, passing over the last word would give a wrong area.
+fn refuse_vague_share(items: [Item]) {
+  if items.first_where(item => item.parts().any(part => part is "half" | "partial")) is some(item) {
+    fail item.mistake(
+      "can't be counted. Write a count such as 1 1/2 STORY, or draw that part as its own section"
+    )
   }
 }

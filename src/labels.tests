@@ -2,12 +2,12 @@ import ./grid { Grid, Mistake, Spot }
 
 fn label(text: Str) -> Section? { read(lettering.read(Grid.read(text))) }
 
-expect label("Main House\n2 floors") == Section { name: "Main House", kind: :living, floors: 2 }
-expect label("2-car garage") == Section { name: "2-car garage", kind: :garage, floors: 1 }
+expect label("Main House\n2 floors") == Section { name: "Main House", kind: :living, quarters: 8 }
+expect label("2-car garage") == Section { name: "2-car garage", kind: :garage, quarters: 4 }
 expect label(each("2 CAR GARAGE", "GARAGE\n2 CAR"))?.kind == :garage
 expect label("2-CAR PORCH")?.kind == :porch
-expect label("SUN-PORCH") == Section { name: "SUN-PORCH", kind: :porch, floors: 1 }
-expect label("3 STORY") == Section { name: "", kind: :living, floors: 3 }
+expect label("SUN-PORCH") == Section { name: "SUN-PORCH", kind: :porch, quarters: 4 }
+expect label("3 STORY") == Section { name: "", kind: :living, quarters: 12 }
 expect label("open courtyard") is none
 
 test "a section isn't taken for living space unless it says so" {
@@ -22,7 +22,7 @@ test "labels that disagree are refused" {
 
 test "punctuation doesn't hide a count of floors" {
   expect label(each("HOUSE, TWO FLOORS.", "HOUSE TWO STY.", "HOUSE TWO–STORY"))
-    == Section { name: "HOUSE", kind: :living, floors: 2 }
+    == Section { name: "HOUSE", kind: :living, quarters: 8 }
   expect label(each("TWO-STORY/HOUSE", "HOUSE TWO STORY/BSMT")) fails Mistake { .. }
 }
 
@@ -88,27 +88,28 @@ test "every word for floors is counted, however its count is written" {
   floors = each(1..=10)
   for count in [copy counts[floors - 1], "{floors}"] {
     for phrase in ["{count} {noun}", "{count}-{noun}.", "({count} - {noun})".lower_ascii()] {
-      expect label("HOUSE {phrase}") == Section { name: "HOUSE", kind: :living, floors }
-      expect label(phrase) == Section { name: "", kind: :living, floors }
+      expect label("HOUSE {phrase}")
+        == Section { name: "HOUSE", kind: :living, quarters: 4 * floors }
+      expect label(phrase) == Section { name: "", kind: :living, quarters: 4 * floors }
     }
   }
 }
 
 test "and it's refused if it has no plain count" {
   noun = each(floor_words.words().list())
-  before = each("", "SPLIT ", "BI-", "TWO  ", "TWO\n", "TWO/", "1.5 ", "0 ", "2ND ", "2 FLOORS ")
+  before = each("", "SPLIT ", "BI-", "TWO  ", "TWO\n", "TWO/", "1.3 ", "0 ", "2ND ", "2 FLOORS ")
   expect label("HOUSE {before}{noun}{each("", ".", "/BSMT")}") fails Mistake { .. }
 }
 
 test "a word that only has one in it changes nothing" {
   name = each("EAST HOUSE", "STONE HOUSE", "LEVELED HOUSE", "TWO FAMILY HOUSE")
-  expect label(name) == Section { name, kind: :living, floors: 1 }
+  expect label(name) == Section { name, kind: :living, quarters: 4 }
 }
 
 test "a count of floors that's the last of several is refused, however the label is laid out" {
   first = each("SINGLE {counting_words}".words().list())
   joiner = each("&", "AND", "or", "To", "AND/OR")
-  count = each("TWO STORY", "3 LEVELS", "single-storied")
+  count = each("TWO STORY", "3 LEVELS", "single-storied", "1 1/2 STORY", "½ STORY")
   for before in [copy " ", "  ", "\n", ", ", " - ", "", "-"] {
     // These would run together into some other word.
     if before == "" and joiner != "&" { continue }
@@ -136,7 +137,7 @@ test "the advice is the same if they're typed as one word" {
 
 test "other number words stay words" {
   expect label("THREE SEASON PORCH")
-    == Section { name: "THREE SEASON PORCH", kind: :porch, floors: 1 }
+    == Section { name: "THREE SEASON PORCH", kind: :porch, quarters: 4 }
   expect label(
     each(
       "ONE FAMILY TWO STORY",
@@ -151,7 +152,7 @@ test "other number words stay words" {
       "TWO STORY & TWO STORY",
       "UNIT ONE TWO STORY & TWO STORY",
     )
-  )?.floors == 2
+  )?.quarters == 8
 }
 
 const outbuilding_words: List<Text> = ["POOL", "Hen", "green", "BOAT", "PUMP", "WELL"]
@@ -176,3 +177,27 @@ test "its first word takes away no other use, and no HOUSE that isn't right afte
   expect label("MAX{word} HOUSE")?.kind == :living
   expect label(each("MAX{word}HOUSE", "{word}HOUSEBOAT"))?.kind == :unlabeled
 }
+
+test "a fraction isn't read apart from a number word before it" {
+  text =
+    "HOUSE {each("ONE", "two", "SINGLE")}{each(" ", "  ", "\n", " - ")}{each("1/2", "¾")} STORY"
+  expect refusal_of(text).message.contains("several counts")
+}
+
+test "a section needs a whole floor on the ground" {
+  expect refusal_of(each("3/4 STORY", "PORCH ½ STORY")).message.contains("less than the one floor")
+}
+
+test "HALF or PARTIAL is refused beside a count, and is just a word without one" {
+  word = each("HALF", "partial", "(HALF)", "AND-A-HALF")
+  refusal =
+    refusal_of(each("TWO STORY\n{word}", "HOUSE\n{word} 2 STORY", "PORCH 1.5 STORY\n{word}"))
+  expect refusal.spot == Spot { row: 1, column: 0 }
+  expect refusal.message.contains("1 1/2 STORY") and refusal.message.contains("its own section")
+  expect label("HOUSE {word} BRICK")?.quarters == 4
+}
+
+expect label("HALFWAY HOUSE 2 STORY")?.quarters == 8
+
+expect refusal_of(each("HALF STORY", "ONE AND A HALF STORY", "STORY AND A HALF")).message
+  .contains("1 1/2 STORY")

@@ -1,12 +1,11 @@
 // Reads what's typed on a sketch: lengths, counts of floors and other words.
 import unicode
+import ./floors { Quarters, one_floor }
 import ./grid { Grid, Mark, Mistake, Spot }
 import ./length { Flaw, Inches }
 
-pub type Floors = Int where 1 <= it <= 999
-
 // `cars` is a number and then CAR, which might be a length that's beside CAR PORCH.
-pub type Meaning = length(Inches) | floors(Floors) | cars | word
+pub type Meaning = length(Inches) | floors(Quarters) | cars | word
 
 // Something that's typed, which takes up `width` cells from `spot` eastward. A length that's
 // followed by OVERALL measures a whole side.
@@ -85,7 +84,6 @@ fn phrases(row: Int, marks: [Mark]) -> List<List<Item>> {
 }
 
 const punctuation = ascii_set(",;:()[]?")
-const digits = ascii_set("0123456789")
 
 fn read_phrase(phrase: [Item]) -> List<Item> {
   words = phrase.filter(word => word.text != "" and word.text != "-")
@@ -141,7 +139,7 @@ fn read_item(words: [Item], previous: read Item?) -> (Item, Int) {
   for used in reverse 1..min(longest_item, words.size) + 1 {
     var item = words[0]
     for word in words[1..used] { item = item.through(word) }
-    if used <= 2 and read_count(item) is some(meaning) { return (Item { ..item, meaning }, used) }
+    if used <= 3 and read_count(item) is some(meaning) { return (Item { ..item, meaning }, used) }
 
     if item.text[0].is_digit() and (used == 1 or has_unit(item.text)) {
       // This comes before parsing, which would blame the 0 in 24' 0.
@@ -164,7 +162,7 @@ fn read_item(words: [Item], previous: read Item?) -> (Item, Int) {
 
   if word.parts().any(part => floor_nouns.has(part)) {
     fail word.mistake(
-      "isn't a count of floors. Write one as 2 FLOORS or TWO-STORY. "
+      "isn't a count of floors. Write one as 2 FLOORS, TWO-STORY or 1 1/2 STORY. "
         + "If the floors vary, draw each part as its own section"
     )
   }
@@ -203,29 +201,37 @@ pub fn number_named(word: Str) -> Int? {
   if word == "single" { 1 } else { number_words.find(word).map(at => at + 1) }
 }
 
-// Reads 2 FLOORS, TWO-STORY or 2 STY., or the 2-CAR that describes a garage.
+// Reads 2 FLOORS, TWO-STORY or 1 1/2 STY., or the 2-CAR that describes a garage.
 fn read_count(item: Item) -> Meaning? {
   lower = item.text.lower_ascii().trim_suffix(".").replace("-", " ")
-  (number, rest) = lower.cut(' ')
+  (number, rest) = lower.cut_last(' ')
   noun = try rest
-  if noun != "car" and not floor_nouns.has(noun) { return none }
-
-  count: Int? = if number_named(number) is some(named) {
-    named
-  } else if number.bytes.any(byte => digits.has(byte)) {
-    number.to_int()
-  } else {
-    return none
-  }
+  named = number_named(number)
 
   // A garage may hold 2.5 cars, but the 20' in 20' CAR PORCH is a length.
   if noun == "car" {
-    if number.to_float() is not none and item.text.has(' ') { return :cars }
-    return if count is none and number.to_float() is none { none } else { :word }
+    if named is not none { return :word }
+    if not is_one_number(number) or number.to_float() is none { return none }
+    return if item.text.has(' ') { :cars } else { :word }
   }
 
-  if count is some(whole) and Floors.of(whole) is some(floors) { return :floors(floors) }
-  fail item.mistake("isn't a whole number of floors from 1 to 999")
+  if not floor_nouns.has(noun) { return none }
+  if named is some(whole) { return :floors(whole * one_floor) }
+  if not is_one_number(number) { return none }
+
+  count = floors.parse(number)
+    else fail item.mistake("isn't a number of floors from 0.25 to 999, in whole quarters")
+  :floors(count)
+}
+
+// Whether some words are meant as one number, be it good or bad. Two are only if they're like 1
+// 1/2.
+fn is_one_number(text: Str) -> Bool {
+  (first, rest) = text.cut(' ')
+  second = rest else return first.char_list().any(char => is_numeral(char))
+  first.parse_digits(10) is not none
+    and not second.has(' ')
+    and (second.has('/') or second is "¼" | "½" | "¾")
 }
 
 // A length may be typed in a gap in its wall, as in +-- 24 --+. This draws the wall through it.

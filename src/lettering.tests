@@ -11,11 +11,24 @@ test "two lengths stay apart" {
 }
 
 test "a count of floors isn't a length" {
-  expect meanings(each("2 floors", "2-STORY", "two story", "(2 Stories)", "2 sty")) == [:floors(2)]
-  expect meanings("12'  2 floors") == [:length(144), :floors(2)]
-  expect meanings("HOUSE - single story") == [:word, :floors(1)]
+  expect meanings(each("2 floors", "2-STORY", "two story", "(2 Stories)", "2 sty")) == [:floors(8)]
+  expect meanings("12'  2 floors") == [:length(144), :floors(8)]
+  expect meanings("HOUSE - single story") == [:word, :floors(4)]
 }
 
+test "nor is any part of a count with a fraction" {
+  noun = each(" STORY", "-story", " - FLOORS", " ST.")
+  expect meanings(each("1.75", "1 3/4", "1-3/4", "1 - 3/4", "1¾", "1 ¾", "1-¾") + noun)
+    == [:floors(7)]
+  expect meanings(each("0.75", "3/4", "¾") + noun) == [:floors(3)]
+  expect meanings(each("HOUSE 3/4", "HOUSE ¾") + noun) == [:word, :floors(3)]
+  expect meanings("12  3/4" + noun) == [:length(144), :floors(3)]
+  expect meanings(
+    each("12' 3/4", "1.5 3/4", "1-2", "1 2", "A-3/4", "1 3/4 3/4") + noun
+  ) fails Mistake { .. }
+}
+
+expect meanings(each("24 1/2", "24½", "1 1/2 CAR GARAGE", "1½-CAR GARAGE")) fails Mistake { .. }
 expect meanings("2 car garage") == [:cars, :word]
 expect meanings(each("two car garage", "2-CAR GARAGE", "history room")) == [:word, :word]
 expect meanings("? - ?") == []
@@ -32,7 +45,7 @@ test "a number that can't be understood is refused, and never passed over" {
     each("BEDROOM 2", "24 m", "HOUSE: 2", "x2", "20x30", "1,200", "24.3", "12' 14\"")
   ) fails Mistake { .. }
   expect meanings(
-    each("1.5 story", "1 1/2 STORY", "0 floors", "2nd floor", "floors: 2", "half-story")
+    each("1.3 story", "1 1/3 STORY", "0 floors", "2nd floor", "floors: 2", "half-story")
   ) fails Mistake { .. }
 }
 
@@ -115,7 +128,10 @@ const lengths: List<Text> = [
   "40 overall", "40' OVERALL",
 ]
 
-const wording: List<Text> = ["DOOR", "cabin", "Ø", "&", "2 FLOORS", "TWO-STORY", "2 CAR", "2-CAR"]
+const wording: List<Text> = [
+  "DOOR", "cabin", "Ø", "&", "2 FLOORS", "TWO-STORY", "2 CAR", "2-CAR", "1 1/2 STORY",
+  "1-1/2 STORY", "1½ STORY",
+]
 
 test "a length that's one space from a word is refused, whatever punctuation is between them" {
   (number, word) = (each(lengths), each(wording))

@@ -179,7 +179,7 @@ fn expect_refusal(outcome: CommandResult, message: Str) {
 
 test "a house with levels that aren't counted is refused" with scenarios {
   with_tool(() => {
-    advice = "isn't a count of floors. Write one as 2 FLOORS or TWO-STORY. "
+    advice = "isn't a count of floors. Write one as 2 FLOORS, TWO-STORY or 1 1/2 STORY. "
       + "If the floors vary, draw each part as its own section"
     expect_refusal(run_house("BI-LEVEL"), "line 5, column 7: BI-LEVEL {advice}")
     expect_refusal(run_house("SPLIT LEVEL"), "line 5, column 13: LEVEL {advice}")
@@ -271,5 +271,18 @@ test "a pool house is an outbuilding, and not living space" with scenarios {
   with_tool(() => {
     expect run_command("", input: pool_house.utf8_lossy())
       == CommandResult { stdout: pool_house_report.utf8_lossy() }
+  })
+}
+
+test "part floors are counted, but only in quarters" with scenarios {
+  with_tool(() => {
+    house = run_house("1 3/4 STORY")
+    expect house.exit_code == 0
+      and house.stdout.contains("  house       1,200.00          2,100.00\n")
+    expect house.stdout.contains("  [1] HOUSE  house    1.75      1,200.00       172,800\n")
+    expect_refusal(
+      run_house("1 1/3 STORY"),
+      "line 5, column 7: 1 1/3 STORY isn't a number of floors from 0.25 to 999, in whole quarters",
+    )
   })
 }

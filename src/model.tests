@@ -79,8 +79,8 @@ pub fn expect_nothing_false(building: Building, figures: Figures) {
     regions = built.filter(region => building.rooms[region].word == total.kind.title.upper_ascii())
     expect_area(total.ground, regions.sum(region => building.area(region)))
     expect_area(
-      total.all_floors,
-      regions.sum(region => building.area(region) * building.rooms[region].floors),
+      total.quarter_floors,
+      regions.sum(region => building.area(region) * building.rooms[region].quarters),
     )
   }
 }
@@ -225,7 +225,7 @@ test "a few wrong numbers in a fully measured building don't make the search giv
 fn areas_in(figures: Figures) -> List<Area> {
   figures.sections
     + [figures.footprint]
-    + figures.totals.flat_map(total => [total.ground, total.all_floors])
+    + figures.totals.flat_map(total => [total.ground, total.quarter_floors])
 }
 
 // A building with a few small numbers at random, which often leave walls no room.

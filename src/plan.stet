@@ -37,8 +37,9 @@ pub data Plan {
 
 pub data Measurement { run: Run, inches: Inches }
 
-// Something that has an area. `all_floors` counts each section once for every floor that it has.
-pub type Part = section(Size) | footprint | ground(Kind) | all_floors(Kind)
+// Something that has an area. `quarter_floors` counts each section once for every quarter of a
+// floor that it has, so that part floors need no rounding.
+pub type Part = section(Size) | footprint | ground(Kind) | quarter_floors(Kind)
 
 // The lines at the two ends of a run, whose distance is its length.
 pub data Span { low: Line, high: Line }

@@ -2,6 +2,7 @@
 import unicode { Align }
 import ./conflicts
 import ./drawing { Width }
+import ./floors
 import ./layout { Conflict }
 import ./length
 import ./plan { Plan }
@@ -52,7 +53,8 @@ fn totals(shape: Plan, figures: Figures) -> Text {
       continue
     }
 
-    rows.push([total.kind.title, square_feet(total.ground), square_feet(total.all_floors)])
+    all_floors = square_feet(total.quarter_floors, per_inch: floors.one_floor)
+    rows.push([total.kind.title, square_feet(total.ground), all_floors])
   }
 
   "AREAS\n" + table_text(rows, [:left, :right, :right])
@@ -66,7 +68,7 @@ fn sections(shape: Plan, figures: Figures) -> Text {
     rows.push([
       name,
       section.kind.title,
-      "{section.floors}",
+      floors.show(section.quarters),
       square_feet(area),
       square_inches(area),
     ])
@@ -79,11 +81,11 @@ fn sections(shape: Plan, figures: Figures) -> Text {
   "SECTIONS\n" + table_text(rows, [:left, :left, :right, :right, :right]) + notes
 }
 
-// Rounds to the nearest hundredth.
-fn square_feet(area: Area) -> Text {
+// Rounds to the nearest hundredth. `per_inch` is how many of the area's units make a square inch.
+fn square_feet(area: Area, per_inch: Int = 1) -> Text {
   match area {
-    :known(inches) => {
-      hundredths = (inches * 100 + 72) / 144
+    :known(units) => {
+      hundredths = (units * 100 + 72 * per_inch) / (144 * per_inch)
       "{with_commas(hundredths / 100)}.{Int(hundredths % 100).zero_pad(2)}"
     }
     :disputed => "conflict"
@@ -208,5 +210,8 @@ fn table_text(rows: [List<Text>], alignments: [Align]) -> Text {
 
 expect [1, 18, 143, 144, 172_872].map(inches => square_feet(:known(inches)))
   == ["0.01", "0.13", "0.99", "1.00", "1,200.50"]
+
+expect [2, 3, 71, 72].map(quarters => square_feet(:known(quarters), per_inch: 4))
+  == ["0.00", "0.01", "0.12", "0.13"]
 
 expect square_inches(:known(1_002_003)) == "1,002,003"

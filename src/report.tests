@@ -48,9 +48,9 @@ fn in_inches(area: Area) -> Text {
   }
 }
 
-fn in_feet(area: Area) -> Text {
+fn in_feet(area: Area, per_foot: F64 = 144.0) -> Text {
   :known(inches) = area else return in_inches(area)
-  hundredths = Int((F64(inches) * 100.0 / 144.0).round().to_int() else panic("it's small"))
+  hundredths = Int((F64(inches) * 100.0 / per_foot).round().to_int() else panic("it's small"))
   "{(hundredths / 100).with_commas()}.{(hundredths % 100).zero_pad(2)}"
 }
 
@@ -72,7 +72,7 @@ test "the printed areas are the survey's" (seed: u64) {
     if index >= 3 and building.rooms.all(room => room.word != use.upper_ascii()) { continue }
     total = figures.totals[index]
     expect total.kind.title == use
-    totals.push("{use} / {in_feet(total.ground)} / {in_feet(total.all_floors)}")
+    totals.push("{use} / {in_feet(total.ground)} / {in_feet(total.quarter_floors, 576.0)}")
   }
 
   expect printed.rows("AREAS") == totals
@@ -83,7 +83,7 @@ test "the printed areas are the survey's" (seed: u64) {
     room = building.rooms[region]
     area = figures.sections[index]
     sections.push(
-      "{name} / {room.word.lower_ascii()} / {room.floors} / {in_feet(area)} / {in_inches(area)}"
+      "{name} / {room.word.lower_ascii()} / {room.floors()} / {in_feet(area)} / {in_inches(area)}"
     )
     if room.word == "UNLABELED" {
       notes.push("{name} needs a use, such as HOUSE, PORCH, GARAGE, OUTBUILDING or COURTYARD.")

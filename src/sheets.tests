@@ -104,9 +104,9 @@ fn Sheet.draw_walls(edit self) {
 fn Sheet.label(edit self, region: Int) {
   room = copy @building.rooms[region]
   if not @write_inside(region, room.word) {
-    @building.rooms[region] = buildings.Room { ..room, word: "UNLABELED", floors: 1 }
-  } else if not @write_inside(region, "{room.floors} STORY") {
-    @building.rooms[region].floors = 1
+    @building.rooms[region] = buildings.Room { ..room, word: "UNLABELED", quarters: 4 }
+  } else if not @write_inside(region, "{room.floors()} STORY") {
+    @building.rooms[region].quarters = 4
   }
 }
 

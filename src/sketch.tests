@@ -58,7 +58,7 @@ fn gist(first: Str, second: Str) -> (labels.Kind, Int, List<Measurement>) {
     |                           |
     +---------------------------+
     """)
-  (drawn.plan.sections[0].kind, drawn.plan.sections[0].floors, drawn.measurements)
+  (drawn.plan.sections[0].kind, drawn.plan.sections[0].quarters, drawn.measurements)
 }
 
 const marks = `!"#$%&'()*+,-./:;<=>?@[\]^_{|}~‐‑–—“”‘’…•·`
@@ -68,6 +68,7 @@ test "whatever mark touches a phrase, it means the same or the sketch is refused
     ("HOUSE", "TWO STORY"),
     ("HOUSE", "THREE-FLOOR"),
     ("HOUSE", "2 FLOORS"),
+    ("HOUSE", "1¾ STORY"),
     ("", "GARAGE"),
     ("PORCH", "40' OVERALL"),
   )
@@ -94,7 +95,10 @@ test "the 20 in 20 CAR PORCH isn't swallowed by the label" {
 
 test "a number with no unit is a length, floors or a garage's cars, or the sketch is refused" {
   words = ["CAR", "PORCH", "HOUSE", "GARAGE", "PORT", "STORY", "OVERALL", "-", ""]
-  line = "{each("20", "7.5")} {each(words)} {each(words)}"
-  (kind, floors, measurements) = gist(line, each(words)) catch _ { return }
-  expect measurements.size == 1 or floors == 20 or (kind is :garage and line.contains("CAR"))
+  (number, as_quarters) = each(("20", 80), ("7.5", 30))
+  line = "{number} {each(words)} {each(words)}"
+  (kind, quarters, measurements) = gist(line, each(words)) catch _ { return }
+  expect measurements.size == 1
+    or quarters == as_quarters
+    or (kind is :garage and line.contains("CAR"))
 }

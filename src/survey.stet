@@ -17,8 +17,9 @@ import ./plan { Line, Measurement, Part, Plan, Run, Span }
 pub type Length = measured(Int) | deduced(Int) | disputed | unknown
 pub type Area = known(i128) | disputed | unknown
 
-// The sections of one kind, by the ground that they cover and with every floor counted.
-pub data Total { kind: Kind, ground: Area, all_floors: Area }
+// The sections of one kind, by the ground that they cover and with every floor counted. The second
+// is in quarters of a square inch.
+pub data Total { kind: Kind, ground: Area, quarter_floors: Area }
 
 // `places` is one building that fits, for drawing. It includes guesses, and no figure does.
 pub data Figures {
@@ -107,7 +108,7 @@ pub spec fn Figures.follow_from(self, shape: Plan, trusted: [Measurement]) -> Bo
     and @totals.map(total => total.kind) == Kind.all
     and every total in @totals {
       total.ground.follows_from(shape, trusted, @places, :ground(total.kind))
-        and total.all_floors.follows_from(shape, trusted, @places, :all_floors(total.kind))
+        and total.quarter_floors.follows_from(shape, trusted, @places, :quarter_floors(total.kind))
     }
 }
 
@@ -150,7 +151,7 @@ pub spec fn adds_up(sections: [Area], footprint: Area) -> Bool {
 }
 
 // If every section of a kind has an area then so do its totals. One is the exact sum of those
-// areas, and the other has each of them times its floors.
+// areas, and the other has each of them times its quarters of a floor.
 pub spec fn Total.adds_up(self, shape: Plan, areas: [Area]) -> Bool {
   if areas.size != shape.sections.size { return false }
   own = range_list(0, areas.size).filter(index => shape.sections[index].kind == @kind)
@@ -158,8 +159,8 @@ pub spec fn Total.adds_up(self, shape: Plan, areas: [Area]) -> Bool {
 
   @ground is :known(ground)
     and ground == own.sum(index => inches_in(areas[index]))
-    and @all_floors is :known(all_floors)
-    and all_floors == own.sum(index => shape.sections[index].floors * inches_in(areas[index]))
+    and @quarter_floors is :known(quarter_floors)
+    and quarter_floors == own.sum(index => shape.sections[index].quarters * inches_in(areas[index]))
 }
 
 pub spec fn inches_in(figure: Area) -> Int {
@@ -200,7 +201,7 @@ fn work_out(shape: Plan, places: [Int], trusted: [Measurement], all: [Measuremen
   totals = Kind.all.map(kind => Total {
     kind,
     ground: evidence.area(shape, :ground(kind)),
-    all_floors: evidence.area(shape, :all_floors(kind)),
+    quarter_floors: evidence.area(shape, :quarter_floors(kind)),
   })
 
   prove evidence.rests_on(shape, trusted)

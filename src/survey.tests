@@ -33,8 +33,8 @@ test "lengths are deduced, and floors are counted" {
   ]
   expect found.sections == [square_feet(1200), square_feet(440)]
   expect found.footprint == square_feet(1640)
-  expect found.totals.map(total => total.all_floors)
-    == [2400, 0, 440, 0, 0, 0, 0, 0].map(count => square_feet(count))
+  expect found.totals.map(total => total.quarter_floors)
+    == [2400, 0, 440, 0, 0, 0, 0, 0].map(count => square_feet(4 * count))
   expect surveyed(home).to_measure == []
 }
 
@@ -50,8 +50,8 @@ test "so does a conflict" {
   found = figures(text)
   expect found.sections == [:disputed, square_feet(440)]
   expect found.footprint == :disputed
-  expect found.totals.map(total => total.all_floors)
-    == [Area.disputed, square_feet(0), square_feet(440)] + List.filled(5, square_feet(0))
+  expect found.totals.map(total => total.quarter_floors)
+    == [Area.disputed, square_feet(0), square_feet(4 * 440)] + List.filled(5, square_feet(0))
   expect found.lengths[0] == :disputed and found.lengths[6] == :disputed
   expect surveyed(text).to_measure == []
 }

@@ -94,10 +94,10 @@ proof fn total_adds_up(shape: Plan, trusted: [Measurement], figures: Figures, to
   own = all.filter(index => shape.sections[index].kind == total.kind)
   if every index in own { areas[index] is :known(_) } {
     known_from_sections(shape, trusted, figures, :ground(total.kind), total.ground)
-    known_from_sections(shape, trusted, figures, :all_floors(total.kind), total.all_floors)
+    known_from_sections(shape, trusted, figures, :quarter_floors(total.kind), total.quarter_floors)
     prove weighted_sum(shape, areas, :ground(total.kind))
       == own.sum(index => inches_in(areas[index]))
-    prove weighted_sum(shape, areas, :all_floors(total.kind))
-      == own.sum(index => shape.sections[index].floors * inches_in(areas[index]))
+    prove weighted_sum(shape, areas, :quarter_floors(total.kind))
+      == own.sum(index => shape.sections[index].quarters * inches_in(areas[index]))
   }
 }
