@@ -69,9 +69,12 @@ fn weight(shape: Plan, part: Part, index: Size) -> Int {
   match part {
     :section(only) => if index == only { 1 } else { 0 }
     :footprint => 1
-    :ground(kind) | :quarter_floors(kind) if shape.sections[index].kind != kind => 0
-    :ground(_) => 1
-    :quarter_floors(_) => shape.sections[index].quarters
+    :ground(kind) => if shape.sections[index].ground().kind == kind { 1 } else { 0 }
+    :quarter_floors(kind) => shape.sections[index].layers.sum(layer => if layer.kind == kind {
+      Int(layer.quarters)
+    } else {
+      0
+    })
   }
 }
 

@@ -2,6 +2,7 @@
 // code, so that a slip there can't change what a claim means.
 //
 // A layout, `places`, has a place in inches for each of a plan's lines.
+import ./labels { Kind, Section }
 import ./plan { Corner, Measurement, Part, Plan, Run, Wall }
 
 pub spec fn place(places: [Int], line: Int) -> Int { places.get(line) else 0 }
@@ -95,13 +96,23 @@ pub spec fn share_of(wall: Wall, section: Int, strip: Int) -> Int {
     - (if wall.after is some(east) and east == section { strip } else { 0 })
 }
 
+// Whether a section's ground layer has this use.
+pub spec fn stands_on(section: Section, kind: Kind) -> Bool {
+  section.layers.last() is some(layer) and layer.kind == kind
+}
+
+// How many quarters of a floor a section has with this use.
+pub spec fn quarters_of(section: Section, kind: Kind) -> Int {
+  section.layers.sum(layer => if layer.kind == kind { layer.quarters } else { 0 })
+}
+
 pub spec fn times_counted(shape: Plan, part: Part, index: Int) -> Int {
   section = shape.sections.get(index) else return 0
   match part {
     :section(only) => if index == only { 1 } else { 0 }
     :footprint => 1
-    :ground(kind) => if section.kind == kind { 1 } else { 0 }
-    :quarter_floors(kind) => if section.kind == kind { section.quarters } else { 0 }
+    :ground(kind) => if stands_on(section, kind) { 1 } else { 0 }
+    :quarter_floors(kind) => quarters_of(section, kind)
   }
 }
 

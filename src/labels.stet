@@ -1,5 +1,6 @@
 // Decides what each enclosed space is, from the words inside it.
 import ./floors { Quarters, one_floor }
+import ./grid { Mistake }
 import ./lettering { Item }
 
 // The report's totals come in this order. Most are left out of it unless the sketch has that use.
@@ -14,8 +15,15 @@ pub table Kind | title: Str    | is_always_listed: Bool {
   unlabeled    | "unlabeled"   | false
 }
 
-// `name` is the label's words as they were typed, and may be empty.
-pub data Section { name: Text, kind: Kind, quarters: Quarters }
+// Some floors that have one use, and cover their whole section.
+pub data Layer { kind: Kind, quarters: Quarters }
+
+// `name` is the label's words as they were typed, and may be empty. The top layer comes first.
+pub data Section { name: Text, layers: List<Layer> } where not layers.is_empty()
+
+pub fn Section.ground(self) -> Layer { @layers[@layers.size - 1] }
+
+pub fn Section.has(self, kind: Kind) -> Bool { @layers.any(layer => layer.kind == kind) }
 
 // A courtyard is enclosed, but isn't part of the building.
 type Use = built(Kind) | courtyard
@@ -53,6 +61,9 @@ fn last_use(parts: [Text]) -> Use? {
   use
 }
 
+// Spells out each &, which would otherwise be passed over as a mark.
+fn with_and(item: Item) -> Item { Item { ..item, text: item.text.replace("&", " AND ") } }
+
 const joiners: List<Text> = ["and", "or", "to"]
 
 // Whether a label so far ends as in ONE & or ONE AND/OR, so that a count would be its second. A
@@ -60,7 +71,7 @@ const joiners: List<Text> = ["and", "or", "to"]
 fn opens_range(label: [Item], count: Quarters) -> Bool {
   var is_joined = count < one_floor
   for item in reverse label {
-    for part in reverse Item { ..item, text: item.text.replace("&", " and ") }.parts() {
+    for part in reverse with_and(item).parts() {
       if not joiners.has(part) {
         return is_joined and lettering.number_named(part) is not none
       }
@@ -74,7 +85,66 @@ fn opens_range(label: [Item], count: Quarters) -> Bool {
 
 // Reads the words and floors that are typed in one space. Returns none for a courtyard.
 pub fn read(items: [Item]) -> Section? {
-  var words = List<Text>(), use: Use? = none, quarters: Quarters? = none
+  pieces = items.flat_map(item => set_over_apart(item))
+  overs = pieces.filter(piece => is_over(piece))
+  wordings = pieces.split_where(piece => is_over(piece))
+  for index, over in overs {
+    if wordings[index].is_empty() or wordings[index + 1].is_empty() {
+      fail over.mistake("needs a use on each side, as in LIVING OVER GARAGE")
+    }
+  }
+
+  var layers = List<Layer>()
+  for index, wording in wordings {
+    layer = read_layer(wording) else {
+      over = overs.first() else return none
+      fail over.mistake("can't be in a courtyard's label, since that's open ground")
+    }
+
+    is_after_last_over = index > 0 and index == overs.size
+    if not (is_after_last_over and is_foundation(layer, wording)) { layers.push(layer) }
+  }
+
+  refuse_bad_stack(layers, wordings)
+  named = items.filter(item => not overs.is_empty() or item.meaning is not :floors(_))
+  Section { name: as_typed(named), layers }
+}
+
+fn as_typed(items: [Item]) -> Text { items.map(item => item.text).join(" ") }
+
+fn is_over(item: Item) -> Bool { item.parts() == ["over"] }
+
+// Makes three words of LIVING-OVER-GARAGE, so that no mark can hide an OVER.
+fn set_over_apart(item: Item) -> List<Item> {
+  if not item.parts().has("over") { return [item] }
+  with_and(item).words().map(text => Item { ..item, text })
+}
+
+// As in HOUSE OVER CRAWL SPACE, which has one layer.
+fn is_foundation(layer: Layer, wording: [Item]) -> Bool {
+  layer.kind is :unlabeled
+    and wording.all(item => item.meaning is not :floors(_))
+    and wording.any(item => item.parts().any(part => part is "slab" | "crawl" | "crawlspace"))
+}
+
+// Each layer was read from the wording with the same index.
+fn refuse_bad_stack(layers: [Layer], wordings: [[Item]]) {
+  ground = layers.size - 1
+  if layers[ground].quarters < one_floor {
+    fail mistake_in(
+      wordings[ground],
+      "is less than the one floor that a section needs on the ground",
+    )
+  }
+}
+
+fn mistake_in(wording: [Item], complaint: Str) -> Mistake {
+  Item { ..wording[0], text: as_typed(wording) }.mistake(complaint)
+}
+
+// Reads a label that has no OVER, or what's on one side of one. Returns none for a courtyard.
+fn read_layer(items: [Item]) -> Layer? {
+  var use: Use? = none, quarters: Quarters? = none
   var parts = List<Text>()
   for index, item in items {
     if item.meaning is :floors(count) {
@@ -90,12 +160,14 @@ pub fn read(items: [Item]) -> Section? {
       continue
     }
 
-    words.push(item.text)
     for part in item.parts() {
       parts.push(part)
       named = last_use(parts) else continue
       if use is some(earlier) and earlier != named {
-        fail item.mistake("gives this section a second use. Is a wall missing?")
+        fail item.mistake(
+          "gives this section a second use. Is a wall missing? "
+            + "If one is above the other, write OVER between them"
+        )
       }
 
       use = named
@@ -114,13 +186,11 @@ pub fn read(items: [Item]) -> Section? {
   if quarters is not none { refuse_vague_share(items) }
 
   // Assessors often label a house with just its floors, but a 2 STORY SHOP isn't one.
-  implied: Kind = if words.is_empty() and quarters is not none { :living } else { :unlabeled }
-  :built(kind) = (use else Use.built(implied)) else return none
-  if items.first_where(item => item.meaning is :floors(count) and count < one_floor) is some(item) {
-    fail item.mistake("is less than the one floor that a section needs on the ground")
+  is_only_floors = quarters is not none and items.all(item => item.meaning is :floors(_))
+  match use else Use.built(if is_only_floors { :living } else { :unlabeled }) {
+    :built(kind) => Layer { kind, quarters: quarters else one_floor }
+    :courtyard => none
   }
-
-  Section { name: words.join(" "), kind, quarters: quarters else one_floor }
 }
 
 // In TWO STORY AND A HALF, passing over the last word would give a wrong area.

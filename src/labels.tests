@@ -1,13 +1,22 @@
 import ./grid { Grid, Mistake, Spot }
 
-fn label(text: Str) -> Section? { read(lettering.read(Grid.read(text))) }
+fn section(text: Str) -> Section? { read(lettering.read(Grid.read(text))) }
 
-expect label("Main House\n2 floors") == Section { name: "Main House", kind: :living, quarters: 8 }
-expect label("2-car garage") == Section { name: "2-car garage", kind: :garage, quarters: 4 }
+// A section that has one layer.
+data Simple { name: Text, kind: Kind, quarters: Int }
+
+fn label(text: Str) -> Simple? {
+  Section { name, layers } = try section(text)
+  [only] = layers else panic("it has several layers")
+  Simple { name, kind: only.kind, quarters: only.quarters }
+}
+
+expect label("Main House\n2 floors") == Simple { name: "Main House", kind: :living, quarters: 8 }
+expect label("2-car garage") == Simple { name: "2-car garage", kind: :garage, quarters: 4 }
 expect label(each("2 CAR GARAGE", "GARAGE\n2 CAR"))?.kind == :garage
 expect label("2-CAR PORCH")?.kind == :porch
-expect label("SUN-PORCH") == Section { name: "SUN-PORCH", kind: :porch, quarters: 4 }
-expect label("3 STORY") == Section { name: "", kind: :living, quarters: 12 }
+expect label("SUN-PORCH") == Simple { name: "SUN-PORCH", kind: :porch, quarters: 4 }
+expect label("3 STORY") == Simple { name: "", kind: :living, quarters: 12 }
 expect label("open courtyard") is none
 
 test "a section isn't taken for living space unless it says so" {
@@ -22,7 +31,7 @@ test "labels that disagree are refused" {
 
 test "punctuation doesn't hide a count of floors" {
   expect label(each("HOUSE, TWO FLOORS.", "HOUSE TWO STY.", "HOUSE TWO–STORY"))
-    == Section { name: "HOUSE", kind: :living, quarters: 8 }
+    == Simple { name: "HOUSE", kind: :living, quarters: 8 }
   expect label(each("TWO-STORY/HOUSE", "HOUSE TWO STORY/BSMT")) fails Mistake { .. }
 }
 
@@ -89,8 +98,8 @@ test "every word for floors is counted, however its count is written" {
   for count in [copy counts[floors - 1], "{floors}"] {
     for phrase in ["{count} {noun}", "{count}-{noun}.", "({count} - {noun})".lower_ascii()] {
       expect label("HOUSE {phrase}")
-        == Section { name: "HOUSE", kind: :living, quarters: 4 * floors }
-      expect label(phrase) == Section { name: "", kind: :living, quarters: 4 * floors }
+        == Simple { name: "HOUSE", kind: :living, quarters: 4 * floors }
+      expect label(phrase) == Simple { name: "", kind: :living, quarters: 4 * floors }
     }
   }
 }
@@ -103,7 +112,7 @@ test "and it's refused if it has no plain count" {
 
 test "a word that only has one in it changes nothing" {
   name = each("EAST HOUSE", "STONE HOUSE", "LEVELED HOUSE", "TWO FAMILY HOUSE")
-  expect label(name) == Section { name, kind: :living, quarters: 4 }
+  expect label(name) == Simple { name, kind: :living, quarters: 4 }
 }
 
 test "a count of floors that's the last of several is refused, however the label is laid out" {
@@ -126,7 +135,7 @@ test "a count of floors that's the last of several is refused, however the label
 }
 
 fn refusal_of(text: Str) -> Mistake {
-  _ = label(text) catch mistake { return mistake }
+  _ = section(text) catch mistake { return mistake }
   panic("it was accepted")
 }
 
@@ -137,7 +146,7 @@ test "the advice is the same if they're typed as one word" {
 
 test "other number words stay words" {
   expect label("THREE SEASON PORCH")
-    == Section { name: "THREE SEASON PORCH", kind: :porch, quarters: 4 }
+    == Simple { name: "THREE SEASON PORCH", kind: :porch, quarters: 4 }
   expect label(
     each(
       "ONE FAMILY TWO STORY",
@@ -201,3 +210,89 @@ expect label("HALFWAY HOUSE 2 STORY")?.quarters == 8
 
 expect refusal_of(each("HALF STORY", "ONE AND A HALF STORY", "STORY AND A HALF")).message
   .contains("1 1/2 STORY")
+
+// A label's layers, as in "house 0.5, garage 1".
+fn layers_of(text: Str) -> Text {
+  found = section(text) else panic("it's a courtyard")
+  found.layers.map(layer => "{layer.kind.title} {F64(layer.quarters) / 4.0}").join(", ")
+}
+
+test "OVER divides a label, whatever marks touch it" {
+  gaps: List<Text> = [" ", "  ", "\n", "-", " - ", "/", ", ", ".", "*"]
+  text = "LIVING{each(gaps)}{each("OVER", "over")}{each(gaps)}GARAGE"
+  expect layers_of(text) == "house 1, garage 1"
+}
+
+expect layers_of(each("OVERSIZED GARAGE", "COVERED GARAGE", "LEFTOVER GARAGE")) == "garage 1"
+expect layers_of("2 STORY (OVER-GARAGE)") == "house 2, garage 1"
+expect layers_of("POOL OVER HOUSE") == "unlabeled 1, house 1"
+expect refusal_of("DECK-OVER-ONE& TWO STORY").message.contains("several counts")
+
+test "each layer is read as it would be by itself" {
+  wordings: List<Text> = [
+    "HOUSE", "2 STORY", "1¾ STORY GARAGE", "2 CAR CARPORT", "BONUS ROOM", "2 STORY SHOP", "NOT",
+    "POOL", "POOL HOUSE", "NON-LIVING", "ONE &", "HALF",
+  ]
+  (top, middle, bottom) = (each(wordings), each(wordings), each(wordings))
+  expect layers_of("{top} OVER {middle}\nOVER {bottom}")
+    == "{layers_of(top)}, {layers_of(middle)}, {layers_of(bottom)}"
+}
+
+test "and what's refused by itself is refused as a layer" {
+  bad = each("HOUSE PORCH", "2 CAR", "1 FLOOR 2 FLOORS", "ONE & TWO STORY", "2 STORY HALF")
+  expect refusal_of(each("{bad} OVER GARAGE", "GARAGE OVER {bad}")).message
+    == refusal_of(bad).message
+}
+
+expect refusal_of("HOUSE WITH GARAGE").message.contains("OVER")
+
+test "a label with OVER keeps its counts in its name" {
+  text = each("1/2 STORY OVER 2 CAR GARAGE", "1¾ Story over slab", "TWO-STORY HOUSE-OVER-PATIO")
+  expect section(text)?.name == text
+}
+
+test "a slab or a crawl space is no layer, if it's last and has no use or count" {
+  word = each("SLAB", "crawl", "CRAWLSPACE", "CRAWL SPACE", "DIRT CRAWL-SPACE", "SLAB, NO GARAGE")
+  expect layers_of("2 STORY OVER {word}") == "house 2"
+  expect layers_of("HOUSE OVER {word} PATIO") == "house 1, patio 1"
+  expect layers_of("HOUSE OVER 1 LEVEL {word}") == "house 1, unlabeled 1"
+  expect layers_of("HOUSE OVER {word} OVER {word}") == "house 1, unlabeled 1"
+  expect layers_of(word) == "unlabeled 1"
+}
+
+expect layers_of("2 STORY OVER PARTIAL CRAWL") == "house 2"
+expect section("HOUSE OVER 1 LEVEL PARTIAL CRAWL") fails Mistake { .. }
+
+test "an OVER needs something on each side" {
+  text = each(
+    "\nOVER",
+    "\nOVER GARAGE",
+    "\nOVER SLAB",
+    "HOUSE\nOVER",
+    "HOUSE\nOVER OVER GARAGE",
+    "\nOVER-SIZED GARAGE",
+  )
+  expect refusal_of(text) == Mistake {
+    spot: Spot { row: 1, column: 0 },
+    message: "OVER needs a use on each side, as in LIVING OVER GARAGE",
+  }
+}
+
+test "a courtyard has no layers" {
+  text = each(
+    "DECK OVER COURTYARD",
+    "COURTYARD OVER GARAGE",
+    "COURTYARD OVER SLAB",
+    "HOUSE OVER COURTYARD SLAB",
+  )
+  expect refusal_of(text).message.starts_with("OVER can't be in a courtyard's label")
+}
+
+test "only the ground layer needs a whole floor" {
+  expect layers_of("¼ STORY OVER 1 STORY") == "house 0.25, house 1"
+  text = each("HOUSE OVER\n¾ STORY", "\n¾ STORY OVER SLAB")
+  expect refusal_of(text) == Mistake {
+    spot: Spot { row: 1, column: 0 },
+    message: "¾ STORY is less than the one floor that a section needs on the ground",
+  }
+}

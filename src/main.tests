@@ -286,3 +286,17 @@ test "part floors are counted, but only in quarters" with scenarios {
     )
   })
 }
+
+const bonus_room: [u8] = embed "../examples/bonus-room.txt"
+const bonus_room_report: [u8] = embed "../examples/bonus-room.out"
+
+test "a layer with no use is unlabeled, and exits with 1" with scenarios {
+  with_tool(() => {
+    expect run_command("", input: bonus_room.utf8_lossy())
+      == CommandResult { exit_code: 1, stdout: bonus_room_report.utf8_lossy() }
+
+    upstairs = run_house("OVER SHOP OVER GARAGE")
+    expect upstairs.exit_code == 1 and upstairs.stdout.contains("on each side of OVER.")
+    expect run_house("OVER SLAB").exit_code == 0
+  })
+}

@@ -28,11 +28,11 @@ pub fn write(drawn: Sketch, found: Survey, width: Width) -> Text {
   parts.join("\n")
 }
 
-// Whether every section has a use and an area, with nothing in conflict.
+// Whether every layer has a use and every section an area, with nothing in conflict.
 pub fn is_finished(shape: Plan, found: Survey) -> Bool {
   found.conflicts.is_empty()
     and has_every_area(found)
-    and shape.sections.all(section => section.kind != :unlabeled)
+    and shape.sections.all(section => not section.has(:unlabeled))
 }
 
 fn has_every_area(found: Survey) -> Bool {
@@ -49,7 +49,7 @@ const gave_up = """
 fn totals(shape: Plan, figures: Figures) -> Text {
   var rows: List<List<Text>> = [["", "Ground sq ft", "All floors sq ft"]]
   for total in figures.totals {
-    if not total.kind.is_always_listed and not shape.sections.any(each => each.kind == total.kind) {
+    if not total.kind.is_always_listed and not shape.sections.any(each => each.has(total.kind)) {
       continue
     }
 
@@ -67,12 +67,15 @@ fn sections(shape: Plan, figures: Figures) -> Text {
     name = shape.section_name(index)
     rows.push([
       name,
-      section.kind.title,
-      floors.show(section.quarters),
+      section.layers.map(layer => layer.kind.title).join(" over "),
+      section.layers.map(layer => floors.show(layer.quarters)).join(" over "),
       square_feet(area),
       square_inches(area),
     ])
-    if section.kind is :unlabeled {
+    if not section.has(:unlabeled) { continue }
+    if section.layers.size > 1 {
+      notes.add("  {name} needs a use on each side of OVER.\n")
+    } else {
       notes.add("  {name} needs a use, such as HOUSE, PORCH, GARAGE, OUTBUILDING or COURTYARD.\n")
     }
   }

@@ -7,7 +7,7 @@ const house_and_garage = """
 
 test "each wall knows the sections on its two sides" {
   shape = read(house_and_garage).plan
-  expect shape.sections.map(section => section.kind) == [:living, :garage]
+  expect shape.sections.map(section => section.ground().kind) == [:living, :garage]
   expect shape.walls.map(wall => "{wall.run.name()} {wall.before else 9}{wall.after else 9}")
     == ["A-B 90", "A-E 90", "B-C 09", "C-D 91", "C-F 01", "D-G 19", "E-F 09", "F-G 19"]
 }
@@ -48,7 +48,7 @@ test "a label outdoors is refused, but a note isn't" {
 expect read(each("", "# a note", "24")) fails Mistake { .. }
 
 // What a sketch with these two lines in its upper section is taken to say.
-fn gist(first: Str, second: Str) -> (labels.Kind, Int, List<Measurement>) {
+fn gist(first: Str, second: Str) -> (List<labels.Layer>, List<Measurement>) {
   drawn = read("""
     +------------------------------+
     | {first.pad_end(29)}|
@@ -58,7 +58,7 @@ fn gist(first: Str, second: Str) -> (labels.Kind, Int, List<Measurement>) {
     |                           |
     +---------------------------+
     """)
-  (drawn.plan.sections[0].kind, drawn.plan.sections[0].quarters, drawn.measurements)
+  (drawn.plan.sections[0].layers, drawn.measurements)
 }
 
 const marks = `!"#$%&'()*+,-./:;<=>?@[\]^_{|}~‐‑–—“”‘’…•·`
@@ -97,7 +97,8 @@ test "a number with no unit is a length, floors or a garage's cars, or the sketc
   words = ["CAR", "PORCH", "HOUSE", "GARAGE", "PORT", "STORY", "OVERALL", "-", ""]
   (number, as_quarters) = each(("20", 80), ("7.5", 30))
   line = "{number} {each(words)} {each(words)}"
-  (kind, quarters, measurements) = gist(line, each(words)) catch _ { return }
+  (layers, measurements) = gist(line, each(words)) catch _ { return }
+  [labels.Layer { kind, quarters }] = layers else panic("there's no OVER")
   expect measurements.size == 1
     or quarters == as_quarters
     or (kind is :garage and line.contains("CAR"))

@@ -5,7 +5,8 @@ import ./area { Areas }
 import ./conflicts
 import ./crossing
 import ./geometry {
-  Layout, area_of, fits, fix_area, fix_length, is_building, length_of, section_area, times_counted,
+  Layout, area_of, fits, fix_area, fix_length, is_building, length_of, quarters_of, section_area,
+  stands_on, times_counted,
 }
 import ./groups { Moves, are_made_by, keeps_axes_apart, moved }
 import ./labels { Kind }
@@ -17,7 +18,7 @@ import ./plan { Line, Measurement, Part, Plan, Run, Span }
 pub type Length = measured(Int) | deduced(Int) | disputed | unknown
 pub type Area = known(i128) | disputed | unknown
 
-// The sections of one kind, by the ground that they cover and with every floor counted. The second
+// The layers of one kind, by the ground that they cover and with every floor counted. The second
 // is in quarters of a square inch.
 pub data Total { kind: Kind, ground: Area, quarter_floors: Area }
 
@@ -150,17 +151,28 @@ pub spec fn adds_up(sections: [Area], footprint: Area) -> Bool {
   }
 }
 
-// If every section of a kind has an area then so do its totals. One is the exact sum of those
-// areas, and the other has each of them times its quarters of a floor.
+// A total has an area if each of its sections does. On the ground, it's the exact sum of those
+// whose ground layer has its use. With every floor counted, it has each section times the quarters
+// of a floor that have its use there.
 pub spec fn Total.adds_up(self, shape: Plan, areas: [Area]) -> Bool {
   if areas.size != shape.sections.size { return false }
-  own = range_list(0, areas.size).filter(index => shape.sections[index].kind == @kind)
-  if any index in own { areas[index] is not :known(_) } { return true }
+  all = range_list(0, areas.size)
+  on_ground = all.filter(index => stands_on(shape.sections[index], @kind))
+  anywhere = all.filter(index => quarters_of(shape.sections[index], @kind) != 0)
 
-  @ground is :known(ground)
-    and ground == own.sum(index => inches_in(areas[index]))
-    and @quarter_floors is :known(quarter_floors)
-    and quarter_floors == own.sum(index => shape.sections[index].quarters * inches_in(areas[index]))
+  (if every index in on_ground { areas[index] is :known(_) } {
+    @ground is :known(ground) and ground == on_ground.sum(index => inches_in(areas[index]))
+  } else {
+    true
+  })
+    and (if every index in anywhere { areas[index] is :known(_) } {
+      @quarter_floors is :known(quarters)
+        and quarters == anywhere.sum(
+          index => quarters_of(shape.sections[index], @kind) * inches_in(areas[index])
+        )
+    } else {
+      true
+    })
 }
 
 pub spec fn inches_in(figure: Area) -> Int {

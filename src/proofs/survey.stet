@@ -91,13 +91,18 @@ proof fn total_adds_up(shape: Plan, trusted: [Measurement], figures: Figures, to
 
   areas = figures.sections
   all = range_list(0, areas.size)
-  own = all.filter(index => shape.sections[index].kind == total.kind)
-  if every index in own { areas[index] is :known(_) } {
+  on_ground = all.filter(index => stands_on(shape.sections[index], total.kind))
+  if every index in on_ground { areas[index] is :known(_) } {
     known_from_sections(shape, trusted, figures, :ground(total.kind), total.ground)
-    known_from_sections(shape, trusted, figures, :quarter_floors(total.kind), total.quarter_floors)
     prove weighted_sum(shape, areas, :ground(total.kind))
-      == own.sum(index => inches_in(areas[index]))
-    prove weighted_sum(shape, areas, :quarter_floors(total.kind))
-      == own.sum(index => shape.sections[index].quarters * inches_in(areas[index]))
+      == on_ground.sum(index => inches_in(areas[index]))
+  }
+
+  anywhere = all.filter(index => quarters_of(shape.sections[index], total.kind) != 0)
+  if every index in anywhere { areas[index] is :known(_) } {
+    known_from_sections(shape, trusted, figures, :quarter_floors(total.kind), total.quarter_floors)
+    prove weighted_sum(shape, areas, :quarter_floors(total.kind)) == anywhere.sum(
+      index => quarters_of(shape.sections[index], total.kind) * inches_in(areas[index])
+    )
   }
 }

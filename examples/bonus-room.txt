@@ -1,0 +1,7 @@
+           24               10             12
+   +----------------+-------------+----------------+
+   |                |             |                |
+20 |  BONUS ROOM    |  GAZEBO     |  GREENHOUSE    |
+   |  OVER GARAGE   |             |                |
+   |                |             |                |
+   +----------------+-------------+----------------+
