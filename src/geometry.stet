@@ -96,9 +96,9 @@ pub spec fn share_of(wall: Wall, section: Int, strip: Int) -> Int {
     - (if wall.after is some(east) and east == section { strip } else { 0 })
 }
 
-// Whether a section's ground layer has this use.
+// Whether a section's ground layer, which is its lowest that isn't a basement, has this use.
 pub spec fn stands_on(section: Section, kind: Kind) -> Bool {
-  section.layers.last() is some(layer) and layer.kind == kind
+  section.layers.last_where(each => each.kind != :basement) is some(layer) and layer.kind == kind
 }
 
 // How many quarters of a floor a section has with this use.

@@ -12,6 +12,8 @@ pub table Kind | title: Str    | is_always_listed: Bool {
   patio        | "patio"       | false
   carport      | "carport"     | false
   outbuilding  | "outbuilding" | false
+  attic        | "attic"       | false
+  basement     | "basement"    | false
   unlabeled    | "unlabeled"   | false
 }
 
@@ -19,9 +21,16 @@ pub table Kind | title: Str    | is_always_listed: Bool {
 pub data Layer { kind: Kind, quarters: Quarters }
 
 // `name` is the label's words as they were typed, and may be empty. The top layer comes first.
-pub data Section { name: Text, layers: List<Layer> } where not layers.is_empty()
+pub data Section { name: Text, layers: List<Layer> }
+  where layers.any(layer => layer.kind != :basement)
 
-pub fn Section.ground(self) -> Layer { @layers[@layers.size - 1] }
+pub fn Section.ground(self) -> Layer {
+  @layers[find_ground(@layers) else panic("a section isn't all basement")]
+}
+
+fn find_ground(layers: [Layer]) -> Size? {
+  layers.find_last_where(layer => layer.kind != :basement)
+}
 
 pub fn Section.has(self, kind: Kind) -> Bool { @layers.any(layer => layer.kind == kind) }
 
@@ -36,6 +45,8 @@ table use_of(word: Str) -> Use? {
   "patio"                                     => :built(:patio)
   "carport"                                   => :built(:carport)
   "outbuilding" or "shed" or "barn"           => :built(:outbuilding)
+  "attic"                                     => :built(:attic)
+  "basement" or "bsmt" or "cellar"            => :built(:basement)
   "courtyard"                                 => :courtyard
   else                                        => none
 }
@@ -129,7 +140,16 @@ fn is_foundation(layer: Layer, wording: [Item]) -> Bool {
 
 // Each layer was read from the wording with the same index.
 fn refuse_bad_stack(layers: [Layer], wordings: [[Item]]) {
-  ground = layers.size - 1
+  if layers.find_where(layer => layer.kind is :basement) is some(at) and at < layers.size - 1 {
+    fail mistake_in(wordings[at], "has to be the lowest layer, since it's a basement")
+  }
+
+  ground = find_ground(layers)
+    else fail mistake_in(wordings[0], "needs a ground floor above it, as in HOUSE OVER BASEMENT")
+  if layers[ground].kind is :attic {
+    fail mistake_in(wordings[ground], "needs a ground floor below it, as in ATTIC OVER HOUSE")
+  }
+
   if layers[ground].quarters < one_floor {
     fail mistake_in(
       wordings[ground],
@@ -183,7 +203,7 @@ fn read_layer(items: [Item]) -> Layer? {
     )
   }
 
-  if quarters is not none { refuse_vague_share(items) }
+  if quarters is not none or use is some(:built(:attic | :basement)) { refuse_vague_share(items) }
 
   // Assessors often label a house with just its floors, but a 2 STORY SHOP isn't one.
   is_only_floors = quarters is not none and items.all(item => item.meaning is :floors(_))
@@ -193,7 +213,8 @@ fn read_layer(items: [Item]) -> Layer? {
   }
 }
 
-// In TWO STORY AND A HALF, passing over the last word would give a wrong area.
+// Passing over the HALF in TWO STORY AND A HALF, or the PARTIAL in PARTIAL BASEMENT, would give a
+// wrong area.
 fn refuse_vague_share(items: [Item]) {
   if items.first_where(item => item.parts().any(part => part is "half" | "partial")) is some(item) {
     fail item.mistake(

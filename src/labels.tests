@@ -296,3 +296,48 @@ test "only the ground layer needs a whole floor" {
     message: "¾ STORY is less than the one floor that a section needs on the ground",
   }
 }
+
+const basement_words: List<Text> = ["BASEMENT", "bsmt", "BSMT.", "CELLAR"]
+
+test "an attic and a basement are layers with their own counts" {
+  word = each(basement_words)
+  expect layers_of("ATTIC OVER 2 STORY OVER {word}") == "attic 1, house 2, basement 1"
+  expect layers_of("¼ STORY ATTIC OVER BARN OVER 2 LEVEL {word} OVER SLAB")
+    == "attic 0.25, outbuilding 1, basement 2"
+  expect layers_of("HOUSE OVER CRAWL {word}") == "house 1, basement 1"
+  expect layers_of("HOUSE, NO {word}, NO ATTIC") == "house 1"
+  expect refusal_of(each("HOUSE WITH {word}", "LIVING ATTIC")).message.contains("OVER")
+}
+
+test "neither may be HALF or PARTIAL" {
+  share = each("HALF", "PARTIAL")
+  text = each("HOUSE OVER {share} {each(basement_words)}", "ATTIC ({share}) OVER HOUSE")
+  expect refusal_of(text).message.starts_with("{share} can't be counted")
+}
+
+test "a stack is read just if it stands on a whole floor, with any basement right below that" {
+  choices: List<Text> = ["1 STORY", "¾ STORY", "GARAGE", "SHOP", "ATTIC", "BSMT", "½ STORY BSMT"]
+  var stack = List<Text>()
+  for _ in 0..each(1..=3) { stack.push(each(choices)) }
+  text = stack.join(" OVER ") + each("", " OVER SLAB")
+
+  if stack[stack.size - 1].ends_with("BSMT") { _ = stack.pop() }
+  ground = stack.last() else ""
+  if ground is "1 STORY" | "GARAGE" | "SHOP" and not stack.any(layer => layer.ends_with("BSMT")) {
+    found = section(text) else panic("it's a courtyard")
+    expect found.ground().kind == label(ground)?.kind
+  } else {
+    expect section(text) fails Mistake { .. }
+  }
+}
+
+test "the layer that's at fault is named" {
+  for (text, complaint) in [
+    ("HOUSE OVER\nOLD CELLAR OVER GARAGE", "OLD CELLAR has to be the lowest layer"),
+    ("\nBSMT OVER SLAB", "BSMT needs a ground floor above it"),
+    ("HOUSE OVER\nATTIC OVER BSMT", "ATTIC needs a ground floor below it"),
+  ] {
+    refusal = refusal_of(text)
+    expect refusal.spot == Spot { row: 1, column: 0 } and refusal.message.starts_with(complaint)
+  }
+}

@@ -300,3 +300,63 @@ test "a layer with no use is unlabeled, and exits with 1" with scenarios {
     expect run_house("OVER SLAB").exit_code == 0
   })
 }
+
+const layers: [u8] = embed "../examples/layers.txt"
+const layers_report: [u8] = embed "../examples/layers.out"
+const part_floors: [u8] = embed "../examples/part-floors.txt"
+const part_floors_report: [u8] = embed "../examples/part-floors.out"
+
+test "each layer is counted under its own use" with scenarios {
+  with_tool(() => {
+    expect run_command("", input: layers.utf8_lossy())
+      == CommandResult { stdout: layers_report.utf8_lossy() }
+    expect run_command("", input: part_floors.utf8_lossy())
+      == CommandResult { stdout: part_floors_report.utf8_lossy() }
+  })
+}
+
+const undivided: [u8] = embed "../examples/undivided.txt"
+const undivided_report: [u8] = embed "../examples/undivided.out"
+
+test "living space that spans two sections is totaled without the wall between them"
+    with scenarios {
+  with_tool(() => {
+    expect run_command("", input: undivided.utf8_lossy())
+      == CommandResult { exit_code: 1, stdout: undivided_report.utf8_lossy() }
+  })
+}
+
+// Runs the tool on a 40 by 30 outline, with its whole label at line 4, column 8.
+fn run_label(label: Str) -> CommandResult {
+  run_command("", input: """
+                        40
+       +----------------------------------+
+       |                                  |
+    30 |   {label.pad_end(31)}|
+       |                                  |
+       +----------------------------------+
+    """)
+}
+
+test "floors that can't be counted as they're lettered are refused" with scenarios {
+  with_tool(() => {
+    expect_refusal(
+      run_label("HOUSE OVER BSMT OVER GARAGE"),
+      "line 4, column 19: BSMT has to be the lowest layer, since it's a basement",
+    )
+    expect_refusal(
+      run_label("HOUSE WITH BASEMENT"),
+      "line 4, column 19: BASEMENT gives this section a second use. Is a wall missing? "
+        + "If one is above the other, write OVER between them",
+    )
+    expect_refusal(
+      run_label("HOUSE OVER PARTIAL BASEMENT"),
+      "line 4, column 19: PARTIAL can't be counted. Write a count such as 1 1/2 STORY, "
+        + "or draw that part as its own section",
+    )
+    expect_refusal(
+      run_label("HOUSE 1 1/3 STORY"),
+      "line 4, column 14: 1 1/3 STORY isn't a number of floors from 0.25 to 999, in whole quarters",
+    )
+  })
+}

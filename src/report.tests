@@ -68,7 +68,8 @@ test "the printed areas are the survey's" (seed: u64) {
   if printed.is_true { model.expect_nothing_false(building, figures) }
 
   var totals: List<Text> = ["Ground sq ft / All floors sq ft"]
-  for index, use in "house porch garage deck patio carport outbuilding unlabeled".words().list() {
+  uses = "house porch garage deck patio carport outbuilding attic basement unlabeled"
+  for index, use in uses.words().list() {
     if index >= 3 and building.rooms.all(room => room.word != use.upper_ascii()) { continue }
     total = figures.totals[index]
     expect total.kind.title == use

@@ -34,7 +34,7 @@ test "lengths are deduced, and floors are counted" {
   expect found.sections == [square_feet(1200), square_feet(440)]
   expect found.footprint == square_feet(1640)
   expect found.totals.map(total => total.quarter_floors)
-    == [2400, 0, 440, 0, 0, 0, 0, 0].map(count => square_feet(4 * count))
+    == [2400, 0, 440, 0, 0, 0, 0, 0, 0, 0].map(count => square_feet(4 * count))
   expect surveyed(home).to_measure == []
 }
 
@@ -51,7 +51,7 @@ test "so does a conflict" {
   expect found.sections == [:disputed, square_feet(440)]
   expect found.footprint == :disputed
   expect found.totals.map(total => total.quarter_floors)
-    == [Area.disputed, square_feet(0), square_feet(4 * 440)] + List.filled(5, square_feet(0))
+    == [Area.disputed, square_feet(0), square_feet(4 * 440)] + List.filled(7, square_feet(0))
   expect found.lengths[0] == :disputed and found.lengths[6] == :disputed
   expect surveyed(text).to_measure == []
 }

@@ -1,0 +1,7 @@
+               60 overall
+   +----------------+----------------+
+   |                |                |
+24 |  HOUSE OVER    |  LIVING OVER   |
+   |  CELLAR        |  GARAGE        |
+   |                |                |
+   +----------------+----------------+
