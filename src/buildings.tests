@@ -6,8 +6,12 @@ import random { Rng }
 // 0 is the outdoors. `xs` and `ys` are the true places of the table's lines, in inches.
 pub data Building { regions: List<List<Int>>, rooms: List<Room>, xs: List<Int>, ys: List<Int> }
 
-// What a region is. `cell` is the first of its cells.
-pub data Room { word: Text, quarters: Int, cell: Point }
+// What a region is on the ground, and above and below that. `cell` is the first of its cells.
+pub data Room { word: Text, quarters: Int, cell: Point, above: Level? = none, below: Level? = none }
+
+pub data Level { word: Text, quarters: Int }
+
+fn Level.label(self) -> Text { "{@word} {F64(@quarters) / 4.0} ST" }
 
 pub fn Room.floors(self) -> F64 { F64(@quarters) / 4.0 }
 
@@ -31,6 +35,7 @@ fn Point.neighbors(self) -> List<Point> {
 
 const words: List<Text> = ["COURTYARD", "HOUSE", "HOUSE", "PORCH", "GARAGE"]
 const other_words: List<Text> = ["DECK", "PATIO", "CARPORT", "OUTBUILDING"]
+const upstairs_words: List<Text> = ["HOUSE", "GARAGE", "DECK", "ATTIC"]
 
 // The table has a border of empty cells around `inner` by `inner` random ones.
 pub fn make(edit rng: Rng, inner: Int) -> Building {
@@ -55,7 +60,16 @@ pub fn make(edit rng: Rng, inner: Int) -> Building {
     }
 
     word = if color > 0 and rng.chance(0.25) { other_words[rng.below(4)] } else { words[color] }
-    rooms.push(Room { word, quarters: 4 + rng.below(9), cell: first })
+    var room = Room { word, quarters: 4 + rng.below(9), cell: first }
+    if color > 0 and rng.chance(0.4) {
+      room.above = Level { word: upstairs_words[rng.below(4)], quarters: 1 + rng.below(8) }
+    }
+
+    if color > 0 and rng.chance(0.4) {
+      room.below = Level { word: "BASEMENT", quarters: 1 + rng.below(6) }
+    }
+
+    rooms.push(room)
   }
 
   Building {
@@ -122,6 +136,24 @@ pub fn Building.built(self) -> List<Int> {
   List.filled_by(@rooms.size, region => region).filter(region => @rooms[region].word != "COURTYARD")
 }
 
+// The square inches of ground that have this use, which is given in capitals.
+pub fn Building.ground(self, use: Str) -> Int {
+  @built().filter(region => @rooms[region].word == use).sum(region => @area(region))
+}
+
+// The same with every floor counted, in quarters of a square inch.
+pub fn Building.quarter_floors(self, use: Str) -> Int {
+  var total = 0
+  for region in @built() {
+    Room { word, quarters, above, below, .. } = @rooms[region]
+    for level in [above, Level { word, quarters }, below].filter_map(level => level) {
+      if level.word == use { total += level.quarters * @area(region) }
+    }
+  }
+
+  total
+}
+
 // Stretches each row and column at random. `numbers` has the inches to type for each of the sides,
 // which go in the wall or to either side of it.
 pub fn Building.sketch(self, edit rng: Rng, numbers: [Int?]) -> Text {
@@ -147,12 +179,12 @@ pub fn Building.sketch(self, edit rng: Rng, numbers: [Int?]) -> Text {
   }
 
   for room in @rooms[1..] {
-    write(
-      edit page,
-      rows[room.cell.row] + 2,
-      columns[room.cell.column] + 2,
-      "{room.word} {room.floors()} ST",
-    )
+    (row, column) = (rows[room.cell.row], columns[room.cell.column] + 2)
+    if room.above is some(level) { write(edit page, row + 2, column, "{level.label()} OVER") }
+    write(edit page, row + 3, column, "{room.word} {room.floors()} ST")
+    if room.below is some(level) {
+      write(edit page, row + 5, column - 1, "OVER {level.label()}")
+    }
   }
 
   page.join("\n").utf8_lossy()

@@ -76,12 +76,9 @@ pub fn expect_nothing_false(building: Building, figures: Figures) {
   for index, region in built { expect_area(figures.sections[index], building.area(region)) }
   expect_area(figures.footprint, built.sum(region => building.area(region)))
   for total in figures.totals {
-    regions = built.filter(region => building.rooms[region].word == total.kind.title.upper_ascii())
-    expect_area(total.ground, regions.sum(region => building.area(region)))
-    expect_area(
-      total.quarter_floors,
-      regions.sum(region => building.area(region) * building.rooms[region].quarters),
-    )
+    use = total.kind.title.upper_ascii()
+    expect_area(total.ground, building.ground(use))
+    expect_area(total.quarter_floors, building.quarter_floors(use))
   }
 }
 

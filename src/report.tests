@@ -28,11 +28,13 @@ fn random_report(seed: u64) -> Printed {
 
 // The rows of each block that has this heading, as cells with " / " between them.
 fn Printed.tables(self, heading: Str) -> List<List<Text>> {
-  @blocks.filter(block => block.starts_with("{heading}\n")).map(block => {
-    block.lines()[1..].map(line => {
-      line.split_text("  ").map(cell => cell.trim()).filter(cell => cell != "").join(" / ")
-    })
-  })
+  @blocks
+    .filter(block => block.starts_with("{heading}\n"))
+    .map(block => { block.lines()[1..].map(line => cells(line)) })
+}
+
+fn cells(line: Str) -> Text {
+  line.split_text("  ").map(cell => cell.trim()).filter(cell => cell != "").join(" / ")
 }
 
 fn Printed.rows(self, heading: Str) -> List<Text> {
@@ -61,6 +63,8 @@ fn name_of(building: Building, region: Int) -> Text? {
   if word == "UNLABELED" { "[{number}]" } else { "[{number}] {word}" }
 }
 
+const uses = "house porch garage deck patio carport outbuilding attic basement unlabeled"
+
 test "the printed areas are the survey's" (seed: u64) {
   printed = random_report(seed)
   Printed { figures, sheet, .. } = printed
@@ -68,7 +72,6 @@ test "the printed areas are the survey's" (seed: u64) {
   if printed.is_true { model.expect_nothing_false(building, figures) }
 
   var totals: List<Text> = ["Ground sq ft / All floors sq ft"]
-  uses = "house porch garage deck patio carport outbuilding attic basement unlabeled"
   for index, use in uses.words().list() {
     if index >= 3 and building.rooms.all(room => room.word != use.upper_ascii()) { continue }
     total = figures.totals[index]
@@ -98,6 +101,25 @@ test "the printed areas are the survey's" (seed: u64) {
   has_gap = (totals + sections).any(row => row.contains("unknown") or row.contains("conflict"))
   expect is_finished(printed.drawn.plan, printed.found)
     == (not has_gap and notes.is_empty() and printed.tables("CONFLICT").is_empty())
+}
+
+test "with layers, the printed totals are the true ones" (seed: u64) {
+  var rng = random.new(seed)
+  building = model.new_building(edit rng, 1 + rng.below(4))
+  numbers: List<Int?> = building.sides().map(side => some(building.length(side)))
+  drawn = sketch.read(building.sketch(edit rng, numbers))
+  (found, _) = cramped.surveyed(drawn)
+
+  var totals: List<Text> = ["AREAS", "Ground sq ft / All floors sq ft"]
+  for index, use in uses.words().list() {
+    (ground, quarters) =
+      (building.ground(use.upper_ascii()), building.quarter_floors(use.upper_ascii()))
+    if index >= 3 and quarters == 0 { continue }
+    totals.push("{use} / {in_feet(:known(ground))} / {in_feet(:known(quarters), 576.0)}")
+  }
+
+  expect write(drawn, found, 80).cut_text("\n\n").0.lines().map(line => cells(line)) == totals
+  expect is_finished(drawn.plan, found)
 }
 
 // What's on the two sides of a wall, in the report's words.

@@ -101,7 +101,10 @@ fn Sheet.draw_walls(edit self) {
   @page = @bare
 }
 
+// A label's lines go wherever there's room, in no set order, so it has just the ground layer.
 fn Sheet.label(edit self, region: Int) {
+  @building.rooms[region].above = none
+  @building.rooms[region].below = none
   room = copy @building.rooms[region]
   if not @write_inside(region, room.word) {
     @building.rooms[region] = buildings.Room { ..room, word: "UNLABELED", quarters: 4 }
