@@ -231,9 +231,8 @@ fn read_count(item: Item) -> Meaning? {
 fn is_one_number(text: Str) -> Bool {
   (first, rest) = text.cut(' ')
   second = rest else return first.char_list().any(char => is_numeral(char))
-  first.parse_digits(10) is not none
-    and not second.has(' ')
-    and (second.has('/') or second is "¼" | "½" | "¾")
+  is_fraction = second.has('/') and second.bytes.all(byte => byte.is_digit() or byte == '/')
+  first.parse_digits(10) is not none and (is_fraction or second is "¼" | "½" | "¾")
 }
 
 // A length may be typed in a gap in its wall, as in +-- 24 --+. This draws the wall through it.

@@ -190,3 +190,7 @@ test "a number after OVERALL isn't inches, and nor is a count" {
   expect meanings(each("24' overall 1", "24 overall 12\"")) == [:length(288), :length(12)]
   expect_refusal("24' {each("2 FLOORS", "2 CAR GARAGE")}", 0, "24'", ["move it to a note"])
 }
+
+test "a word with a slash in it isn't taken for a count's fraction" {
+  expect_refusal("2 CAR/SHOP STORY", 11, "STORY", ["isn't a count of floors"])
+}
