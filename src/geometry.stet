@@ -106,6 +106,9 @@ pub spec fn quarters_of(section: Section, kind: Kind) -> Int {
   section.layers.sum(layer => if layer.kind == kind { layer.quarters } else { 0 })
 }
 
+// How many it has in all.
+pub spec fn height_of(section: Section) -> Int { section.layers.sum(layer => layer.quarters) }
+
 pub spec fn times_counted(shape: Plan, part: Part, index: Int) -> Int {
   section = shape.sections.get(index) else return 0
   match part {

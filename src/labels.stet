@@ -96,6 +96,10 @@ fn opens_range(label: [Item], count: Quarters) -> Bool {
 
 // Reads the words and floors that are typed in one space. Returns none for a courtyard.
 pub fn read(items: [Item]) -> Section? {
+  claim if succeeds {
+    if result is some(section) { stands_up(section.layers) }
+  }
+
   pieces = items.flat_map(item => set_over_apart(item))
   overs = pieces.filter(piece => is_over(piece))
   wordings = pieces.split_where(piece => is_over(piece))
@@ -121,6 +125,17 @@ pub fn read(items: [Item]) -> Section? {
   Section { name: as_typed(named), layers }
 }
 
+// Whether some layer is a whole floor that's on the ground, with only a basement below it, if
+// anything.
+spec fn stands_up(layers: [Layer]) -> Bool {
+  ground = layers.size
+    - if layers.last() is some(lowest) and lowest.kind is :basement { 2 } else { 1 }
+  ground >= 0
+    and layers[ground].kind != :attic
+    and layers[ground].quarters >= 4
+    and every at in 0..=ground { layers[at].kind != :basement }
+}
+
 fn as_typed(items: [Item]) -> Text { items.map(item => item.text).join(" ") }
 
 fn is_over(item: Item) -> Bool { item.parts() == ["over"] }
@@ -140,6 +155,8 @@ fn is_foundation(layer: Layer, wording: [Item]) -> Bool {
 
 // Each layer was read from the wording with the same index.
 fn refuse_bad_stack(layers: [Layer], wordings: [[Item]]) {
+  claim succeeds == stands_up(layers)
+
   if layers.find_where(layer => layer.kind is :basement) is some(at) and at < layers.size - 1 {
     fail mistake_in(wordings[at], "has to be the lowest layer, since it's a basement")
   }

@@ -5,11 +5,11 @@ import ./area { Areas }
 import ./conflicts
 import ./crossing
 import ./geometry {
-  Layout, area_of, fits, fix_area, fix_length, is_building, length_of, quarters_of, section_area,
-  stands_on, times_counted,
+  Layout, area_of, fits, fix_area, fix_length, height_of, is_building, length_of, quarters_of,
+  section_area, stands_on, times_counted,
 }
 import ./groups { Moves, are_made_by, keeps_axes_apart, moved }
-import ./labels { Kind }
+import ./labels { Kind, Section }
 import ./layout { Budget, Conflict, OutOfTries }
 import ./missing
 import ./plan { Line, Measurement, Part, Plan, Run, Span }
@@ -41,9 +41,15 @@ pub fn make(shape: Plan, measurements: [Measurement], tries: Int) -> Survey {
   // Rule 2.
   claim if result.figures is some(figures) { adds_up(figures.sections, figures.footprint) }
 
+  // Rule 10.
   claim if result.figures is some(figures) {
     every total in figures.totals { total.adds_up(shape, figures.sections) }
   }
+
+  claim if result.figures is some(figures) { figures.count_each_floor_once(shape) }
+
+  // Rule 11.
+  claim if result.figures is some(figures) { figures.ground_is_footprint() }
 
   // Rules 3 and 4. The figures are just those that follow without any measurement that's shown in a
   // conflict.
@@ -151,28 +157,45 @@ pub spec fn adds_up(sections: [Area], footprint: Area) -> Bool {
   }
 }
 
-// A total has an area if each of its sections does. On the ground, it's the exact sum of those
-// whose ground layer has its use. With every floor counted, it has each section times the quarters
-// of a floor that have its use there.
 pub spec fn Total.adds_up(self, shape: Plan, areas: [Area]) -> Bool {
-  if areas.size != shape.sections.size { return false }
-  all = range_list(0, areas.size)
-  on_ground = all.filter(index => stands_on(shape.sections[index], @kind))
-  anywhere = all.filter(index => quarters_of(shape.sections[index], @kind) != 0)
+  @ground_adds_up(shape, areas) and @floors_add_up(shape, areas)
+}
 
-  (if every index in on_ground { areas[index] is :known(_) } {
-    @ground is :known(ground) and ground == on_ground.sum(index => inches_in(areas[index]))
-  } else {
-    true
-  })
-    and (if every index in anywhere { areas[index] is :known(_) } {
-      @quarter_floors is :known(quarters)
-        and quarters == anywhere.sum(
-          index => quarters_of(shape.sections[index], @kind) * inches_in(areas[index])
-        )
-    } else {
-      true
-    })
+// If every section whose ground layer has a use has an area, then that use's ground is their exact
+// sum.
+pub spec fn Total.ground_adds_up(self, shape: Plan, areas: [Area]) -> Bool {
+  if areas.size != shape.sections.size { return false }
+  own = range_list(0, areas.size).filter(index => stands_on(shape.sections[index], @kind))
+  if any index in own { areas[index] is not :known(_) } { return true }
+
+  @ground is :known(ground) and ground == own.sum(index => inches_in(areas[index]))
+}
+
+// If every section that has a use on some layer has an area, then that use's total has each of them
+// times its own floors there, and no others.
+pub spec fn Total.floors_add_up(self, shape: Plan, areas: [Area]) -> Bool {
+  if areas.size != shape.sections.size { return false }
+  own = range_list(0, areas.size).filter(index => quarters_of(shape.sections[index], @kind) != 0)
+  if any index in own { areas[index] is not :known(_) } { return true }
+
+  @quarter_floors is :known(total)
+    and total
+      == own.sum(index => quarters_of(shape.sections[index], @kind) * inches_in(areas[index]))
+}
+
+// If every use has a ground total then so does the footprint, and it's their exact sum.
+pub spec fn Figures.ground_is_footprint(self) -> Bool {
+  if any total in @totals { total.ground is not :known(_) } { return true }
+  @footprint is :known(whole) and whole == @totals.sum(total => inches_in(total.ground))
+}
+
+// If every section has an area, then the totals together have each floor once, whatever its use.
+pub spec fn Figures.count_each_floor_once(self, shape: Plan) -> Bool {
+  if @sections.size != shape.sections.size { return false }
+  if any section in @sections { section is not :known(_) } { return true }
+
+  @totals.sum(total => inches_in(total.quarter_floors)) == range_list(0, @sections.size)
+    .sum(index => height_of(shape.sections[index]) * inches_in(@sections[index]))
 }
 
 pub spec fn inches_in(figure: Area) -> Int {
@@ -193,6 +216,7 @@ spec fn Evidence.rests_on(self, shape: Plan, trusted: [Measurement]) -> Bool {
 fn work_out(shape: Plan, places: [Int], trusted: [Measurement], all: [Measurement]) -> Figures {
   claim adds_up(result.sections, result.footprint)
   claim every total in result.totals { total.adds_up(shape, result.sections) }
+  claim result.count_each_floor_once(shape) and result.ground_is_footprint()
   claim result.follow_from(shape, trusted)
 
   if not is_faithful(shape, places, trusted) {
@@ -227,6 +251,8 @@ fn work_out(shape: Plan, places: [Int], trusted: [Measurement], all: [Measuremen
 
   figures = Figures { lengths, sections, footprint, totals, places }
   proof footprint_adds_up(shape, trusted, figures)
+  proof grounds_make_footprint(shape, trusted, figures)
+  proof totals_have_each_floor(shape, trusted, figures)
   prove every total in figures.totals { total.adds_up(shape, figures.sections) } by {
     total_adds_up(shape, trusted, figures, total)
   }

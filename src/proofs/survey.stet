@@ -106,3 +106,129 @@ proof fn total_adds_up(shape: Plan, trusted: [Measurement], figures: Figures, to
     )
   }
 }
+
+// Each section stands on just one use, so the uses share out the footprint of any layout.
+proof fn footprint_by_use(shape: Plan, places: [Int]) {
+  claim Kind.all.sum(kind => area_of(shape, places, :ground(kind)))
+    == area_of(shape, places, :footprint)
+
+  sections = range_list(0, shape.sections.size)
+  prove every index in sections {
+    section_area(shape, places, index) == Kind.all.sum(
+      kind => times_counted(shape, :ground(kind), index) * section_area(shape, places, index)
+    )
+  }
+
+  sum_by_rows_or_columns(
+    Kind.all,
+    sections,
+    (kind, index) => times_counted(shape, :ground(kind), index)
+      * section_area(shape, places, index),
+    kind => area_of(shape, places, :ground(kind)),
+    index => times_counted(shape, :footprint, index) * section_area(shape, places, index),
+  )
+}
+
+proof fn grounds_make_footprint(shape: Plan, trusted: [Measurement], figures: Figures) {
+  require figures.follow_from(shape, trusted)
+  claim figures.ground_is_footprint()
+
+  if every total in figures.totals { total.ground is :known(_) } {
+    prove every other: Layout {
+      if fits(shape, other.places, trusted) {
+        area_of(shape, other.places, :footprint)
+          == figures.totals.sum(total => inches_in(total.ground))
+      }
+    } by {
+      footprint_by_use(shape, other.places)
+      sum_same(
+        figures.totals,
+        total => inches_in(total.ground),
+        total => area_of(shape, other.places, :ground(total.kind)),
+      )
+    }
+  }
+}
+
+proof fn height_by_use(section: Section) {
+  claim Kind.all.sum(kind => quarters_of(section, kind)) == height_of(section)
+
+  sum_by_rows_or_columns(
+    Kind.all,
+    section.layers,
+    (kind, layer) => if layer.kind == kind { layer.quarters } else { 0 },
+    kind => quarters_of(section, kind),
+    layer => layer.quarters,
+  )
+}
+
+// Each layer has just one use, so the uses share out the floors of any layout too.
+proof fn floors_by_use(shape: Plan, places: [Int]) {
+  claim Kind.all.sum(kind => area_of(shape, places, :quarter_floors(kind)))
+    == range_list(0, shape.sections.size).sum(index => stacked_area(shape, places, index))
+
+  sections = range_list(0, shape.sections.size)
+  prove every index in sections {
+    stacked_area(shape, places, index) == Kind.all.sum(
+      kind => times_counted(shape, :quarter_floors(kind), index)
+        * section_area(shape, places, index)
+    )
+  } by {
+    height_by_use(shape.sections[index])
+    sum_scaled(
+      Kind.all,
+      section_area(shape, places, index),
+      kind => quarters_of(shape.sections[index], kind),
+      kind => times_counted(shape, :quarter_floors(kind), index)
+        * section_area(shape, places, index),
+    )
+  }
+
+  sum_by_rows_or_columns(
+    Kind.all,
+    sections,
+    (kind, index) => times_counted(shape, :quarter_floors(kind), index)
+      * section_area(shape, places, index),
+    kind => area_of(shape, places, :quarter_floors(kind)),
+    index => stacked_area(shape, places, index),
+  )
+}
+
+spec fn stacked_area(shape: Plan, places: [Int], index: Int) -> Int {
+  section = shape.sections.get(index) else return 0
+  height_of(section) * section_area(shape, places, index)
+}
+
+proof fn totals_have_each_floor(shape: Plan, trusted: [Measurement], figures: Figures) {
+  require figures.follow_from(shape, trusted)
+  claim figures.count_each_floor_once(shape)
+
+  (areas, places) = (figures.sections, figures.places)
+  if every area in areas { area is :known(_) } {
+    prove every total in figures.totals {
+      inches_in(total.quarter_floors) == area_of(shape, places, :quarter_floors(total.kind))
+    } by {
+      known_from_sections(
+        shape,
+        trusted,
+        figures,
+        :quarter_floors(total.kind),
+        total.quarter_floors,
+      )
+    }
+
+    prove every index in 0..areas.size {
+      stacked_area(shape, places, index)
+        == height_of(shape.sections[index]) * inches_in(areas[index])
+    } by {
+      area_of_section(shape, places, index)
+    }
+
+    sum_same(
+      figures.totals,
+      total => inches_in(total.quarter_floors),
+      total => area_of(shape, places, :quarter_floors(total.kind)),
+    )
+    floors_by_use(shape, places)
+  }
+}
