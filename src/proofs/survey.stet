@@ -152,14 +152,6 @@ proof fn grounds_make_footprint(shape: Plan, trusted: [Measurement], figures: Fi
 
 proof fn height_by_use(section: Section) {
   claim Kind.all.sum(kind => quarters_of(section, kind)) == height_of(section)
-
-  sum_by_rows_or_columns(
-    Kind.all,
-    section.layers,
-    (kind, layer) => if layer.kind == kind { layer.quarters } else { 0 },
-    kind => quarters_of(section, kind),
-    layer => layer.quarters,
-  )
 }
 
 // Each layer has just one use, so the uses share out the floors of any layout too.
