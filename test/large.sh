@@ -34,3 +34,16 @@ test "$code" = 1
 test "$(grep -c '^CONFLICT' out)" = 1
 test "$(grep -c 'GARAGE  *garage  *1  *conflict' out)" = 60
 test "$(grep -c 'GARAGE  *garage  *1  *9,999,800,001.00' out)" = 3540
+
+# A section of 20,000 layers, each with the most floors that there may be.
+awk 'BEGIN {
+  print "+------99999------+"
+  for (layer = 1; layer < 20000; layer++) print "| 999 STORY OVER  |"
+  print "| 998 3/4 ST BSMT |"
+  print "99999             |"
+  print "|                 |"
+  print "+-----------------+"
+}' > tall
+"$PROGRAM" tall > out
+grep -q '^  house  *9,999,800,001.00  199,786,014,219,779,001.00$' out
+grep -q '^  basement  *0.00  *9,987,300,250,998.75$' out
