@@ -1,8 +1,8 @@
 # floor-area
 
 Reads a building's outline that isn't drawn to scale, deduces the lengths of its unlabeled walls, and
-prints separate areas for the house, porch and garage. It also redraws the building to scale, shows
-measurements that conflict, and lists the walls that still need measuring.
+prints separate areas for the house, porch, garage and other uses. It also redraws the building to
+scale, shows measurements that conflict, and lists the walls that still need measuring.
 
     stet build
     tmp/main examples/home.txt
@@ -90,7 +90,7 @@ STILL TO MEASURE
 
 | Exit code | Meaning |
 |-|-|
-| 0 | Every section has a use and an area, and nothing conflicts. |
+| 0 | Every layer has a use, every section has an area, and nothing conflicts. |
 | 1 | The report shows a conflict, or a missing label or area. |
 | 2 | The sketch or the command line can't be read. The message says where. |
 | 3 | The report couldn't be written. |
@@ -108,24 +108,91 @@ STILL TO MEASURE
   length's units and its `overall` are part of it, and `2 CAR GARAGE` is a label.
 - **A whole side** that other walls divide is measured by `40 overall`. That runs both ways along the
   face that it's typed on, until the side turns or a wall blocks it.
-- **Labels** go inside. Each needs `HOUSE` (or `LIVING`, `HOME` or `DWELLING`), `PORCH` or `GARAGE` in
-  it, and may say `2 FLOORS` or `TWO-STORY`. Label enclosed open ground `COURTYARD`.
+- **Labels** go inside. Each needs a use in it, such as `HOUSE`, `PORCH`, `GARAGE` or `DECK`, and may
+  say `2 FLOORS`, `TWO-STORY` or `1 1/2 STORY`. Label enclosed open ground `COURTYARD`.
 - **Notes** begin with `#`, and run to the end of the line.
+
+### Layers
+`OVER` divides a label into layers, top first, and each covers the whole section. This is
+examples/layers.txt:
+
+```text
+            36                  24
+   +------------------+-------------------+
+   |                  |                   |
+   |   1 1/2 STORY    |   1/2 STORY       |
+28 |   OVER BASEMENT  |   OVER            | 22
+   |                  |   2 CAR GARAGE    |
+   |                  |                   |
+   |                  +-------------------+
+   |                  |
+   +---------+--------+
+   |         |
+12 |  DECK   |
+   |         |
+   +---------+
+       16
+```
+
+```text
+AREAS
+            Ground sq ft  All floors sq ft
+  house         1,008.00          1,776.00
+  porch             0.00              0.00
+  garage          528.00            528.00
+  deck            192.00            192.00
+  basement          0.00          1,008.00
+
+SECTIONS
+                                   Use                      Floors  Ground sq ft  Ground sq in
+  [1] 1 1/2 STORY OVER BASEMENT    house over basement  1.5 over 1      1,008.00       145,152
+  [2] 1/2 STORY OVER 2 CAR GARAGE  house over garage    0.5 over 1        528.00        76,032
+  [3] DECK                         deck                          1        192.00        27,648
+  Footprint                                                             1,728.00       248,832
+```
+
+- **Each layer is read like a whole label,** with its own use and count. A count alone is living space,
+  and `BONUS ROOM OVER GARAGE` has an unlabeled layer.
+- **What follows the last OVER is no layer** if it has SLAB, CRAWL or CRAWLSPACE, and no use or count.
+- **Ground** counts a section under the use of its ground layer, which is the lowest that isn't a
+  basement. **All floors** counts each layer under its own use, as the section's area times its floors.
+- **AREAS** always lists house, porch and garage, and lists another use only if some layer has it.
+
+These are refused:
+- an OVER with nothing on one side, or in a courtyard's label
+- a basement that isn't the lowest layer
+- a section whose ground layer is missing, is an attic, or has less than one floor
+- two uses in one layer, as in `HOUSE WITH BASEMENT`
+- HALF or PARTIAL in a layer that has a count, or is a basement or an attic. Write `1 1/2 STORY`, or
+  draw that part as its own section.
 
 ### The words that it knows
 Any other word changes nothing, so `TWO FAMILY HOUSE` and `BILEVEL HOUSE` are houses with one floor.
 Capitals don't matter.
 
-- **Uses** are HOUSE, LIVING, HOME and DWELLING for living space, and PORCH, GARAGE and COURTYARD.
-  None of them counts right after NON, NOT or NO.
-- **HOUSE** also names no use right after POOL, HEN, GREEN, BOAT, PUMP or WELL. A section with no
-  other use is unlabeled, but `POOL PORCH` is a porch.
+| Use | Words |
+|-|-|
+| house | HOUSE, LIVING, HOME, DWELLING |
+| porch | PORCH |
+| garage | GARAGE, which may have `2 CAR` |
+| deck | DECK |
+| patio | PATIO |
+| carport | CARPORT, which may have `2 CAR` |
+| outbuilding | OUTBUILDING, SHED, BARN, and HOUSE right after POOL, HEN, GREEN, BOAT, PUMP or WELL, even as one word |
+| attic | ATTIC |
+| basement | BASEMENT, BSMT, CELLAR |
+| in no area | COURTYARD |
+
+- **No use counts** right after NON, NOT or NO.
 - **Floors** are FLOOR, FLOORS, FLR, FLRS, LEVEL, LEVELS, STORY, STORIES, STOREY, STOREYS, STORIED,
-  STY and ST. Each needs a count just before it: a whole number, ONE to TEN, or SINGLE. So `2 ST.` is
-  two floors, and `BI-LEVEL` and `SPLIT LEVEL` are refused.
-- **A count is refused** if its label has ONE to TEN, and then `&`, AND, OR or TO, just before it, as
-  in `ONE & TWO STORY`. Draw each part as its own section. Other number words stay words, as in
+  STY and ST. Each needs a count just before it. So `2 ST.` is two floors, and `BI-LEVEL` and
+  `SPLIT LEVEL` are refused.
+- **A count** is ONE to TEN, SINGLE, or any multiple of a quarter from 0.25 to 999, written like `2`,
+  `1.75`, `1 3/4`, `1-3/4`, `1¾`, `3/4` or `¾`. Other fractions are refused.
+- **A count is refused** if its layer has SINGLE or ONE to TEN, and then `&`, AND, OR or TO, just before
+  it, as in `ONE & TWO STORY`. Draw each part as its own section. Other number words stay words, as in
   `THREE SEASON PORCH`.
+- **For layers,** it knows OVER, SLAB, CRAWL, CRAWLSPACE, HALF and PARTIAL, as above.
 - **With a number,** it also knows units, OVERALL, the CAR in `2 CAR`, and the X or BY in a size,
   which is refused.
 
@@ -139,10 +206,13 @@ Capitals don't matter.
 - **When the search for conflicts gives up, no area is given,** and no drawing. It stops after a few
   seconds' worth of tries, and shows the conflicts that it found. In a winding outline of 50 walls or
   more, nearly all measured, even one wrong number can use it up.
-- **Tenths that aren't whole inches are refused,** so `24.5` is read and `24.3` isn't. So are half
-  floors, as in `1.5 STORY`.
-- **Decks, carports and sheds are unlabeled,** like any section with no known use. They're in the
-  footprint, and have their own total.
+- **Tenths that aren't whole inches are refused,** so `24.5` is read and `24.3` isn't.
+- **Two counts that are joined some other way aren't noticed.** `ONE - TWO STORY` and `ONE / TWO STORY`
+  get two floors, with no warning.
+- **Inches after a decimal are another length.** `24.5' 6"` is two lengths, and in a corner they can go
+  to two walls, with no warning.
+- **A layer with no known use is unlabeled,** as a `GAZEBO` is. Those have their own total, and are in
+  the footprint.
 
 NOTES.md has the finer rules.
 
@@ -160,8 +230,14 @@ defines those terms, and most of the claims are at the top of `make` in src/surv
 - The survey gives up, with no figures at all, only if its search for conflicts ran out of tries. That
   the tries are enough is only tested, for three wrong numbers among up to 40 walls.
 - When every section has an area, so does the footprint, and in square inches it's their exact sum.
-- When every section of one use has an area, so do its totals. One is the exact sum of those areas,
-  and the other has each times its floors. The square feet that are printed are rounded.
+- A use's Ground is the exact sum of the sections whose ground layer has that use. Its All floors has
+  each section's area times the floors that have that use there, and no others, so a layer that was
+  read as a basement, an attic or a garage never adds to the house. Each total is given when all the
+  sections in it have areas. The square feet that are printed are rounded.
+- When every section has an area, the All floors totals together count each floor exactly once.
+- When every Ground total is given, so is the footprint, and in square inches it's their exact sum.
+- A section that's accepted has a ground layer of at least one floor that isn't an attic, and any
+  basement is its lowest layer. Reading the layers from the label is only tested.
 - None of the walls that it asks for follows from your measurements, and with them every wall does.
   Once each has a number, it asks for no more.
 - In a sketch that's accepted, each length that was recognized in the lettering becomes one
@@ -176,10 +252,10 @@ stops with no report.
   such a sum.
 
 **Only tested,** mostly against made-up buildings whose true sizes are known
-- Reading the sketch: its walls, each section's use and floors, and which wall or whole side each
-  number belongs to. That's tried on cramped sketches as well as roomy ones, but on none from a real
-  assessor. A misread sketch gives wrong areas that no proof would notice, so check the report's
-  SECTIONS and WALLS against what you meant.
+- Reading the sketch: its walls, each section's layers with their uses and floors, and which wall or
+  whole side each number belongs to. That's tried on roomy sketches, and without layers on cramped
+  ones, but on none from a real assessor. A misread sketch gives wrong areas that no proof would
+  notice, so check the report's SECTIONS and WALLS against what you meant.
 - A word for floors is counted or refused, and a length that's one space from a word is refused, as
   are feet and inches that lack a mark. Each of the words listed above is tried, in several layouts.
 - Each area is the true one, and stretching a sketch changes no length or area.

@@ -12,7 +12,8 @@ import ./survey
 // reads standard input.
 //
 // Draw walls with +, - and |. Type lengths such as 24 or 24'6" beside them or in them. Label each
-// section HOUSE, PORCH or GARAGE, and add 2 FLOORS if it has them.
+// section with a use, such as HOUSE, PORCH, GARAGE or DECK, and add 2 FLOORS or 1 1/2 STORY if it
+// has them. OVER divides a label into layers, as in LIVING OVER GARAGE.
 data Options {
   sketch: cli.FileOrDash?,
   width: Width = 80,  // how wide the drawing may be
