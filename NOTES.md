@@ -1,9 +1,13 @@
 # Notes
 
 ## Open questions about the spec
-- **A whole number before a fraction.** `20 1/2 STORY` is 20.5 floors, even if the 20 was meant for a
-  wall. With two spaces or a line break after the 1, `1  1/2 STORY OVER GARAGE` is a length and half
-  a floor. Neither gets a warning. Should they be refused?
+- **Tenths that fit only before they're rounded.** `10.3` and `10.3` make `20.6`, but 10'4" and 10'4"
+  don't make 20'7". Calling that a conflict would break rule 5, and choosing a wall to lose the inch
+  would break rule 3. So the sketch is refused, as it was before tenths were read. That happens to
+  about one in four sums of two walls that are typed along with their total. Should some wall give way
+  instead, and which?
+- **Tenths that fit only after they're rounded.** `10.2` and `10.2` across from `20.3` are accepted,
+  since a building of 10'2", 10'2" and 20'4" would give just those readings. Should that be a conflict?
 
 ## Rules that must always hold
 1. How long I draw a wall never changes its length, or any area.
@@ -18,6 +22,8 @@
 10. Every floor of every section is counted exactly once, under its own use. A basement, an attic or
     a garage never adds to the house.
 11. Before rounding, the Ground totals add up exactly to the footprint.
+12. A length that I type in whole inches, however it's written, is never changed.
+13. A sketch with no length to round gets the report that it got before tenths were read.
 
 ## Other rules
 ### Walls
@@ -32,6 +38,7 @@
 - In a tie, a wall with no other number wins, then one whose middle third the number is at, and then
   one that it's centered on. A tie that's left is refused, unless the walls have to be equally long.
 - A number's value never helps to choose its wall.
+- Each length in tenths is taken to the nearest inch by itself, before any other is deduced from it.
 - A length that's typed in a wall needs a `-` or `|` of that wall left beside it.
 - Punctuation doesn't part feet from inches, so `24' - 6` is refused. An `overall` does, so
   `24' overall 6` is two lengths.
@@ -67,6 +74,9 @@
 ### Conflicts and gaps
 - It's a conflict if lengths don't add up, leave a wall under an inch, or make walls touch or cross.
   There's no tolerance, and two numbers that agree don't outvote a third.
+- A conflict with tenths in it is shown only if its lengths don't fit as they were typed either. If
+  they do, or the tries run out before that's settled, the sketch is refused at the longest of them
+  that was rounded. That comes before any other conflict is shown.
 - An area or a total is given whenever it's fixed, even if some of its walls aren't, as with a bay
   whose place along its wall is unknown. A figure that's fixed only because the walls have no room to
   move is withheld, as when two of them share 2 inches.
