@@ -59,7 +59,8 @@ fn split_number(text: Str) -> (Str, Str) {
   (text[..end], text[end..].trim_start())
 }
 
-// Converts a decimal number of units exactly.
+// Converts a decimal number of units. That's exact, except that tenths of a foot go to the nearest
+// inch.
 fn to_inches(number: Str, inches_per_unit: Int) -> Int {
   (whole, after_point) = number.cut('.')
   fraction = after_point else "0"
@@ -72,9 +73,10 @@ fn to_inches(number: Str, inches_per_unit: Int) -> Int {
   places = fraction.pad_end(2, '0')
   if places[2..].bytes.any(digit => digit != '0') { fail Flaw.not_whole_inches }
   hundredths = (places[..2].to_int() else panic("two digits are a number")) * inches_per_unit
-  if hundredths % 100 != 0 { fail Flaw.not_whole_inches }
+  is_tenths = inches_per_unit == 12 and places[1] == '0'
+  if hundredths % 100 != 0 and not is_tenths { fail Flaw.not_whole_inches }
 
-  units * inches_per_unit + hundredths / 100
+  units * inches_per_unit + (hundredths + 50) / 100
 }
 
 fn is_digits(text: Str) -> Bool { not text.is_empty() and text.skip(0, digits) == text.size }

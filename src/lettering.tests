@@ -42,7 +42,7 @@ test "an item knows its cells" {
 
 test "a number that can't be understood is refused, and never passed over" {
   expect meanings(
-    each("BEDROOM 2", "24 m", "HOUSE: 2", "x2", "20x30", "1,200", "24.3", "12' 14\"")
+    each("BEDROOM 2", "24 m", "HOUSE: 2", "x2", "20x30", "1,200", "24.33", "12' 14\"")
   ) fails Mistake { .. }
   expect meanings(
     each("1.3 story", "1 1/3 STORY", "0 floors", "2nd floor", "floors: 2", "half-story")
@@ -55,6 +55,7 @@ fn mended(text: Str) -> Grid {
 }
 
 expect mended(each("+-- 24 --+", "+---24'--+", "+ 24 ----+")) == Grid.read("+--------+")
+expect mended(each("+- 24.3 -+", "+-24.3'--+")) == Grid.read("+--------+")
 expect mended(" |\n24'\n +").at(Spot { row: 1, column: 1 }) == :bar
 
 test "only a length in a gap becomes a wall" {
@@ -125,7 +126,7 @@ fn expect_refusal(line: Str, column: Int, culprit: Str, advice: [Str]) {
 
 const lengths: List<Text> = [
   "16", "7.5", "16'", "16 ft", "16FT.", "30\"", "30 in", "6'8", "6'8\"", "6' 8\"", "6 ft 8 in",
-  "40 overall", "40' OVERALL",
+  "40 overall", "40' OVERALL", "7.3", "7.3 ft", "40.3 overall",
 ]
 
 const wording: List<Text> = [
@@ -154,7 +155,7 @@ test "two spaces or a wall part them" {
 }
 
 // The ways to write a number, by which units it has.
-const unmarked: List<Text> = ["6", "06", "2.5", "24"]
+const unmarked: List<Text> = ["6", "06", "2.5", "2.3", "24"]
 const feet_alone: List<Text> = ["24'", "24’", "24 ft", "24FT.", "24 feet", "1 foot", "24 '"]
 const inches_alone: List<Text> = ["6\"", "6''", "6 in", "6IN.", "6 inches", "1 inch", "6 \""]
 const feet_and_inches: List<Text> = ["7'3\"", "7'3", "7'-3''", "7 ft 3 in"]

@@ -111,9 +111,9 @@ test "a sketch with too many conflicts to sort out gives no areas" {
 
 test "a sketch that can't be read exits with 2" with scenarios {
   with_tool(() => {
-    expect run_changed("20'6\"", "20.3") == CommandResult {
+    expect run_changed("20'6\"", "20.33") == CommandResult {
       exit_code: 2,
-      stderr: "floor-area: line 4, column 29: 20.3 isn't a whole number of inches. Write feet and inches, as in 24'4\"\n",
+      stderr: "floor-area: line 4, column 29: 20.33 isn't a whole number of inches. Write feet and inches, as in 24'4\"\n",
     }
 
     expect run_command("x")
@@ -357,6 +357,49 @@ test "floors that can't be counted as they're lettered are refused" with scenari
     expect_refusal(
       run_label("HOUSE 1 1/3 STORY"),
       "line 4, column 14: 1 1/3 STORY isn't a number of floors from 0.25 to 999, in whole quarters",
+    )
+  })
+}
+
+const tenths: [u8] = embed "../examples/tenths.txt"
+const tenths_report: [u8] = embed "../examples/tenths.out"
+const tenths_mixed: [u8] = embed "../examples/tenths-mixed.txt"
+const tenths_mixed_report: [u8] = embed "../examples/tenths-mixed.out"
+const tenths_overall: [u8] = embed "../examples/tenths-overall.txt"
+const tenths_overall_report: [u8] = embed "../examples/tenths-overall.out"
+const tenths_shed: [u8] = embed "../examples/tenths-shed.txt"
+const tenths_shed_report: [u8] = embed "../examples/tenths-shed.out"
+const tenths_conflict: [u8] = embed "../examples/tenths-conflict.txt"
+const tenths_conflict_report: [u8] = embed "../examples/tenths-conflict.out"
+
+fn expect_report(typed: [u8], printed: [u8], exit_code: u8 = 0) {
+  expect run_command("", input: typed.utf8_lossy())
+    == CommandResult { exit_code, stdout: printed.utf8_lossy() }
+}
+
+test "tenths of a foot may be typed wherever another length may" with scenarios {
+  with_tool(() => {
+    expect_report(tenths, tenths_report)
+    expect_report(tenths_mixed, tenths_mixed_report)
+    expect_report(tenths_overall, tenths_overall_report)
+    expect_report(tenths_shed, tenths_shed_report)
+    expect_report(tenths_conflict, tenths_conflict_report, exit_code: 1)
+  })
+}
+
+test "finer decimals, parts of an inch and tenths of a floor are refused" with scenarios {
+  with_tool(() => {
+    for number in [copy "24.33", "294.3\""] {
+      expect_refusal(
+        run_command("", input: tenths.utf8_lossy().replace("40.3", number)),
+        "line 1, column 18: {number} isn't a whole number of inches. "
+          + "Write feet and inches, as in 24'4\"",
+      )
+    }
+
+    expect_refusal(
+      run_label("HOUSE 1.3 STORY"),
+      "line 4, column 14: 1.3 STORY isn't a number of floors from 0.25 to 999, in whole quarters",
     )
   })
 }

@@ -1,0 +1,7 @@
+                 40.3
+      +------------------------+
+      |                        |
+   30 |         HOUSE          |
+      |                        |
+      +------------------------+
+                 43.3

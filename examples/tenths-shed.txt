@@ -1,0 +1,6 @@
+                 12.60
+      +------------------------+
+      |                        |
+10.25 |          SHED          |
+      |                        |
+      +------------------------+

@@ -1,0 +1,6 @@
+                 40.3
+      +------------------------+
+      |                        |
+ 30.2 |         HOUSE          |
+      |                        |
+      +------------------------+
