@@ -155,8 +155,8 @@ pub fn Building.quarter_floors(self, use: Str) -> Int {
 }
 
 // Stretches each row and column at random. `numbers` has the inches to type for each of the sides,
-// which go in the wall or to either side of it.
-pub fn Building.sketch(self, edit rng: Rng, numbers: [Int?]) -> Text {
+// or else the tenths of a foot, which go in the wall or to either side of it.
+pub fn Building.sketch(self, edit rng: Rng, numbers: [Int?], is_in_tenths: Bool = false) -> Text {
   size = @regions.size
   columns = rising(edit rng, size, 22, 12)
   rows = rising(edit rng, size, 7, 4)
@@ -169,8 +169,8 @@ pub fn Building.sketch(self, edit rng: Rng, numbers: [Int?]) -> Text {
     page[top][left] = '+'
     page[bottom][right] = '+'
 
-    inches = numbers[index] else continue
-    number = "{inches / 12}'{inches % 12}\""
+    units = numbers[index] else continue
+    number = if is_in_tenths { "{units / 10}.{units % 10}" } else { "{units / 12}'{units % 12}\"" }
     if side.is_horizontal() {
       write(edit page, top + rng.below(3) - 1, left + 8, number)
     } else {

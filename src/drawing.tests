@@ -91,7 +91,8 @@ fn random_pictures(seed: u64) -> List<Picture> {
 
   key = blocks[0].words().list()
   expect key[..3] == ["A", "column", "is"] and key[4..8] == ["and", "a", "row", "is"]
-  (per_column, per_row) = (length.parse(key[3]), length.parse(key[8].trim_suffix(".")))
+  (per_column, per_row) =
+    (length.parse(key[3]).inches, length.parse(key[8].trim_suffix(".")).inches)
 
   var pictures = List<Picture>()
   for building in Set.of(shape.corners.map(corner => corner.building)) {

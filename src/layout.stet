@@ -5,6 +5,7 @@ import ./bounds { Bound, Cause }
 import ./crossing
 import ./geometry { has_all, has_length, is_building, is_impossible, length_of, place }
 import ./groups
+import ./length { fifths_per_inch }
 import ./plan { Line, Measurement, Plan, Span }
 
 // Some measurements, by their indexes, that no building can have all at once.
@@ -98,6 +99,26 @@ fn measured_rules(shape: Plan, measurements: [Measurement], included: [Size]) ->
   }
 
   rules
+}
+
+// Whether a building could have these measurements as they were typed, before any was rounded. Its
+// lines are placed in fifths of an inch.
+pub fn fit_as_typed(shape: Plan, typed: [Measurement], edit budget: Budget) -> Bool {
+  var rules = List<Bound>()
+  for index, each in typed {
+    Span { low, high } = shape.span(each.run)
+    fifths = each.typed_fifths()
+    rules.push(Bound { from: low, to: high, at_least: fifths, cause: :measurement(index) })
+    rules.push(Bound { from: high, to: low, at_least: -fifths, cause: :measurement(index) })
+  }
+
+  for index, wall in shape.walls {
+    Span { low, high } = shape.span(wall.run)
+    rules.push(Bound { from: low, to: high, at_least: fifths_per_inch, cause: :wall(index) })
+  }
+
+  group_of = groups.tie(shape.line_count, typed.map(each => shape.span(each.run)))
+  keep_apart(shape, group_of, edit rules, edit budget) is :places(_)
 }
 
 // Whether every sum of these measurements closes, even if no building could have them.

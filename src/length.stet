@@ -5,6 +5,14 @@ pub const max_inches = 99_999 * 12
 
 pub type Inches = Int where 1 <= it <= max_inches
 
+// A tenth of a foot is six fifths of an inch, so any length that may be typed is exact in fifths.
+pub const fifths_per_inch = 5
+
+// How many fifths of an inch were added to a length, to take it to the nearest inch.
+pub type Rounding = Int where -2 <= it <= 2
+
+pub data Reading { inches: Inches, rounded_by: Rounding }
+
 pub table Flaw     | message: Str {
   unreadable       | "isn't a length. Write one as 24, 24.5, 24' or 24'6\""
   not_whole_inches | "isn't a whole number of inches. Write feet and inches, as in 24'4\""
@@ -22,26 +30,26 @@ pub const foot_units: List<Text> = ["feet", "foot", "ft.", "ft", "'"]
 pub const inch_units: List<Text> = ["inches", "inch", "in.", "in", "\"", "''"]
 
 // Reads feet, inches or both. A number with no unit is in feet, unless it comes after the feet.
-pub fn parse(text: Str) -> Inches {
+pub fn parse(text: Str) -> Reading {
   lower = text.lower_ascii()
   (number, unit) = split_number(lower)
-  if inch_units.has(unit) { return in_range(to_inches(number, 1)) }
+  if inch_units.has(unit) { return nearest_inch(to_fifths(number, 1)) }
 
-  feet = to_inches(number, 12)
-  if unit.is_empty() { return in_range(feet) }
+  feet = to_fifths(number, 12)
+  if unit.is_empty() { return nearest_inch(feet) }
 
   foot_unit = foot_units.first_where(each => unit.starts_with(each)) else fail Flaw.unreadable
   rest = unit[foot_unit.size..]
-  if rest.is_empty() { return in_range(feet) }
+  if rest.is_empty() { return nearest_inch(feet) }
 
   (second_number, second_unit) = split_number(rest[rest.skip(0, separators)..])
   if number.has('.') or not (second_unit.is_empty() or inch_units.has(second_unit)) {
     fail Flaw.unreadable
   }
 
-  inches = to_inches(second_number, 1)
-  if inches >= 12 { fail Flaw.too_many_inches }
-  in_range(feet + inches)
+  inches = to_fifths(second_number, 1)
+  if inches >= 12 * fifths_per_inch { fail Flaw.too_many_inches }
+  nearest_inch(feet + inches)
 }
 
 // Whether two numbers may be feet and inches with only one of their units, as in 24' 6 or 24 6".
@@ -59,9 +67,8 @@ fn split_number(text: Str) -> (Str, Str) {
   (text[..end], text[end..].trim_start())
 }
 
-// Converts a decimal number of units. That's exact, except that tenths of a foot go to the nearest
-// inch.
-fn to_inches(number: Str, inches_per_unit: Int) -> Int {
+// Converts a decimal number of units exactly. It has to be whole inches, or tenths of a foot.
+fn to_fifths(number: Str, inches_per_unit: Int) -> Int {
   (whole, after_point) = number.cut('.')
   fraction = after_point else "0"
   if not is_digits(whole) or not is_digits(fraction) { fail Flaw.unreadable }
@@ -76,14 +83,15 @@ fn to_inches(number: Str, inches_per_unit: Int) -> Int {
   is_tenths = inches_per_unit == 12 and places[1] == '0'
   if hundredths % 100 != 0 and not is_tenths { fail Flaw.not_whole_inches }
 
-  units * inches_per_unit + (hundredths + 50) / 100
+  (units * inches_per_unit * 100 + hundredths) * fifths_per_inch / 100
 }
 
 fn is_digits(text: Str) -> Bool { not text.is_empty() and text.skip(0, digits) == text.size }
 
-fn in_range(inches: Int) -> Inches {
-  if inches == 0 { fail Flaw.zero }
-  Inches.of(inches) else fail Flaw.too_long
+fn nearest_inch(fifths: Int) -> Reading {
+  if fifths == 0 { fail Flaw.zero }
+  inches = Inches.of((fifths + 2) / fifths_per_inch) else fail Flaw.too_long
+  Reading { inches, rounded_by: inches * fifths_per_inch - fifths }
 }
 
 // Writes a length as 24', 24'6" or 6".

@@ -2,14 +2,21 @@
 import unicode
 import ./floors { Quarters, one_floor }
 import ./grid { Grid, Mark, Mistake, Spot }
-import ./length { Flaw, Inches }
+import ./length { Flaw, Inches, Reading, Rounding }
 
 // `cars` is a number and then CAR, which might be a length that's beside CAR PORCH.
 pub type Meaning = length(Inches) | floors(Quarters) | cars | word
 
 // Something that's typed, which takes up `width` cells from `spot` eastward. A length that's
 // followed by OVERALL measures a whole side.
-pub data Item { spot: Spot, width: Int, text: Text, meaning: Meaning, is_overall: Bool = false }
+pub data Item {
+  spot: Spot,
+  width: Int,
+  text: Text,
+  meaning: Meaning,
+  is_overall: Bool = false,
+  rounded_by: Rounding = 0,
+}
 
 pub fn Item.cells(self) -> List<Spot> { List.filled_by(@width, at => @spot.toward(:east, at)) }
 
@@ -147,12 +154,12 @@ fn read_item(words: [Item], previous: read Item?) -> (Item, Int) {
       // This comes before parsing, which would blame the 0 in 24' 0.
       if previous is some(feet) { refuse_half_marked(feet, item) }
 
-      inches = length.parse(item.text) catch flaw {
+      Reading { inches, rounded_by } = length.parse(item.text) catch flaw {
         if flaw is :unreadable and used > 1 { continue }
         fail item.mistake(flaw.message)
       }
 
-      return (Item { ..item, meaning: :length(inches) }, used)
+      return (Item { ..item, meaning: :length(inches), rounded_by }, used)
     }
   }
 

@@ -4,6 +4,7 @@ import io
 import system
 import ./drawing { Width }
 import ./report
+import ./rounding
 import ./sketch
 import ./survey
 
@@ -43,7 +44,12 @@ fn main() -> u8 {
     return complain(:unreadable, "{mistake.spot}: {mistake.message}")
   }
 
-  found = survey.make(drawn.plan, drawn.measurements, survey.usual_tries(drawn.plan))
+  tries = survey.usual_tries(drawn.plan)
+  found = survey.make(drawn.plan, drawn.measurements, tries)
+  rounding.refuse_false_conflicts(drawn, found.conflicts, tries) catch mistake {
+    return complain(:unreadable, "{mistake.spot}: {mistake.message}")
+  }
+
   io.with_stdout(add => add(report.write(drawn, found, options.width))) catch e {
     return complain(:unwritten, "the output is incomplete: {e.text()}")
   }

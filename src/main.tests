@@ -403,3 +403,25 @@ test "finer decimals, parts of an inch and tenths of a floor are refused" with s
     )
   })
 }
+
+test "tenths that fit only as typed are refused, and either remedy works" with scenarios {
+  with_tool(() => {
+    text = """
+             10.3        10.3
+         +-----------+-----------+
+       8 |   HOUSE   |  GARAGE   |
+         +-----------+-----------+
+                20.60 overall
+      """
+    expect_refusal(
+      run_command("", input: text),
+      "line 5, column 11: 20.60 overall can't be taken to the nearest inch, since these wouldn't "
+        + "fit together: 10'4\" (line 1, column 8), 10'4\" (line 1, column 20), "
+        + "20'7\" (line 5, column 11). Write them in feet and inches that do fit, "
+        + "or move one to a note, after a # at the end of a line",
+    )
+
+    mended = run_command("", input: text.replace("20.60", each("20'8\"", "# 20.60")))
+    expect mended.exit_code == 0 and mended.stdout.contains("  garage         82.67")
+  })
+}

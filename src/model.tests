@@ -46,7 +46,7 @@ fn class_of(class: Map<Point, Int>, point: Point) -> Int {
 }
 
 // The true lengths of some of the walls.
-fn some_numbers(edit rng: Rng, building: Building) -> List<Int?> {
+pub fn some_numbers(edit rng: Rng, building: Building) -> List<Int?> {
   share = rng.float()
   var numbers = List<Int?>()
   for side in building.sides() {

@@ -1,7 +1,7 @@
 // A building's shape with no sizes. Nothing here says where anything was typed, so the code that
 // works from a Plan can't take a count of characters for a length.
 import ./labels { Kind, Section }
-import ./length { Inches }
+import ./length { Inches, Rounding, fifths_per_inch }
 
 pub type Axis = horizontal | vertical
 
@@ -35,7 +35,9 @@ pub data Plan {
         and (wall.after else -1) < sections.size
     }
 
-pub data Measurement { run: Run, inches: Inches }
+pub data Measurement { run: Run, inches: Inches, rounded_by: Rounding }
+
+pub fn Measurement.typed_fifths(self) -> Int { @inches * fifths_per_inch - @rounded_by }
 
 // Something that has an area. `quarter_floors` counts each section once for every quarter of a
 // floor that it has, so that part floors need no rounding.

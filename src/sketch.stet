@@ -8,11 +8,13 @@ import ./placing
 import ./plan { Axis, Corner, Line, Measurement, Plan, Wall }
 import ./spaces { Spaces }
 
-// `typed_at` and `corner_at` say where each measurement and corner is in the text, for messages.
+// `typed_at` and `corner_at` say where each measurement and corner is in the text, and `typed_as`
+// how each measurement is written. They're for messages.
 pub data Sketch {
   plan: Plan,
   measurements: List<Measurement>,
   typed_at: List<Spot>,
+  typed_as: List<Text>,
   corner_at: List<Spot>,
 }
 
@@ -32,13 +34,14 @@ pub fn read(text: Str) -> Sketch {
     invariant every done, each in measurements { numbers[done].meaning == :length(each.inches) }
 
     :length(inches) = numbers[index].meaning else panic("only lengths were kept")
-    measurements.push(Measurement { run, inches })
+    measurements.push(Measurement { run, inches, rounded_by: numbers[index].rounded_by })
   }
 
   Sketch {
     plan: shape,
     measurements,
     typed_at: numbers.map(number => number.spot),
+    typed_as: numbers.map(number => number.text),
     corner_at: drawn.joints.map(joint => joint.spot),
   }
 }
