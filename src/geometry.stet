@@ -80,6 +80,21 @@ pub spec fn is_impossible(shape: Plan, measurements: [Measurement], indexes: [Si
   }
 }
 
+// This and the next two are about a layout whose places are in fifths of an inch.
+pub spec fn has_typed_length(shape: Plan, places: [Int], measurement: Measurement) -> Bool {
+  length_of(shape, places, measurement.run) == 5 * measurement.inches - measurement.rounded_by
+}
+
+pub spec fn is_built_as_typed(shape: Plan, places: [Int], typed: [Measurement]) -> Bool {
+  is_building(shape, places)
+    and (every wall in shape.walls { length_of(shape, places, wall.run) >= 5 })
+    and every each in typed { has_typed_length(shape, places, each) }
+}
+
+pub spec fn is_impossible_as_typed(shape: Plan, typed: [Measurement]) -> Bool {
+  every places: [Int] { not is_built_as_typed(shape, places, typed) }
+}
+
 // The rectangle between a vertical wall and the place where x is 0.
 pub spec fn strip_of(shape: Plan, places: [Int], run: Run) -> Int {
   if run.axis is :horizontal { return 0 }

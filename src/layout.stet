@@ -3,7 +3,10 @@
 import graph
 import ./bounds { Bound, Cause }
 import ./crossing
-import ./geometry { has_all, has_length, is_building, is_impossible, length_of, place }
+import ./geometry {
+  has_all, has_length, is_building, is_built_as_typed, is_impossible, is_impossible_as_typed,
+  length_of, place,
+}
 import ./groups
 import ./length { fifths_per_inch }
 import ./plan { Line, Measurement, Plan, Span }
@@ -104,8 +107,12 @@ fn measured_rules(shape: Plan, measurements: [Measurement], included: [Size]) ->
 // Whether a building could have these measurements as they were typed, before any was rounded. Its
 // lines are placed in fifths of an inch.
 pub fn fit_as_typed(shape: Plan, typed: [Measurement], edit budget: Budget) -> Bool {
+  claim if succeeds and not result { is_impossible_as_typed(shape, typed) }
+
   var rules = List<Bound>()
   for index, each in typed {
+    invariant every rule in rules { follows_as_typed(shape, typed, rule) }
+
     Span { low, high } = shape.span(each.run)
     fifths = each.typed_fifths()
     rules.push(Bound { from: low, to: high, at_least: fifths, cause: :measurement(index) })
@@ -113,6 +120,8 @@ pub fn fit_as_typed(shape: Plan, typed: [Measurement], edit budget: Budget) -> B
   }
 
   for index, wall in shape.walls {
+    invariant every rule in rules { follows_as_typed(shape, typed, rule) }
+
     Span { low, high } = shape.span(wall.run)
     rules.push(Bound { from: low, to: high, at_least: fifths_per_inch, cause: :wall(index) })
   }
@@ -158,6 +167,15 @@ spec fn follows(shape: Plan, measurements: [Measurement], rule: Bound) -> Bool {
     }
     :choice(_) => false
   }
+}
+
+spec fn follows_as_typed(shape: Plan, typed: [Measurement], rule: Bound) -> Bool {
+  rule.from < shape.line_count
+    and rule.to < shape.line_count
+    and rule.cause is not :choice(_)
+    and every places: [Int] {
+      if is_built_as_typed(shape, places, typed) { obeys(places, rule) }
+    }
 }
 
 fn gap_in(chain: [Bound]) -> Conflict {

@@ -89,6 +89,12 @@ fn to_fifths(number: Str, inches_per_unit: Int) -> Int {
 fn is_digits(text: Str) -> Bool { not text.is_empty() and text.skip(0, digits) == text.size }
 
 fn nearest_inch(fifths: Int) -> Reading {
+  claim succeeds == (3 <= fifths <= 5 * max_inches + 2)
+  claim if succeeds { 5 * result.inches - result.rounded_by == fifths }
+
+  // Rule 12.
+  claim if succeeds and fifths % 5 == 0 { 5 * result.inches == fifths }
+
   if fifths == 0 { fail Flaw.zero }
   inches = Inches.of((fifths + 2) / fifths_per_inch) else fail Flaw.too_long
   Reading { inches, rounded_by: inches * fifths_per_inch - fifths }

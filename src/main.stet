@@ -34,6 +34,9 @@ fn complain(exit: Exit, message: Str) -> u8 {
 }
 
 fn main() -> u8 {
+  // Rule 5. No report is written until its conflicts have been tried without rounding.
+  claim before report.write(_, _, _) { rounding.refuse_false_conflicts returned _ }
+
   options = cli.read<Options>("floor-area") catch e { return cli.report(e) }
   bytes = io.reader_or_stdin(options.sketch?.path()).read_all() catch e {
     return complain(:unreadable, "{e}")

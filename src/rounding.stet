@@ -2,14 +2,25 @@
 //
 // 10.3 and 10.3 make 20.6, but 10'4" and 10'4" don't make 20'7". Nothing was measured wrong, and
 // nothing says which wall should lose the inch, so that's left to whoever typed them.
+import ./geometry { is_impossible_as_typed }
 import ./grid { Mistake }
 import ./layout { Budget, Conflict, OutOfTries }
 import ./length
 import ./sketch { Sketch }
 
 pub fn refuse_false_conflicts(drawn: Sketch, found: [Conflict], tries: Int) {
+  // Rule 5, for the lengths as they were typed.
+  claim if succeeds {
+    every conflict in found { is_not_from_rounding(drawn, conflict) }
+  }
+
+  // Rule 13.
+  claim if every each in drawn.measurements { each.rounded_by == 0 } { succeeds }
+
   var budget = Budget { tries }
-  for conflict in found {
+  for at, conflict in found {
+    invariant every done in found[..at] { is_not_from_rounding(drawn, done) }
+
     rounded = conflict.members.filter(index => drawn.measurements[index].rounded_by != 0)
     longest = rounded.max_by(index => drawn.measurements[index].inches) else continue
 
@@ -18,6 +29,12 @@ pub fn refuse_false_conflicts(drawn: Sketch, found: [Conflict], tries: Int) {
     may_fit = layout.fit_as_typed(drawn.plan, typed, edit budget) catch OutOfTries(_) { true }
     if may_fit { fail cannot_round(drawn, longest, conflict.members) }
   }
+}
+
+// Whether a conflict has no length that was rounded, or would be one even if none had been.
+pub spec fn is_not_from_rounding(drawn: Sketch, conflict: Conflict) -> Bool {
+  typed = conflict.members.map(index => drawn.measurements[index])
+  (every each in typed { each.rounded_by == 0 }) or is_impossible_as_typed(drawn.plan, typed)
 }
 
 fn cannot_round(drawn: Sketch, culprit: Size, members: [Size]) -> Mistake {

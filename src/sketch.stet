@@ -32,6 +32,7 @@ pub fn read(text: Str) -> Sketch {
   for index, run in placing.place(drawn, shape, numbers) {
     invariant measurements.size == index
     invariant every done, each in measurements { numbers[done].meaning == :length(each.inches) }
+    invariant every done, each in measurements { numbers[done].rounded_by == each.rounded_by }
 
     :length(inches) = numbers[index].meaning else panic("only lengths were kept")
     measurements.push(Measurement { run, inches, rounded_by: numbers[index].rounded_by })
@@ -52,7 +53,9 @@ pub spec fn has_every_length(drawn: Sketch, items: [Item]) -> Bool {
   drawn.measurements.size == numbers.size
     and drawn.typed_at == numbers.map(number => number.spot)
     and every index, number in numbers {
-      number.meaning is :length(inches) and inches == drawn.measurements[index].inches
+      number.meaning is :length(inches)
+        and inches == drawn.measurements[index].inches
+        and number.rounded_by == drawn.measurements[index].rounded_by
     }
 }
 
