@@ -47,3 +47,28 @@ awk 'BEGIN {
 "$PROGRAM" tall > out
 grep -q '^  house  *9,999,800,001.00  199,786,014,219,779,001.00$' out
 grep -q '^  basement  *0.00  *9,987,300,250,998.75$' out
+
+# Two rows of 1,000 walls in tenths of a foot. The lower begins with the lengths $1 and $2.
+rows() {
+  awk -v first="$1" -v second="$2" 'BEGIN {
+    for (wall = 0; wall < 1000; wall++) printf "+-99998.3-"
+    printf "+\n|%9999s|\n+-%s-+-%s-", "", first, second
+    for (wall = 2; wall < 1000; wall++) printf "+-99998.3-"
+    print "+"
+  }'
+}
+
+# These add up as typed, and are an inch out once they're rounded.
+rows 99998.0 99998.6 > rounded
+code=0
+"$PROGRAM" rounded > out 2> err || code=$?
+test "$code" = 2
+test ! -s out
+grep -q "line 3, column 13: 99998.6 can't be taken to the nearest inch" err
+
+# These are out either way.
+rows 99998.0 99998.5 > wrong
+code=0
+"$PROGRAM" wrong > out || code=$?
+test "$code" = 1
+test "$(grep -c '^CONFLICT' out)" = 1
