@@ -92,15 +92,19 @@ STILL TO MEASURE
 |-|-|
 | 0 | Every layer has a use, every section has an area, and nothing conflicts. |
 | 1 | The report shows a conflict, or a missing label or area. |
-| 2 | The sketch or the command line can't be read. The message says where. |
+| 2 | The sketch or the command line can't be read, or a length can't be used. The message says where. |
 | 3 | The report couldn't be written. |
 
 ## Drawing a sketch
 - **Walls** are `-` and `|`, with `+` at the corners. Box-drawing characters work too. A wall runs
   from one `+` to the next, and every outline has to close. Buildings may stand apart.
-- **Lengths** look like `24`, `24.5`, `24'6"`, `24 ft 6 in` or `294"`, and have to be whole inches.
-  Type one on either side of its wall, or in a gap in the wall, as in `+-- 24 --+`. It goes to the
-  nearest wall, and the report's WALLS list says which that was.
+- **Lengths** look like `24`, `24.5`, `24'6"`, `24 ft 6 in` or `294"`, and have to be whole inches
+  or tenths of a foot. Type one on either side of its wall, or in a gap in the wall, as in
+  `+-- 24 --+`. It goes to the nearest wall, and the report's WALLS list says which that was.
+- **Tenths of a foot** are taken to the nearest inch, so `40.3`, `40.30'` and `40.3 ft` are all 40'4".
+  They may be mixed with feet and inches. The report works from the inches, so an area can differ a
+  little from the product of the typed decimals: `40.3` by `30.2` is 1,216.72 square feet, and not
+  1,217.06. A deduced length can be a little off their sum or difference too.
 - **Feet and inches** with a space between them need both marks, so `24' 6` and `24 6"` are refused.
   `24'6`, `24' 6"` and `24' - 6"` are one length, and `12 8` and `12' 8'` are two.
 - **Keep a length two spaces from any word,** or across a wall from it. `16' DOOR`, `DOOR: 16'`,
@@ -206,7 +210,17 @@ Capitals don't matter.
 - **When the search for conflicts gives up, no area is given,** and no drawing. It stops after a few
   seconds' worth of tries, and shows the conflicts that it found. In a winding outline of 50 walls or
   more, nearly all measured, even one wrong number can use it up.
-- **Tenths that aren't whole inches are refused,** so `24.5` is read and `24.3` isn't.
+- **Finer decimals have to be whole inches,** so `24.25` is read and `24.33` isn't. Parts of an inch,
+  as in `294.3"` and `24'6.5"`, are refused.
+- **Tenths that fit only before they're rounded are refused.** `10.3` and `10.3` make `20.6`, but 10'4"
+  and 10'4" don't make 20'7". That's no conflict, and nothing says which wall should lose the inch.
+  Move one of them to a note, or write them in feet and inches that fit.
+- **Rounding can hide a small difference.** `10.2` and `10.2` agree with `20.3`, since both come to
+  20'4".
+- **A whole number one space before a fraction is part of the count.** `20 1/2 STORY` is 20.5 floors,
+  with no warning, even if the 20 was meant for a wall.
+- **One that's further from it is a length.** A `1` that's two spaces or a line away from `1/2 STORY`
+  goes to a wall and leaves half a floor, with no warning.
 - **Two counts that are joined some other way aren't noticed.** `ONE - TWO STORY` and `ONE / TWO STORY`
   get two floors, with no warning.
 - **Inches after a decimal are another length.** `24.5' 6"` is two lengths, and in a corner they can go
@@ -218,9 +232,10 @@ NOTES.md has the finer rules.
 
 ## How sure the answers are
 The proofs cover the survey: they start from the walls, labels and numbers as they were read, and
-stop before the report is printed. They don't rule out a crash. A *layout* is any way to place the
-walls, and an area is what the surveyor's formula gives for a section's walls. src/geometry.stet
-defines those terms, and most of the claims are at the top of `make` in src/survey.stet.
+stop before the report is printed. They don't rule out a crash. A *measurement* is a length to the
+nearest inch, a *layout* is any way to place the walls, and an area is what the surveyor's formula
+gives for a section's walls. src/geometry.stet defines those terms, and most of the claims are at the
+top of `make` in src/survey.stet.
 
 **Proved**
 - A length, an area or a total that's given is the same in every layout that has your measurements,
@@ -242,6 +257,9 @@ defines those terms, and most of the claims are at the top of `make` in src/surv
   Once each has a number, it asks for no more.
 - In a sketch that's accepted, each length that was recognized in the lettering becomes one
   measurement with that value. Recognizing it, and choosing its wall, are only tested.
+- Rounding takes a length to the nearest inch, and doesn't change one that's in whole inches. Reading
+  its digits and units is only tested.
+- A sketch with no rounded length is never refused because of rounding.
 
 **Checked on every run,** by checks that are proved to pass nothing wrong. If one fails, the program
 stops with no report.
@@ -250,6 +268,8 @@ stops with no report.
 - No real building has all the measurements of a conflict. Each sum that's said not to work out is
   added up again. Where walls would cross, it's proved that every way to part them was ruled out by
   such a sum.
+- If a conflict has a rounded length, no building has its lengths as they were typed either, of those
+  whose walls are placed to a fifth of an inch. If this check fails, the sketch is refused.
 
 **Only tested,** mostly against made-up buildings whose true sizes are known
 - Reading the sketch: its walls, each section's layers with their uses and floors, and which wall or
@@ -258,6 +278,7 @@ stops with no report.
   notice, so check the report's SECTIONS and WALLS against what you meant.
 - A word for floors is counted or refused, and a length that's one space from a word is refused, as
   are feet and inches that lack a mark. Each of the words listed above is tried, in several layouts.
+- A conflict with tenths in it is shown, and not refused, if it's wrong as typed too.
 - Each area is the true one, and stretching a sketch changes no length or area.
 - Every set of measurements that can't all be right is found and shown in one block, and no conflict
   includes a measurement that has no part in it. That's compared with a search of every order that the

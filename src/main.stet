@@ -12,9 +12,10 @@ import ./survey
 // prints the areas of the house, porch and garage, with a drawing to scale. With no SKETCH, it
 // reads standard input.
 //
-// Draw walls with +, - and |. Type lengths such as 24 or 24'6" beside them or in them. Label each
-// section with a use, such as HOUSE, PORCH, GARAGE or DECK, and add 2 FLOORS or 1 1/2 STORY if it
-// has them. OVER divides a label into layers, as in LIVING OVER GARAGE.
+// Draw walls with +, - and |. Type lengths such as 24, 24'6" or 24.3 beside them or in them. Tenths
+// of a foot are taken to the nearest inch. Label each section with a use, such as HOUSE, PORCH,
+// GARAGE or DECK, and add 2 FLOORS or 1 1/2 STORY if it has them. OVER divides a label into layers,
+// as in LIVING OVER GARAGE.
 data Options {
   sketch: cli.FileOrDash?,
   width: Width = 80,  // how wide the drawing may be
