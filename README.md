@@ -220,7 +220,7 @@ Capitals don't matter.
 - **A whole number one space before a fraction is part of the count.** `20 1/2 STORY` is 20.5 floors,
   with no warning, even if the 20 was meant for a wall.
 - **One that's further from it is a length.** A `1` that's two spaces or a line away from `1/2 STORY`
-  goes to a wall and leaves half a floor, with no warning.
+  is taken for a wall's length, and leaves half a floor, with no warning.
 - **Two counts that are joined some other way aren't noticed.** `ONE - TWO STORY` and `ONE / TWO STORY`
   get two floors, with no warning.
 - **Inches after a decimal are another length.** `24.5' 6"` is two lengths, and in a corner they can go
@@ -268,8 +268,8 @@ stops with no report.
 - No real building has all the measurements of a conflict. Each sum that's said not to work out is
   added up again. Where walls would cross, it's proved that every way to part them was ruled out by
   such a sum.
-- If a conflict has a rounded length, no building has its lengths as they were typed either, of those
-  whose walls are placed to a fifth of an inch. If this check fails, the sketch is refused.
+- If a conflict that's shown has a rounded length, then no building has its lengths as they were typed
+  either, with walls placed to a fifth of an inch. If this check fails, the sketch is refused.
 
 **Only tested,** mostly against made-up buildings whose true sizes are known
 - Reading the sketch: its walls, each section's layers with their uses and floors, and which wall or

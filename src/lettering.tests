@@ -28,6 +28,11 @@ test "nor is any part of a count with a fraction" {
   ) fails Mistake { .. }
 }
 
+test "a whole number is part of a count only if it's one space from the fraction" {
+  expect meanings("20 1/2 STORY") == [:floors(82)]
+  expect meanings(each("1  1/2 STORY", "1\n1/2 STORY")) == [:length(12), :floors(2)]
+}
+
 expect meanings(each("24 1/2", "24½", "1 1/2 CAR GARAGE", "1½-CAR GARAGE")) fails Mistake { .. }
 expect meanings("2 car garage") == [:cars, :word]
 expect meanings(each("two car garage", "2-CAR GARAGE", "history room")) == [:word, :word]
