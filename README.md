@@ -208,8 +208,8 @@ Capitals don't matter.
 - **Pluses that touch are joined,** so draw a shared wall once. `++` puts a thin section between two
   outlines, and can make their depths a conflict.
 - **When the search for conflicts gives up, no area is given,** and no drawing. It stops after a few
-  seconds' worth of tries, and shows the conflicts that it found. In a winding outline of 50 walls or
-  more, nearly all measured, even one wrong number can use it up.
+  seconds' worth of tries, and shows the conflicts that it found. In a winding outline that's nearly
+  all measured, even one wrong number can use it up. That's rare, but has happened with 27 walls.
 - **Finer decimals have to be whole inches,** so `24.25` is read and `24.33` isn't. Parts of an inch,
   as in `294.3"` and `24'6.5"`, are refused.
 - **Tenths that fit only before they're rounded are refused.** `10.3` and `10.3` make `20.6`, but 10'4"
@@ -231,19 +231,22 @@ Capitals don't matter.
 NOTES.md has the finer rules.
 
 ## How sure the answers are
-The proofs cover the survey: they start from the walls, labels and numbers as they were read, and
-stop before the report is printed. They don't rule out a crash. A *measurement* is a length to the
-nearest inch, a *layout* is any way to place the walls, and an area is what the surveyor's formula
-gives for a section's walls. src/geometry.stet defines those terms, and most of the claims are at the
-top of `make` in src/survey.stet.
+The proofs start from the walls, labels and numbers as they were read, and stop before the report is
+printed. They don't rule out a crash.
+
+A *measurement* here is a length after it's taken to the nearest inch. So tenths that disagree as
+typed, but agree once they're rounded, count as agreeing. A *layout* is any way to place the walls,
+and a *figure* is a length, an area or a total. An area is what the surveyor's formula gives for a
+section's walls. src/geometry.stet has the exact terms, and most of the claims are at the top of `make`
+in src/survey.stet.
 
 **Proved**
-- A length, an area or a total that's given is the same in every layout that has your measurements,
-  leaving out all those that are shown in a conflict. So no figure rests on one of those.
-- One is withheld only if two such layouts disagree on it, though they may be ones that couldn't be
-  built.
-- The survey gives up, with no figures at all, only if its search for conflicts ran out of tries. That
-  the tries are enough is only tested, for three wrong numbers among up to 40 walls.
+- A figure that's given is the same in every layout that has your measurements, leaving out those that
+  are shown in a conflict. So no figure rests on one of those.
+- The report has no figures at all only if the search for conflicts ran out of tries. Nothing proves
+  that the tries are enough, and sometimes they aren't, as Limits says.
+- Otherwise a figure is withheld only if two layouts with those measurements disagree on it, though
+  they may be ones that couldn't be built.
 - When every section has an area, so does the footprint, and in square inches it's their exact sum.
 - A use's Ground is the exact sum of the sections whose ground layer has that use. Its All floors has
   each section's area times the floors that have that use there, and no others, so a layer that was
@@ -253,10 +256,10 @@ top of `make` in src/survey.stet.
 - When every Ground total is given, so is the footprint, and in square inches it's their exact sum.
 - A section that's accepted has a ground layer of at least one floor that isn't an attic, and any
   basement is its lowest layer. Reading the layers from the label is only tested.
-- None of the walls that it asks for follows from your measurements, and with them every wall does.
-  Once each has a number, it asks for no more.
-- In a sketch that's accepted, each length that was recognized in the lettering becomes one
-  measurement with that value. Recognizing it, and choosing its wall, are only tested.
+- It never asks for a wall that follows from your measurements. Once each wall that it asks for has a
+  number, it asks for no more, and every wall follows unless there's a conflict.
+- In a sketch that's accepted, each length that was recognized becomes one measurement with that
+  value. Recognizing it, and choosing its wall, are only tested.
 - Rounding takes a length to the nearest inch, and doesn't change one that's in whole inches. Reading
   its digits and units is only tested.
 - A sketch with no rounded length is never refused because of rounding.
@@ -265,9 +268,8 @@ top of `make` in src/survey.stet.
 stops with no report.
 - If there are figures, some real building has all the measurements that aren't shown in a conflict.
   It has no wall under an inch, and no walls that touch or cross.
-- No real building has all the measurements of a conflict. Each sum that's said not to work out is
-  added up again. Where walls would cross, it's proved that every way to part them was ruled out by
-  such a sum.
+- No real building has all the measurements of a conflict, whether they don't add up or would make
+  walls cross.
 - If a conflict that's shown has a rounded length, then no building has its lengths as they were typed
   either, with walls placed to a fifth of an inch. If this check fails, the sketch is refused.
 
@@ -278,13 +280,14 @@ stops with no report.
   notice, so check the report's SECTIONS and WALLS against what you meant.
 - A word for floors is counted or refused, and a length that's one space from a word is refused, as
   are feet and inches that lack a mark. Each of the words listed above is tried, in several layouts.
-- A conflict with tenths in it is shown, and not refused, if it's wrong as typed too.
+- A conflict with tenths in it is shown if it's wrong as typed too. But if anything else in the sketch
+  is refused for rounding, no conflict is shown until that's mended.
 - Each area is the true one, and stretching a sketch changes no length or area.
-- Every set of measurements that can't all be right is found and shown in one block, and no conflict
-  includes a measurement that has no part in it. That's compared with a search of every order that the
-  walls could come in, for up to seven numbers.
-- Whether a withheld figure is called a conflict or unknown, the sentence that explains a conflict,
-  and that no wall that it asks for would follow from the others that it asks for.
-- The printed figures are the survey's, and the exit code agrees with them.
+- Unless the search gives up, every set of measurements that can't all be right is shown in one block,
+  and no conflict includes a measurement that has no part in it. That's compared with a search of every
+  order that the walls could come in, for up to seven numbers.
+- Whether a withheld figure is called a conflict or unknown, and the sentence that explains a conflict.
+- No wall that it asks for would follow from the others that it asks for.
+- The figures are printed as they were worked out, and the exit code agrees with them.
 - The drawing is to the scale that it states, with each length by its wall and each name in its
   section.
