@@ -112,3 +112,93 @@ README.md or NOTES.md allows each of these, but each could hurt a user. All were
 7. **`2 1/2 CAR GARAGE` is refused,** with "1/2 isn't a length". `2.5 CAR GARAGE` is read.
 
 The two limits on counts, such as `20 1/2 STORY`, work as the owner settled them.
+
+## 2027-01-09, again, at 0a7d037
+Two more bugs, both in reading the sketch. The first gives wrong areas with exit 0. The code is the same
+as in the review above, so its bug is still there too.
+
+### What was tried
+- Nearly 200,000 made-up plans with courtyards and up to ten sections, flipped and turned, at widths from 40 to
+  1,000. Turning a plan changed no area and no conflict, and nothing crashed. The search gave up on 166,
+  and each of those had a wrong number.
+- About 4,000 plans with conflicts among 8 to 10 numbers, some of them `overall`. Every subset of the
+  numbers was tried through the program, and each smallest set that can't be right was shown in one block.
+- About 1,500 fully measured plans of up to 30 walls, with many walls an inch out. None made the search give up.
+- Walls in other kinds of line, dashes between feet and inches, more labels, the options, a link, a
+  folder, tabs, and other line endings and encodings.
+
+### Bug 1: an inside wall in dashed, heavy or double box-drawing lines is passed over
+```text
+         40
+   ┌────────────┐
+30 │  2 STORY   │
+   ├┄┄┄┄┄┄┄┄┄┄┄┄┤
+ 8 │   PORCH    │
+   └────────────┘
+```
+**The right answer** is a house of 1,200 sq ft with 2,400 on all floors, and a porch of 320, which is what
+the same sketch gets with `─`. README.md says of walls that "Box-drawing characters work too", and names
+no exception. Refusing the sketch would be safe too.
+
+**The program** gives a house of 0.00, and a porch of 1,520.00 with 3,040.00 on all floors. It exits 0,
+and the only sign is the line in the section's name.
+
+The same happens with `╌`, `━` and `═`, and in an upright wall with `┆`, `┃` and `║`. With `HOUSE` and
+`SHOP` for labels, the shop is added to the house. It's noticed if the two labels name different uses, as
+`HOUSE` and `PORCH` do.
+
+Walls of `.`, `=`, `_`, `–`, `¦`, `!` or `:` are lost in the same way, though README.md doesn't promise
+those. The program's own drawing uses `.` and `:` for walls, and `:` leaves no sign in the name. This gets
+a garage of 3,600.00 on all floors and no house, with exit 0:
+```text
+         40          20
+   +------------+----------+
+   |            :          |
+30 |  2 STORY   :  GARAGE  |
+   |            :          |
+   +------------+----------+
+```
+
+### Bug 2: `24'- 6"` in a wall is a false conflict
+```text
+   +-- 24'- 6" --+
+30 |    HOUSE    |
+   +-------------+
+```
+**The right answer** is a house of 735 sq ft with exit 0, which is what `24'-6"` and `24' - 6"` get there.
+NOTES.md says that punctuation, which includes a dash, doesn't part feet from inches. Rule 12 says that a
+length in whole inches is never changed, however it's written.
+
+**The program** reads two lengths, and says "These have to be equal, but A-B = 24' and A-B = 6"", against
+rule 5. The house gets no area, and the exit code is 1.
+
+`24' -6"` does the same. Beside the wall, both are refused with "a wall stops here".
+
+### For the owner to decide
+README.md or NOTES.md allows each of these, but each could hurt a user. All were seen.
+
+1. **A shared wall that its length fills is no wall.** This is two floors of outbuilding and no house,
+   with exit 0, and the 12 goes to the shed's far wall. With `+-12-+`, it's right.
+   ```text
+             40
+      +--------------+
+      |              |
+   30 |   2 STORY    | 30
+      |              |
+      +-8-+ 12 +-----+
+          |    |
+          |SHED| 8
+          +----+
+   ```
+2. **COURTYARD takes a section out of every area, even if its label has a count of floors.** Beside another
+   section, `2 STORY COURTYARD UNIT` and `COURTYARD APARTMENTS` are left out of the footprint and of
+   SECTIONS, with exit 0.
+3. **More labels that give a wrong total, with exit 0.** Each is on a section of 1,200 sq ft.
+
+   | Label | All floors |
+   |-|-|
+   | `2 STORY W/O GARAGE`, `2 STORY, NO ATTACHED GARAGE` | garage 2,400, no house |
+   | `1 STORY WITH ATTIC OVER GARAGE` | attic 1,200, garage 1,200, no house |
+   | `ONE AND A 1/2 STORY LIVING OVER GARAGE` | house 600 |
+   | `HOUSE NOT OVER BASEMENT` | basement 1,200 |
+   | `20 LEVEL PATIO`, where the 20 is meant for a wall | patio 24,000 |
