@@ -425,3 +425,23 @@ test "tenths that fit only as typed are refused, and either remedy works" with s
     expect mended.exit_code == 0 and mended.stdout.contains("  garage         82.67")
   })
 }
+
+const box_lines: [u8] = embed "../examples/box-lines.txt"
+const box_lines_report: [u8] = embed "../examples/box-lines.out"
+
+test "heavy, double, dashed and rounded lines are walls" with scenarios {
+  with_tool(() => {
+    expect_report(box_lines, box_lines_report)
+
+    porch = run_command("", input: """
+               40
+         ┌────────────┐
+      30 │  2 STORY   │
+         ├┄┄┄┄┄┄┄┄┄┄┄┄┤
+       8 │   PORCH    │
+         └────────────┘
+      """)
+    expect porch.stdout.contains("  house       1,200.00          2,400.00\n")
+    expect porch.stdout.contains("  porch         320.00            320.00\n")
+  })
+}
