@@ -25,6 +25,10 @@ pub data Note { at: Point, text: Text }
 
 fn Note.last_column(self) -> Int { @at.column + @text.size - 1 }
 
+pub fn Note.covers(self, cell: Point) -> Bool {
+  cell.row == @at.row and @at.column <= cell.column <= @last_column()
+}
+
 fn Note.is_length(self) -> Bool { @text[0].is_digit() and not @text.ends_with("STORY") }
 
 // Whether two notes may have just one space between them.

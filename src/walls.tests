@@ -1,0 +1,69 @@
+// Draws the same building's walls in different ways, each of which has to be read alike or refused.
+import random { Rng }
+import ./buildings { Point }
+import ./cramped
+import ./grid { Grid, Mistake, Spot }
+import ./sheets { Sheet }
+import ./sketch
+
+// Every box-drawing character that's a whole line or a corner, by the arms that its name in Unicode
+// gives it. North, east, south and west are the bits of an index, and the plain one comes first.
+const box_shapes: List<Text> = [
+  "", "", "", "└┕┖┗╘╙╚╰", "", "│┃┆┇┊┋╎╏║╽╿", "┌┍┎┏╒╓╔╭", "├┝┞┟┠┡┢┣╞╟╠", "", "┘┙┚┛╛╜╝╯",
+  "─━┄┅┈┉╌╍═╼╾", "┴┵┶┷┸┹┺┻╧╨╩", "┐┑┒┓╕╖╗╮", "┤┥┦┧┨┩┪┫╡╢╣", "┬┭┮┯┰┱┲┳╤╥╦", "┼┽┾┿╀╁╂╃╄╅╆╇╈╉╊╋╪╫╬",
+]
+
+test "each box-drawing character is read as the plain one of its shape, or refused where it is" {
+  char = Char.of(u32(each(0x2500..0x2580))) else panic("it's a character")
+  if box_shapes.first_where(shape => shape.contains("{char}")) is some(shape) {
+    plain = shape.char_list()[0]
+    expect Grid.read("2{char}STORY {char}") == Grid.read("2{plain}STORY {plain}")
+  } else {
+    expect Grid.read("\n| HOUSE{char}") fails Mistake { spot: Spot { row: 1, column: 7 }, .. }
+  }
+
+  expect Grid.read("|# {char}") == Grid.read("|")
+}
+
+// The arms of each cell of a wall that has no lettering on it, as an index of `box_shapes`.
+fn arms_of(sheet: Sheet) -> Map<Point, Int> {
+  var arms = Map<Point, Int>()
+  for side in sheet.sides.map(each => sheet.on_page(each)) {
+    (onward, back) = if side.is_horizontal() { (2, 8) } else { (4, 1) }
+    for row in side.from.row..=side.to.row {
+      for column in side.from.column..=side.to.column {
+        cell = Point { row, column }
+        if sheet.notes.any(note => note.covers(cell)) { continue }
+        if cell != side.to { arms.get_or_insert(cell, 0) += onward }
+        if cell != side.from { arms.get_or_insert(cell, 0) += back }
+      }
+    }
+  }
+
+  arms
+}
+
+fn redrawn(sheet: Sheet, changes: Map<Point, Char>) -> Text {
+  var text = ""
+  for row, line in sheet.page {
+    for column, byte in line {
+      text.push_char(changes.get(Point { row, column }) else Char(byte))
+    }
+
+    text.add("\n")
+  }
+
+  text
+}
+
+fn any_char(edit rng: Rng, choices: Str) -> Char {
+  choices.char_list()[rng.below(choices.char_count())]
+}
+
+test "which box-drawing lines the walls are in never changes what's read" (seed: u64) {
+  var rng = random.new(seed)
+  (sheet, _) = cramped.filled_in(edit rng, has_wrong_number: false)
+  var changes = Map<Point, Char>()
+  for cell, arms in arms_of(sheet) { changes[cell] = any_char(edit rng, box_shapes[arms]) }
+  expect sketch.read(redrawn(sheet, changes)) == sketch.read(sheet.text())
+}
