@@ -24,6 +24,7 @@
 11. Before rounding, the Ground totals add up exactly to the footprint.
 12. A length that I type in whole inches, however it's written, is never changed.
 13. A sketch with no length to round gets the report that it got before tenths were read.
+14. Which box-drawing lines I use for my walls never changes the report.
 
 ## Other rules
 ### Walls

@@ -96,8 +96,10 @@ STILL TO MEASURE
 | 3 | The report couldn't be written. |
 
 ## Drawing a sketch
-- **Walls** are `-` and `|`, with `+` at the corners. Box-drawing characters work too. A wall runs
-  from one `+` to the next, and every outline has to close. Buildings may stand apart.
+- **Walls** are `-` and `|`, with `+` at the corners. A wall runs from one `+` to the next, and every
+  outline has to close. Buildings may stand apart.
+- **Box-drawing characters** work too, whether they're plain, heavy, double, dashed or rounded, and
+  may be mixed. Diagonals and half lines, such as `╱` and `╴`, are refused.
 - **Lengths** look like `24`, `24.5`, `24'6"`, `24 ft 6 in` or `294"`, and have to be whole inches
   or tenths of a foot. Type one on either side of its wall, or in a gap in the wall, as in
   `+-- 24 --+`. It goes to the nearest wall, and the report's WALLS list says which that was.

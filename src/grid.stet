@@ -65,13 +65,21 @@ pub fn Grid.read(text: Str) -> Grid {
 fn read_row(line: Str, row: Int) -> List<Mark> {
   var marks = List<Mark>()
   for char in line.chars {
+    spot = Spot { row, column: marks.size }
     if char == '\t' {
       marks.grow_by(tab_width - marks.size % tab_width, :blank)
+    } else if char is '\u{2500}'..='\u{257f}' {
+      mark = box_mark(char) else fail Mistake {
+        spot,
+        message: "{char} is neither a wall nor a corner. Draw walls with - and |, and + at the corners",
+      }
+
+      marks.push(mark)
     } else if unicode.char_width(char) == 1 and not char.is_unsafe_to_print() {
       marks.push(mark_of(char))
     } else {
       fail Mistake {
-        spot: Spot { row, column: marks.size },
+        spot,
         message: "character U+{Int(char).hex(4).upper_ascii()} isn't one column wide",
       }
     }
@@ -80,13 +88,29 @@ fn read_row(line: Str, row: Int) -> List<Mark> {
   marks
 }
 
+// Only a box-drawing character's shape is kept, so that its kind of line can't change the report.
+table box_mark(char: Char) -> Mark? {
+  '─' or '━' or '┄' or '┅' or '┈' or '┉' or '╌' or '╍' or '═' or '╼' or '╾' => :dash
+  '│' or '┃' or '┆' or '┇' or '┊' or '┋' or '╎' or '╏' or '║' or '╽' or '╿' => :bar
+  '┌'..='┏' or '╒'..='╔' or '╭' => :corner('┌')
+  '┐'..='┓' or '╕'..='╗' or '╮' => :corner('┐')
+  '└'..='┗' or '╘'..='╚' or '╰' => :corner('└')
+  '┘'..='┛' or '╛'..='╝' or '╯' => :corner('┘')
+  '├'..='┣' or '╞'..='╠'        => :corner('├')
+  '┤'..='┫' or '╡'..='╣'        => :corner('┤')
+  '┬'..='┳' or '╤'..='╦'        => :corner('┬')
+  '┴'..='┻' or '╧'..='╩'        => :corner('┴')
+  '┼'..='╋' or '╪'..='╬'        => :corner('┼')
+  else                          => none
+}
+
 // Word processors curl the marks for feet and inches, and change hyphens, so those are put back.
 fn mark_of(char: Char) -> Mark {
   match char {
     ' ' | '\u{a0}' => :blank
-    '-' | '─' => :dash
-    '|' | '│' => :bar
-    '+' | '┌' | '┐' | '└' | '┘' | '├' | '┤' | '┬' | '┴' | '┼' => :corner(char)
+    '-' => :dash
+    '|' => :bar
+    '+' => :corner(char)
     '’' | '′' => :letter('\'')
     '”' | '\u{2033}' => :letter('"')
     '\u{2010}'..='\u{2014}' => :letter('-')
