@@ -445,3 +445,54 @@ test "heavy, double, dashed and rounded lines are walls" with scenarios {
     expect porch.stdout.contains("  porch         320.00            320.00\n")
   })
 }
+
+test "a house's floors don't go to another use, or to none" with scenarios {
+  with_tool(() => {
+    expect_refusal(
+      run_label("2 STORY ABOVE GARAGE"),
+      "line 4, column 16: ABOVE isn't read. Write the layers top first with OVER between them, "
+        + "as in LIVING OVER GARAGE, or move it to a note",
+    )
+    expect_refusal(
+      run_label("2 STORY W/O GARAGE"),
+      "line 4, column 16: W/O is between 2 STORY and GARAGE. If those floors are the garage's, "
+        + "put their count just before its use. Otherwise write OVER between two layers, "
+        + "or move the rest to a note",
+    )
+    expect_refusal(
+      run_label("2 STORY COURTYARD UNIT"),
+      "line 4, column 8: 2 STORY can't be in a courtyard's label, since that's open ground. "
+        + "If it's a building, write its use in place of COURTYARD. Otherwise drop the count",
+    )
+
+    basement = run_command("", input: """
+                       40
+         +-----------------------------+
+         |                             |
+      30 |     HOUSE OVER BASEMENT     |
+         |     2 STORY                 |
+         |                             |
+         +-----------------------------+
+      """)
+    expect_refusal(
+      basement,
+      "line 5, column 10: 2 STORY follows BASEMENT, but may be meant for a layer above it. "
+        + "Put each count just before its use, as in 2 STORY HOUSE OVER 1 STORY BASEMENT",
+    )
+  })
+}
+
+test "a count that plainly goes with its use is read" with scenarios {
+  with_tool(() => {
+    for (label, total) in [
+      ("2 STORY FRAME GARAGE", "garage      1,200.00          2,400.00"),
+      ("HOUSE WITH 2 FLOORS", "house       1,200.00          2,400.00"),
+      ("HOUSE OVER 1/2 STORY BSMT", "basement          0.00            600.00"),
+      ("HOUSE OVER PART BASEMENT", "basement          0.00          1,200.00"),
+      ("HALF LIVING OVER GARAGE", "house           0.00          1,200.00"),
+    ] {
+      outcome = run_label(label)
+      expect outcome.exit_code == 0 and outcome.stdout.contains(total)
+    }
+  })
+}
