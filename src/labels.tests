@@ -341,3 +341,91 @@ test "the layer that's at fault is named" {
     expect refusal.spot == Spot { row: 1, column: 0 } and refusal.message.starts_with(complaint)
   }
 }
+
+// Expects a label to be refused at the word or count that has a ^ before it.
+fn expect_refused_at(marked: Str, culprit: Str) {
+  lines = "{marked.cut('^').0}.".lines()
+  refusal = refusal_of(marked.replace("^", ""))
+  expect refusal.spot == Spot { row: lines.size - 1, column: lines[lines.size - 1].size - 1 }
+  expect refusal.message.starts_with("{culprit} ")
+}
+
+test "ABOVE, BELOW and UNDER are refused anywhere in a label" {
+  word = each("ABOVE", "below", "Under") + each("", ".", "-GRADE", "/OVER")
+  others =
+    each("2-STORY GARAGE", "LIVING GARAGE", "HOUSE OVER SLAB", "COURTYARD", "SHOP").words().list()
+  at = each(0..=others.size)
+  expect_refused_at("{others[..at].join(" ")}\n^{word} {others[at..].join(" ")}", word)
+}
+
+expect layers_of("HOUSE OVER UNDERGROUND GARAGE") == "house 1, garage 1"
+
+// The words that part a count from its use, and some that don't.
+const parting_words: List<Text> = [
+  "WITH", "without", "W/", "w/o", "ON", "AND", "NO", "NOT", "&", "/", "W/OLD", "OLD&NEW", "ADD-ON",
+]
+
+const plain_words: List<Text> = ["FRAME", "W", "N/W", "NW/OLD", "BRICK/STONE", "STONE", "NONE", "*"]
+
+test "floors go to a use other than house only if nothing says that they may be another's" {
+  (use_word, use) = each(use_words + [("ATTIC", "attic"), ("BSMT", "basement")])
+  (above, below) =
+    each(("", ""), ("", " OVER DECK"), ("DECK OVER ", ""), ("DECK OVER ", " OVER DECK"))
+
+  // An attic can't be on the ground, and a basement has to be under it.
+  if (use == "attic" and below == "") or (use == "basement" and (above == "" or below != "")) {
+    return
+  }
+
+  counted = layers_of("{above}2 STORY {use_word}{below}")
+  expect counted.contains("{use} 2")
+
+  for word in parting_words + plain_words {
+    gap = if word.size % 2 == 0 { " " } else { "\n" }
+    is_parted = parting_words.has(word) and use != "house"
+    is_late = above != "" and use != "house"
+
+    count_first = "{above}2 STORY{gap}^{word}{gap}OLD {use_word}{below}"
+    if is_parted {
+      expect_refused_at(count_first, word)
+    } else {
+      expect layers_of(count_first.replace("^", "")) == counted
+    }
+
+    if is_late {
+      expect_refused_at("{above}{use_word}{gap}{word}{gap}^2 STORY{below}", "2 STORY")
+    } else if is_parted {
+      expect_refused_at("{above}{use_word}{gap}^{word}{gap}2 STORY{below}", word)
+    } else {
+      expect layers_of("{above}{use_word}{gap}{word}{gap}2 STORY{below}") == counted
+    }
+
+    // It's harmless anywhere else, as it is with no count.
+    expect layers_of("{above}{word} OLD 2 STORY {use_word} {word}{below}") == counted
+    expect layers_of("{above}OLD {word} OLD {use_word}{below}") == counted.replace("2", "1")
+  }
+}
+
+test "that goes by the order of the words, even where marks join them" {
+  word = each("W/GARAGE", "SHOP&GARAGE", "ON-GARAGE")
+  expect_refused_at("2 STORY ^{word}", word)
+  expect refusal_of("2 STORY {word}-OVER-BSMT").message.contains("is between 2 STORY and GARAGE")
+  expect layers_of("2 STORY {each("GARAGE&SHOP", "GARAGE-ON-SLAB", "GARAGE W/LOFT")}") == "garage 2"
+}
+
+test "each count has to reach one of the words for its use" {
+  expect layers_of(each("2 STORY BARN & SHED", "SHED & 2 STORY BARN")) == "outbuilding 2"
+  expect layers_of("DECK OVER POOL 2 STORY HOUSE") == "deck 1, outbuilding 2"
+  expect_refused_at("2 STORY BARN ^& 2 STORY", "&")
+  expect_refused_at("HOUSE OVER 1 LEVEL BSMT\n^1 LEVEL", "1 LEVEL")
+}
+
+test "a layer with no use has nothing to be parted from" {
+  expect layers_of(each("2 STORY NO GARAGE", "2 STORY WITH SHOP")) == "unlabeled 2"
+  expect layers_of("HOUSE OVER SHOP 2 STORY") == "house 1, unlabeled 2"
+}
+
+test "a courtyard has no count" {
+  count = each("1 STORY", "TWO-STORY", "1/2 STORY")
+  expect_refused_at(each("^{count} COURTYARD UNIT", "COURTYARD WITH\n^{count}"), count)
+}
