@@ -62,6 +62,10 @@
 - A count of floors doesn't part a use from the word before it, so `POOL 2 STORY HOUSE` is an
   outbuilding. `NO POOL HOUSE` names no use.
 - A layer that's only a count of floors is living space.
+- Punctuation doesn't hide a word that parts a count from its use, so `2 STORY ADD-ON GARAGE` and
+  `2 STORY W/GARAGE` are refused. The slash in `2 STORY BRICK/STONE GARAGE` isn't a lone one.
+- If a layer names its use twice, a count only has to reach one of the two, so `2 STORY BARN & SHED`
+  is read. A layer with no use, such as `2 STORY NO GARAGE`, is unlabeled and isn't refused.
 - A courtyard is in no area. Two uses in one layer are refused, and so is a word outdoors.
 
 ### Layers

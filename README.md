@@ -169,11 +169,19 @@ These are refused:
 - a basement that isn't the lowest layer
 - a section whose ground layer is missing, is an attic, or has less than one floor
 - two uses in one layer, as in `HOUSE WITH BASEMENT`
+- ABOVE, BELOW or UNDER, anywhere in a label. Write the layers top first, with OVER.
+- WITH, WITHOUT, W/, W/O, ON, AND, NO, NOT, `&` or a lone `/` between a layer's count and its use,
+  unless that use is house. So `2 STORY W/O GARAGE` is refused, while `2 STORY FRAME GARAGE` and
+  `HOUSE WITH 2 FLOORS` are read.
+- after an OVER, a count that follows its layer's use, unless that use is house. Write
+  `2 STORY HOUSE OVER 1/2 STORY BSMT`, with each count before its use.
+- a count in a courtyard's label, as in `2 STORY COURTYARD UNIT`
 - HALF or PARTIAL in a layer that has a count, or is a basement or an attic. Write `1 1/2 STORY`, or
   draw that part as its own section.
 
 ### The words that it knows
-Any other word changes nothing, so `TWO FAMILY HOUSE` and `BILEVEL HOUSE` are houses with one floor.
+These lists are closed, and any other word changes nothing. So `TWO FAMILY HOUSE` and `BILEVEL HOUSE`
+are houses with one floor, and `PART BASEMENT` and `HALF LIVING OVER GARAGE` count whole floors.
 Capitals don't matter.
 
 | Use | Words |
@@ -198,7 +206,7 @@ Capitals don't matter.
 - **A count is refused** if its layer has SINGLE or ONE to TEN, and then `&`, AND, OR or TO, just before
   it, as in `ONE & TWO STORY`. Draw each part as its own section. Other number words stay words, as in
   `THREE SEASON PORCH`.
-- **For layers,** it knows OVER, SLAB, CRAWL, CRAWLSPACE, HALF and PARTIAL, as above.
+- **For layers,** it knows OVER, SLAB, CRAWL, CRAWLSPACE, and the words that are refused above.
 - **With a number,** it also knows units, OVERALL, the CAR in `2 CAR`, and the X or BY in a size,
   which is refused.
 

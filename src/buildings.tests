@@ -11,7 +11,11 @@ pub data Room { word: Text, quarters: Int, cell: Point, above: Level? = none, be
 
 pub data Level { word: Text, quarters: Int }
 
-fn Level.label(self) -> Text { "{@word} {F64(@quarters) / 4.0} ST" }
+fn Level.label(self) -> Text { "{F64(@quarters) / 4.0} ST {@word}" }
+
+fn Room.label(self) -> Text {
+  if @word == "COURTYARD" { @word } else { Level { word: @word, quarters: @quarters }.label() }
+}
 
 pub fn Room.floors(self) -> F64 { F64(@quarters) / 4.0 }
 
@@ -181,7 +185,7 @@ pub fn Building.sketch(self, edit rng: Rng, numbers: [Int?], is_in_tenths: Bool 
   for room in @rooms[1..] {
     (row, column) = (rows[room.cell.row], columns[room.cell.column] + 2)
     if room.above is some(level) { write(edit page, row + 2, column, "{level.label()} OVER") }
-    write(edit page, row + 3, column, "{room.word} {room.floors()} ST")
+    write(edit page, row + 3, column, room.label())
     if room.below is some(level) {
       write(edit page, row + 5, column - 1, "OVER {level.label()}")
     }

@@ -1,4 +1,5 @@
 // Decides what each enclosed space is, from the words inside it.
+import unicode
 import ./floors { Quarters, one_floor }
 import ./grid { Mistake }
 import ./lettering { Item }
@@ -100,6 +101,8 @@ pub fn read(items: [Item]) -> Section? {
     if result is some(section) { stands_up(section.layers) }
   }
 
+  refuse_other_stacking(items)
+
   pieces = items.flat_map(item => set_over_apart(item))
   overs = pieces.filter(piece => is_over(piece))
   wordings = pieces.split_where(piece => is_over(piece))
@@ -111,7 +114,7 @@ pub fn read(items: [Item]) -> Section? {
 
   var layers = List<Layer>()
   for index, wording in wordings {
-    layer = read_layer(wording) else {
+    layer = read_layer(wording, is_after_over: index > 0) else {
       over = overs.first() else return none
       fail over.mistake("can't be in a courtyard's label, since that's open ground")
     }
@@ -140,10 +143,32 @@ fn as_typed(items: [Item]) -> Text { items.map(item => item.text).join(" ") }
 
 fn is_over(item: Item) -> Bool { item.parts() == ["over"] }
 
+// These would be passed over, and leave two layers as one.
+fn refuse_other_stacking(items: [Item]) {
+  for item in items {
+    if item.parts().any(part => part is "above" | "below" | "under") {
+      fail item.mistake(
+        "isn't read. Write the layers top first with OVER between them, "
+          + "as in LIVING OVER GARAGE, or move it to a note"
+      )
+    }
+  }
+}
+
+// An item's words, along with the marks that stand for one: &, the slash in W/, and a lone slash.
+fn terms_of(item: Item) -> List<Text> {
+  if item.text == "/" { return [item.text] }
+  spaced = item.text.replace("&", " & ").replace("/", "/ ")
+  unicode
+    .split_where(spaced, char => not unicode.is_letter(char) and char is not '&' | '/')
+    .map(term => copy if term is "W/" | "w/" { term } else { term.trim_suffix("/") })
+    .filter(term => not term.is_empty())
+}
+
 // Makes three words of LIVING-OVER-GARAGE, so that no mark can hide an OVER.
 fn set_over_apart(item: Item) -> List<Item> {
   if not item.parts().has("over") { return [item] }
-  with_and(item).words().map(text => Item { ..item, text })
+  terms_of(with_and(item)).map(text => Item { ..item, text })
 }
 
 // As in HOUSE OVER CRAWL SPACE, which has one layer.
@@ -180,14 +205,14 @@ fn mistake_in(wording: [Item], complaint: Str) -> Mistake {
 }
 
 // Reads a label that has no OVER, or what's on one side of one. Returns none for a courtyard.
-fn read_layer(items: [Item]) -> Layer? {
+fn read_layer(items: [Item], is_after_over: Bool) -> Layer? {
   // Rules 8 and 10. Nothing that has a count of floors is left out as a courtyard.
   claim if succeeds and result is none {
     every item in items { item.meaning is not :floors(_) }
   }
 
   var use: Use? = none, quarters: Quarters? = none
-  var parts = List<Text>()
+  var parts = List<Text>(), cues = List<Cue>()
   for index, item in items {
     if item.meaning is :floors(count) {
       if opens_range(items[..index], count) {
@@ -199,10 +224,15 @@ fn read_layer(items: [Item]) -> Layer? {
       }
 
       quarters = count
+      cues.push(Cue { role: :count, item })
       continue
     }
 
-    for part in item.parts() {
+    for term in terms_of(item) {
+      part = term.lower_ascii()
+      if dividers.has(part) { cues.push(Cue { role: :divider, item }) }
+      if part is "&" | "/" { continue }
+
       parts.push(part)
       named = last_use(parts) else continue
       if use is some(earlier) and earlier != named {
@@ -213,6 +243,7 @@ fn read_layer(items: [Item]) -> Layer? {
       }
 
       use = named
+      cues.push(Cue { role: :use, item: Item { ..item, text: term } })
     }
   }
 
@@ -230,8 +261,52 @@ fn read_layer(items: [Item]) -> Layer? {
   // Assessors often label a house with just its floors, but a 2 STORY SHOP isn't one.
   is_only_floors = quarters is not none and items.all(item => item.meaning is :floors(_))
   match use else Use.built(if is_only_floors { :living } else { :unlabeled }) {
-    :built(kind) => Layer { kind, quarters: quarters else one_floor }
-    :courtyard => none
+    :built(kind) => {
+      if kind != :living { refuse_doubtful_count(cues, kind, is_after_over) }
+      Layer { kind, quarters: quarters else one_floor }
+    }
+    :courtyard => {
+      count = items.first_where(item => item.meaning is :floors(_)) else return none
+      fail count.mistake(
+        "can't be in a courtyard's label, since that's open ground. "
+          + "If it's a building, write its use in place of COURTYARD. Otherwise drop the count"
+      )
+    }
+  }
+}
+
+// Something in a layer that bears on whose floors its count is of.
+data Cue { role: Role, item: Item }
+
+type Role = count | use | divider
+
+// As in 2 STORY WITH GARAGE. W/O begins with W/.
+const dividers: List<Text> = ["with", "without", "w/", "on", "and", "no", "not", "&", "/"]
+
+// A count alone is living space, so one that doesn't plainly go with another use may be the
+// house's.
+fn refuse_doubtful_count(cues: [Cue], kind: Kind, is_after_over: Bool) {
+  first_use = cues.find_where(cue => cue.role is :use) else return
+  use = cues[first_use].item.text
+  if is_after_over and cues[first_use..].first_where(cue => cue.role is :count) is some(count) {
+    fail count.item.mistake(
+      "follows {use}, but may be meant for a layer above it. "
+        + "Put each count just before its use, as in 2 STORY HOUSE OVER 1 STORY BASEMENT"
+    )
+  }
+
+  between = cues.filter(cue => cue.role is :divider)
+  var is_past_use = false
+  for index, group in cues.split_where(cue => cue.role is :divider) {
+    if group.any(cue => cue.role is :use) {
+      is_past_use = true
+    } else if group.first() is some(count) {
+      fail between[if is_past_use { index - 1 } else { index }].item.mistake(
+        "is between {count.item.text} and {use}. If those floors are the {kind.title}'s, "
+          + "put their count just before its use. Otherwise write OVER between two layers, "
+          + "or move the rest to a note"
+      )
+    }
   }
 }
 

@@ -20,15 +20,13 @@ pub data Item {
 
 pub fn Item.cells(self) -> List<Spot> { List.filled_by(@width, at => @spot.toward(:east, at)) }
 
-// The runs of letters in an item.
-pub fn Item.words(self) -> List<Text> {
+// The runs of letters in an item, in lower case. Keywords are looked for among these, so that no
+// mark can hide one.
+pub fn Item.parts(self) -> List<Text> {
   unicode
     .split_where(@text, char => not unicode.is_letter(char))
-    .filter_map(part => if part.is_empty() { none } else { copy part })
+    .filter_map(part => if part.is_empty() { none } else { part.lower_ascii() })
 }
-
-// The same in lower case. Keywords are looked for among these, so that no mark can hide one.
-pub fn Item.parts(self) -> List<Text> { @words().map(word => word.lower_ascii()) }
 
 // Returns the items in reading order.
 pub fn read(sketch: Grid) -> List<Item> {

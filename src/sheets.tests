@@ -112,7 +112,7 @@ fn Sheet.label(edit self, region: Int) {
   room = copy @building.rooms[region]
   if not @write_inside(region, room.word) {
     @building.rooms[region] = buildings.Room { ..room, word: "UNLABELED", quarters: 4 }
-  } else if not @write_inside(region, "{room.floors()} STORY") {
+  } else if room.word == "COURTYARD" or not @write_inside(region, "{room.floors()} STORY") {
     @building.rooms[region].quarters = 4
   }
 }
