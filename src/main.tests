@@ -496,3 +496,27 @@ test "a count that plainly goes with its use is read" with scenarios {
     }
   })
 }
+
+const notch: [u8] = embed "../examples/notch.txt"
+const notch_report: [u8] = embed "../examples/notch.out"
+
+test "a length in the mouth of a notch is no wall, even if the corners have no plus"
+    with scenarios {
+  with_tool(() => {
+    expect_report(notch, notch_report)
+
+    sideways = run_command("", input: """
+                30
+         |-------------|
+         |   HOUSE     | 8
+         |      |------|
+      20 |      |      4
+         |      |------|
+         |         10  |
+         |             | 8
+         |             |
+         |-------------|
+      """)
+    expect_refusal(sideways, "line 5, column 18: 4 isn't beside any wall")
+  })
+}

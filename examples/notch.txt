@@ -1,0 +1,7 @@
+      10          10
+   -------- 12 --------
+   |      |    |      |
+   |    8 |    | 6    |
+30 |      ------      |
+   |   HOUSE          |
+   --------------------
