@@ -48,6 +48,31 @@ pub fn Grid.at(self, spot: Spot) -> Mark {
 
 pub fn Grid.put(edit self, spot: Spot, mark: Mark) { @rows[spot.row][spot.column] = mark }
 
+// Where a bar and a dash run into each other there's a corner, even if nobody typed a plus.
+pub fn Grid.with_implied_corners(self) -> Grid {
+  var sketch = copy self
+  for row, marks in @rows {
+    for column, mark in marks {
+      spot = Spot { row, column }
+      is_met = Direction.all.any(direction => {
+        mark == direction.line_across() and @at(spot.toward(direction)) == direction.line_along()
+      })
+
+      if is_met { sketch.put(spot, :corner('+')) }
+    }
+  }
+
+  sketch
+}
+
+pub fn Direction.line_along(self) -> Mark {
+  if self is :east | :west { :dash } else { :bar }
+}
+
+pub fn Direction.line_across(self) -> Mark {
+  if self is :east | :west { :bar } else { :dash }
+}
+
 const tab_width = 8
 
 pub fn Grid.read(text: Str) -> Grid {

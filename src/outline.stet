@@ -1,5 +1,5 @@
 // Traces the walls of a sketch, from corner to corner.
-import ./grid { Direction, Grid, Mark, Mistake, Spot }
+import ./grid { Direction, Grid, Mistake, Spot }
 import ./plan { Axis, Run }
 
 // `arms` has the stroke that leaves in each Direction, if there is one.
@@ -16,7 +16,7 @@ pub data Outline {
 }
 
 pub fn trace(drawn: Grid) -> Outline {
-  sketch = with_implied_corners(drawn)
+  sketch = drawn.with_implied_corners()
   var outline = Outline { joints: [], strokes: [], joint_at: Map(), stroke_at: Map() }
   for row, marks in sketch.rows {
     for column, mark in marks {
@@ -40,38 +40,13 @@ pub fn trace(drawn: Grid) -> Outline {
   outline
 }
 
-// Where a bar and a dash run into each other there's a corner, even if nobody typed a plus.
-fn with_implied_corners(drawn: Grid) -> Grid {
-  var sketch = copy drawn
-  for row, marks in drawn.rows {
-    for column, mark in marks {
-      spot = Spot { row, column }
-      is_met = Direction.all.any(direction => {
-        mark == line_across(direction) and drawn.at(spot.toward(direction)) == line_along(direction)
-      })
-
-      if is_met { sketch.put(spot, :corner('+')) }
-    }
-  }
-
-  sketch
-}
-
-fn line_along(direction: Direction) -> Mark {
-  if direction is :east | :west { :dash } else { :bar }
-}
-
-fn line_across(direction: Direction) -> Mark {
-  if direction is :east | :west { :bar } else { :dash }
-}
-
 fn is_linked(sketch: Grid, spot: Spot, direction: Direction) -> Bool {
   (near, far) = (sketch.at(spot), sketch.at(spot.toward(direction)))
   if near is :corner(_) and far is :corner(_) {
     return near.has_arm(direction) and far.has_arm(direction.opposite())
   }
 
-  [near, far].all(end => end is :corner(_) or end == line_along(direction))
+  [near, far].all(end => end is :corner(_) or end == direction.line_along())
 }
 
 fn is_loose_end(sketch: Grid, spot: Spot) -> Bool {
@@ -87,7 +62,7 @@ fn Outline.follow(edit self, sketch: Grid, from: Size, axis: Axis) {
 
   stroke = @strokes.size
   var spot = @joints[from].spot.toward(onward)
-  while sketch.at(spot) == line_along(onward) {
+  while sketch.at(spot) == onward.line_along() {
     @stroke_at[spot] = stroke
     spot = spot.toward(onward)
   }

@@ -1,5 +1,6 @@
 // Turns the text of a sketch into a plan and its measurements.
 import graph
+import ./gaps
 import ./grid { Grid, Mistake, Spot }
 import ./labels { Section }
 import ./lettering { Item }
@@ -24,7 +25,7 @@ pub fn read(text: Str) -> Sketch {
 
   typed = Grid.read(text)
   items = lettering.read(typed)
-  drawn = outline.trace(lettering.mend_walls(typed, items))
+  drawn = outline.trace(gaps.mend_walls(typed, items))
   shape = make_plan(drawn, spaces.find(drawn), items)
 
   numbers = items.filter(item => item.meaning is :length(_))
