@@ -282,3 +282,42 @@ fn Sheet.blocks(self, side: Side, face: Int, corner: Point) -> Bool {
       and ((face < 0 and other.to == corner) or (face > 0 and other.from == corner))
   })
 }
+
+fn Sheet.is_plus(self, row: Int, column: Int) -> Bool { @bare[row][column] == '+' }
+
+// Whether a note has a plus on each side of it, past at most a blank, or above and below it.
+pub fn Sheet.is_between_corners(self, note: Note) -> Bool {
+  Point { row, column } = note.at
+  west = @bare[row][column - 2..column].trim_end()
+  east = @bare[row][note.last_column() + 1..note.last_column() + 3].trim_start()
+  (west.ends_with("+") and east.starts_with("+") and @under(note).is_blank())
+    or List.filled_by(note.text.size, at => column + at).any(each => {
+      @is_plus(row - 1, each) and @is_plus(row + 1, each) and @bare[row][each] == ' '
+    })
+}
+
+// Each length that would fill a gap between two corners, where there's no wall.
+pub fn Sheet.gaps(self) -> List<Note> {
+  var notes = List<Note>()
+  for row in @rows[1]..@rows[@rows.size - 2] + 1 {
+    for column in @columns[1]..@columns[@columns.size - 2] + 1 {
+      for text in [copy "8", "12'", "10'6\""] {
+        note = Note { at: Point { row, column }, text }
+        if @is_between_corners(note) and @under(note).is_blank() and @has_room(note) {
+          notes.push(note)
+        }
+      }
+    }
+  }
+
+  notes
+}
+
+// Whether a cell is a corner that would still show as one if it were a - or a |. It needs some line
+// of each of its walls, and no other wall may touch it.
+pub fn Sheet.may_lose_plus(self, cell: Point) -> Bool {
+  Point { row, column } = cell
+  @is_plus(row, column)
+    and [-1, 1].all(down => @bare[row + down][column] is ' ' | '|')
+    and [-1, 1].all(across => @bare[row][column + across] is ' ' | '-')
+}
