@@ -97,7 +97,8 @@ STILL TO MEASURE
 
 ## Drawing a sketch
 - **Walls** are `-` and `|`, with `+` at the corners. A wall runs from one `+` to the next, and every
-  outline has to close. Buildings may stand apart.
+  outline has to close. Buildings may stand apart. A corner that's drawn with `-` or `|` is read as
+  one with a plus, even beside a length.
 - **Box-drawing characters** work too, whether they're plain, heavy, double, dashed or rounded, and
   may be mixed. Diagonals and half lines, such as `╱` and `╴`, are refused.
 - **Lengths** look like `24`, `24.5`, `24'6"`, `24 ft 6 in` or `294"`, and have to be whole inches

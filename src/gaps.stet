@@ -1,35 +1,59 @@
 // Decides which lengths are typed in a gap in a wall.
-import ./grid { Grid, Mark, Spot }
+import ./grid { Direction, Grid, Mark, Spot }
 import ./lettering { Item }
 
+// The cells that a length takes up between two others, which are its ends. `onward` is east or
+// south.
+data Gap { from: Spot, to: Spot, onward: Direction }
+
+fn Gap.cells(self) -> List<Spot> {
+  steps = @to.row - @from.row + @to.column - @from.column
+  List.filled_by(steps - 1, step => @from.toward(@onward, step + 1))
+}
+
+// A length may fill one gap across, with a blank on each side, or one down at any of its cells.
+fn gaps_at(drawn: Grid, length: Item) -> List<Gap> {
+  across = Gap {
+    from: drawn.past_one_blank(length.spot, :west),
+    to: drawn.past_one_blank(length.spot.toward(:east, length.width - 1), :east),
+    onward: :east,
+  }
+
+  [across] + length.cells()
+    .map(cell => Gap { from: cell.toward(:north), to: cell.toward(:south), onward: :south })
+}
+
+// Two corners don't make a wall, since they may be the mouth of a notch.
+fn Gap.is_in_wall(self, cornered: Grid) -> Bool {
+  line = @onward.line_along()
+  ends = [cornered.at(@from), cornered.at(@to)]
+  ends.has(line) and ends.all(end => end == line or end is :corner(_))
+}
+
 // A length may be typed in a gap in its wall, as in +-- 24 --+. This draws the wall through it.
-pub fn mend_walls(drawn: Grid, items: [Item]) -> Grid {
-  var sketch = copy drawn
-  for item in items {
-    if item.meaning is not :length(_) { continue }
+pub fn mend_walls(typed: Grid, items: [Item]) -> Grid {
+  lengths = items.filter(item => item.meaning is :length(_))
+  var cornered = typed.with_implied_corners()
+  hidden = lengths.flat_map(length => hidden_corners(cornered, length))
+  for spot in hidden { cornered.put(spot, :corner('+')) }
 
-    west = past_one_blank(drawn, item.spot, :west)
-    east = past_one_blank(drawn, item.spot.toward(:east, item.width - 1), :east)
-    if is_gap(drawn.at(west), drawn.at(east), :dash) {
-      for column in west.column + 1..east.column { sketch.put(Spot { ..west, column }, :dash) }
-    }
-
-    for cell in item.cells() {
-      if is_gap(drawn.at(cell.toward(:north)), drawn.at(cell.toward(:south)), :bar) {
-        sketch.put(cell, :bar)
-      }
-    }
+  var sketch = copy typed
+  for gap in lengths.flat_map(length => gaps_at(typed, length)) {
+    if not gap.is_in_wall(cornered) { continue }
+    for cell in gap.cells() { sketch.put(cell, gap.onward.line_along()) }
   }
 
   sketch
 }
 
-fn past_one_blank(sketch: Grid, spot: Spot, direction: grid.Direction) -> Spot {
-  spot.toward(direction, if sketch.at(spot.toward(direction)) is :blank { 2 } else { 1 })
-}
+// A corner with no plus doesn't show if a length stands where its walls would meet, as in | 24 --.
+fn hidden_corners(cornered: Grid, length: Item) -> List<Spot> {
+  gaps = gaps_at(cornered, length)
+  if gaps.any(gap => gap.is_in_wall(cornered)) { return [] }
 
-// Two corners don't make a gap, since they may be the mouth of a notch.
-fn is_gap(one_end: Mark, other_end: Mark, line: Mark) -> Bool {
-  [one_end, other_end].has(line)
-    and [one_end, other_end].all(end => end == line or end is :corner(_))
+  gaps.filter_map(gap => {
+    (along, across) = (gap.onward.line_along(), gap.onward.line_across())
+    ends = (cornered.at(gap.from), cornered.at(gap.to))
+    if ends == (across, along) { gap.from } else if ends == (along, across) { gap.to } else { none }
+  })
 }

@@ -1,5 +1,6 @@
 // A sketch as rows of cells, each of which is blank, part of a wall, or lettering.
 import unicode
+import ./hyphens
 
 // A cell's place, counted from 0.
 pub data Spot { row: Int, column: Int }
@@ -46,6 +47,11 @@ pub fn Grid.at(self, spot: Spot) -> Mark {
   row.get(spot.column) else :blank
 }
 
+// The next cell in a direction, or the one after it if that's blank.
+pub fn Grid.past_one_blank(self, spot: Spot, direction: Direction) -> Spot {
+  spot.toward(direction, if @at(spot.toward(direction)) is :blank { 2 } else { 1 })
+}
+
 pub fn Grid.put(edit self, spot: Spot, mark: Mark) { @rows[spot.row][spot.column] = mark }
 
 // Where a bar and a dash run into each other there's a corner, even if nobody typed a plus.
@@ -79,12 +85,12 @@ pub fn Grid.read(text: Str) -> Grid {
   var rows = List<List<Mark>>()
   for line in unicode.nfc(text.trim_prefix("\u{feff}")).lines() {
     (drawn, _note) = line.cut('#')
-    var marks = read_row(drawn, rows.size)
-    sort_out_hyphens(edit marks)
-    rows.push(marks)
+    rows.push(read_row(drawn, rows.size))
   }
 
-  Grid { rows }
+  var sketch = Grid { rows }
+  for spot in hyphens.find(sketch) { sketch.put(spot, :letter('-')) }
+  sketch
 }
 
 fn read_row(line: Str, row: Int) -> List<Mark> {
@@ -140,20 +146,6 @@ fn mark_of(char: Char) -> Mark {
     '”' | '\u{2033}' => :letter('"')
     '\u{2010}'..='\u{2014}' => :letter('-')
     else => :letter(char)
-  }
-}
-
-// A dash isn't a wall in 2-STORY, in 24'-6" or in HOUSE - 2 FLOORS.
-fn sort_out_hyphens(edit marks: [Mark]) {
-  for at in 0..marks.size {
-    if marks[at] is not :dash { continue }
-    is_hyphen = match (marks[..at], marks[at + 1..]) {
-      ([.., :letter(_)], [:letter(_), ..]) => true
-      ([.., :letter(_), :blank], [:blank, :letter(_), ..]) => true
-      else => false
-    }
-
-    if is_hyphen { marks[at] = :letter('-') }
   }
 }
 

@@ -52,6 +52,14 @@ pub fn parse(text: Str) -> Reading {
   nearest_inch(feet + inches)
 }
 
+pub fn is_unit(word: Str) -> Bool { (foot_units + inch_units).has(word.lower_ascii()) }
+
+// Whether two numbers may be one length. Inches don't follow a decimal.
+pub fn may_be_feet_and_inches(first: Str, second: Str) -> Bool {
+  has_both = foot_units.has(unit_of(first)) and inch_units.has(unit_of(second))
+  (has_both and not split_number(first).0.has('.')) or lacks_a_unit(first, second)
+}
+
 // Whether two numbers may be feet and inches with only one of their units, as in 24' 6 or 24 6".
 pub fn lacks_a_unit(first: Str, second: Str) -> Bool {
   (first_unit, second_unit) = (unit_of(first), unit_of(second))

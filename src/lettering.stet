@@ -90,7 +90,7 @@ fn phrases(row: Int, marks: [Mark]) -> List<List<Item>> {
   found
 }
 
-const punctuation = ascii_set(",;:()[]?")
+pub const punctuation = ascii_set(",;:()[]?")
 
 fn read_phrase(phrase: [Item]) -> List<Item> {
   words = phrase.filter(word => word.text != "" and word.text != "-")

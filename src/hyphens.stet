@@ -1,0 +1,84 @@
+// Tells the dashes that are lettering from those that are walls.
+import ./grid { Direction, Grid, Spot }
+import ./length
+import ./lettering
+
+// A dash isn't a wall in 2-STORY, in 24'-6" or in HOUSE - 2 FLOORS.
+pub fn find(sketch: Grid) -> List<Spot> {
+  var found = List<Spot>()
+  for row, marks in sketch.rows {
+    for column, mark in marks {
+      spot = Spot { row, column }
+      if mark is :dash and is_hyphen(sketch, spot) { found.push(spot) }
+    }
+  }
+
+  found
+}
+
+fn is_hyphen(sketch: Grid, dash: Spot) -> Bool {
+  west = beside(sketch, dash, :west) else return false
+  east = beside(sketch, dash, :east) else return false
+  if west.touches != east.touches { return false }
+
+  // As in -- 12 - 14 --, with a wall that leaves from between the two.
+  is_corner = (west.is_in_wall or east.is_in_wall) and is_met_by_wall(sketch, dash)
+  is_in_length = west.last_number() is some(feet)
+    and east.first_number() is some(inches)
+    and length.may_be_feet_and_inches(feet, inches)
+  is_in_length or not is_corner
+}
+
+// The wall may begin with its length. A bar with a dash beside it is a corner of some other wall.
+fn is_met_by_wall(sketch: Grid, dash: Spot) -> Bool {
+  [Direction.north, :south].any(direction => {
+    spot =
+      dash.toward(direction, if sketch.at(dash.toward(direction)) is :letter(_) { 2 } else { 1 })
+    sketch.at(spot) is :bar
+      and sketch.at(spot.toward(:west)) is not :dash
+      and sketch.at(spot.toward(:east)) is not :dash
+  })
+}
+
+// The words on one side of a dash. `is_in_wall` is set if they begin with a number, and a wall
+// goes on beyond them.
+data Side { words: List<Text>, touches: Bool, is_in_wall: Bool }
+
+fn beside(sketch: Grid, dash: Spot, direction: Direction) -> Side? {
+  var far = dash
+  while sketch.at(sketch.past_one_blank(far, direction)) is :letter(_) {
+    far = sketch.past_one_blank(far, direction)
+  }
+
+  if far == dash { return none }
+
+  var text = ""
+  for mark in sketch.rows[dash.row][
+    min(dash.column, far.column)..max(dash.column, far.column) + 1
+  ] {
+    text.push_char(if mark is :letter(char) { char } else { ' ' })
+  }
+
+  words = text.words().map(word => copy word.trim_chars(lettering.punctuation))
+  Side {
+    touches: sketch.at(dash.toward(direction)) is not :blank,
+    is_in_wall: words.first() is some(first)
+      and is_number(first)
+      and sketch.at(sketch.past_one_blank(far, direction)) is :dash | :corner(_),
+    words,
+  }
+}
+
+fn is_number(word: Str) -> Bool { word.get(0) is some(first) and first.is_digit() }
+
+// The number that the words end with, along with whatever follows it.
+fn Side.last_number(self) -> Text? {
+  @words[try @words.find_last_where(word => is_number(word))..].join(" ")
+}
+
+// The number that they begin with, along with any unit.
+fn Side.first_number(self) -> Text? {
+  number = try @words.first()
+  if not is_number(number) { return none }
+  if @words.get(1) is some(unit) and length.is_unit(unit) { "{number} {unit}" } else { number }
+}
