@@ -520,3 +520,27 @@ test "a length in the mouth of a notch is no wall, even if the corners have no p
     expect_refusal(sideways, "line 5, column 18: 4 isn't beside any wall")
   })
 }
+
+test "a shared wall that its length fills is refused, and doesn't vanish" with scenarios {
+  with_tool(() => {
+    text = """
+                40
+         +--------------+
+         |              |
+      30 |   2 STORY    | 30
+         |              |
+         +-8-+ 12 +-----+
+             |    |
+             |SHED| 8
+             +----+
+      """
+    expect_refusal(
+      run_command("", input: text),
+      "line 6, column 10: 12 fills the gap between two corners. If there's a wall there, "
+        + "draw some of the wall, as in +-12-+. Otherwise move the length",
+    )
+
+    mended = run_command("", input: text.replace("+ 12 +", "+-12-+"))
+    expect mended.exit_code == 0 and mended.stdout.contains("1,200.00          2,400.00\n")
+  })
+}
