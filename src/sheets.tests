@@ -321,3 +321,30 @@ pub fn Sheet.may_lose_plus(self, cell: Point) -> Bool {
     and [-1, 1].all(down => @bare[row + down][column] is ' ' | '|')
     and [-1, 1].all(across => @bare[row][column + across] is ' ' | '-')
 }
+
+// Whether a cell that's in no wall is inside an outline.
+pub fn Sheet.is_inside(self, cell: Point) -> Bool {
+  row = @rows.find_last_where(each => each <= cell.row) else return false
+  column = @columns.find_last_where(each => each <= cell.column) else return false
+  @building.region(row, column) != 0
+}
+
+// Rubs out a wall, and types a length that fills its place, if it's short enough for that.
+pub fn Sheet.fill_wall(edit self, side: Side) -> Note? {
+  Side { from, to } = @on_page(side)
+  gap = cells_long(@on_page(side)) - 1
+  if not side.is_horizontal() {
+    if gap != 1 { return none }
+    note = Note { at: Point { ..from, row: from.row + 1 }, text: "8" }
+    if @page[note.at.row][from.column - 2..from.column + 3] != "  |  ".bytes { return none }
+    @write(note)
+    return note
+  }
+
+  if not (1 <= gap <= 7) { return none }
+  text = "1".repeat(max(gap - 2, 1))
+  for column in from.column + 1..to.column { @page[from.row][column] = ' ' }
+  note = Note { at: Point { ..from, column: from.column + min(gap, 2) }, text }
+  @write(note)
+  note
+}

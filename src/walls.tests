@@ -3,7 +3,8 @@ import random { Rng }
 import ./buildings { Point }
 import ./cramped
 import ./grid { Grid, Mistake, Spot }
-import ./sheets { Sheet }
+import ./model
+import ./sheets { Note, Sheet }
 import ./sketch
 
 // Every box-drawing character that's a whole line or a corner, by the arms that its name in Unicode
@@ -120,4 +121,48 @@ test "but the dash in feet and inches is no corner, even if a wall meets it" {
     "   +---+\n   |   |\n24'-6\" |\n   |   |\n   +---+",
   )
   expect sketch.read(text).measurements.map(each => each.inches) == [294]
+}
+
+fn bare_sheet(edit rng: Rng) -> Sheet {
+  sheets.draw(edit rng, model.new_building(edit rng, 2 + rng.below(3)), :cramped)
+}
+
+fn is_refused_as_gap(text: Str, note: Note) -> Bool {
+  reading(text) is :refused(mistake)
+    and mistake.spot == Spot { row: note.at.row, column: note.at.column }
+    and mistake.message.contains("+-12-+")
+}
+
+test "no wall is lost when its length takes its place" (seed: u64) {
+  var rng = random.new(seed)
+  whole = bare_sheet(edit rng)
+  for side in whole.sides {
+    var sheet = copy whole
+    note = sheet.fill_wall(side) else continue
+
+    // With an outside wall gone, the length is outdoors.
+    Point { row, column } = side.from
+    (before, after) = (
+      if side.is_horizontal() {
+        whole.building.region(row - 1, column)
+      } else {
+        whole.building.region(row, column - 1)
+      },
+      whole.building.region(row, column),
+    )
+
+    expect is_refused_as_gap(sheet.text(), note) == (before != 0 and after != 0)
+  }
+}
+
+test "a length between two corners is refused just if it's inside, and makes no wall" (seed: u64) {
+  var rng = random.new(seed)
+  bare = bare_sheet(edit rng)
+  walls = sketch.read(bare.text()).plan
+  for note in bare.gaps() {
+    var sheet = copy bare
+    sheet.write(note)
+    expect is_refused_as_gap(sheet.text(), note) == sheet.is_inside(note.at)
+    if reading(sheet.text()) is :accepted(drawn) { expect drawn.plan == walls }
+  }
 }
