@@ -45,6 +45,8 @@
 - A number's value never helps to choose its wall.
 - Each length in tenths is taken to the nearest inch by itself, before any other is deduced from it.
 - A length that's typed in a wall needs a `-` or `|` of that wall left beside it.
+- A courtyard is inside the outline, so a length that fills a gap between two corners is refused there
+  too. A gap that the length's own wall crosses isn't one.
 - Punctuation doesn't part feet from inches, so `24' - 6` is refused. An `overall` does, so
   `24' overall 6` is two lengths.
 - A mark that stands alone, such as `=` or `~`, is a word, so `~ 16'` is refused. A dash and

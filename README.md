@@ -104,6 +104,9 @@ STILL TO MEASURE
 - **Lengths** look like `24`, `24.5`, `24'6"`, `24 ft 6 in` or `294"`, and have to be whole inches
   or tenths of a foot. Type one on either side of its wall, or in a gap in the wall, as in
   `+-- 24 --+`. It goes to the nearest wall, and the report's WALLS list says which that was.
+- **A length between two corners** makes no wall. Inside the outline, one that fills the gap between
+  them is refused, across or down, as in `+ 12 +`. Draw some of the wall, as in `+-12-+`, or move the
+  length. Outdoors, it may stand in the mouth of a notch.
 - **Tenths of a foot** are taken to the nearest inch, so `40.3`, `40.30'` and `40.3 ft` are all 40'4".
   They may be mixed with feet and inches. The report works from the inches, so an area can differ a
   little from the product of the typed decimals: `40.3` by `30.2` is 1,216.72 square feet, and not

@@ -1,6 +1,7 @@
 // Decides which lengths are typed in a gap in a wall.
 import ./grid { Direction, Grid, Mark, Spot }
 import ./lettering { Item }
+import ./outline
 
 // The cells that a length takes up between two others, which are its ends. `onward` is east or
 // south.
@@ -56,4 +57,29 @@ fn hidden_corners(cornered: Grid, length: Item) -> List<Spot> {
     ends = (cornered.at(gap.from), cornered.at(gap.to))
     if ends == (across, along) { gap.from } else if ends == (along, across) { gap.to } else { none }
   })
+}
+
+// Indoors, a length with only a corner at each end may be all that's left of a wall, as in + 12 +.
+// Outdoors it's in the mouth of a notch.
+pub fn refuse_filled_walls(mended: Grid, items: [Item]) {
+  cornered = mended.with_implied_corners()
+  var outdoors = Set<Spot>()
+  for length in items.filter(item => item.meaning is :length(_)) {
+    fills_one = gaps_at(cornered, length).any(
+      gap => gap.is_between_corners(cornered)
+        and outline.is_enclosed(cornered, gap.from.toward(gap.onward), edit outdoors)
+    )
+    if fills_one {
+      fail length.mistake(
+        "fills the gap between two corners. If there's a wall there, "
+          + "draw some of the wall, as in +-12-+. Otherwise move the length"
+      )
+    }
+  }
+}
+
+// There's no gap if the length is in a wall that runs the other way.
+fn Gap.is_between_corners(self, cornered: Grid) -> Bool {
+  [@from, @to].all(end => cornered.at(end) is :corner(_))
+    and @cells().all(cell => cornered.at(cell) is :blank | :letter(_))
 }

@@ -47,6 +47,10 @@ pub fn Grid.at(self, spot: Spot) -> Mark {
   row.get(spot.column) else :blank
 }
 
+pub fn Grid.has(self, spot: Spot) -> Bool {
+  @rows.get(spot.row) is some(row) and 0 <= spot.column < row.size
+}
+
 // The next cell in a direction, or the one after it if that's blank.
 pub fn Grid.past_one_blank(self, spot: Spot, direction: Direction) -> Spot {
   spot.toward(direction, if @at(spot.toward(direction)) is :blank { 2 } else { 1 })

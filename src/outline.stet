@@ -54,6 +54,34 @@ fn is_loose_end(sketch: Grid, spot: Spot) -> Bool {
     and Direction.all.count(direction => is_linked(sketch, spot, direction)) < 2
 }
 
+// Whether walls shut in a cell, even if others have loose ends. This goes from each cell's top left
+// point to the next, so that it can pass between walls that touch. `outdoors` has points that are
+// known to be outside, and gains those that this finds.
+pub fn is_enclosed(cornered: Grid, cell: Spot, edit outdoors: Set<Spot>) -> Bool {
+  var seen = Set.of([cell]), waiting: List<Spot> = [cell]
+  while waiting.pop() is some(point) {
+    if outdoors.has(point) or not cornered.has(point) {
+      outdoors.add_all(seen)
+      return false
+    }
+
+    (north, west) = (point.toward(:north), point.toward(:west))
+    for (direction, is_shut) in [
+      (Direction.north, is_linked(cornered, north, :west)),
+      (Direction.west, is_linked(cornered, west, :north)),
+      (Direction.south, is_linked(cornered, point, :west)),
+      (Direction.east, is_linked(cornered, point, :north)),
+    ] {
+      next = point.toward(direction)
+      if is_shut or seen.has(next) { continue }
+      seen.add(next)
+      waiting.push(next)
+    }
+  }
+
+  true
+}
+
 // Adds the stroke that leaves a joint to the east or to the south, if there is one.
 fn Outline.follow(edit self, sketch: Grid, from: Size, axis: Axis) {
   onward: Direction = if axis is :horizontal { :east } else { :south }

@@ -154,6 +154,10 @@ fn Sheet.is_too_close(self, west: Note, east: Note) -> Bool {
 
 // Whether a note may be typed there, by the rules in README.md and NOTES.md.
 pub fn Sheet.has_room(self, note: Note) -> Bool {
+  @fits(note) and not (note.is_length() and @between_corners(note).any(cell => @is_inside(cell)))
+}
+
+fn Sheet.fits(self, note: Note) -> Bool {
   Point { row, column } = note.at
   last = note.last_column()
   gap = if note.text.bytes.all(byte => byte.is_digit() or byte == '.') { 2 } else { 1 }
@@ -285,15 +289,20 @@ fn Sheet.blocks(self, side: Side, face: Int, corner: Point) -> Bool {
 
 fn Sheet.is_plus(self, row: Int, column: Int) -> Bool { @bare[row][column] == '+' }
 
-// Whether a note has a plus on each side of it, past at most a blank, or above and below it.
-pub fn Sheet.is_between_corners(self, note: Note) -> Bool {
+// The cells of a note that have a plus above and below them. It's all of them if the note has a
+// plus on each side, past at most a blank.
+fn Sheet.between_corners(self, note: Note) -> List<Point> {
   Point { row, column } = note.at
   west = @bare[row][column - 2..column].trim_end()
   east = @bare[row][note.last_column() + 1..note.last_column() + 3].trim_start()
-  (west.ends_with("+") and east.starts_with("+") and @under(note).is_blank())
-    or List.filled_by(note.text.size, at => column + at).any(each => {
-      @is_plus(row - 1, each) and @is_plus(row + 1, each) and @bare[row][each] == ' '
-    })
+  cells = List.filled_by(note.text.size, at => Point { row, column: column + at })
+  if west.ends_with("+") and east.starts_with("+") and @under(note).is_blank() { return cells }
+
+  cells.filter(cell => {
+    @is_plus(row - 1, cell.column)
+      and @is_plus(row + 1, cell.column)
+      and @bare[row][cell.column] == ' '
+  })
 }
 
 // Each length that would fill a gap between two corners, where there's no wall.
@@ -303,7 +312,7 @@ pub fn Sheet.gaps(self) -> List<Note> {
     for column in @columns[1]..@columns[@columns.size - 2] + 1 {
       for text in [copy "8", "12'", "10'6\""] {
         note = Note { at: Point { row, column }, text }
-        if @is_between_corners(note) and @under(note).is_blank() and @has_room(note) {
+        if not @between_corners(note).is_empty() and @under(note).is_blank() and @fits(note) {
           notes.push(note)
         }
       }

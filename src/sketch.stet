@@ -25,7 +25,9 @@ pub fn read(text: Str) -> Sketch {
 
   typed = Grid.read(text)
   items = lettering.read(typed)
-  drawn = outline.trace(gaps.mend_walls(typed, items))
+  mended = gaps.mend_walls(typed, items)
+  gaps.refuse_filled_walls(mended, items)
+  drawn = outline.trace(mended)
   shape = make_plan(drawn, spaces.find(drawn), items)
 
   numbers = items.filter(item => item.meaning is :length(_))
