@@ -544,3 +544,17 @@ test "a shared wall that its length fills is refused, and doesn't vanish" with s
     expect mended.exit_code == 0 and mended.stdout.contains("1,200.00          2,400.00\n")
   })
 }
+
+const dashes: [u8] = embed "../examples/dashes.txt"
+const dashes_report: [u8] = embed "../examples/dashes.out"
+
+test "feet and inches are one length, with a space on one side of their dash" with scenarios {
+  with_tool(() => {
+    expect_report(dashes, dashes_report)
+    expect_refusal(
+      run_command("", input: dashes.utf8_lossy().replace("24'- 6\" ", "24'- 6 -")),
+      "line 2, column 11: 24' is one space from 6. If they're feet and inches, write both marks, "
+        + "as in 24'6\". Otherwise add a second space and drop any dash between them",
+    )
+  })
+}
