@@ -32,7 +32,8 @@
 - A `-` that meets a `|` makes a corner even with no plus. So does one that a length in the other's
   wall reaches, as in `| 12 ---`.
 - A dash with lettering on both sides is a corner only if an upright wall meets it and it ends a gap
-  that has a length in it, as in `-- 12 - 14 --`. The dash in `24'-6"` or `24' - 6"` never is.
+  that has a length in it, as in `-- 12 - 14 --`. Even there, the dash in `24'-6"` or `24' - 6"` isn't,
+  though the one in `24'- 6"` is.
 - Box-drawing corners that touch are joined only if they point at each other, so `┐┌` aren't.
 - Walls that line up in the sketch, but aren't joined in a straight line, aren't taken to line up.
 - An outline inside another is refused unless a wall joins the two.

@@ -112,7 +112,9 @@ STILL TO MEASURE
   little from the product of the typed decimals: `40.3` by `30.2` is 1,216.72 square feet, and not
   1,217.06. A deduced length can be a little off their sum or difference too.
 - **Feet and inches** with a space between them need both marks, so `24' 6` and `24 6"` are refused.
-  `24'6`, `24' 6"` and `24' - 6"` are one length, and `12 8` and `12' 8'` are two.
+  `24'6` and `24' 6"` are one length, and `12 8` and `12' 8'` are two.
+- **One dash** may go between feet and inches, in a wall or beside it, so `24'-6"`, `24' - 6"`,
+  `24'- 6"` and `24' -6"` are one length. With a space they need both marks, so `24'- 6` is refused.
 - **Keep a length two spaces from any word,** or across a wall from it. `16' DOOR`, `DOOR: 16'`,
   `DOOR - 16'` and `PORCH 8` are all refused. If it isn't a wall's length, put it in a note. A
   length's units and its `overall` are part of it, and `2 CAR GARAGE` is a label.

@@ -139,7 +139,8 @@ table box_mark(char: Char) -> Mark? {
   else                          => none
 }
 
-// Word processors curl the marks for feet and inches, and change hyphens, so those are put back.
+// Word processors curl the marks for feet and inches, so those are put back. They also change
+// hyphens to other dashes, which are never walls, and all become one here.
 fn mark_of(char: Char) -> Mark {
   match char {
     ' ' | '\u{a0}' => :blank
@@ -148,7 +149,7 @@ fn mark_of(char: Char) -> Mark {
     '+' => :corner(char)
     '’' | '′' => :letter('\'')
     '”' | '\u{2033}' => :letter('"')
-    '\u{2010}'..='\u{2014}' => :letter('-')
+    '\u{2010}'..='\u{2014}' => :letter('–')
     else => :letter(char)
   }
 }

@@ -3,7 +3,7 @@ import ./grid { Direction, Grid, Spot }
 import ./length
 import ./lettering
 
-// A dash isn't a wall in 2-STORY, in 24'-6" or in HOUSE - 2 FLOORS.
+// A dash isn't a wall in 2-STORY, in HOUSE - 2 FLOORS, or in 24'-6" however that's spaced.
 pub fn find(sketch: Grid) -> List<Spot> {
   var found = List<Spot>()
   for row, marks in sketch.rows {
@@ -19,14 +19,17 @@ pub fn find(sketch: Grid) -> List<Spot> {
 fn is_hyphen(sketch: Grid, dash: Spot) -> Bool {
   west = beside(sketch, dash, :west) else return false
   east = beside(sketch, dash, :east) else return false
-  if west.touches != east.touches { return false }
 
   // As in -- 12 - 14 --, with a wall that leaves from between the two.
   is_corner = (west.is_in_wall or east.is_in_wall) and is_met_by_wall(sketch, dash)
   is_in_length = west.last_number() is some(feet)
     and east.first_number() is some(inches)
     and length.may_be_feet_and_inches(feet, inches)
-  is_in_length or not is_corner
+  if west.touches == east.touches {
+    is_in_length or not is_corner
+  } else {
+    is_in_length and not is_corner
+  }
 }
 
 // The wall may begin with its length. A bar with a dash beside it is a corner of some other wall.

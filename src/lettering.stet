@@ -61,7 +61,7 @@ fn refuse_sizes(in_row: [Item], marks: [Mark]) {
   }
 }
 
-// A phrase is words with single spaces between them.
+// A phrase is words with single spaces between them. The hyphen in 24'- 6" is in neither word.
 fn phrases(row: Int, marks: [Mark]) -> List<List<Item>> {
   var found = List<List<Item>>(), column = 0, phrase_end: Int? = none
   while column < marks.size {
@@ -77,7 +77,7 @@ fn phrases(row: Int, marks: [Mark]) -> List<List<Item>> {
       found[found.size - 1].push(Item {
         spot: Spot { row, column: start },
         width: column - start,
-        text: text.trim_chars(punctuation),
+        text: text.trim_chars("-").trim_chars(punctuation).replace("–", "-"),
         meaning: :word,
       })
 
