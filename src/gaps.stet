@@ -31,7 +31,8 @@ fn Gap.is_in_wall(self, cornered: Grid) -> Bool {
   ends.has(line) and ends.all(end => end == line or end is :corner(_))
 }
 
-// A length may be typed in a gap in its wall, as in +-- 24 --+. This draws the wall through it.
+// A length may be typed in a gap in its wall, as in +-- 24 --+. This draws the wall through it, and
+// gives every corner its plus.
 pub fn mend_walls(typed: Grid, items: [Item]) -> Grid {
   lengths = items.filter(item => item.meaning is :length(_))
   var cornered = typed.with_implied_corners()
@@ -44,7 +45,7 @@ pub fn mend_walls(typed: Grid, items: [Item]) -> Grid {
     for cell in gap.cells() { sketch.put(cell, gap.onward.line_along()) }
   }
 
-  sketch
+  sketch.with_implied_corners()
 }
 
 // A corner with no plus doesn't show if a length stands where its walls would meet, as in | 24 --.
@@ -61,8 +62,7 @@ fn hidden_corners(cornered: Grid, length: Item) -> List<Spot> {
 
 // Indoors, a length with only a corner at each end may be all that's left of a wall, as in + 12 +.
 // Outdoors it's in the mouth of a notch.
-pub fn refuse_filled_walls(mended: Grid, items: [Item]) {
-  cornered = mended.with_implied_corners()
+pub fn refuse_filled_walls(cornered: Grid, items: [Item]) {
   var outdoors = Set<Spot>()
   for length in items.filter(item => item.meaning is :length(_)) {
     fills_one = gaps_at(cornered, length).any(

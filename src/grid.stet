@@ -59,19 +59,22 @@ pub fn Grid.past_one_blank(self, spot: Spot, direction: Direction) -> Spot {
 pub fn Grid.put(edit self, spot: Spot, mark: Mark) { @rows[spot.row][spot.column] = mark }
 
 // Where a bar and a dash run into each other there's a corner, even if nobody typed a plus.
-pub fn Grid.with_implied_corners(self) -> Grid {
-  var sketch = copy self
+pub fn Grid.with_implied_corners(take self) -> Grid {
+  var implied = List<Spot>()
   for row, marks in @rows {
     for column, mark in marks {
+      if mark is not :dash | :bar { continue }
       spot = Spot { row, column }
       is_met = Direction.all.any(direction => {
         mark == direction.line_across() and @at(spot.toward(direction)) == direction.line_along()
       })
 
-      if is_met { sketch.put(spot, :corner('+')) }
+      if is_met { implied.push(spot) }
     }
   }
 
+  var sketch = self
+  for spot in implied { sketch.put(spot, :corner('+')) }
   sketch
 }
 

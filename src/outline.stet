@@ -15,7 +15,7 @@ pub data Outline {
   stroke_at: Map<Spot, Size>,
 }
 
-pub fn trace(drawn: Grid) -> Outline {
+pub fn trace(take drawn: Grid) -> Outline {
   sketch = drawn.with_implied_corners()
   var outline = Outline { joints: [], strokes: [], joint_at: Map(), stroke_at: Map() }
   for row, marks in sketch.rows {
