@@ -558,3 +558,21 @@ test "feet and inches are one length, with a space on one side of their dash" wi
     )
   })
 }
+
+test "a wall of other marks is refused, and doesn't vanish" with scenarios {
+  with_tool(() => {
+    outcome = run_command("", input: """
+               40          20
+         +------------+----------+
+         |            :          |
+      30 |  2 STORY   :  GARAGE  |
+         |            :          |
+         +------------+----------+
+      """)
+    expect_refusal(
+      outcome,
+      "line 3, column 17: a line of marks runs from wall to wall here. "
+        + "If it's a wall, use - and | to draw it. Otherwise remove it",
+    )
+  })
+}
