@@ -35,6 +35,10 @@
   that has a length in it, as in `-- 12 - 14 --`. Even there, the dash in `24'-6"` or `24' - 6"` isn't,
   though the one in `24'- 6"` is.
 - Box-drawing corners that touch are joined only if they point at each other, so `┐┌` aren't.
+- A mark is any punctuation or symbol, so a row of letters such as `xxxx` is a word. A line of marks
+  may mix them, may stop one blank short of each wall, and is refused outdoors too.
+- A hyphen, or a mark that touches a word, neither makes a line of marks nor breaks one. Punctuation
+  that touches a length is part of it unless it repeats, so `| (12) |` is no line and `|::12::|` is.
 - Walls that line up in the sketch, but aren't joined in a straight line, aren't taken to line up.
 - An outline inside another is refused unless a wall joins the two.
 - Tab stops are 8 columns apart. A character that isn't one column wide is refused.

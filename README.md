@@ -101,6 +101,9 @@ STILL TO MEASURE
   one with a plus, even beside a length.
 - **Box-drawing characters** work too, whether they're plain, heavy, double, dashed or rounded, and
   may be mixed. Diagonals and half lines, such as `╱` and `╴`, are refused.
+- **A line of any other mark,** such as `:`, `.`, `=` or `–`, is refused if it runs straight from wall
+  to wall, even if a length or single blanks break it. Draw it with `-` or `|`. One mark alone is a
+  line only between two corners, and marks in a word or a length are no line.
 - **Lengths** look like `24`, `24.5`, `24'6"`, `24 ft 6 in` or `294"`, and have to be whole inches
   or tenths of a foot. Type one on either side of its wall, or in a gap in the wall, as in
   `+-- 24 --+`. It goes to the nearest wall, and the report's WALLS list says which that was.

@@ -1,7 +1,7 @@
 // Tells the dashes that are lettering from those that are walls.
+import unicode
 import ./grid { Direction, Grid, Spot }
 import ./length
-import ./lettering
 
 // A dash isn't a wall in 2-STORY, in HOUSE - 2 FLOORS, or in 24'-6" however that's spaced.
 pub fn find(sketch: Grid) -> List<Spot> {
@@ -62,7 +62,7 @@ fn beside(sketch: Grid, dash: Spot, direction: Direction) -> Side? {
     text.push_char(if mark is :letter(char) { char } else { ' ' })
   }
 
-  words = text.words().map(word => copy word.trim_chars(lettering.punctuation))
+  words = text.words().map(word => copy unicode.trim_where(word, char => is_spare_mark(char)))
   Side {
     touches: sketch.at(dash.toward(direction)) is not :blank,
     is_in_wall: words.first() is some(first)
@@ -70,6 +70,10 @@ fn beside(sketch: Grid, dash: Spot, direction: Direction) -> Side? {
       and sketch.at(sketch.past_one_blank(far, direction)) is :dash | :corner(_),
     words,
   }
+}
+
+fn is_spare_mark(char: Char) -> Bool {
+  unicode.is_punctuation_or_symbol(char) and char is not '\'' | '"'
 }
 
 fn is_number(word: Str) -> Bool { word.get(0) is some(first) and first.is_digit() }

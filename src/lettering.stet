@@ -90,10 +90,12 @@ fn phrases(row: Int, marks: [Mark]) -> List<List<Item>> {
   found
 }
 
-pub const punctuation = ascii_set(",;:()[]?")
+const punctuation = ascii_set(",;:()[]?")
+
+fn Item.is_punctuation(self) -> Bool { @text is "" | "-" }
 
 fn read_phrase(phrase: [Item]) -> List<Item> {
-  words = phrase.filter(word => word.text != "" and word.text != "-")
+  words = phrase.filter(word => not word.is_punctuation())
   var items = List<Item>(), at = 0
   while at < words.size {
     (item, used) = read_item(words[at..], items.last())
@@ -238,4 +240,55 @@ fn is_one_number(text: Str) -> Bool {
   second = rest else return first.char_list().any(char => is_numeral(char))
   is_fraction = second.has('/') and second.bytes.all(byte => byte.is_digit() or byte == '/')
   first.parse_digits(10) is not none and (is_fraction or second is "¼" | "½" | "¾")
+}
+
+// Finds the lengths even in lettering that `read` would refuse, such as the 12 in ==12==.
+pub fn find_lengths(sketch: Grid) -> List<Item> {
+  var found = List<Item>()
+  for row, marks in sketch.rows {
+    for phrase in phrases(row, marks) {
+      words =
+        phrase.map(word => without_line(word, marks)).filter(word => not word.is_punctuation())
+      var at = 0
+      while at < words.size {
+        (item, used) = read_item(words[at..], none) catch _ { (words[at], 1) }
+        at += used
+        if item.meaning is not :length(_) { continue }
+        if words.get(at) is some(next) and next.parts() == ["overall"] {
+          found.push(item.through(next))
+        } else {
+          found.push(item)
+        }
+      }
+    }
+  }
+
+  found
+}
+
+// Cuts any line of marks off the ends of a word. A unit's marks stay, and so does punctuation that
+// doesn't repeat, as in (12 ft.).
+fn without_line(word: Item, marks: [Mark]) -> Item {
+  chars = marks[word.spot.column..word.spot.column + word.width].filter_map(mark => {
+    if mark is :letter(char) { char } else { none }
+  })
+
+  var start = chars.find_where(char => not unicode.is_punctuation_or_symbol(char)) else return word
+  var end = chars.size
+  while unicode.is_punctuation_or_symbol(chars[end - 1]) { end -= 1 }
+  if unicode.is_letter(chars[end - 1]) and chars.get(end) == '.' { end += 1 }
+  while chars.get(end) is some('\'' | '"') { end += 1 }
+
+  var text = ""
+  for char in chars[start..end] {
+    text.push_char(if char == '–' { '-' } else { char })
+  }
+
+  if is_plain_punctuation(chars[..start]) { start = 0 }
+  if is_plain_punctuation(chars[end..]) { end = chars.size }
+  Item { ..word, spot: word.spot.toward(:east, start), width: end - start, text }
+}
+
+fn is_plain_punctuation(chars: [Char]) -> Bool {
+  Set.of(chars).size == chars.size and chars.all(char => "{char}".trim_chars(punctuation) == "")
 }

@@ -8,6 +8,7 @@ import ./outline { Outline }
 import ./placing
 import ./plan { Axis, Corner, Line, Measurement, Plan, Wall }
 import ./spaces { Spaces }
+import ./stray
 
 // `typed_at` and `corner_at` say where each measurement and corner is in the text, and `typed_as`
 // how each measurement is written. They're for messages.
@@ -24,6 +25,7 @@ pub fn read(text: Str) -> Sketch {
   claim if succeeds { has_every_length(result, lettering.read(Grid.read(text))) }
 
   typed = Grid.read(text)
+  stray.refuse_lines(typed)
   items = lettering.read(typed)
   mended = gaps.mend_walls(typed, items)
   gaps.refuse_filled_walls(mended, items)
