@@ -1,5 +1,5 @@
 // Decides which lengths are typed in a gap in a wall.
-import ./grid { Direction, Grid, Mark, Spot }
+import ./grid { Direction, Grid, Spot }
 import ./lettering { Item }
 import ./outline
 

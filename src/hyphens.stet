@@ -25,6 +25,8 @@ fn is_hyphen(sketch: Grid, dash: Spot) -> Bool {
   is_in_length = west.last_number() is some(feet)
     and east.first_number() is some(inches)
     and length.may_be_feet_and_inches(feet, inches)
+
+  // A dash with a space on only one side is a hyphen only between feet and inches.
   if west.touches == east.touches {
     is_in_length or not is_corner
   } else {
@@ -55,10 +57,9 @@ fn beside(sketch: Grid, dash: Spot, direction: Direction) -> Side? {
 
   if far == dash { return none }
 
+  (first_column, last_column) = (min(dash.column, far.column), max(dash.column, far.column))
   var text = ""
-  for mark in sketch.rows[dash.row][
-    min(dash.column, far.column)..max(dash.column, far.column) + 1
-  ] {
+  for mark in sketch.rows[dash.row][first_column..last_column + 1] {
     text.push_char(if mark is :letter(char) { char } else { ' ' })
   }
 

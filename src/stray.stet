@@ -9,6 +9,8 @@ type Cell = blank | wall | corner | letter | hyphen | in_length | in_word | stra
 
 // This comes before the lettering is read, which would blame the 12 in == 12 ==.
 pub fn refuse_lines(typed: Grid) {
+  if not typed.rows.any(marks => may_have_stray(marks)) { return }
+
   cells = classify(typed)
   var firsts = List<Spot>()
   for row, in_row in cells {
@@ -26,6 +28,23 @@ pub fn refuse_lines(typed: Grid) {
     message: "a line of marks runs from wall to wall here. "
       + "If it's a wall, use - and | to draw it. Otherwise remove it",
   }
+}
+
+// Most sketches only have marks like those in 24.5, 3/4 and 24'6", and needn't be read twice.
+fn may_have_stray(marks: [Mark]) -> Bool {
+  for column, mark in marks {
+    if cell_of(mark) is not :stray { continue }
+    is_held = column > 0 and match (marks[column - 1], mark) {
+      (:letter('0'..='9'), :letter('\'' | '"')) => true
+      (west, _) => cell_of(west) is :letter
+        and marks.get(column + 1) is some(east)
+        and cell_of(east) is :letter
+    }
+
+    if not is_held { return true }
+  }
+
+  false
 }
 
 // The first mark of the line that runs from this wall to another, if there is one.
