@@ -72,3 +72,35 @@ code=0
 "$PROGRAM" wrong > out || code=$?
 test "$code" = 1
 test "$(grep -c '^CONFLICT' out)" = 1
+
+# A notch that's 20,000 rows deep, with a length between two corners in every other row. Each of
+# those is outdoors, and is beside no wall but the notch's sides. The notch's mouth is $1.
+notch() {
+  awk -v mouth="$1" 'BEGIN {
+    printf "+-------+%s+-------+\n", mouth
+    for (row = 0; row < 10000; row++) print "|       |    |       |\n|       + 12 +       |"
+    print "|       |    |       |\n|       +----+       |\n|                    |"
+    print "+--------------------+"
+  }'
+}
+
+expect_refusal() {
+  code=0
+  "$PROGRAM" "$1" > out 2> err || code=$?
+  test "$code" = 2
+  test ! -s out
+  grep -q "$2" err
+}
+
+notch '    ' > open
+expect_refusal open '12 is equally near'
+notch '----' > closed
+expect_refusal closed 'line 3, column 11: 12 fills the gap'
+
+# A wall of dots that's 20,000 rows long, through as many lengths.
+awk 'BEGIN {
+  print "+-----------+"
+  for (row = 0; row < 10000; row++) print "|     .     |\n|    12     |"
+  print "+-----------+"
+}' > dotted
+expect_refusal dotted 'line 2, column 7: a line of marks'
