@@ -1,13 +1,7 @@
 # Notes
 
 ## Open questions about the spec
-- **Tenths that fit only before they're rounded.** `10.3` and `10.3` make `20.6`, but 10'4" and 10'4"
-  don't make 20'7". Calling that a conflict would break rule 5, and choosing a wall to lose the inch
-  would break rule 3. So the sketch is refused, as it was before tenths were read. That happens to
-  about one in four sums of two walls that are typed along with their total. Should some wall give way
-  instead, and which?
-- **Tenths that fit only after they're rounded.** `10.2` and `10.2` across from `20.3` are accepted,
-  since a building of 10'2", 10'2" and 20'4" would give just those readings. Should that be a conflict?
+None.
 
 ## Rules that must always hold
 1. How long I draw a wall never changes its length, or any area.
@@ -23,9 +17,13 @@
     a garage never adds to the house.
 11. Before rounding, the Ground totals add up exactly to the footprint.
 12. A length that I type in whole inches, however it's written, is never changed.
-13. A sketch with no length to round gets the report that it got before tenths were read.
+13. A sketch with no length to round gets the report that it got before tenths were read, unless it
+    has one of the things in rule 16.
 14. Which box-drawing lines I use for my walls never changes the report.
 15. A length never makes a wall where I drew only corners.
+16. A sketch gets the same report as before, unless it has one of these: a wall in other lines or
+    marks, a label whose floors may go to the wrong use, a length that fills a gap between corners
+    indoors or is beside a corner with no plus, or feet and inches with a space on one side of a dash.
 
 ## Other rules
 ### Walls
@@ -54,6 +52,8 @@
   too. A gap that the length's own wall crosses isn't one.
 - Punctuation doesn't part feet from inches, so `24' - 6` is refused. An `overall` does, so
   `24' overall 6` is two lengths.
+- A dash with a space on just one side is a wall, unless it's between feet and inches. So `12'- 12'`
+  in a wall is two lengths, and so is `24.5'- 6"`.
 - A mark that stands alone, such as `=` or `~`, is a word, so `~ 16'` is refused. A dash and
   `, ; : ( ) [ ] ?` are only punctuation.
 - A size, such as `20' x 22'`, is refused however it's spaced.

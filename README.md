@@ -275,6 +275,8 @@ in src/survey.stet.
 - When every Ground total is given, so is the footprint, and in square inches it's their exact sum.
 - A section that's accepted has a ground layer of at least one floor that isn't an attic, and any
   basement is its lowest layer. Reading the layers from the label is only tested.
+- A layer with a count of floors is never left out as a courtyard. Recognizing the count, and
+  dividing the label into layers, are only tested.
 - It never asks for a wall that follows from your measurements. Once each wall that it asks for has a
   number, it asks for no more, and every wall follows unless there's a conflict.
 - In a sketch that's accepted, each length that was recognized becomes one measurement with that
@@ -299,6 +301,11 @@ stops with no report.
   notice, so check the report's SECTIONS and WALLS against what you meant.
 - A word for floors is counted or refused, and a length that's one space from a word is refused, as
   are feet and inches that lack a mark. Each of the words listed above is tried, in several layouts.
+- Which box-drawing lines you use changes nothing, and a corner that's drawn with `-` or `|` is read
+  as one with a plus. A length makes no wall between two corners, and a wall that's filled by its
+  length or drawn in other marks is refused.
+- A count that may belong to another use is refused. Each use is tried with each word that may part it
+  from its count.
 - A conflict with tenths in it is shown if it's wrong as typed too. But if anything else in the sketch
   is refused for rounding, no conflict is shown until that's mended.
 - Each area is the true one, and stretching a sketch changes no length or area.

@@ -1,4 +1,6 @@
 # Reviews
+Nothing below is still open. The bugs are fixed, and the owner has settled each other point, as README.md
+and NOTES.md now have it.
 
 ## 2027-01-09, at a0c4c39
 One small bug, which gives a wrong footprint and a false conflict, though with exit 1.
