@@ -1,29 +1,20 @@
 # Notes
 
-## Open questions about the spec
-None.
-
 ## Rules that must always hold
 1. How long I draw a wall never changes its length, or any area.
-2. The sections' areas, in whole square inches, add up exactly to the footprint.
+2. The sections' areas, in whole square inches, add up exactly to the footprint. So do the Ground
+   totals, before they're rounded.
 3. A length or an area is given only if my measurements leave no other answer.
 4. Measurements that can't all be right are shown together, and no area rests on any of them.
 5. I'm never told of a conflict that isn't one.
 6. Once I've measured the walls that it asks for, it asks for no more.
 7. No length that I type is passed over: it goes to a wall, or the sketch is refused.
-8. A section's word for floors is always counted or refused.
+8. Every floor that a label gives is counted exactly once, under its own use, or the sketch is refused.
+   So no word for floors is passed over, and a basement, an attic or a garage never adds to the house.
 9. A length that I type one space from a word never goes to a wall.
-10. Every floor of every section is counted exactly once, under its own use. A basement, an attic or
-    a garage never adds to the house.
-11. Before rounding, the Ground totals add up exactly to the footprint.
-12. A length that I type in whole inches, however it's written, is never changed.
-13. A sketch with no length to round gets the report that it got before tenths were read, unless it
-    has one of the things in rule 16.
-14. Which box-drawing lines I use for my walls never changes the report.
-15. A length never makes a wall where I drew only corners.
-16. A sketch gets the same report as before, unless it has one of these: a wall in other lines or
-    marks, a label whose floors may go to the wrong use, a length that fills a gap between corners
-    indoors or is beside a corner with no plus, or feet and inches with a space on one side of a dash.
+10. A length that I type in whole inches, however it's written, is never changed.
+11. Which box-drawing lines I use for my walls never changes the report.
+12. A length never makes a wall where I drew only corners.
 
 ## Other rules
 ### Walls

@@ -206,7 +206,7 @@ fn mistake_in(wording: [Item], complaint: Str) -> Mistake {
 
 // Reads a label that has no OVER, or what's on one side of one. Returns none for a courtyard.
 fn read_layer(items: [Item], is_after_over: Bool) -> Layer? {
-  // Rules 8 and 10. Nothing that has a count of floors is left out as a courtyard.
+  // Rule 8. Nothing that has a count of floors is left out as a courtyard.
   claim if succeeds and result is none {
     every item in items { item.meaning is not :floors(_) }
   }

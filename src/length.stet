@@ -100,7 +100,7 @@ fn nearest_inch(fifths: Int) -> Reading {
   claim succeeds == (3 <= fifths <= 5 * max_inches + 2)
   claim if succeeds { 5 * result.inches - result.rounded_by == fifths }
 
-  // Rule 12.
+  // Rule 10.
   claim if succeeds and fifths % 5 == 0 { 5 * result.inches == fifths }
 
   if fifths == 0 { fail Flaw.zero }

@@ -14,7 +14,7 @@ pub fn refuse_false_conflicts(drawn: Sketch, found: [Conflict], tries: Int) {
     every conflict in found { is_not_from_rounding(drawn, conflict) }
   }
 
-  // Rule 13.
+  // A sketch with no length to round is never refused here.
   claim if every each in drawn.measurements { each.rounded_by == 0 } { succeeds }
 
   var budget = Budget { tries }

@@ -41,14 +41,14 @@ pub fn make(shape: Plan, measurements: [Measurement], tries: Int) -> Survey {
   // Rule 2.
   claim if result.figures is some(figures) { adds_up(figures.sections, figures.footprint) }
 
-  // Rule 10.
+  // Rule 8.
   claim if result.figures is some(figures) {
     every total in figures.totals { total.adds_up(shape, figures.sections) }
   }
 
   claim if result.figures is some(figures) { figures.count_each_floor_once(shape) }
 
-  // Rule 11.
+  // Rule 2, for the Ground totals.
   claim if result.figures is some(figures) { figures.ground_is_footprint() }
 
   // Rules 3 and 4. The figures are just those that follow without any measurement that's shown in a

@@ -69,7 +69,7 @@ test "which box-drawing lines the walls are in never changes what's read" (seed:
   expect sketch.read(redrawn(sheet, changes)) == sketch.read(sheet.text())
 }
 
-// Rule 15. The sheet's numbers are anywhere, and one more is right between two of its corners.
+// Rule 12. The sheet's numbers are anywhere, and one more is right between two of its corners.
 test "corners that are drawn with - or | are read as pluses are, wherever a length is" (seed: u64) {
   var rng = random.new(seed)
   for _ in 0..10 {
@@ -188,7 +188,7 @@ fn boxes_with(number: Str) -> List<Text> {
 
 const spaced_dashes: List<Text> = ["-", " - ", "- ", " -", "─ ", " ═", "– ", " –"]
 
-// Rule 12.
+// Rule 10.
 test "feet and inches with a dash are one length, wherever they are and however it's spaced" {
   (feet, inches, total) = each(
     ("24'", "6\"", 294),
