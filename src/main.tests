@@ -1,45 +1,74 @@
 // These tests run the real main on a simulated machine.
 import server/scenarios { CommandResult, run_command, start_command }
 
-const home: [u8] = embed "../examples/home.txt"
-const home_report: [u8] = embed "../examples/home.out"
-const conflict: [u8] = embed "../examples/conflict.txt"
-const conflict_report: [u8] = embed "../examples/conflict.out"
+// Each sketch is a .txt file, and its report is the .out file with the same name.
+const examples: [(Str, Str)] = embed "../examples/"
+
+fn example(file: Str) -> Str {
+  examples.first_where(((name, _)) => name == file)?.1 else panic("examples/ has no {file}")
+}
 
 fn with_tool(scene: fn()) {
-  scenarios.run(main, autostart: false, files: [("home", home), ("conflict", conflict)], scene)
+  scenarios.run(
+    main,
+    autostart: false,
+    files: examples.map(((name, text)) => (name, text.bytes)),
+    scene,
+  )
+}
+
+fn run_sketch(text: Str) -> CommandResult { run_command("", input: text) }
+
+// Runs the tool on the home, with one change to it.
+fn run_changed(from: Str, to: Str) -> CommandResult {
+  run_sketch(example("home.txt").replace(from, to))
+}
+
+// Runs the tool on a 40 by 30 outline. The label's lines begin in column 8, from line 4 down.
+fn run_label(label: Str) -> CommandResult {
+  var inside = ""
+  for index, line in label.lines() {
+    inside.add("{if index == 0 { "30" } else { "  " }} |   {line.pad_end(31)}|\n")
+  }
+
+  (edge, blank) = ("   +{"-".repeat(34)}+\n", "   |{" ".repeat(34)}|\n")
+  run_sketch("{" ".repeat(20)}40\n{edge}{blank}{inside}{blank}{edge}")
+}
+
+fn expect_report(name: Str, exit_code: u8 = 0) {
+  expect run_sketch(example("{name}.txt"))
+    == CommandResult { exit_code, stdout: example("{name}.out") }
+}
+
+fn expect_refusal(outcome: CommandResult, message: Str) {
+  expect outcome == CommandResult { exit_code: 2, stderr: "floor-area: {message}\n" }
 }
 
 test "a finished sketch exits with 0, from a file or from standard input" with scenarios {
   with_tool(() => {
-    expected = CommandResult { stdout: home_report.utf8_lossy() }
-    expect run_command("home") == expected
-    expect run_command("", input: home.utf8_lossy()) == expected
-    expect run_command("-", input: home.utf8_lossy()) == expected
+    expected = CommandResult { stdout: example("home.out") }
+    expect run_command("home.txt") == expected
+    expect run_sketch(example("home.txt")) == expected
+    expect run_command("-", input: example("home.txt")) == expected
   })
 }
 
 test "a conflict exits with 1" with scenarios {
   with_tool(() => {
-    expect run_command("conflict")
-      == CommandResult { exit_code: 1, stdout: conflict_report.utf8_lossy() }
+    expect run_command("conflict.txt")
+      == CommandResult { exit_code: 1, stdout: example("conflict.out") }
   })
 }
 
 test "it does so even if every section has its area" with scenarios {
   with_tool(() => {
-    outcome = run_command("", input: """
+    outcome = run_sketch("""
        +---10---+-----7-----+
       9| HOUSE  | COURTYARD |
        +--------+-----8-----+
       """)
     expect outcome.exit_code == 1 and outcome.stdout.contains("  house          90.00")
   })
-}
-
-// Runs the tool on the home, with one change to it.
-fn run_changed(from: Str, to: Str) -> CommandResult {
-  run_command("", input: home.utf8_lossy().replace(from, to))
 }
 
 test "so does a missing label, or a missing length that an area needs" with scenarios {
@@ -60,8 +89,8 @@ test "so does a missing label, or a missing length that an area needs" with scen
 test "an overall length is used, and listed" with scenarios {
   with_tool(() => {
     text =
-      home.utf8_lossy().replace("20'6\"", "").replace("+------------+\n  ", "+-61 overall-+\n  ")
-    overall = run_command("", input: text)
+      example("home.txt").replace("20'6\"", "").replace("+------------+\n  ", "+-61 overall-+\n  ")
+    overall = run_sketch(text)
     expect overall.exit_code == 0 and overall.stdout.contains("  garage        462.00")
     expect overall.stdout.contains("  E-I  61'  overall  ")
   })
@@ -70,7 +99,7 @@ test "an overall length is used, and listed" with scenarios {
 test "one that's in a conflict isn't given as its side's length" with scenarios {
   with_tool(() => {
     text = "+--40 overall--+--+\n|              |  |\n+--41 overall--+--+\n"
-    expect run_command("", input: text).stdout.contains("  A-C  conflict  overall  ")
+    expect run_sketch(text).stdout.contains("  A-C  conflict  overall  ")
   })
 }
 
@@ -81,16 +110,15 @@ test "each kind of conflict is explained" with scenarios {
     expect run_changed("22", "30").stdout
       .contains("A-E = 30' leaves no room for B-C beside D-I = 30'.")
     notched = " +-+   +-+\n | |   | |\n9| |9  | |\n | |   | |\n | +---+ |\n +-------+\n"
-    expect run_command("", input: notched).stdout.contains("These make walls run into each other")
+    expect run_sketch(notched).stdout.contains("These make walls run into each other")
   })
 }
 
 test "conflicts that share a measurement are shown as one, and others apart" with scenarios {
   with_tool(() => {
     text = "+--40--+--7--+\n+--40--+-----+\n+--41--+--8--+\n"
-    blocks = run_command("", input: text).stdout
-      .split_text("\n\n")
-      .filter(block => block.starts_with("CONFLICT"))
+    blocks =
+      run_sketch(text).stdout.split_text("\n\n").filter(block => block.starts_with("CONFLICT"))
     expect blocks.map(block => block.count(", column ")).sorted() == [2, 3]
   })
 }
@@ -99,12 +127,12 @@ test "a conflict's explanation isn't repeated" with scenarios {
   with_tool(() => {
     // Each 9 on the left is a conflict with the one in the notch, for the same two walls.
     notched = " +-+   +-+\n9| |   | |\n9| |9  | |\n | |   | |\n | +---+ |\n +-------+\n"
-    expect run_command("", input: notched).stdout.count("These make walls run into each other") == 1
+    expect run_sketch(notched).stdout.count("These make walls run into each other") == 1
   })
 }
 
 test "a sketch with too many conflicts to sort out gives no areas" {
-  drawn = sketch.read(conflict.utf8_lossy())
+  drawn = sketch.read(example("conflict.txt"))
   text = report.write(drawn, survey.make(drawn.plan, drawn.measurements, 1), 80)
   expect text.starts_with("NO AREAS") and text.contains("CONFLICT") and not text.contains("240")
 }
@@ -118,14 +146,14 @@ test "a sketch that can't be read exits with 2" with scenarios {
 
     expect run_command("x")
       == CommandResult { exit_code: 2, stderr: "floor-area: \"x\": no such file or folder\n" }
-    expect run_command("", input: "").exit_code == 2
+    expect run_sketch("").exit_code == 2
     expect run_command("--help").stdout.contains("usage")
   })
 }
 
 test "a reader that goes away ends the tool with 141" with scenarios {
   with_tool(() => {
-    process = start_command("home")
+    process = start_command("home.txt")
     process.close_output()
     expect process.wait_for_exit(1m) == 141
   })
@@ -138,7 +166,7 @@ test "a damaged sketch is refused or surveyed, without a panic" (
   edits: List<(u16, u8)>,
   width: Width,
 ) {
-  var chars = home.utf8_lossy().char_list()
+  var chars = example("home.txt").char_list()
   for (position, key) in edits.first_items(3) {
     chars[Int(position) % chars.size] = keys.char_list()[Int(key) % keys.char_count()]
   }
@@ -150,47 +178,24 @@ test "a damaged sketch is refused or surveyed, without a panic" (
     .starts_with("AREAS")
 }
 
-const levels: [u8] = embed "../examples/levels.txt"
-const levels_report: [u8] = embed "../examples/levels.out"
-
 test "TWO LEVELS, 2 ST. and TWO-STORIED are two floors" with scenarios {
-  with_tool(() => {
-    expect run_command("", input: levels.utf8_lossy())
-      == CommandResult { stdout: levels_report.utf8_lossy() }
-  })
-}
-
-// Runs the tool on a 40 by 30 house, with more lettering at line 5, column 7.
-fn run_house(lettering: Str) -> CommandResult {
-  run_command("", input: """
-                   40
-       +------------------------+
-       |                        |
-    30 |  HOUSE                 |
-       |  {lettering.pad_end(22)}|
-       |                        |
-       +------------------------+
-    """)
-}
-
-fn expect_refusal(outcome: CommandResult, message: Str) {
-  expect outcome == CommandResult { exit_code: 2, stderr: "floor-area: {message}\n" }
+  with_tool(() => { expect_report("levels") })
 }
 
 test "a house with levels that aren't counted is refused" with scenarios {
   with_tool(() => {
     advice = "isn't a count of floors. Write one as 2 FLOORS, TWO-STORY or 1 1/2 STORY. "
       + "If the floors vary, draw each part as its own section"
-    expect_refusal(run_house("BI-LEVEL"), "line 5, column 7: BI-LEVEL {advice}")
-    expect_refusal(run_house("SPLIT LEVEL"), "line 5, column 13: LEVEL {advice}")
+    expect_refusal(run_label("HOUSE\nBI-LEVEL"), "line 5, column 8: BI-LEVEL {advice}")
+    expect_refusal(run_label("HOUSE\nSPLIT LEVEL"), "line 5, column 14: LEVEL {advice}")
   })
 }
 
 test "a ONE & TWO STORY house is refused" with scenarios {
   with_tool(() => {
     expect_refusal(
-      run_house("ONE & TWO STORY"),
-      "line 5, column 13: TWO STORY is one of several counts. Draw each part as its own section",
+      run_label("HOUSE\nONE & TWO STORY"),
+      "line 5, column 14: TWO STORY is one of several counts. Draw each part as its own section",
     )
   })
 }
@@ -200,7 +205,7 @@ const beside_a_word = "If it's a wall's length, add a second space and drop any 
 
 test "a door's width or a ceiling's height isn't a wall's length" with scenarios {
   with_tool(() => {
-    garage = run_command("", input: """
+    garage = run_sketch("""
          +----------------+
          |                |
          |     GARAGE     |
@@ -210,7 +215,7 @@ test "a door's width or a ceiling's height isn't a wall's length" with scenarios
       """)
     expect_refusal(garage, "line 5, column 9: 16' is one space from DOOR. {beside_a_word}")
 
-    house = run_command("", input: """
+    house = run_sketch("""
          +----------------------+
          |                      |
       30 |        HOUSE         |
@@ -225,30 +230,24 @@ test "a door's width or a ceiling's height isn't a wall's length" with scenarios
 test "no message advises a foot mark, which would be refused too" with scenarios {
   with_tool(() => {
     expect_refusal(
-      run_house("BEDROOM 2"),
-      "line 5, column 15: 2 is one space from BEDROOM. {beside_a_word}",
+      run_label("HOUSE\nBEDROOM 2"),
+      "line 5, column 16: 2 is one space from BEDROOM. {beside_a_word}",
     )
     expect_refusal(
-      run_house("2 CAR"),
-      "line 5, column 7: 2 CAR isn't in a garage or a carport. If 2 is a wall's length, "
+      run_label("HOUSE\n2 CAR"),
+      "line 5, column 8: 2 CAR isn't in a garage or a carport. If 2 is a wall's length, "
         + "add a second space. Otherwise write 2-CAR, or move it to a note",
     )
   })
 }
 
-const two_car: [u8] = embed "../examples/two-car.txt"
-const two_car_report: [u8] = embed "../examples/two-car.out"
-
 test "2 CAR GARAGE is a label, and a length may be two spaces from a word" with scenarios {
-  with_tool(() => {
-    expect run_command("", input: two_car.utf8_lossy())
-      == CommandResult { stdout: two_car_report.utf8_lossy() }
-  })
+  with_tool(() => { expect_report("two-car") })
 }
 
 test "the inches in 24' 6 don't become another wall" with scenarios {
   with_tool(() => {
-    house = run_command("", input: """
+    house = run_sketch("""
          +----------------+
          |                |
          |     HOUSE      |
@@ -264,78 +263,43 @@ test "the inches in 24' 6 don't become another wall" with scenarios {
   })
 }
 
-const pool_house: [u8] = embed "../examples/pool-house.txt"
-const pool_house_report: [u8] = embed "../examples/pool-house.out"
-
 test "a pool house is an outbuilding, and not living space" with scenarios {
-  with_tool(() => {
-    expect run_command("", input: pool_house.utf8_lossy())
-      == CommandResult { stdout: pool_house_report.utf8_lossy() }
-  })
+  with_tool(() => { expect_report("pool-house") })
 }
 
 test "part floors are counted, but only in quarters" with scenarios {
   with_tool(() => {
-    house = run_house("1 3/4 STORY")
+    house = run_label("HOUSE\n1 3/4 STORY")
     expect house.exit_code == 0
       and house.stdout.contains("  house       1,200.00          2,100.00\n")
     expect house.stdout.contains("  [1] HOUSE  house    1.75      1,200.00       172,800\n")
     expect_refusal(
-      run_house("1 1/3 STORY"),
-      "line 5, column 7: 1 1/3 STORY isn't a number of floors from 0.25 to 999, in whole quarters",
+      run_label("HOUSE\n1 1/3 STORY"),
+      "line 5, column 8: 1 1/3 STORY isn't a number of floors from 0.25 to 999, in whole quarters",
     )
   })
 }
 
-const bonus_room: [u8] = embed "../examples/bonus-room.txt"
-const bonus_room_report: [u8] = embed "../examples/bonus-room.out"
-
 test "a layer with no use is unlabeled, and exits with 1" with scenarios {
   with_tool(() => {
-    expect run_command("", input: bonus_room.utf8_lossy())
-      == CommandResult { exit_code: 1, stdout: bonus_room_report.utf8_lossy() }
+    expect_report("bonus-room", exit_code: 1)
 
-    upstairs = run_house("OVER SHOP OVER GARAGE")
+    upstairs = run_label("HOUSE\nOVER SHOP OVER GARAGE")
     expect upstairs.exit_code == 1 and upstairs.stdout.contains("on each side of OVER.")
-    expect run_house("OVER SLAB").exit_code == 0
+    expect run_label("HOUSE\nOVER SLAB").exit_code == 0
   })
 }
-
-const layers: [u8] = embed "../examples/layers.txt"
-const layers_report: [u8] = embed "../examples/layers.out"
-const part_floors: [u8] = embed "../examples/part-floors.txt"
-const part_floors_report: [u8] = embed "../examples/part-floors.out"
 
 test "each layer is counted under its own use" with scenarios {
   with_tool(() => {
-    expect run_command("", input: layers.utf8_lossy())
-      == CommandResult { stdout: layers_report.utf8_lossy() }
-    expect run_command("", input: part_floors.utf8_lossy())
-      == CommandResult { stdout: part_floors_report.utf8_lossy() }
+    expect_report("layers")
+    expect_report("part-floors")
   })
 }
-
-const undivided: [u8] = embed "../examples/undivided.txt"
-const undivided_report: [u8] = embed "../examples/undivided.out"
 
 test "living space that spans two sections is totaled without the wall between them"
     with scenarios {
-  with_tool(() => {
-    expect run_command("", input: undivided.utf8_lossy())
-      == CommandResult { exit_code: 1, stdout: undivided_report.utf8_lossy() }
-  })
-}
-
-// Runs the tool on a 40 by 30 outline, with its whole label at line 4, column 8.
-fn run_label(label: Str) -> CommandResult {
-  run_command("", input: """
-                        40
-       +----------------------------------+
-       |                                  |
-    30 |   {label.pad_end(31)}|
-       |                                  |
-       +----------------------------------+
-    """)
+  with_tool(() => { expect_report("undivided", exit_code: 1) })
 }
 
 test "floors that can't be counted as they're lettered are refused" with scenarios {
@@ -361,29 +325,13 @@ test "floors that can't be counted as they're lettered are refused" with scenari
   })
 }
 
-const tenths: [u8] = embed "../examples/tenths.txt"
-const tenths_report: [u8] = embed "../examples/tenths.out"
-const tenths_mixed: [u8] = embed "../examples/tenths-mixed.txt"
-const tenths_mixed_report: [u8] = embed "../examples/tenths-mixed.out"
-const tenths_overall: [u8] = embed "../examples/tenths-overall.txt"
-const tenths_overall_report: [u8] = embed "../examples/tenths-overall.out"
-const tenths_shed: [u8] = embed "../examples/tenths-shed.txt"
-const tenths_shed_report: [u8] = embed "../examples/tenths-shed.out"
-const tenths_conflict: [u8] = embed "../examples/tenths-conflict.txt"
-const tenths_conflict_report: [u8] = embed "../examples/tenths-conflict.out"
-
-fn expect_report(typed: [u8], printed: [u8], exit_code: u8 = 0) {
-  expect run_command("", input: typed.utf8_lossy())
-    == CommandResult { exit_code, stdout: printed.utf8_lossy() }
-}
-
 test "tenths of a foot may be typed wherever another length may" with scenarios {
   with_tool(() => {
-    expect_report(tenths, tenths_report)
-    expect_report(tenths_mixed, tenths_mixed_report)
-    expect_report(tenths_overall, tenths_overall_report)
-    expect_report(tenths_shed, tenths_shed_report)
-    expect_report(tenths_conflict, tenths_conflict_report, exit_code: 1)
+    expect_report("tenths")
+    expect_report("tenths-mixed")
+    expect_report("tenths-overall")
+    expect_report("tenths-shed")
+    expect_report("tenths-conflict", exit_code: 1)
   })
 }
 
@@ -391,7 +339,7 @@ test "finer decimals, parts of an inch and tenths of a floor are refused" with s
   with_tool(() => {
     for number in [copy "24.33", "294.3\""] {
       expect_refusal(
-        run_command("", input: tenths.utf8_lossy().replace("40.3", number)),
+        run_sketch(example("tenths.txt").replace("40.3", number)),
         "line 1, column 18: {number} isn't a whole number of inches. "
           + "Write feet and inches, as in 24'4\"",
       )
@@ -414,26 +362,23 @@ test "tenths that fit only as typed are refused, and either remedy works" with s
                 20.60 overall
       """
     expect_refusal(
-      run_command("", input: text),
+      run_sketch(text),
       "line 5, column 11: 20.60 overall can't be taken to the nearest inch, since these wouldn't "
         + "fit together: 10'4\" (line 1, column 8), 10'4\" (line 1, column 20), "
         + "20'7\" (line 5, column 11). Write them in feet and inches that do fit, "
         + "or move one to a note, after a # at the end of a line",
     )
 
-    mended = run_command("", input: text.replace("20.60", each("20'8\"", "# 20.60")))
+    mended = run_sketch(text.replace("20.60", each("20'8\"", "# 20.60")))
     expect mended.exit_code == 0 and mended.stdout.contains("  garage         82.67")
   })
 }
 
-const box_lines: [u8] = embed "../examples/box-lines.txt"
-const box_lines_report: [u8] = embed "../examples/box-lines.out"
-
 test "heavy, double, dashed and rounded lines are walls" with scenarios {
   with_tool(() => {
-    expect_report(box_lines, box_lines_report)
+    expect_report("box-lines")
 
-    porch = run_command("", input: """
+    porch = run_sketch("""
                40
          ┌────────────┐
       30 │  2 STORY   │
@@ -465,7 +410,7 @@ test "a house's floors don't go to another use, or to none" with scenarios {
         + "If it's a building, write its use in place of COURTYARD. Otherwise drop the count",
     )
 
-    basement = run_command("", input: """
+    basement = run_sketch("""
                        40
          +-----------------------------+
          |                             |
@@ -497,15 +442,12 @@ test "a count that plainly goes with its use is read" with scenarios {
   })
 }
 
-const notch: [u8] = embed "../examples/notch.txt"
-const notch_report: [u8] = embed "../examples/notch.out"
-
 test "a length in the mouth of a notch is no wall, even if the corners have no plus"
     with scenarios {
   with_tool(() => {
-    expect_report(notch, notch_report)
+    expect_report("notch")
 
-    sideways = run_command("", input: """
+    sideways = run_sketch("""
                 30
          |-------------|
          |   HOUSE     | 8
@@ -535,24 +477,21 @@ test "a shared wall that its length fills is refused, and doesn't vanish" with s
              +----+
       """
     expect_refusal(
-      run_command("", input: text),
+      run_sketch(text),
       "line 6, column 10: 12 fills the gap between two corners. If there's a wall there, "
         + "draw some of the wall, as in +-12-+. Otherwise move the length",
     )
 
-    mended = run_command("", input: text.replace("+ 12 +", "+-12-+"))
+    mended = run_sketch(text.replace("+ 12 +", "+-12-+"))
     expect mended.exit_code == 0 and mended.stdout.contains("1,200.00          2,400.00\n")
   })
 }
 
-const dashes: [u8] = embed "../examples/dashes.txt"
-const dashes_report: [u8] = embed "../examples/dashes.out"
-
 test "feet and inches are one length, with a space on one side of their dash" with scenarios {
   with_tool(() => {
-    expect_report(dashes, dashes_report)
+    expect_report("dashes")
     expect_refusal(
-      run_command("", input: dashes.utf8_lossy().replace("24'- 6\" ", "24'- 6 -")),
+      run_sketch(example("dashes.txt").replace("24'- 6\" ", "24'- 6 -")),
       "line 2, column 11: 24' is one space from 6. If they're feet and inches, write both marks, "
         + "as in 24'6\". Otherwise add a second space and drop any dash between them",
     )
@@ -561,7 +500,7 @@ test "feet and inches are one length, with a space on one side of their dash" wi
 
 test "a wall of other marks is refused, and doesn't vanish" with scenarios {
   with_tool(() => {
-    outcome = run_command("", input: """
+    outcome = run_sketch("""
                40          20
          +------------+----------+
          |            :          |
