@@ -30,7 +30,7 @@ const bay = """
 
 test "a bay adds the same area wherever it is" { expect fixed_area(bay, :section(0)) == 640 }
 
-test "but its own size matters" {
+test "a bay's area isn't fixed unless its own size is" {
   expect fixed_area(bay.replace(each("10", "30"), "--"), :section(0)) is none
   expect fixed_area(bay.replace("4        4", "4        |"), :section(0)) is none
   expect fixed_area(bay.replace("4        4", "4        5"), :section(0)) is none

@@ -18,16 +18,16 @@ test "every count is shown as a plain decimal, and is read however it's written"
 
 expect parse("1 2/4") == 6
 
-test "other fractions are refused" {
+test "a count that isn't in whole quarters is refused" {
   expect parse(each("1.3", "1.05", "1.251", "1.2", "1 1/3", "1/8", "1⅓", "1/0", "0/4")) is none
 }
 
-test "so is one that may be a slip" {
+test "a count that may be a slip, such as 11/2, is refused" {
   expect parse(
     each("11/2", "13/4", "3/2", "1 5/4", "1.5 1/2", "1.½", "½1", "½½", ".5", "2.", "1 2", "")
   ) is none
 }
 
-test "and a count that's out of range" {
+test "a count that's out of range is refused" {
   expect parse(each("0", "0.0", "999.25", "999¼", "1000", "9".repeat(19), "9".repeat(40))) is none
 }

@@ -35,7 +35,7 @@ test "punctuation doesn't hide a count of floors" {
   expect label(each("TWO-STORY/HOUSE", "HOUSE TWO STORY/BSMT")) fails Mistake { .. }
 }
 
-test "nor a second use" {
+test "punctuation doesn't hide a second use" {
   expect label(each("HOUSE GARAGE*", "HOUSE &GARAGE")) fails Mistake { .. }
 }
 
@@ -104,13 +104,13 @@ test "every word for floors is counted, however its count is written" {
   }
 }
 
-test "and it's refused if it has no plain count" {
+test "a word for floors is refused if it has no plain count" {
   noun = each(floor_words.words().list())
   before = each("", "SPLIT ", "BI-", "TWO  ", "TWO\n", "TWO/", "1.3 ", "0 ", "2ND ", "2 FLOORS ")
   expect label("HOUSE {before}{noun}{each("", ".", "/BSMT")}") fails Mistake { .. }
 }
 
-test "a word that only has one in it changes nothing" {
+test "a word that only contains a word for floors changes nothing" {
   name = each("EAST HOUSE", "STONE HOUSE", "LEVELED HOUSE", "TWO FAMILY HOUSE")
   expect label(name) == Simple { name, kind: :living, quarters: 4 }
 }
@@ -139,12 +139,12 @@ fn refusal_of(text: Str) -> Mistake {
   panic("it was accepted")
 }
 
-test "the advice is the same if they're typed as one word" {
+test "two counts that are typed as one word get the advice to draw each part" {
   text = each("ONE&TWO STORY", "ONE &TWO STORY", "ONE-TO-TWO-STORY")
   expect refusal_of(text).message.contains("each part as its own section")
 }
 
-test "other number words stay words" {
+test "a number word that doesn't open a range of counts is just a word" {
   expect label("THREE SEASON PORCH")
     == Simple { name: "THREE SEASON PORCH", kind: :porch, quarters: 4 }
   expect label(
@@ -176,7 +176,7 @@ test "an outbuilding's HOUSE is never living space" {
   }
 }
 
-test "its first word takes away no other use, and no HOUSE that isn't right after it" {
+test "a word such as POOL takes away no other use, and no HOUSE that isn't right after it" {
   word = each(outbuilding_words)
   expect label("{word} PORCH")?.kind == :porch and label("{word} GARAGE")?.kind == :garage
   expect label("{word} COURTYARD") is none
@@ -238,7 +238,7 @@ test "each layer is read as it would be by itself" {
     == "{layers_of(top)}, {layers_of(middle)}, {layers_of(bottom)}"
 }
 
-test "and what's refused by itself is refused as a layer" {
+test "what's refused as a whole label is refused as a layer" {
   bad = each("HOUSE PORCH", "2 CAR", "1 FLOOR 2 FLOORS", "ONE & TWO STORY", "2 STORY HALF")
   expect refusal_of(each("{bad} OVER GARAGE", "GARAGE OVER {bad}")).message
     == refusal_of(bad).message
@@ -309,7 +309,7 @@ test "an attic and a basement are layers with their own counts" {
   expect refusal_of(each("HOUSE WITH {word}", "LIVING ATTIC")).message.contains("OVER")
 }
 
-test "neither may be HALF or PARTIAL" {
+test "neither an attic nor a basement may be HALF or PARTIAL" {
   share = each("HALF", "PARTIAL")
   text = each("HOUSE OVER {share} {each(basement_words)}", "ATTIC ({share}) OVER HOUSE")
   expect refusal_of(text).message.starts_with("{share} can't be counted")
@@ -331,7 +331,7 @@ test "a stack is read just if it stands on a whole floor, with any basement righ
   }
 }
 
-test "the layer that's at fault is named" {
+test "a stack that can't stand is refused at the layer that's at fault" {
   for (text, complaint) in [
     ("HOUSE OVER\nOLD CELLAR OVER GARAGE", "OLD CELLAR has to be the lowest layer"),
     ("\nBSMT OVER SLAB", "BSMT needs a ground floor above it"),
@@ -406,7 +406,7 @@ test "floors go to a use other than house only if nothing says that they may be 
   }
 }
 
-test "that goes by the order of the words, even where marks join them" {
+test "what parts a count from its use goes by the order of the words, even if marks join them" {
   word = each("W/GARAGE", "SHOP&GARAGE", "ON-GARAGE")
   expect_refused_at("2 STORY ^{word}", word)
   expect refusal_of("2 STORY {word}-OVER-BSMT").message.contains("is between 2 STORY and GARAGE")

@@ -3,7 +3,7 @@ test "feet can be written in several ways" {
     == 288
 }
 
-test "so can feet and inches" {
+test "feet and inches can be written in several ways" {
   expect parse(each("24'6\"", "24' 6\"", "24'-6\"", "24'6", "24'6''", "24 ft 6 in")).inches == 294
   expect parse(each("24.5", "24.500'", "294\"", "294 inches", "294''")).inches == 294
 }
@@ -18,7 +18,7 @@ test "tenths of a foot go to the nearest inch" {
   expect 5 * parse(text).inches - parse(text).rounded_by == 6 * (10 * feet + tenths)
 }
 
-test "nothing else is rounded" {
+test "no decimal but tenths of a foot is rounded" {
   expect parse(
     each(
       "24.33",

@@ -16,7 +16,7 @@ test "a count of floors isn't a length" {
   expect meanings("HOUSE - single story") == [:word, :floors(4)]
 }
 
-test "nor is any part of a count with a fraction" {
+test "no part of a count with a fraction is a length" {
   noun = each(" STORY", "-story", " - FLOORS", " ST.")
   expect meanings(each("1.75", "1 3/4", "1-3/4", "1 - 3/4", "1¾", "1 ¾", "1-¾") + noun)
     == [:floors(7)]
@@ -54,7 +54,7 @@ test "a number that can't be understood is refused, and never passed over" {
   ) fails Mistake { .. }
 }
 
-test "so is a size, or a fraction that stands by itself" {
+test "a size, or a fraction that stands by itself, is refused" {
   expect meanings(each("20' x 22'", "20' × 22'", "20 BY 22", "24' ½")) fails Mistake { .. }
 }
 
@@ -137,7 +137,7 @@ test "a length that's one space from a word is refused, whatever punctuation is 
   }
 }
 
-test "two spaces or a wall part them" {
+test "two spaces or a wall part a length from a word" {
   (number, word) = (each(lengths), each(wording))
   for gap in [copy "  ", ":  ", "|", " |", "| ", " | ", " + ", " -- ", "\n"] {
     expect meanings(number + gap + word) == meanings(number) + meanings(word)
@@ -173,7 +173,7 @@ test "two numbers that may be feet and inches are one length or refused, and oth
   for gap in [copy "  ", "|", " | ", "\n"] { expect meanings(first + gap + second) == apart }
 }
 
-test "it's the missing mark that's reported, whatever the numbers are" {
+test "feet and inches that lack a mark are refused for that, whatever the numbers are" {
   (first, second) = each(("24'", "0"), ("24", "0\""), ("24'", "6.3"), ("24'", "14"), ("2.5'", "6"))
   expect_refusal("12 {first} {second}", 3, first, ["both marks"])
 }

@@ -60,7 +60,7 @@ test "a conflict exits with 1" with scenarios {
   })
 }
 
-test "it does so even if every section has its area" with scenarios {
+test "a conflict exits with 1 even if every section has its area" with scenarios {
   with_tool(() => {
     outcome = run_sketch("""
        +---10---+-----7-----+
@@ -71,7 +71,7 @@ test "it does so even if every section has its area" with scenarios {
   })
 }
 
-test "so does a missing label, or a missing length that an area needs" with scenarios {
+test "a missing label, or a missing length that an area needs, exits with 1" with scenarios {
   with_tool(() => {
     unlabeled = run_changed("PORCH", "PORHC")
     expect unlabeled.exit_code == 1 and unlabeled.stdout.contains("[3] PORHC needs a use")
@@ -96,7 +96,7 @@ test "an overall length is used, and listed" with scenarios {
   })
 }
 
-test "one that's in a conflict isn't given as its side's length" with scenarios {
+test "an overall length that's in a conflict isn't given as its side's length" with scenarios {
   with_tool(() => {
     text = "+--40 overall--+--+\n|              |  |\n+--41 overall--+--+\n"
     expect run_sketch(text).stdout.contains("  A-C  conflict  overall  ")

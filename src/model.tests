@@ -324,7 +324,9 @@ test "with numbers at random, every conflict is real, and every set that can't f
 }
 
 // Only about one trial in 25 has walls that meet, so this looks for one that does.
-test "that's so where walls would touch or cross" (seed: u64) {
+test "where walls would touch or cross, every conflict is real, and every bad set is shown" (
+  seed: u64,
+) {
   var rng = random.new(seed)
   loop {
     trial = random_trial(edit rng, 3 + rng.below(2))

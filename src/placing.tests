@@ -28,7 +28,7 @@ test "a number may be outside its wall, inside it or in it" {
     == "A-C 12'6\""
 }
 
-test "the nearer wall wins" {
+test "a number goes to the nearer of two walls" {
   expect placed("""
     +------+
     |      |
@@ -55,7 +55,7 @@ test "in a corner, a wall that has no number yet wins" {
     == "A-B 20', A-C 12'"
 }
 
-test "failing that, the wall whose middle it's at wins" {
+test "in a tie between walls with no number, the one whose middle a number is at wins" {
   expect placed("""
     +--------------+
     | PORCH     8' |
@@ -64,7 +64,7 @@ test "failing that, the wall whose middle it's at wins" {
     == "B-D 8'"
 }
 
-test "and then the wall that it's exactly centered on" {
+test "in a tie between the middles of two walls, the one that a number is centered on wins" {
   expect placed("""
     +----------------+
     +--+-------+-----+
@@ -83,7 +83,7 @@ test "a tie between walls of the same length is harmless" {
     == "A-B 20'"
 }
 
-test "any other tie is refused" {
+test "a tie that nothing breaks is refused, if the walls may differ in length" {
   expect placed("""
     +--------------+
     | 12           |

@@ -82,7 +82,7 @@ fn notched(depth: Str) -> Text {
     """
 }
 
-test "nor are walls that only rounding makes touch" {
+test "walls that only rounding makes touch aren't a conflict" {
   expect verdict(notched("20.8")) == :fits
   expect verdict(notched("20.7")) == :refused
   expect verdict(notched(each("20.6", "18.3"))) == :conflict

@@ -19,7 +19,7 @@ test "walls that run on from each other share a line" {
   expect shape.corners.map(corner => corner.y) == [3, 3, 4, 4, 5, 5, 5]
 }
 
-test "walls that only line up in the sketch don't" {
+test "walls that only line up in the sketch don't share a line" {
   shape = read("""
     +--+  +--+
     |  |  |  |

@@ -45,7 +45,7 @@ test "a missing length withholds only the areas that need it" {
   expect surveyed(text).to_measure == [3]
 }
 
-test "so does a conflict" {
+test "a conflict withholds only the areas that rest on it" {
   text = home.replace("+------------+", "+-----41-----+")
   found = figures(text)
   expect found.sections == [:disputed, square_feet(440)]
@@ -126,7 +126,7 @@ test "two slips in a well measured house don't take away the garage's area" {
   expect found.figures?.sections == List.filled(6, Area.disputed) + [square_feet(187)]
 }
 
-test "nor does one slip beside a row of units that's measured along both sides" {
+test "one slip beside a row of units, measured along both sides, leaves the search enough tries" {
   row = "+--10--".repeat(30) + "+\n"
   sides = "|".pad_end(row.size - 2) + "|\n"
   text = row + row + sides + "+--301".pad_end(row.size - 2, '-') + "+"

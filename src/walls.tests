@@ -96,7 +96,7 @@ fn reading(text: Str) -> Reading {
   :accepted(sketch.read(text) catch mistake { return :refused(mistake) })
 }
 
-test "so is each corner of a box, with a length in the wall next to it" {
+test "a corner that's drawn with - or | is read as a plus, with a length in the wall next to it" {
   corner = each("-", "|")
   text = each(
     "+-----+\n12    |\n|     |\n+-----+",
@@ -115,7 +115,7 @@ test "so is each corner of a box, with a length in the wall next to it" {
 
 expect sketch.read("-----12'-18-----\n|       |      |\n----------------") fails Mistake { .. }
 
-test "but the dash in feet and inches is no corner, even if a wall meets it" {
+test "the dash in feet and inches is no corner, even if a wall meets it" {
   text = each(
     "+- 24'-6\" ------------+\n|     |               |\n+-----+---------------+",
     "   +---+\n   |   |\n24'-6\" |\n   |   |\n   +---+",
@@ -205,14 +205,14 @@ test "feet and inches with a dash are one length, wherever they are and however 
   }
 }
 
-test "with a space by the dash, they're refused unless they have both marks" {
+test "feet and inches with a space by their dash are refused unless they have both marks" {
   (feet, inches) = each(("24'", "6"), ("24", "6\""), ("24 ft", "6 overall"), ("24", "6 in"))
   for text in boxes_with(feet + each(spaced_dashes[1..]) + inches) {
     expect reading(text) is :refused(mistake) and not mistake.message.contains("stops here")
   }
 }
 
-test "a dash between other lengths, or at a corner, is still a wall" {
+test "a dash is a wall if it's at a corner, or between lengths that aren't feet and inches" {
   line = each("12- 12", "12' -12'", "6\"- 6\"", "7'3\" -7'3", "24.5'- 6\"")
   expect sketch.read(boxes_with(line)[1]).measurements.size == 2
 
