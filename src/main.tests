@@ -44,6 +44,8 @@ fn expect_refusal(outcome: CommandResult, message: Str) {
   expect outcome == CommandResult { exit_code: 2, stderr: "floor-area: {message}\n" }
 }
 
+// ---- Input, output and exit codes ----
+
 test "a finished sketch exits with 0, from a file or from standard input" with scenarios {
   with_tool(() => {
     expected = CommandResult { stdout: example("home.out") }
@@ -84,57 +86,6 @@ test "a missing label, or a missing length that an area needs, exits with 1" wit
     unplaced = run_changed("12", "  ")
     expect unplaced.exit_code == 0 and unplaced.stdout.contains("No area depends on these")
   })
-}
-
-test "an overall length is used, and listed" with scenarios {
-  with_tool(() => {
-    text =
-      example("home.txt").replace("20'6\"", "").replace("+------------+\n  ", "+-61 overall-+\n  ")
-    overall = run_sketch(text)
-    expect overall.exit_code == 0 and overall.stdout.contains("  garage        462.00")
-    expect overall.stdout.contains("  E-I  61'  overall  ")
-  })
-}
-
-test "an overall length that's in a conflict isn't given as its side's length" with scenarios {
-  with_tool(() => {
-    text = "+--40 overall--+--+\n|              |  |\n+--41 overall--+--+\n"
-    expect run_sketch(text).stdout.contains("  A-C  conflict  overall  ")
-  })
-}
-
-test "each kind of conflict is explained" with scenarios {
-  with_tool(() => {
-    expect run_changed("16", "30").stdout
-      .contains("A-B = 40' leaves no room for G-H beside E-F + J-K = 42'.")
-    expect run_changed("22", "30").stdout
-      .contains("A-E = 30' leaves no room for B-C beside D-I = 30'.")
-    notched = " +-+   +-+\n | |   | |\n9| |9  | |\n | |   | |\n | +---+ |\n +-------+\n"
-    expect run_sketch(notched).stdout.contains("These make walls run into each other")
-  })
-}
-
-test "conflicts that share a measurement are shown as one, and others apart" with scenarios {
-  with_tool(() => {
-    text = "+--40--+--7--+\n+--40--+-----+\n+--41--+--8--+\n"
-    blocks =
-      run_sketch(text).stdout.split_text("\n\n").filter(block => block.starts_with("CONFLICT"))
-    expect blocks.map(block => block.count(", column ")).sorted() == [2, 3]
-  })
-}
-
-test "a conflict's explanation isn't repeated" with scenarios {
-  with_tool(() => {
-    // Each 9 on the left is a conflict with the one in the notch, for the same two walls.
-    notched = " +-+   +-+\n9| |   | |\n9| |9  | |\n | |   | |\n | +---+ |\n +-------+\n"
-    expect run_sketch(notched).stdout.count("These make walls run into each other") == 1
-  })
-}
-
-test "a sketch with too many conflicts to sort out gives no areas" {
-  drawn = sketch.read(example("conflict.txt"))
-  text = report.write(drawn, survey.make(drawn.plan, drawn.measurements, 1), 80)
-  expect text.starts_with("NO AREAS") and text.contains("CONFLICT") and not text.contains("240")
 }
 
 test "a sketch that can't be read exits with 2" with scenarios {
@@ -178,24 +129,125 @@ test "a damaged sketch is refused or surveyed, without a panic" (
     .starts_with("AREAS")
 }
 
-test "TWO LEVELS, 2 ST. and TWO-STORIED are two floors" with scenarios {
-  with_tool(() => { expect_report("levels") })
-}
+// ---- Walls ----
 
-test "a house with levels that aren't counted is refused" with scenarios {
+test "heavy, double, dashed and rounded lines are walls" with scenarios {
   with_tool(() => {
-    advice = "isn't a count of floors. Write one as 2 FLOORS, TWO-STORY or 1 1/2 STORY. "
-      + "If the floors vary, draw each part as its own section"
-    expect_refusal(run_label("HOUSE\nBI-LEVEL"), "line 5, column 8: BI-LEVEL {advice}")
-    expect_refusal(run_label("HOUSE\nSPLIT LEVEL"), "line 5, column 14: LEVEL {advice}")
+    expect_report("box-lines")
+
+    porch = run_sketch("""
+               40
+         ┌────────────┐
+      30 │  2 STORY   │
+         ├┄┄┄┄┄┄┄┄┄┄┄┄┤
+       8 │   PORCH    │
+         └────────────┘
+      """)
+    expect porch.stdout.contains("  house       1,200.00          2,400.00\n")
+    expect porch.stdout.contains("  porch         320.00            320.00\n")
   })
 }
 
-test "a ONE & TWO STORY house is refused" with scenarios {
+test "a wall of other marks is refused, and doesn't vanish" with scenarios {
   with_tool(() => {
+    outcome = run_sketch("""
+               40          20
+         +------------+----------+
+         |            :          |
+      30 |  2 STORY   :  GARAGE  |
+         |            :          |
+         +------------+----------+
+      """)
     expect_refusal(
-      run_label("HOUSE\nONE & TWO STORY"),
-      "line 5, column 14: TWO STORY is one of several counts. Draw each part as its own section",
+      outcome,
+      "line 3, column 17: a line of marks runs from wall to wall here. "
+        + "If it's a wall, use - and | to draw it. Otherwise remove it",
+    )
+  })
+}
+
+test "a length in the mouth of a notch is no wall, even if the corners have no plus"
+    with scenarios {
+  with_tool(() => {
+    expect_report("notch")
+
+    sideways = run_sketch("""
+                30
+         |-------------|
+         |   HOUSE     | 8
+         |      |------|
+      20 |      |      4
+         |      |------|
+         |         10  |
+         |             | 8
+         |             |
+         |-------------|
+      """)
+    expect_refusal(sideways, "line 5, column 18: 4 isn't beside any wall")
+  })
+}
+
+test "a shared wall that its length fills is refused, and doesn't vanish" with scenarios {
+  with_tool(() => {
+    text = """
+                40
+         +--------------+
+         |              |
+      30 |   2 STORY    | 30
+         |              |
+         +-8-+ 12 +-----+
+             |    |
+             |SHED| 8
+             +----+
+      """
+    expect_refusal(
+      run_sketch(text),
+      "line 6, column 10: 12 fills the gap between two corners. If there's a wall there, "
+        + "draw some of the wall, as in +-12-+. Otherwise move the length",
+    )
+
+    mended = run_sketch(text.replace("+ 12 +", "+-12-+"))
+    expect mended.exit_code == 0 and mended.stdout.contains("1,200.00          2,400.00\n")
+  })
+}
+
+// ---- Lengths ----
+
+test "an overall length is used, and listed" with scenarios {
+  with_tool(() => {
+    text =
+      example("home.txt").replace("20'6\"", "").replace("+------------+\n  ", "+-61 overall-+\n  ")
+    overall = run_sketch(text)
+    expect overall.exit_code == 0 and overall.stdout.contains("  garage        462.00")
+    expect overall.stdout.contains("  E-I  61'  overall  ")
+  })
+}
+
+test "feet and inches are one length, with a space on one side of their dash" with scenarios {
+  with_tool(() => {
+    expect_report("dashes")
+    expect_refusal(
+      run_sketch(example("dashes.txt").replace("24'- 6\" ", "24'- 6 -")),
+      "line 2, column 11: 24' is one space from 6. If they're feet and inches, write both marks, "
+        + "as in 24'6\". Otherwise add a second space and drop any dash between them",
+    )
+  })
+}
+
+test "the inches in 24' 6 don't become another wall" with scenarios {
+  with_tool(() => {
+    house = run_sketch("""
+         +----------------+
+         |                |
+         |     HOUSE      |
+         |                |
+         |          24' 6 |
+         +----------------+
+      """)
+    expect_refusal(
+      house,
+      "line 5, column 15: 24' is one space from 6. If they're feet and inches, write both marks, "
+        + "as in 24'6\". Otherwise add a second space and drop any dash between them",
     )
   })
 }
@@ -243,86 +295,6 @@ test "no message advises a foot mark, which would be refused too" with scenarios
 
 test "2 CAR GARAGE is a label, and a length may be two spaces from a word" with scenarios {
   with_tool(() => { expect_report("two-car") })
-}
-
-test "the inches in 24' 6 don't become another wall" with scenarios {
-  with_tool(() => {
-    house = run_sketch("""
-         +----------------+
-         |                |
-         |     HOUSE      |
-         |                |
-         |          24' 6 |
-         +----------------+
-      """)
-    expect_refusal(
-      house,
-      "line 5, column 15: 24' is one space from 6. If they're feet and inches, write both marks, "
-        + "as in 24'6\". Otherwise add a second space and drop any dash between them",
-    )
-  })
-}
-
-test "a pool house is an outbuilding, and not living space" with scenarios {
-  with_tool(() => { expect_report("pool-house") })
-}
-
-test "part floors are counted, but only in quarters" with scenarios {
-  with_tool(() => {
-    house = run_label("HOUSE\n1 3/4 STORY")
-    expect house.exit_code == 0
-      and house.stdout.contains("  house       1,200.00          2,100.00\n")
-    expect house.stdout.contains("  [1] HOUSE  house    1.75      1,200.00       172,800\n")
-    expect_refusal(
-      run_label("HOUSE\n1 1/3 STORY"),
-      "line 5, column 8: 1 1/3 STORY isn't a number of floors from 0.25 to 999, in whole quarters",
-    )
-  })
-}
-
-test "a layer with no use is unlabeled, and exits with 1" with scenarios {
-  with_tool(() => {
-    expect_report("bonus-room", exit_code: 1)
-
-    upstairs = run_label("HOUSE\nOVER SHOP OVER GARAGE")
-    expect upstairs.exit_code == 1 and upstairs.stdout.contains("on each side of OVER.")
-    expect run_label("HOUSE\nOVER SLAB").exit_code == 0
-  })
-}
-
-test "each layer is counted under its own use" with scenarios {
-  with_tool(() => {
-    expect_report("layers")
-    expect_report("part-floors")
-  })
-}
-
-test "living space that spans two sections is totaled without the wall between them"
-    with scenarios {
-  with_tool(() => { expect_report("undivided", exit_code: 1) })
-}
-
-test "floors that can't be counted as they're lettered are refused" with scenarios {
-  with_tool(() => {
-    expect_refusal(
-      run_label("HOUSE OVER BSMT OVER GARAGE"),
-      "line 4, column 19: BSMT has to be the lowest layer, since it's a basement",
-    )
-    expect_refusal(
-      run_label("HOUSE WITH BASEMENT"),
-      "line 4, column 19: BASEMENT gives this section a second use. Is a wall missing? "
-        + "If one is above the other, write OVER between them",
-    )
-    expect_refusal(
-      run_label("HOUSE OVER PARTIAL BASEMENT"),
-      "line 4, column 19: PARTIAL can't be counted. Write a count such as 1 1/2 STORY, "
-        + "or draw that part as its own section",
-    )
-    expect_refusal(
-      run_label("HOUSE 1 1/3 STORY"),
-      "line 4, column 14: 1 1/3 STORY isn't a number of floors from 0.25 to 999, in whole quarters",
-    )
-  })
 }
 
 test "tenths of a foot may be typed wherever another length may" with scenarios {
@@ -374,20 +346,59 @@ test "tenths that fit only as typed are refused, and either remedy works" with s
   })
 }
 
-test "heavy, double, dashed and rounded lines are walls" with scenarios {
-  with_tool(() => {
-    expect_report("box-lines")
+// ---- Uses and floors ----
 
-    porch = run_sketch("""
-               40
-         ┌────────────┐
-      30 │  2 STORY   │
-         ├┄┄┄┄┄┄┄┄┄┄┄┄┤
-       8 │   PORCH    │
-         └────────────┘
-      """)
-    expect porch.stdout.contains("  house       1,200.00          2,400.00\n")
-    expect porch.stdout.contains("  porch         320.00            320.00\n")
+test "a pool house is an outbuilding, and not living space" with scenarios {
+  with_tool(() => { expect_report("pool-house") })
+}
+
+test "TWO LEVELS, 2 ST. and TWO-STORIED are two floors" with scenarios {
+  with_tool(() => { expect_report("levels") })
+}
+
+test "a house with levels that aren't counted is refused" with scenarios {
+  with_tool(() => {
+    advice = "isn't a count of floors. Write one as 2 FLOORS, TWO-STORY or 1 1/2 STORY. "
+      + "If the floors vary, draw each part as its own section"
+    expect_refusal(run_label("HOUSE\nBI-LEVEL"), "line 5, column 8: BI-LEVEL {advice}")
+    expect_refusal(run_label("HOUSE\nSPLIT LEVEL"), "line 5, column 14: LEVEL {advice}")
+  })
+}
+
+test "a ONE & TWO STORY house is refused" with scenarios {
+  with_tool(() => {
+    expect_refusal(
+      run_label("HOUSE\nONE & TWO STORY"),
+      "line 5, column 14: TWO STORY is one of several counts. Draw each part as its own section",
+    )
+  })
+}
+
+test "part floors are counted, but only in quarters" with scenarios {
+  with_tool(() => {
+    house = run_label("HOUSE\n1 3/4 STORY")
+    expect house.exit_code == 0
+      and house.stdout.contains("  house       1,200.00          2,100.00\n")
+    expect house.stdout.contains("  [1] HOUSE  house    1.75      1,200.00       172,800\n")
+    expect_refusal(
+      run_label("HOUSE\n1 1/3 STORY"),
+      "line 5, column 8: 1 1/3 STORY isn't a number of floors from 0.25 to 999, in whole quarters",
+    )
+  })
+}
+
+test "a count that plainly goes with its use is read" with scenarios {
+  with_tool(() => {
+    for (label, total) in [
+      ("2 STORY FRAME GARAGE", "garage      1,200.00          2,400.00"),
+      ("HOUSE WITH 2 FLOORS", "house       1,200.00          2,400.00"),
+      ("HOUSE OVER 1/2 STORY BSMT", "basement          0.00            600.00"),
+      ("HOUSE OVER PART BASEMENT", "basement          0.00          1,200.00"),
+      ("HALF LIVING OVER GARAGE", "house           0.00          1,200.00"),
+    ] {
+      outcome = run_label(label)
+      expect outcome.exit_code == 0 and outcome.stdout.contains(total)
+    }
   })
 }
 
@@ -427,91 +438,92 @@ test "a house's floors don't go to another use, or to none" with scenarios {
   })
 }
 
-test "a count that plainly goes with its use is read" with scenarios {
+// ---- Layers ----
+
+test "each layer is counted under its own use" with scenarios {
   with_tool(() => {
-    for (label, total) in [
-      ("2 STORY FRAME GARAGE", "garage      1,200.00          2,400.00"),
-      ("HOUSE WITH 2 FLOORS", "house       1,200.00          2,400.00"),
-      ("HOUSE OVER 1/2 STORY BSMT", "basement          0.00            600.00"),
-      ("HOUSE OVER PART BASEMENT", "basement          0.00          1,200.00"),
-      ("HALF LIVING OVER GARAGE", "house           0.00          1,200.00"),
-    ] {
-      outcome = run_label(label)
-      expect outcome.exit_code == 0 and outcome.stdout.contains(total)
-    }
+    expect_report("layers")
+    expect_report("part-floors")
   })
 }
 
-test "a length in the mouth of a notch is no wall, even if the corners have no plus"
+test "a layer with no use is unlabeled, and exits with 1" with scenarios {
+  with_tool(() => {
+    expect_report("bonus-room", exit_code: 1)
+
+    upstairs = run_label("HOUSE\nOVER SHOP OVER GARAGE")
+    expect upstairs.exit_code == 1 and upstairs.stdout.contains("on each side of OVER.")
+    expect run_label("HOUSE\nOVER SLAB").exit_code == 0
+  })
+}
+
+test "living space that spans two sections is totaled without the wall between them"
     with scenarios {
-  with_tool(() => {
-    expect_report("notch")
-
-    sideways = run_sketch("""
-                30
-         |-------------|
-         |   HOUSE     | 8
-         |      |------|
-      20 |      |      4
-         |      |------|
-         |         10  |
-         |             | 8
-         |             |
-         |-------------|
-      """)
-    expect_refusal(sideways, "line 5, column 18: 4 isn't beside any wall")
-  })
+  with_tool(() => { expect_report("undivided", exit_code: 1) })
 }
 
-test "a shared wall that its length fills is refused, and doesn't vanish" with scenarios {
+test "floors that can't be counted as they're lettered are refused" with scenarios {
   with_tool(() => {
-    text = """
-                40
-         +--------------+
-         |              |
-      30 |   2 STORY    | 30
-         |              |
-         +-8-+ 12 +-----+
-             |    |
-             |SHED| 8
-             +----+
-      """
     expect_refusal(
-      run_sketch(text),
-      "line 6, column 10: 12 fills the gap between two corners. If there's a wall there, "
-        + "draw some of the wall, as in +-12-+. Otherwise move the length",
+      run_label("HOUSE OVER BSMT OVER GARAGE"),
+      "line 4, column 19: BSMT has to be the lowest layer, since it's a basement",
     )
-
-    mended = run_sketch(text.replace("+ 12 +", "+-12-+"))
-    expect mended.exit_code == 0 and mended.stdout.contains("1,200.00          2,400.00\n")
-  })
-}
-
-test "feet and inches are one length, with a space on one side of their dash" with scenarios {
-  with_tool(() => {
-    expect_report("dashes")
     expect_refusal(
-      run_sketch(example("dashes.txt").replace("24'- 6\" ", "24'- 6 -")),
-      "line 2, column 11: 24' is one space from 6. If they're feet and inches, write both marks, "
-        + "as in 24'6\". Otherwise add a second space and drop any dash between them",
+      run_label("HOUSE WITH BASEMENT"),
+      "line 4, column 19: BASEMENT gives this section a second use. Is a wall missing? "
+        + "If one is above the other, write OVER between them",
+    )
+    expect_refusal(
+      run_label("HOUSE OVER PARTIAL BASEMENT"),
+      "line 4, column 19: PARTIAL can't be counted. Write a count such as 1 1/2 STORY, "
+        + "or draw that part as its own section",
+    )
+    expect_refusal(
+      run_label("HOUSE 1 1/3 STORY"),
+      "line 4, column 14: 1 1/3 STORY isn't a number of floors from 0.25 to 999, in whole quarters",
     )
   })
 }
 
-test "a wall of other marks is refused, and doesn't vanish" with scenarios {
+// ---- Conflicts ----
+
+test "each kind of conflict is explained" with scenarios {
   with_tool(() => {
-    outcome = run_sketch("""
-               40          20
-         +------------+----------+
-         |            :          |
-      30 |  2 STORY   :  GARAGE  |
-         |            :          |
-         +------------+----------+
-      """)
-    expect_refusal(
-      outcome,
-      "line 3, column 17: a line of marks runs from wall to wall here. "
-        + "If it's a wall, use - and | to draw it. Otherwise remove it",
-    )
+    expect run_changed("16", "30").stdout
+      .contains("A-B = 40' leaves no room for G-H beside E-F + J-K = 42'.")
+    expect run_changed("22", "30").stdout
+      .contains("A-E = 30' leaves no room for B-C beside D-I = 30'.")
+    notched = " +-+   +-+\n | |   | |\n9| |9  | |\n | |   | |\n | +---+ |\n +-------+\n"
+    expect run_sketch(notched).stdout.contains("These make walls run into each other")
   })
+}
+
+test "conflicts that share a measurement are shown as one, and others apart" with scenarios {
+  with_tool(() => {
+    text = "+--40--+--7--+\n+--40--+-----+\n+--41--+--8--+\n"
+    blocks =
+      run_sketch(text).stdout.split_text("\n\n").filter(block => block.starts_with("CONFLICT"))
+    expect blocks.map(block => block.count(", column ")).sorted() == [2, 3]
+  })
+}
+
+test "a conflict's explanation isn't repeated" with scenarios {
+  with_tool(() => {
+    // Each 9 on the left is a conflict with the one in the notch, for the same two walls.
+    notched = " +-+   +-+\n9| |   | |\n9| |9  | |\n | |   | |\n | +---+ |\n +-------+\n"
+    expect run_sketch(notched).stdout.count("These make walls run into each other") == 1
+  })
+}
+
+test "an overall length that's in a conflict isn't given as its side's length" with scenarios {
+  with_tool(() => {
+    text = "+--40 overall--+--+\n|              |  |\n+--41 overall--+--+\n"
+    expect run_sketch(text).stdout.contains("  A-C  conflict  overall  ")
+  })
+}
+
+test "a sketch with too many conflicts to sort out gives no areas" {
+  drawn = sketch.read(example("conflict.txt"))
+  text = report.write(drawn, survey.make(drawn.plan, drawn.measurements, 1), 80)
+  expect text.starts_with("NO AREAS") and text.contains("CONFLICT") and not text.contains("240")
 }
