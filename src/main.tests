@@ -55,6 +55,13 @@ test "a finished sketch exits with 0, from a file or from standard input" with s
   })
 }
 
+test "--width sets the drawing's width, and a courtyard and notes are in no area" with scenarios {
+  with_tool(() => {
+    expect run_command("--width 50 courtyard.txt")
+      == CommandResult { stdout: example("courtyard.out") }
+  })
+}
+
 test "a conflict exits with 1" with scenarios {
   with_tool(() => {
     expect run_command("conflict.txt")
@@ -86,6 +93,10 @@ test "a missing label, or a missing length that an area needs, exits with 1" wit
     unplaced = run_changed("12", "  ")
     expect unplaced.exit_code == 0 and unplaced.stdout.contains("No area depends on these")
   })
+}
+
+test "a missing length that no area needs is asked for, and exits with 0" with scenarios {
+  with_tool(() => { expect_report("bay") })
 }
 
 test "a sketch that can't be read exits with 2" with scenarios {
@@ -130,6 +141,20 @@ test "a damaged sketch is refused or surveyed, without a panic" (
 }
 
 // ---- Walls ----
+
+test "an outline with a hole in it is refused where its wall stops" with scenarios {
+  with_tool(() => {
+    outcome = run_sketch("""
+                40
+         +--------------+
+         |              |
+      30 |    HOUSE     |
+         |              |
+         +-------  -----+
+      """)
+    expect_refusal(outcome, "line 6, column 11: a wall stops here, so the outline doesn't close")
+  })
+}
 
 test "heavy, double, dashed and rounded lines are walls" with scenarios {
   with_tool(() => {
@@ -212,6 +237,25 @@ test "a shared wall that its length fills is refused, and doesn't vanish" with s
 }
 
 // ---- Lengths ----
+
+test "a length that's equally near two walls is refused" with scenarios {
+  with_tool(() => {
+    outcome = run_sketch("""
+         +--------------+
+         | 12           |
+         |              |
+         |              |
+         |    HOUSE     |
+         |              |
+         |              |
+         +--------------+
+      """)
+    expect_refusal(
+      outcome,
+      "line 2, column 6: 12 is equally near 2 walls. Move it to the middle of one, or into it",
+    )
+  })
+}
 
 test "an overall length is used, and listed" with scenarios {
   with_tool(() => {
@@ -320,6 +364,27 @@ test "finer decimals, parts of an inch and tenths of a floor are refused" with s
     expect_refusal(
       run_label("HOUSE 1.3 STORY"),
       "line 4, column 14: 1.3 STORY isn't a number of floors from 0.25 to 999, in whole quarters",
+    )
+  })
+}
+
+test "an overall length in tenths is refused if it only fits before it's rounded" with scenarios {
+  with_tool(() => {
+    outcome = run_sketch("""
+             10.3        10.3
+         +-----------+-----------+
+         |           |           |
+       8 |   HOUSE   |  GARAGE   |
+         |           |           |
+         +-----------+-----------+
+                20.6 overall
+      """)
+    expect_refusal(
+      outcome,
+      "line 7, column 11: 20.6 overall can't be taken to the nearest inch, since these wouldn't "
+        + "fit together: 10'4\" (line 1, column 8), 10'4\" (line 1, column 20), "
+        + "20'7\" (line 7, column 11). Write them in feet and inches that do fit, "
+        + "or move one to a note, after a # at the end of a line",
     )
   })
 }
@@ -447,6 +512,10 @@ test "each layer is counted under its own use" with scenarios {
   })
 }
 
+test "marks in a label hide no OVER, no use and no denial" with scenarios {
+  with_tool(() => { expect_report("marked-labels") })
+}
+
 test "a layer with no use is unlabeled, and exits with 1" with scenarios {
   with_tool(() => {
     expect_report("bonus-room", exit_code: 1)
@@ -496,6 +565,15 @@ test "each kind of conflict is explained" with scenarios {
     notched = " +-+   +-+\n | |   | |\n9| |9  | |\n | |   | |\n | +---+ |\n +-------+\n"
     expect run_sketch(notched).stdout.contains("These make walls run into each other")
   })
+}
+
+test "a porch that's wider than its house is a conflict, and the garage keeps its area"
+    with scenarios {
+  with_tool(() => { expect_report("wide-porch", exit_code: 1) })
+}
+
+test "a notch that's as deep as its house is a conflict" with scenarios {
+  with_tool(() => { expect_report("deep-notch", exit_code: 1) })
 }
 
 test "conflicts that share a measurement are shown as one, and others apart" with scenarios {

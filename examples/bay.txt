@@ -1,0 +1,9 @@
+	+-----------30-----------+
+	|                        |
+     20	|        2 STORY         |
+	|                        |
+	+------+          +------+
+	       |          |
+	     3 |          | 3
+	       |          |
+	       +----10----+

@@ -1,0 +1,8 @@
+   +--10--+        +--10--+
+   |      |        |      |
+   |     20        |      |
+20 |      |        |      |
+   |      +---12---+      |
+   |        HOUSE         |
+   |                      |
+   +----------------------+
