@@ -1,6 +1,8 @@
 #!/bin/sh
-# Runs the built program on a sketch that's far larger than any building's.
+# Runs the built program on sketches that are far larger than any building's, each in its own way:
+# in walls, layers, rounded lengths, lengths between corners, and other marks.
 set -eu
+. "$(dirname "$0")/helpers.sh"
 
 # A block of 60 by 60 garages, each 99,999 feet square, with every wall measured. That's 7,320 walls.
 # The top left wall is given the length $1, and the one below it $2.
@@ -23,14 +25,12 @@ block() {
 }
 
 block 99999 99999 > agreeing
-"$PROGRAM" agreeing > out
+expect_exit 0 "$PROGRAM" agreeing
 grep -q 'Footprint .* 35,999,280,003,600.00  5,183,896,320,518,400$' out
 
 # The first column's 60 garages rest on the conflict, and the others don't.
 block 99998 99997 > conflicting
-code=0
-"$PROGRAM" conflicting > out || code=$?
-test "$code" = 1
+expect_exit 1 "$PROGRAM" conflicting
 test "$(grep -c '^CONFLICT' out)" = 1
 test "$(grep -c 'GARAGE  *garage  *1  *conflict' out)" = 60
 test "$(grep -c 'GARAGE  *garage  *1  *9,999,800,001.00' out)" = 3540
@@ -44,7 +44,7 @@ awk 'BEGIN {
   print "|                 |"
   print "+-----------------+"
 }' > tall
-"$PROGRAM" tall > out
+expect_exit 0 "$PROGRAM" tall
 grep -q '^  house  *9,999,800,001.00  199,786,014,219,779,001.00$' out
 grep -q '^  basement  *0.00  *9,987,300,250,998.75$' out
 
@@ -60,17 +60,11 @@ rows() {
 
 # These add up as typed, and are an inch out once they're rounded.
 rows 99998.0 99998.6 > rounded
-code=0
-"$PROGRAM" rounded > out 2> err || code=$?
-test "$code" = 2
-test ! -s out
-grep -q "line 3, column 13: 99998.6 can't be taken to the nearest inch" err
+expect_refusal rounded "line 3, column 13: 99998.6 can't be taken to the nearest inch"
 
 # These are out either way.
 rows 99998.0 99998.5 > wrong
-code=0
-"$PROGRAM" wrong > out || code=$?
-test "$code" = 1
+expect_exit 1 "$PROGRAM" wrong
 test "$(grep -c '^CONFLICT' out)" = 1
 
 # A notch that's 20,000 rows deep, with a length between two corners in every other row. Each of
@@ -82,14 +76,6 @@ notch() {
     print "|       |    |       |\n|       +----+       |\n|                    |"
     print "+--------------------+"
   }'
-}
-
-expect_refusal() {
-  code=0
-  "$PROGRAM" "$1" > out 2> err || code=$?
-  test "$code" = 2
-  test ! -s out
-  grep -q "$2" err
 }
 
 notch '    ' > open

@@ -1,0 +1,24 @@
+# The checks that the scripts here share.
+
+# Runs a command, saves what it prints in the files out and err, and checks its exit code.
+expect_exit() {
+  expected_code=$1
+  shift
+  code=0
+  "$@" > out 2> err || code=$?
+  if [ "$code" != "$expected_code" ]; then
+    echo "$*: expected exit code $expected_code, but got $code: $(cat err)"
+    exit 1
+  fi
+}
+
+expect_text() {
+  grep -qF -- "$2" "$1" || { echo "expected '$2' in $1, but got: $(cat "$1")"; exit 1; }
+}
+
+# Checks that the program refuses the sketch in file $1, with $2 in its message and no report.
+expect_refusal() {
+  expect_exit 2 "$PROGRAM" "$1"
+  test ! -s out
+  expect_text err "$2"
+}
