@@ -46,6 +46,6 @@ test "a total can be fixed when its parts aren't" {
      |               |
      +------30-------+
     """
-  expect fixed_area(text, :ground(:living)) == 600
-  expect fixed_area(text, each(:section(0), :quarter_floors(:living), :footprint)) is none
+  expect fixed_area(text, :ground(:house)) == 600
+  expect fixed_area(text, each(:section(0), :quarter_floors(:house), :footprint)) is none
 }

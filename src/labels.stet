@@ -4,18 +4,19 @@ import ./floors { Quarters, one_floor }
 import ./grid { Mistake }
 import ./lettering { Item }
 
-// The report's totals come in this order. Most are left out of it unless the sketch has that use.
-pub table Kind | title: Str    | is_always_listed: Bool {
-  living       | "house"       | true
-  porch        | "porch"       | true
-  garage       | "garage"      | true
-  deck         | "deck"        | false
-  patio        | "patio"       | false
-  carport      | "carport"     | false
-  outbuilding  | "outbuilding" | false
-  attic        | "attic"       | false
-  basement     | "basement"    | false
-  unlabeled    | "unlabeled"   | false
+// The report's totals come in this order, under these names. Most are left out of it unless the
+// sketch has that use.
+pub table Kind | is_always_listed: Bool {
+  house        | true
+  porch        | true
+  garage       | true
+  deck         | false
+  patio        | false
+  carport      | false
+  outbuilding  | false
+  attic        | false
+  basement     | false
+  unlabeled    | false
 }
 
 // Some floors that have one use, and cover their whole section.
@@ -39,7 +40,7 @@ pub fn Section.has(self, kind: Kind) -> Bool { @layers.any(layer => layer.kind =
 type Use = built(Kind) | courtyard
 
 table use_of(word: Str) -> Use? {
-  "house" or "living" or "home" or "dwelling" => :built(:living)
+  "house" or "living" or "home" or "dwelling" => :built(:house)
   "porch"                                     => :built(:porch)
   "garage"                                    => :built(:garage)
   "deck"                                      => :built(:deck)
@@ -260,9 +261,9 @@ fn read_layer(items: [Item], is_after_over: Bool) -> Layer? {
 
   // Assessors often label a house with just its floors, but a 2 STORY SHOP isn't one.
   is_only_floors = quarters is not none and items.all(item => item.meaning is :floors(_))
-  match use else Use.built(if is_only_floors { :living } else { :unlabeled }) {
+  match use else Use.built(if is_only_floors { :house } else { :unlabeled }) {
     :built(kind) => {
-      if kind != :living { refuse_doubtful_count(cues, kind, is_after_over) }
+      if kind != :house { refuse_doubtful_count(cues, kind, is_after_over) }
       Layer { kind, quarters: quarters else one_floor }
     }
     :courtyard => {
@@ -302,7 +303,7 @@ fn refuse_doubtful_count(cues: [Cue], kind: Kind, is_after_over: Bool) {
       is_past_use = true
     } else if group.first() is some(count) {
       fail between[if is_past_use { index - 1 } else { index }].item.mistake(
-        "is between {count.item.text} and {use}. If those floors are the {kind.title}'s, "
+        "is between {count.item.text} and {use}. If those floors are the {kind.name}'s, "
           + "put their count just before its use. Otherwise write OVER between two layers, "
           + "or move the rest to a note"
       )

@@ -11,12 +11,12 @@ fn label(text: Str) -> Simple? {
   Simple { name, kind: only.kind, quarters: only.quarters }
 }
 
-expect label("Main House\n2 floors") == Simple { name: "Main House", kind: :living, quarters: 8 }
+expect label("Main House\n2 floors") == Simple { name: "Main House", kind: :house, quarters: 8 }
 expect label("2-car garage") == Simple { name: "2-car garage", kind: :garage, quarters: 4 }
 expect label(each("2 CAR GARAGE", "GARAGE\n2 CAR"))?.kind == :garage
 expect label("2-CAR PORCH")?.kind == :porch
 expect label("SUN-PORCH") == Simple { name: "SUN-PORCH", kind: :porch, quarters: 4 }
-expect label("3 STORY") == Simple { name: "", kind: :living, quarters: 12 }
+expect label("3 STORY") == Simple { name: "", kind: :house, quarters: 12 }
 expect label("open courtyard") is none
 
 test "a section isn't taken for living space unless it says so" {
@@ -31,7 +31,7 @@ test "labels that disagree are refused" {
 
 test "punctuation doesn't hide a count of floors" {
   expect label(each("HOUSE, TWO FLOORS.", "HOUSE TWO STY.", "HOUSE TWO–STORY"))
-    == Simple { name: "HOUSE", kind: :living, quarters: 8 }
+    == Simple { name: "HOUSE", kind: :house, quarters: 8 }
   expect label(each("TWO-STORY/HOUSE", "HOUSE TWO STORY/BSMT")) fails Mistake { .. }
 }
 
@@ -61,11 +61,11 @@ const use_words: List<(Text, Text)> = [
 
 test "each word names its use, and two different uses are refused" {
   (word, use) = each(use_words)
-  expect label(each(copy word, "old {word.lower_ascii()}*", "2 STORY {word}"))?.kind.title == use
+  expect label(each(copy word, "old {word.lower_ascii()}*", "2 STORY {word}"))?.kind.name == use
 
   (other_word, other_use) = each(use_words)
   if other_use == use {
-    expect label("{word} {other_word}")?.kind.title == use
+    expect label("{word} {other_word}")?.kind.name == use
   } else {
     expect refusal_of("{word} {other_word}").message.contains("second use")
   }
@@ -74,7 +74,7 @@ test "each word names its use, and two different uses are refused" {
 test "only a garage or a carport may have 2 CAR" {
   (word, use) = each(use_words)
   if use is "garage" | "carport" {
-    expect label("2 CAR {word}")?.kind.title == use
+    expect label("2 CAR {word}")?.kind.name == use
   } else {
     expect refusal_of("2 CAR {word}").message.starts_with("2 CAR isn't in")
   }
@@ -97,9 +97,8 @@ test "every word for floors is counted, however its count is written" {
   floors = each(1..=10)
   for count in [copy counts[floors - 1], "{floors}"] {
     for phrase in ["{count} {noun}", "{count}-{noun}.", "({count} - {noun})".lower_ascii()] {
-      expect label("HOUSE {phrase}")
-        == Simple { name: "HOUSE", kind: :living, quarters: 4 * floors }
-      expect label(phrase) == Simple { name: "", kind: :living, quarters: 4 * floors }
+      expect label("HOUSE {phrase}") == Simple { name: "HOUSE", kind: :house, quarters: 4 * floors }
+      expect label(phrase) == Simple { name: "", kind: :house, quarters: 4 * floors }
     }
   }
 }
@@ -112,7 +111,7 @@ test "a word for floors is refused if it has no plain count" {
 
 test "a word that only contains a word for floors changes nothing" {
   name = each("EAST HOUSE", "STONE HOUSE", "LEVELED HOUSE", "TWO FAMILY HOUSE")
-  expect label(name) == Simple { name, kind: :living, quarters: 4 }
+  expect label(name) == Simple { name, kind: :house, quarters: 4 }
 }
 
 test "a count of floors that's the last of several is refused, however the label is laid out" {
@@ -182,8 +181,8 @@ test "a word such as POOL takes away no other use, and no HOUSE that isn't right
   expect label("{word} COURTYARD") is none
   expect label(
     each("{word} HOME", "{word} LIVING", "{word} DWELLING", "HOUSE {word}", "{word} SIDE HOUSE")
-  )?.kind == :living
-  expect label("MAX{word} HOUSE")?.kind == :living
+  )?.kind == :house
+  expect label("MAX{word} HOUSE")?.kind == :house
   expect label(each("MAX{word}HOUSE", "{word}HOUSEBOAT"))?.kind == :unlabeled
 }
 
@@ -214,7 +213,7 @@ expect refusal_of(each("HALF STORY", "ONE AND A HALF STORY", "STORY AND A HALF")
 // A label's layers, as in "house 0.5, garage 1".
 fn layers_of(text: Str) -> Text {
   found = section(text) else panic("it's a courtyard")
-  found.layers.map(layer => "{layer.kind.title} {F64(layer.quarters) / 4.0}").join(", ")
+  found.layers.map(layer => "{layer.kind.name} {F64(layer.quarters) / 4.0}").join(", ")
 }
 
 test "OVER divides a label, whatever marks touch it" {

@@ -76,7 +76,7 @@ pub fn expect_nothing_false(building: Building, figures: Figures) {
   for index, region in built { expect_area(figures.sections[index], building.area(region)) }
   expect_area(figures.footprint, built.sum(region => building.area(region)))
   for total in figures.totals {
-    use = total.kind.title.upper_ascii()
+    use = total.kind.name.upper_ascii()
     expect_area(total.ground, building.ground(use))
     expect_area(total.quarter_floors, building.quarter_floors(use))
   }

@@ -54,7 +54,7 @@ fn totals(shape: Plan, figures: Figures) -> Text {
     }
 
     all_floors = square_feet(total.quarter_floors, per_inch: floors.one_floor)
-    rows.push([total.kind.title, square_feet(total.ground), all_floors])
+    rows.push([total.kind.name, square_feet(total.ground), all_floors])
   }
 
   "AREAS\n" + table_text(rows, [:left, :right, :right])
@@ -67,7 +67,7 @@ fn sections(shape: Plan, figures: Figures) -> Text {
     name = shape.section_name(index)
     rows.push([
       name,
-      section.layers.map(layer => layer.kind.title).join(" over "),
+      section.layers.map(layer => layer.kind.name).join(" over "),
       section.layers.map(layer => floors.show(layer.quarters)).join(" over "),
       square_feet(area),
       square_inches(area),

@@ -75,7 +75,7 @@ test "the printed areas are the survey's" (seed: u64) {
   for index, use in uses.words().list() {
     if index >= 3 and building.rooms.all(room => room.word != use.upper_ascii()) { continue }
     total = figures.totals[index]
-    expect total.kind.title == use
+    expect total.kind.name == use
     totals.push("{use} / {in_feet(total.ground)} / {in_feet(total.quarter_floors, 576.0)}")
   }
 

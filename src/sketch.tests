@@ -7,7 +7,7 @@ const house_and_garage = """
 
 test "each wall knows the sections on its two sides" {
   shape = read(house_and_garage).plan
-  expect shape.sections.map(section => section.ground().kind) == [:living, :garage]
+  expect shape.sections.map(section => section.ground().kind) == [:house, :garage]
   expect shape.walls.map(wall => "{wall.run.name()} {wall.before else 9}{wall.after else 9}")
     == ["A-B 90", "A-E 90", "B-C 09", "C-D 91", "C-F 01", "D-G 19", "E-F 09", "F-G 19"]
 }
