@@ -1,8 +1,7 @@
 // Decides what each enclosed space is, from the words inside it.
-import unicode
 import ./floors { Quarters, one_floor }
 import ./grid { Mistake }
-import ./lettering { Item }
+import ./lettering { Item, has_letters }
 
 // The report's totals come in this order, under these names. Most are left out of it unless the
 // sketch has that use.
@@ -74,19 +73,18 @@ fn last_use(parts: [Text]) -> Use? {
   use
 }
 
-// Spells out each &, which would otherwise be passed over as a mark.
-fn with_and(item: Item) -> Item { Item { ..item, text: item.text.replace("&", " AND ") } }
-
-const joiners: List<Text> = ["and", "or", "to"]
+const joiners: List<Text> = ["&", "and", "or", "to"]
 
 // Whether a label so far ends as in ONE & or ONE AND/OR, so that a count would be its second. A
 // fraction needs nothing to join it, as in ONE 1/2 STORY.
 fn opens_range(label: [Item], count: Quarters) -> Bool {
   var is_joined = count < one_floor
   for item in reverse label {
-    for part in reverse with_and(item).parts() {
-      if not joiners.has(part) {
-        return is_joined and lettering.number_named(part) is not none
+    for term in reverse item.terms() {
+      word = term.lower_ascii()
+      if word == "/" { continue }
+      if not joiners.has(word) {
+        return is_joined and lettering.number_named(word) is not none
       }
 
       is_joined = true
@@ -142,12 +140,14 @@ spec fn stands_up(layers: [Layer]) -> Bool {
 
 fn as_typed(items: [Item]) -> Text { items.map(item => item.text).join(" ") }
 
-fn is_over(item: Item) -> Bool { item.parts() == ["over"] }
+fn is_over(item: Item) -> Bool { item.says("over") }
+
+const stacking_words: List<Text> = ["above", "below", "under"]
 
 // These would be passed over, and leave two layers as one.
 fn refuse_other_stacking(items: [Item]) {
   for item in items {
-    if item.parts().any(part => part is "above" | "below" | "under") {
+    if item.says_any(stacking_words) {
       fail item.mistake(
         "isn't read. Write the layers top first with OVER between them, "
           + "as in LIVING OVER GARAGE, or move it to a note"
@@ -156,27 +156,20 @@ fn refuse_other_stacking(items: [Item]) {
   }
 }
 
-// An item's words, along with the marks that stand for one: &, the slash in W/, and a lone slash.
-fn terms_of(item: Item) -> List<Text> {
-  if item.text == "/" { return [item.text] }
-  spaced = item.text.replace("&", " & ").replace("/", "/ ")
-  unicode
-    .split_where(spaced, char => not unicode.is_letter(char) and char is not '&' | '/')
-    .map(term => copy if term is "W/" | "w/" { term } else { term.trim_suffix("/") })
-    .filter(term => not term.is_empty())
+// Makes three words of LIVING-OVER-GARAGE, so that no mark can hide an OVER. An & among them is
+// read as the word AND, in messages too.
+fn set_over_apart(item: Item) -> List<Item> {
+  if not is_over(item) { return [item] }
+  item.terms().map(term => Item { ..item, text: if term == "&" { "AND" } else { term } })
 }
 
-// Makes three words of LIVING-OVER-GARAGE, so that no mark can hide an OVER.
-fn set_over_apart(item: Item) -> List<Item> {
-  if not item.parts().has("over") { return [item] }
-  terms_of(with_and(item)).map(text => Item { ..item, text })
-}
+const foundations: List<Text> = ["slab", "crawl", "crawlspace"]
 
 // As in HOUSE OVER CRAWL SPACE, which has one layer.
 fn is_foundation(layer: Layer, wording: [Item]) -> Bool {
   layer.kind is :unlabeled
     and wording.all(item => item.meaning is not :floors(_))
-    and wording.any(item => item.parts().any(part => part is "slab" | "crawl" | "crawlspace"))
+    and wording.any(item => item.says_any(foundations))
 }
 
 // Each layer was read from the wording with the same index.
@@ -229,10 +222,10 @@ fn read_layer(items: [Item], is_after_over: Bool) -> Layer? {
       continue
     }
 
-    for term in terms_of(item) {
+    for term in item.terms() {
       part = term.lower_ascii()
       if dividers.has(part) { cues.push(Cue { role: :divider, item }) }
-      if part is "&" | "/" { continue }
+      if not has_letters(term) { continue }
 
       parts.push(part)
       named = last_use(parts) else continue
@@ -311,10 +304,12 @@ fn refuse_doubtful_count(cues: [Cue], kind: Kind, is_after_over: Bool) {
   }
 }
 
+const vague_shares: List<Text> = ["half", "partial"]
+
 // Passing over the HALF in TWO STORY AND A HALF, or the PARTIAL in PARTIAL BASEMENT, would give a
 // wrong area.
 fn refuse_vague_share(items: [Item]) {
-  if items.first_where(item => item.parts().any(part => part is "half" | "partial")) is some(item) {
+  if items.first_where(item => item.says_any(vague_shares)) is some(item) {
     fail item.mistake(
       "can't be counted. Write a count such as 1 1/2 STORY, or draw that part as its own section"
     )

@@ -20,12 +20,39 @@ pub data Item {
 
 pub fn Item.cells(self) -> List<Spot> { List.filled_by(@width, at => @spot.toward(:east, at)) }
 
-// The runs of letters in an item, in lower case. Keywords are looked for among these, so that no
-// mark can hide one.
-pub fn Item.parts(self) -> List<Text> {
-  unicode
-    .split_where(@text, char => not unicode.is_letter(char))
-    .filter_map(part => if part.is_empty() { none } else { part.lower_ascii() })
+// Keywords are looked for among an item's terms, so that no mark can hide one. A term is a run of
+// letters, or a mark that stands for a word: &, or a slash that's all of its item. W/ keeps its
+// slash. They're as they were typed.
+pub fn Item.terms(self) -> List<Str> {
+  if @text == "/" { return [@text[..]] }
+
+  var terms = List<Str>(), start = 0
+  for (at, char) in unicode.char_indices(@text) {
+    if unicode.is_letter(char) { continue }
+    end = if char == '/' and @text[start..at] is "W" | "w" { at + 1 } else { at }
+    if start < end { terms.push(@text[start..end]) }
+    if char == '&' { terms.push(@text[at..at + 1]) }
+    start = at + char.utf8_size()
+  }
+
+  if start < @text.size { terms.push(@text[start..]) }
+  terms
+}
+
+pub fn has_letters(term: Str) -> Bool { term is not "&" | "/" }
+
+// Whether one of an item's terms is one of these keywords, in any case.
+pub fn Item.says_any(self, keywords: [Text]) -> Bool {
+  @terms().any(term => keywords.any(keyword => term.equals_no_case_ascii(keyword)))
+}
+
+pub fn Item.says(self, keyword: Str) -> Bool {
+  @terms().any(term => term.equals_no_case_ascii(keyword))
+}
+
+// Whether an item has no letters but this keyword's.
+pub fn Item.says_only(self, keyword: Str) -> Bool {
+  @says(keyword) and @terms().count(term => has_letters(term)) == 1
 }
 
 // Returns the items in reading order.
@@ -100,9 +127,9 @@ fn read_phrase(phrase: [Item]) -> List<Item> {
   while at < words.size {
     (item, used) = read_item(words[at..], items.last())
     at += used
-    if not item.parts().has("overall") {
+    if not item.says("overall") {
       items.push(item)
-    } else if item.parts().size == 1
+    } else if item.says_only("overall")
         and items.pop() is some(number)
         and number.meaning is :length(_) {
       items.push(Item { ..number.through(item), is_overall: true })
@@ -169,7 +196,7 @@ fn read_item(words: [Item], previous: read Item?) -> (Item, Int) {
     fail word.mistake(Flaw.unreadable.message)
   }
 
-  if word.parts().any(part => floor_nouns.has(part)) {
+  if word.says_any(floor_nouns) {
     fail word.mistake(
       "isn't a count of floors. Write one as 2 FLOORS, TWO-STORY or 1 1/2 STORY. "
         + "If the floors vary, draw each part as its own section"
@@ -254,7 +281,7 @@ pub fn find_lengths(sketch: Grid) -> List<Item> {
         (item, used) = read_item(words[at..], none) catch _ { (words[at], 1) }
         at += used
         if item.meaning is not :length(_) { continue }
-        if words.get(at) is some(next) and next.parts() == ["overall"] {
+        if words.get(at) is some(next) and next.says_only("overall") {
           found.push(item.through(next))
         } else {
           found.push(item)

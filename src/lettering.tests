@@ -45,6 +45,19 @@ test "an item knows its cells" {
     == [Item { spot: Spot { row: 1, column: 2 }, width: 6, text: "24' 6\"", meaning: :length(294) }]
 }
 
+test "an item's terms are its runs of letters, with each &, W/ and lone slash" {
+  for (text, terms) in [
+    ("Old-café*", "Old café"),
+    ("A&B/C&", "A & B C &"),
+    ("W/O", "W/ O"),
+    ("NW/w//", "NW w/"),
+    ("/", "/"),
+    ("*/", ""),
+  ] {
+    expect read(Grid.read(text)).map(item => item.terms().join(" ")) == [terms]
+  }
+}
+
 test "a number that can't be understood is refused, and never passed over" {
   expect meanings(
     each("BEDROOM 2", "24 m", "HOUSE: 2", "x2", "20x30", "1,200", "24.33", "12' 14\"")
