@@ -2,8 +2,9 @@
 // code, so that a slip there can't change what a claim means.
 //
 // A layout, `places`, has a place in inches for each of a plan's lines.
-import ./labels { Kind, Section }
+import ./labels { Section }
 import ./plan { Corner, Measurement, Part, Plan, Run, Wall }
+import ./uses { Kind }
 
 pub spec fn place(places: [Int], line: Int) -> Int { places.get(line) else 0 }
 

@@ -2,21 +2,7 @@
 import ./floors { Quarters, one_floor }
 import ./grid { Mistake }
 import ./lettering { Item, has_letters }
-
-// The report's totals come in this order, under these names. Most are left out of it unless the
-// sketch has that use.
-pub table Kind | is_always_listed: Bool {
-  house        | true
-  porch        | true
-  garage       | true
-  deck         | false
-  patio        | false
-  carport      | false
-  outbuilding  | false
-  attic        | false
-  basement     | false
-  unlabeled    | false
-}
+import ./uses { Kind, Use }
 
 // Some floors that have one use, and cover their whole section.
 pub data Layer { kind: Kind, quarters: Quarters }
@@ -34,44 +20,6 @@ fn find_ground(layers: [Layer]) -> Size? {
 }
 
 pub fn Section.has(self, kind: Kind) -> Bool { @layers.any(layer => layer.kind == kind) }
-
-// A courtyard is enclosed, but isn't part of the building.
-type Use = built(Kind) | courtyard
-
-table use_of(word: Str) -> Use? {
-  "house" or "living" or "home" or "dwelling" => :built(:house)
-  "porch"                                     => :built(:porch)
-  "garage"                                    => :built(:garage)
-  "deck"                                      => :built(:deck)
-  "patio"                                     => :built(:patio)
-  "carport"                                   => :built(:carport)
-  "outbuilding" or "shed" or "barn"           => :built(:outbuilding)
-  "attic"                                     => :built(:attic)
-  "basement" or "bsmt" or "cellar"            => :built(:basement)
-  "courtyard"                                 => :courtyard
-  else                                        => none
-}
-
-// As in NON-LIVING.
-const denials: List<Text> = ["non", "not", "no"]
-
-// As in POOL HOUSE or POOLHOUSE.
-const outbuildings: List<Text> = ["pool", "hen", "green", "boat", "pump", "well"]
-
-// The use that a label so far ends with, unless the word before it denies it.
-fn last_use(parts: [Text]) -> Use? {
-  word = try parts.last()
-  (use, length): (Use?, Int) = if parts is [.., first, "house"] and outbuildings.has(first) {
-    (:built(:outbuilding), 2)
-  } else if word.strip_suffix("house") is some(first) and outbuildings.has(first) {
-    (:built(:outbuilding), 1)
-  } else {
-    (use_of(word), 1)
-  }
-
-  if parts[..parts.size - length].last() is some(previous) and denials.has(previous) { return none }
-  use
-}
 
 const joiners: List<Text> = ["&", "and", "or", "to"]
 
@@ -228,7 +176,7 @@ fn read_layer(items: [Item], is_after_over: Bool) -> Layer? {
       if not has_letters(term) { continue }
 
       parts.push(part)
-      named = last_use(parts) else continue
+      named = uses.last_use(parts) else continue
       if use is some(earlier) and earlier != named {
         fail item.mistake(
           "gives this section a second use. Is a wall missing? "

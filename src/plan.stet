@@ -1,7 +1,8 @@
 // A building's shape with no sizes. Nothing here says where anything was typed, so the code that
 // works from a Plan can't take a count of characters for a length.
-import ./labels { Kind, Section }
+import ./labels { Section }
 import ./length { Inches, Rounding, fifths_per_inch }
+import ./uses { Kind }
 
 pub type Axis = horizontal | vertical
 

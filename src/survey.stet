@@ -9,10 +9,11 @@ import ./geometry {
   section_area, stands_on, times_counted,
 }
 import ./groups { Moves, are_made_by, keeps_axes_apart, moved }
-import ./labels { Kind, Section }
+import ./labels { Section }
 import ./layout { Budget, Conflict, OutOfTries }
 import ./missing
 import ./plan { Line, Measurement, Part, Plan, Run, Span }
+import ./uses { Kind }
 
 // A figure is disputed if it rests on measurements that conflict.
 pub type Length = measured(Int) | deduced(Int) | disputed | unknown
