@@ -1,7 +1,8 @@
 // Decides what each enclosed space is, from the words inside it.
+import ./cues
 import ./floors { Quarters, one_floor }
 import ./grid { Mistake }
-import ./lettering { Item, has_letters }
+import ./lettering { Item }
 import ./uses { Kind, Use }
 
 // Some floors that have one use, and cover their whole section.
@@ -21,31 +22,12 @@ fn find_ground(layers: [Layer]) -> Size? {
 
 pub fn Section.has(self, kind: Kind) -> Bool { @layers.any(layer => layer.kind == kind) }
 
-const joiners: List<Text> = ["&", "and", "or", "to"]
+pub type Label = section(Section) | courtyard
 
-// Whether a label so far ends as in ONE & or ONE AND/OR, so that a count would be its second. A
-// fraction needs nothing to join it, as in ONE 1/2 STORY.
-fn opens_range(label: [Item], count: Quarters) -> Bool {
-  var is_joined = count < one_floor
-  for item in reverse label {
-    for term in reverse item.terms() {
-      word = term.lower_ascii()
-      if word == "/" { continue }
-      if not joiners.has(word) {
-        return is_joined and lettering.number_named(word) is not none
-      }
-
-      is_joined = true
-    }
-  }
-
-  false
-}
-
-// Reads the words and floors that are typed in one space. Returns none for a courtyard.
-pub fn read(items: [Item]) -> Section? {
+// Reads the words and floors that are typed in one space.
+pub fn read(items: [Item]) -> Label {
   claim if succeeds {
-    if result is some(section) { stands_up(section.layers) }
+    if result is :section(section) { stands_up(section.layers) }
   }
 
   refuse_other_stacking(items)
@@ -61,18 +43,20 @@ pub fn read(items: [Item]) -> Section? {
 
   var layers = List<Layer>()
   for index, wording in wordings {
-    layer = read_layer(wording, is_after_over: index > 0) else {
-      over = overs.first() else return none
+    (use, quarters) = read_layer(wording, is_after_over: index > 0)
+    :built(kind) = use else {
+      over = overs.first() else return :courtyard
       fail over.mistake("can't be in a courtyard's label, since that's open ground")
     }
 
+    layer = Layer { kind, quarters }
     is_after_last_over = index > 0 and index == overs.size
     if not (is_after_last_over and is_foundation(layer, wording)) { layers.push(layer) }
   }
 
   refuse_bad_stack(layers, wordings)
   named = items.filter(item => not overs.is_empty() or item.meaning is not :floors(_))
-  Section { name: as_typed(named), layers }
+  :section(Section { name: as_typed(named), layers })
 }
 
 // Whether some layer is a whole floor that's on the ground, with only a basement below it, if
@@ -146,110 +130,54 @@ fn mistake_in(wording: [Item], complaint: Str) -> Mistake {
   Item { ..wording[0], text: as_typed(wording) }.mistake(complaint)
 }
 
-// Reads a label that has no OVER, or what's on one side of one. Returns none for a courtyard.
-fn read_layer(items: [Item], is_after_over: Bool) -> Layer? {
+// Reads a label that has no OVER, or what's on one side of one, for its use and its floors.
+fn read_layer(wording: [Item], is_after_over: Bool) -> (Use, Quarters) {
   // Rule 8. Nothing that has a count of floors is left out as a courtyard.
-  claim if succeeds and result is none {
-    every item in items { item.meaning is not :floors(_) }
+  claim if succeeds and result.0 is :courtyard {
+    every item in wording { item.meaning is not :floors(_) }
   }
 
-  var use: Use? = none, quarters: Quarters? = none
-  var parts = List<Text>(), cues = List<Cue>()
-  for index, item in items {
-    if item.meaning is :floors(count) {
-      if opens_range(items[..index], count) {
-        fail item.mistake("is one of several counts. Draw each part as its own section")
-      }
+  found = cues.find(wording)
+  (named, count) = cues.agree(found)
+  use = named else default_use(wording)
 
-      if quarters is some(earlier) and earlier != count {
-        fail item.mistake("disagrees with this section's other count of floors")
-      }
-
-      quarters = count
-      cues.push(Cue { role: :count, item })
-      continue
-    }
-
-    for term in item.terms() {
-      part = term.lower_ascii()
-      if dividers.has(part) { cues.push(Cue { role: :divider, item }) }
-      if not has_letters(term) { continue }
-
-      parts.push(part)
-      named = uses.last_use(parts) else continue
-      if use is some(earlier) and earlier != named {
-        fail item.mistake(
-          "gives this section a second use. Is a wall missing? "
-            + "If one is above the other, write OVER between them"
-        )
-      }
-
-      use = named
-      cues.push(Cue { role: :use, item: Item { ..item, text: term } })
-    }
+  if use is not :built(:garage | :carport) { refuse_cars(wording) }
+  if count is not none or use is :built(:attic | :basement) { refuse_vague_share(wording) }
+  match use {
+    :courtyard => refuse_courtyard_count(wording)
+    :built(:house) => {}  // A count alone is the house's, so this one can't be another use's.
+    :built(kind) => cues.refuse_doubtful_count(found, kind, is_after_over)
   }
 
-  if use is not some(:built(:garage | :carport))
-      and items.first_where(item => item.meaning is :cars) is some(item) {
-    number = item.text.cut(' ').0
-    fail item.mistake(
-      "isn't in a garage or a carport. If {number} is a wall's length, add a second space. "
-        + "Otherwise write {number}-CAR, or move it to a note"
-    )
-  }
-
-  if quarters is not none or use is some(:built(:attic | :basement)) { refuse_vague_share(items) }
-
-  // Assessors often label a house with just its floors, but a 2 STORY SHOP isn't one.
-  is_only_floors = quarters is not none and items.all(item => item.meaning is :floors(_))
-  match use else Use.built(if is_only_floors { :house } else { :unlabeled }) {
-    :built(kind) => {
-      if kind != :house { refuse_doubtful_count(cues, kind, is_after_over) }
-      Layer { kind, quarters: quarters else one_floor }
-    }
-    :courtyard => {
-      count = items.first_where(item => item.meaning is :floors(_)) else return none
-      fail count.mistake(
-        "can't be in a courtyard's label, since that's open ground. "
-          + "If it's a building, write its use in place of COURTYARD. Otherwise drop the count"
-      )
-    }
-  }
+  (use, count else one_floor)
 }
 
-// Something in a layer that bears on whose floors its count is of.
-data Cue { role: Role, item: Item }
+// Assessors often label a house with just its floors, but a 2 STORY SHOP isn't one.
+fn default_use(wording: [Item]) -> Use {
+  is_only_floors = not wording.is_empty() and wording.all(item => item.meaning is :floors(_))
+  :built(if is_only_floors { :house } else { :unlabeled })
+}
 
-type Role = count | use | divider
+// The number in 20 CAR PORCH may be a length.
+fn refuse_cars(wording: [Item]) {
+  cars = wording.first_where(item => item.meaning is :cars) else return
+  number = cars.text.cut(' ').0
+  fail cars.mistake(
+    "isn't in a garage or a carport. If {number} is a wall's length, add a second space. "
+      + "Otherwise write {number}-CAR, or move it to a note"
+  )
+}
 
-// As in 2 STORY WITH GARAGE. W/O begins with W/.
-const dividers: List<Text> = ["with", "without", "w/", "on", "and", "no", "not", "&", "/"]
-
-// A count alone is living space, so one that doesn't plainly go with another use may be the
-// house's.
-fn refuse_doubtful_count(cues: [Cue], kind: Kind, is_after_over: Bool) {
-  first_use = cues.find_where(cue => cue.role is :use) else return
-  use = cues[first_use].item.text
-  if is_after_over and cues[first_use..].first_where(cue => cue.role is :count) is some(count) {
-    fail count.item.mistake(
-      "follows {use}, but may be meant for a layer above it. "
-        + "Put each count just before its use, as in 2 STORY HOUSE OVER 1 STORY BASEMENT"
-    )
+fn refuse_courtyard_count(wording: [Item]) {
+  claim if succeeds {
+    every item in wording { item.meaning is not :floors(_) }
   }
 
-  between = cues.filter(cue => cue.role is :divider)
-  var is_past_use = false
-  for index, group in cues.split_where(cue => cue.role is :divider) {
-    if group.any(cue => cue.role is :use) {
-      is_past_use = true
-    } else if group.first() is some(count) {
-      fail between[if is_past_use { index - 1 } else { index }].item.mistake(
-        "is between {count.item.text} and {use}. If those floors are the {kind.name}'s, "
-          + "put their count just before its use. Otherwise write OVER between two layers, "
-          + "or move the rest to a note"
-      )
-    }
-  }
+  count = wording.first_where(item => item.meaning is :floors(_)) else return
+  fail count.mistake(
+    "can't be in a courtyard's label, since that's open ground. "
+      + "If it's a building, write its use in place of COURTYARD. Otherwise drop the count"
+  )
 }
 
 const vague_shares: List<Text> = ["half", "partial"]

@@ -1,6 +1,9 @@
 import ./grid { Grid, Mistake, Spot }
 
-fn section(text: Str) -> Section? { read(lettering.read(Grid.read(text))) }
+// It's none for a courtyard.
+fn section(text: Str) -> Section? {
+  if read(lettering.read(Grid.read(text))) is :section(found) { found } else { none }
+}
 
 // A section that has one layer.
 data Simple { name: Text, kind: Kind, quarters: Int }

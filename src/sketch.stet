@@ -67,9 +67,13 @@ pub spec fn has_every_length(drawn: Sketch, items: [Item]) -> Bool {
 fn make_plan(drawn: Outline, enclosed: Spaces, items: [Item]) -> Plan {
   var sections = List<Section>(), section_of = List<Size?>()
   for label in labels_by_space(drawn, enclosed, items) {
-    section = labels.read(label)
-    section_of.push(section.map(_ => sections.size))
-    if section is some(built) { sections.push(built) }
+    match labels.read(label) {
+      :section(section) => {
+        section_of.push(sections.size)
+        sections.push(section)
+      }
+      :courtyard => section_of.push(none)
+    }
   }
 
   if sections.is_empty() {
