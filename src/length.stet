@@ -26,8 +26,9 @@ const numeral = ascii_set("0123456789.")
 const separators = ascii_set(" -")
 
 // Where one spelling begins another, the longer comes first.
-pub const foot_units: List<Text> = ["feet", "foot", "ft.", "ft", "'"]
-pub const inch_units: List<Text> = ["inches", "inch", "in.", "in", "\"", "''"]
+const foot_units: List<Text> = ["feet", "foot", "ft.", "ft", "'"]
+const inch_units: List<Text> = ["inches", "inch", "in.", "in", "\"", "''"]
+const all_units: List<Text> = foot_units + inch_units
 
 // Reads feet, inches or both. A number with no unit is in feet, unless it comes after the feet.
 pub fn parse(text: Str) -> Reading {
@@ -52,7 +53,12 @@ pub fn parse(text: Str) -> Reading {
   nearest_inch(feet + inches)
 }
 
-pub fn is_unit(word: Str) -> Bool { (foot_units + inch_units).has(word.lower_ascii()) }
+pub fn is_unit(word: Str) -> Bool { all_units.has(word.lower_ascii()) }
+
+pub fn ends_with_unit(text: Str) -> Bool {
+  lower = text.lower_ascii()
+  all_units.any(unit => lower.ends_with(unit))
+}
 
 // Whether two numbers may be one length. Inches don't follow a decimal.
 pub fn may_be_feet_and_inches(first: Str, second: Str) -> Bool {

@@ -177,7 +177,7 @@ fn read_item(words: [Item], previous: read Item?) -> (Item, Int) {
     for word in words[1..used] { item = item.through(word) }
     if used <= 3 and read_count(item) is some(meaning) { return (Item { ..item, meaning }, used) }
 
-    if item.text[0].is_digit() and (used == 1 or has_unit(item.text)) {
+    if item.text[0].is_digit() and (used == 1 or length.ends_with_unit(item.text)) {
       // This comes before parsing, which would blame the 0 in 24' 0.
       if previous is some(feet) { refuse_half_marked(feet, item) }
 
@@ -218,10 +218,6 @@ fn refuse_half_marked(feet: Item, inches: Item) {
 
 // This includes fractions such as ½.
 fn is_numeral(char: Char) -> Bool { unicode.category(char).label.starts_with("N") }
-
-fn has_unit(text: Str) -> Bool {
-  (length.foot_units + length.inch_units).any(unit => text.lower_ascii().ends_with(unit))
-}
 
 const floor_nouns: List<Text> = [
   "floor", "floors", "flr", "flrs", "level", "levels",
