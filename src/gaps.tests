@@ -1,19 +1,21 @@
+import ./characters
+
 fn mended(text: Str) -> Grid {
-  sketch = Grid.read(text)
+  sketch = characters.read(text)
   mend_walls(sketch, lettering.read(sketch))
 }
 
-expect mended(each("+-- 24 --+", "+---24'--+", "+ 24 ----+")) == Grid.read("+--------+")
-expect mended(each("+- 24.3 -+", "+-24.3'--+")) == Grid.read("+--------+")
+expect mended(each("+-- 24 --+", "+---24'--+", "+ 24 ----+")) == characters.read("+--------+")
+expect mended(each("+- 24.3 -+", "+-24.3'--+")) == characters.read("+--------+")
 expect mended(" |\n24'\n +").at(Spot { row: 1, column: 1 }) == :bar
 
 test "only a length in a gap becomes a wall" {
   text = each("-+ 10 +-", "| 10 |", "-- PORCH --", "--  10  --", "+\n8\n+")
-  expect mended(text) == Grid.read(text)
+  expect mended(text) == characters.read(text)
 }
 
 fn refused_at(text: Str) -> Spot? {
-  typed = Grid.read(text)
+  typed = characters.read(text)
   items = lettering.read(typed)
   refuse_filled_walls(mend_walls(typed, items), items) catch mistake { return mistake.spot }
   none

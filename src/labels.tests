@@ -1,8 +1,9 @@
-import ./grid { Grid, Mistake, Spot }
+import ./characters
+import ./grid { Mistake, Spot }
 
 // It's none for a courtyard.
 fn section(text: Str) -> Section? {
-  if read(lettering.read(Grid.read(text))) is :section(found) { found } else { none }
+  if read(lettering.read(characters.read(text))) is :section(found) { found } else { none }
 }
 
 // A section that has one layer.

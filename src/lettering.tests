@@ -1,4 +1,6 @@
-fn meanings(text: Str) -> List<Meaning> { read(Grid.read(text)).map(item => item.meaning) }
+import ./characters
+
+fn meanings(text: Str) -> List<Meaning> { read(characters.read(text)).map(item => item.meaning) }
 
 test "a length may take several words" {
   expect meanings(each("24'6\"", "24' 6\"", "24'-6\"", "24' - 6\"", "24 ft 6 in", "(24.5)"))
@@ -41,7 +43,7 @@ expect meanings(each("PORCH  8'", "PORCH  8")) == [:word, :length(96)]
 expect meanings(each("PORCH 8'", "12' 2 floors")) fails Mistake { .. }
 
 test "an item knows its cells" {
-  expect read(Grid.read("\n| 24' 6\" |"))
+  expect read(characters.read("\n| 24' 6\" |"))
     == [Item { spot: Spot { row: 1, column: 2 }, width: 6, text: "24' 6\"", meaning: :length(294) }]
 }
 
@@ -54,7 +56,7 @@ test "an item's terms are its runs of letters, with each &, W/ and lone slash" {
     ("/", "/"),
     ("*/", ""),
   ] {
-    expect read(Grid.read(text)).map(item => item.terms().join(" ")) == [terms]
+    expect read(characters.read(text)).map(item => item.terms().join(" ")) == [terms]
   }
 }
 
@@ -105,7 +107,7 @@ test "whatever stands beside a length, it's read or the line is refused" {
 }
 
 test "an OVERALL with a period after it still measures the whole side" {
-  expect read(Grid.read("40' OVERALL.")).map(item => item.is_overall) == [true]
+  expect read(characters.read("40' OVERALL.")).map(item => item.is_overall) == [true]
 }
 
 expect meanings("20'  x  22'") fails Mistake { .. }

@@ -1,8 +1,9 @@
 import random
 import ./buildings { Point, Side }
+import ./characters
 
 fn strokes_of(text: Str) -> Text {
-  trace(Grid.read(text)).strokes
+  trace(characters.read(text)).strokes
     .map(stroke => {
       "{stroke.from}{if stroke.axis is :horizontal { "-" } else { "|" }}{stroke.to}"
     })
@@ -60,7 +61,7 @@ test "a sketch in box-drawing characters has just the walls that it shows, howev
 
   for at, bits in arms { page[at.row][at.column] = "{box_corners.char_list()[bits]}" }
 
-  drawn = trace(Grid.read(page.map(row => row.join("")).join("\n")))
+  drawn = trace(characters.read(page.map(row => row.join("")).join("\n")))
   corners = drawn.joints.map(joint => Point { row: joint.spot.row, column: joint.spot.column })
   expect drawn.strokes.map(run => Side { from: corners[run.from], to: corners[run.to] }) == sides
 }

@@ -1,7 +1,8 @@
 // Turns the text of a sketch into a plan and its measurements.
 import graph
+import ./characters
 import ./gaps
-import ./grid { Grid, Mistake, Spot }
+import ./grid { Mistake, Spot }
 import ./labels { Section }
 import ./lettering { Item }
 import ./outline { Outline }
@@ -22,9 +23,11 @@ pub data Sketch {
 
 pub fn read(text: Str) -> Sketch {
   // Rule 7, from where the lettering has been read.
-  claim if succeeds { has_every_length(result, lettering.read(Grid.read(text))) }
+  claim if succeeds {
+    has_every_length(result, lettering.read(characters.read(text)))
+  }
 
-  typed = Grid.read(text)
+  typed = characters.read(text)
   stray.refuse_lines(typed)
   items = lettering.read(typed)
   mended = gaps.mend_walls(typed, items)

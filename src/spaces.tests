@@ -1,8 +1,8 @@
-import ./grid { Grid }
+import ./characters
 
 // Checks that each digit in a sketch is in the space with that number, and each o is outdoors.
 fn expect_spaces(text: Str, count: Int) {
-  drawn = outline.trace(Grid.read(text))
+  drawn = outline.trace(characters.read(text))
   spaces = find(drawn)
   expect spaces.count == count
   for row, line in text.lines() {
@@ -55,7 +55,8 @@ test "an outline inside another has to be joined to it" {
   }
 }
 
-expect find(outline.trace(Grid.read("++\n++"))).sides.map(sides => (sides.before, sides.after))
+expect find(outline.trace(characters.read("++\n++"))).sides
+    .map(sides => (sides.before, sides.after))
   == [(none, 0), (none, 0), (0, none), (0, none)]
 
 test "pluses that touch are joined, even if no cell fits between their walls" {

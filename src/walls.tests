@@ -1,8 +1,9 @@
 // Draws the same building's walls in different ways, each of which has to be read alike or refused.
 import random { Rng }
 import ./buildings { Point, Side }
+import ./characters
 import ./cramped
-import ./grid { Grid, Mistake, Spot }
+import ./grid { Mistake, Spot }
 import ./model
 import ./sheets { Note, Sheet }
 import ./sketch
@@ -18,12 +19,12 @@ test "each box-drawing character is read as the plain one of its shape, or refus
   char = Char.of(u32(each(0x2500..0x2580))) else panic("it's a character")
   if box_shapes.first_where(shape => shape.contains("{char}")) is some(shape) {
     plain = shape.char_list()[0]
-    expect Grid.read("2{char}STORY {char}") == Grid.read("2{plain}STORY {plain}")
+    expect characters.read("2{char}STORY {char}") == characters.read("2{plain}STORY {plain}")
   } else {
-    expect Grid.read("\n| HOUSE{char}") fails Mistake { spot: Spot { row: 1, column: 7 }, .. }
+    expect characters.read("\n| HOUSE{char}") fails Mistake { spot: Spot { row: 1, column: 7 }, .. }
   }
 
-  expect Grid.read("|# {char}") == Grid.read("|")
+  expect characters.read("|# {char}") == characters.read("|")
 }
 
 // The arms of each cell of a wall that has no lettering on it, as an index of `box_shapes`.
