@@ -2,23 +2,37 @@
 import unicode
 import ./grid { Direction, Grid, Spot }
 import ./length
+import ./phrases { Word }
 
 // A dash isn't a wall in 2-STORY, in HOUSE - 2 FLOORS, or in 24'-6" however that's spaced.
 pub fn find(sketch: Grid) -> List<Spot> {
   var found = List<Spot>()
   for row, marks in sketch.rows {
-    for column, mark in marks {
-      spot = Spot { row, column }
-      if mark is :dash and is_hyphen(sketch, spot) { found.push(spot) }
+    if not marks.has(:dash) { continue }
+
+    // Every dash is still a wall here, so a hyphen is all that parts two phrases.
+    in_row = phrases.in_row(row, marks)
+    for at in 1..in_row.size {
+      (west, east) = (in_row[at - 1], in_row[at])
+      dash = sketch.past_one_blank(end_of(west, :east), :east)
+      if sketch.at(dash) is :dash
+          and sketch.past_one_blank(dash, :east) == end_of(east, :west)
+          and is_hyphen(sketch, dash, west, east) {
+        found.push(dash)
+      }
     }
   }
 
   found
 }
 
-fn is_hyphen(sketch: Grid, dash: Spot) -> Bool {
-  west = beside(sketch, dash, :west) else return false
-  east = beside(sketch, dash, :east) else return false
+// A phrase's first cell or its last.
+fn end_of(phrase: [Word], direction: Direction) -> Spot {
+  if direction is :west { phrase[0].spot } else { phrase[phrase.size - 1].last_cell() }
+}
+
+fn is_hyphen(sketch: Grid, dash: Spot, before: [Word], after: [Word]) -> Bool {
+  (west, east) = (side(sketch, dash, :west, before), side(sketch, dash, :east, after))
 
   // As in -- 12 - 14 --, with a wall that leaves from between the two.
   is_corner = (west.is_in_wall or east.is_in_wall) and is_met_by_wall(sketch, dash)
@@ -49,26 +63,12 @@ fn is_met_by_wall(sketch: Grid, dash: Spot) -> Bool {
 // goes on beyond them.
 data Side { words: List<Text>, touches: Bool, is_in_wall: Bool }
 
-fn beside(sketch: Grid, dash: Spot, direction: Direction) -> Side? {
-  var far = dash
-  while sketch.at(sketch.past_one_blank(far, direction)) is :letter(_) {
-    far = sketch.past_one_blank(far, direction)
-  }
-
-  if far == dash { return none }
-
-  (first_column, last_column) = (min(dash.column, far.column), max(dash.column, far.column))
-  var text = ""
-  for mark in sketch.rows[dash.row][first_column..last_column + 1] {
-    text.push_char(if mark is :letter(char) { char } else { ' ' })
-  }
-
-  words = text.words().map(word => copy unicode.trim_where(word, char => is_spare_mark(char)))
+fn side(sketch: Grid, dash: Spot, direction: Direction, phrase: [Word]) -> Side {
+  words = phrase.map(word => copy unicode.trim_where(word.text, char => is_spare_mark(char)))
+  beyond = sketch.past_one_blank(end_of(phrase, direction), direction)
   Side {
     touches: sketch.at(dash.toward(direction)) is not :blank,
-    is_in_wall: words.first() is some(first)
-      and is_number(first)
-      and sketch.at(sketch.past_one_blank(far, direction)) is :dash | :corner(_),
+    is_in_wall: is_number(words[0]) and sketch.at(beyond) is :dash | :corner(_),
     words,
   }
 }

@@ -3,6 +3,7 @@ import unicode
 import ./floors { Quarters, one_floor }
 import ./grid { Grid, Mark, Mistake, Spot }
 import ./length { Flaw, Inches, Reading, Rounding }
+import ./phrases { Word }
 
 // `cars` is a number and then CAR, which might be a length that's beside CAR PORCH.
 pub type Meaning = length(Inches) | floors(Quarters) | cars | word
@@ -60,7 +61,7 @@ pub fn read(sketch: Grid) -> List<Item> {
   var items = List<Item>()
   for row, marks in sketch.rows {
     var in_row = List<Item>()
-    for phrase in phrases(row, marks) { in_row.append(read_phrase(phrase)) }
+    for phrase in phrases.in_row(row, marks) { in_row.append(read_phrase(phrase)) }
     refuse_sizes(in_row, marks)
     items.append(in_row)
   }
@@ -88,41 +89,18 @@ fn refuse_sizes(in_row: [Item], marks: [Mark]) {
   }
 }
 
-// A phrase is words with single spaces between them. The hyphen in 24'- 6" is in neither word.
-fn phrases(row: Int, marks: [Mark]) -> List<List<Item>> {
-  var found = List<List<Item>>(), column = 0, phrase_end: Int? = none
-  while column < marks.size {
-    start = column
-    var text = ""
-    while marks.get(column) is some(:letter(char)) {
-      text.push_char(char)
-      column += 1
-    }
-
-    if column > start {
-      if phrase_end != start - 1 or marks[start - 1] is not :blank { found.push([]) }
-      found[found.size - 1].push(Item {
-        spot: Spot { row, column: start },
-        width: column - start,
-        text: text.trim_chars("-").trim_chars(punctuation).replace("–", "-"),
-        meaning: :word,
-      })
-
-      phrase_end = column
-    }
-
-    column += 1
-  }
-
-  found
+// Drops the punctuation around a word, such as the hyphen in 24'- 6", and makes its dashes alike.
+fn tidied(word: Word) -> Item {
+  text = word.text.trim_chars("-").trim_chars(punctuation).replace("–", "-")
+  Item { spot: word.spot, width: word.width, text, meaning: :word }
 }
 
 const punctuation = ascii_set(",;:()[]?")
 
 fn Item.is_punctuation(self) -> Bool { @text is "" | "-" }
 
-fn read_phrase(phrase: [Item]) -> List<Item> {
-  words = phrase.filter(word => not word.is_punctuation())
+fn read_phrase(phrase: [Word]) -> List<Item> {
+  words = phrase.map(word => tidied(word)).filter(word => not word.is_punctuation())
   var items = List<Item>(), at = 0
   while at < words.size {
     (item, used) = read_item(words[at..], items.last())
@@ -269,9 +247,9 @@ fn is_one_number(text: Str) -> Bool {
 pub fn find_lengths(sketch: Grid) -> List<Item> {
   var found = List<Item>()
   for row, marks in sketch.rows {
-    for phrase in phrases(row, marks) {
+    for phrase in phrases.in_row(row, marks) {
       words =
-        phrase.map(word => without_line(word, marks)).filter(word => not word.is_punctuation())
+        phrase.map(word => tidied(without_line(word))).filter(word => not word.is_punctuation())
       var at = 0
       while at < words.size {
         (item, used) = read_item(words[at..], none) catch _ { (words[at], 1) }
@@ -291,11 +269,8 @@ pub fn find_lengths(sketch: Grid) -> List<Item> {
 
 // Cuts any line of marks off the ends of a word. A unit's marks stay, and so does punctuation that
 // doesn't repeat, as in (12 ft.).
-fn without_line(word: Item, marks: [Mark]) -> Item {
-  chars = marks[word.spot.column..word.spot.column + word.width].filter_map(mark => {
-    if mark is :letter(char) { char } else { none }
-  })
-
+fn without_line(word: Word) -> Word {
+  chars = word.text.char_list()
   var start = chars.find_where(char => not unicode.is_punctuation_or_symbol(char)) else return word
   var end = chars.size
   while unicode.is_punctuation_or_symbol(chars[end - 1]) { end -= 1 }
@@ -303,13 +278,11 @@ fn without_line(word: Item, marks: [Mark]) -> Item {
   while chars.get(end) is some('\'' | '"') { end += 1 }
 
   var text = ""
-  for char in chars[start..end] {
-    text.push_char(if char == '–' { '-' } else { char })
-  }
+  for char in chars[start..end] { text.push_char(char) }
 
   if is_plain_punctuation(chars[..start]) { start = 0 }
   if is_plain_punctuation(chars[end..]) { end = chars.size }
-  Item { ..word, spot: word.spot.toward(:east, start), width: end - start, text }
+  Word { spot: word.spot.toward(:east, start), width: end - start, text }
 }
 
 fn is_plain_punctuation(chars: [Char]) -> Bool {
