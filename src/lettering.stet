@@ -3,7 +3,7 @@ import unicode
 import ./floors { Quarters, one_floor }
 import ./grid { Grid, Mark, Mistake, Spot }
 import ./length { Flaw, Inches, Reading, Rounding }
-import ./phrases { Word }
+import ./phrases { Word, punctuation }
 
 // `cars` is a number and then CAR, which might be a length that's beside CAR PORCH.
 pub type Meaning = length(Inches) | floors(Quarters) | cars | word
@@ -61,7 +61,12 @@ pub fn read(sketch: Grid) -> List<Item> {
   var items = List<Item>()
   for row, marks in sketch.rows {
     var in_row = List<Item>()
-    for phrase in phrases.in_row(row, marks) { in_row.append(read_phrase(phrase)) }
+    for phrase in phrases.in_row(row, marks) {
+      in_phrase = read_phrase(phrase, :strict)
+      refuse_lengths_by_words(in_phrase)
+      in_row.append(in_phrase)
+    }
+
     refuse_sizes(in_row, marks)
     items.append(in_row)
   }
@@ -95,27 +100,43 @@ fn tidied(word: Word) -> Item {
   Item { spot: word.spot, width: word.width, text, meaning: :word }
 }
 
-const punctuation = ascii_set(",;:()[]?")
-
 fn Item.is_punctuation(self) -> Bool { @text is "" | "-" }
 
-fn read_phrase(phrase: [Word]) -> List<Item> {
+// A `lenient` reading refuses nothing, and takes what it can't make out for a word.
+pub type Manner = strict | lenient
+
+pub fn read_phrase(phrase: [Word], manner: Manner) -> List<Item> {
   words = phrase.map(word => tidied(word)).filter(word => not word.is_punctuation())
   var items = List<Item>(), at = 0
   while at < words.size {
-    (item, used) = read_item(words[at..], items.last())
+    (item, used) = match manner {
+      :strict => read_item(words[at..], items.last())
+      :lenient => read_item(words[at..], none) catch _ { (words[at], 1) }
+    }
+
     at += used
     if not item.says("overall") {
       items.push(item)
     } else if item.says_only("overall")
-        and items.pop() is some(number)
-        and number.meaning is :length(_) {
-      items.push(Item { ..number.through(item), is_overall: true })
-    } else {
+        and edit items.last() is some(number)
+        and takes_overall(number, manner) {
+      number = Item { ..number.through(item), is_overall: true }
+    } else if manner is :strict {
       fail item.mistake("has to be a word by itself, just after a length")
+    } else {
+      items.push(item)
     }
   }
 
+  items
+}
+
+// Only a strict reading takes a second OVERALL as part of the length.
+fn takes_overall(item: Item, manner: Manner) -> Bool {
+  item.meaning is :length(_) and (manner is :strict or not item.is_overall)
+}
+
+fn refuse_lengths_by_words(items: [Item]) {
   for index, item in items {
     if item.meaning is not :length(_) { continue }
     neighbors = items[max(index - 1, 0)..min(index + 2, items.size)]
@@ -129,8 +150,6 @@ fn read_phrase(phrase: [Word]) -> List<Item> {
       )
     }
   }
-
-  items
 }
 
 // A dash with two spaces beside it would be a wall.
@@ -241,50 +260,4 @@ fn is_one_number(text: Str) -> Bool {
   second = rest else return first.char_list().any(char => is_numeral(char))
   is_fraction = second.has('/') and second.bytes.all(byte => byte.is_digit() or byte == '/')
   first.parse_digits(10) is not none and (is_fraction or second is "¼" | "½" | "¾")
-}
-
-// Finds the lengths even in lettering that `read` would refuse, such as the 12 in ==12==.
-pub fn find_lengths(sketch: Grid) -> List<Item> {
-  var found = List<Item>()
-  for row, marks in sketch.rows {
-    for phrase in phrases.in_row(row, marks) {
-      words =
-        phrase.map(word => tidied(without_line(word))).filter(word => not word.is_punctuation())
-      var at = 0
-      while at < words.size {
-        (item, used) = read_item(words[at..], none) catch _ { (words[at], 1) }
-        at += used
-        if item.meaning is not :length(_) { continue }
-        if words.get(at) is some(next) and next.says_only("overall") {
-          found.push(item.through(next))
-        } else {
-          found.push(item)
-        }
-      }
-    }
-  }
-
-  found
-}
-
-// Cuts any line of marks off the ends of a word. A unit's marks stay, and so does punctuation that
-// doesn't repeat, as in (12 ft.).
-fn without_line(word: Word) -> Word {
-  chars = word.text.char_list()
-  var start = chars.find_where(char => not unicode.is_punctuation_or_symbol(char)) else return word
-  var end = chars.size
-  while unicode.is_punctuation_or_symbol(chars[end - 1]) { end -= 1 }
-  if unicode.is_letter(chars[end - 1]) and chars.get(end) == '.' { end += 1 }
-  while chars.get(end) is some('\'' | '"') { end += 1 }
-
-  var text = ""
-  for char in chars[start..end] { text.push_char(char) }
-
-  if is_plain_punctuation(chars[..start]) { start = 0 }
-  if is_plain_punctuation(chars[end..]) { end = chars.size }
-  Word { spot: word.spot.toward(:east, start), width: end - start, text }
-}
-
-fn is_plain_punctuation(chars: [Char]) -> Bool {
-  Set.of(chars).size == chars.size and chars.all(char => "{char}".trim_chars(punctuation) == "")
 }

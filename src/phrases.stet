@@ -6,6 +6,9 @@ pub data Word { spot: Spot, width: Int, text: Text }
 
 pub fn Word.last_cell(self) -> Spot { @spot.toward(:east, @width - 1) }
 
+// These may stand around a word without being part of it.
+pub const punctuation = ascii_set(",;:()[]?")
+
 // A phrase is words with single blanks between them.
 pub fn in_row(row: Int, marks: [Mark]) -> List<List<Word>> {
   var found = List<List<Word>>(), column = 0, phrase_end: Int? = none

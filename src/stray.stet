@@ -2,7 +2,8 @@
 import unicode
 import ./gaps
 import ./grid { Direction, Grid, Mark, Mistake, Spot }
-import ./lettering
+import ./lettering { Item }
+import ./phrases { Word, punctuation }
 
 // A `stray` mark is in no word or length. An `in_word` one touches a word, like the : in NOTE:.
 type Cell = blank | wall | corner | letter | hyphen | in_length | in_word | stray
@@ -74,7 +75,7 @@ fn cell_at(cells: [List<Cell>], spot: Spot) -> Cell {
 }
 
 fn classify(typed: Grid) -> List<List<Cell>> {
-  lengths = lettering.find_lengths(typed)
+  lengths = find_lengths(typed)
   mended = gaps.mend_walls(typed, lengths)
   var cells = mended.rows.map(marks => marks.map(mark => cell_of(mark)))
   for spot in lengths.flat_map(length => length.cells()) {
@@ -103,4 +104,39 @@ fn cell_of(mark: Mark) -> Cell {
 // A word takes in the marks that touch it, and those that touch them.
 fn join_word(neighbor: Cell, edit cell: Cell) {
   if neighbor is :letter | :in_word and cell is :stray | :hyphen { cell = :in_word }
+}
+
+// Finds the lengths even in lettering that will be refused, such as the 12 in ==12==.
+fn find_lengths(typed: Grid) -> List<Item> {
+  var found = List<Item>()
+  for row, marks in typed.rows {
+    for phrase in phrases.in_row(row, marks) {
+      items = lettering.read_phrase(phrase.map(word => without_line(word)), :lenient)
+      found.append(items.filter(item => item.meaning is :length(_)))
+    }
+  }
+
+  found
+}
+
+// Cuts any line of marks off the ends of a word. A unit's marks stay, and so does punctuation that
+// doesn't repeat, as in (12 ft.).
+fn without_line(word: Word) -> Word {
+  chars = word.text.char_list()
+  var start = chars.find_where(char => not unicode.is_punctuation_or_symbol(char)) else return word
+  var end = chars.size
+  while unicode.is_punctuation_or_symbol(chars[end - 1]) { end -= 1 }
+  if unicode.is_letter(chars[end - 1]) and chars.get(end) == '.' { end += 1 }
+  while chars.get(end) is some('\'' | '"') { end += 1 }
+
+  var text = ""
+  for char in chars[start..end] { text.push_char(char) }
+
+  if is_plain_punctuation(chars[..start]) { start = 0 }
+  if is_plain_punctuation(chars[end..]) { end = chars.size }
+  Word { spot: word.spot.toward(:east, start), width: end - start, text }
+}
+
+fn is_plain_punctuation(chars: [Char]) -> Bool {
+  Set.of(chars).size == chars.size and chars.all(char => "{char}".trim_chars(punctuation) == "")
 }
