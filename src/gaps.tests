@@ -1,8 +1,8 @@
 import ./characters
 
 fn mended(text: Str) -> Grid {
-  sketch = characters.read(text)
-  mend_walls(sketch, lettering.read(sketch))
+  typed = characters.read(text)
+  mend_walls(typed, lettering.read(typed)).grid
 }
 
 expect mended(each("+-- 24 --+", "+---24'--+", "+ 24 ----+")) == characters.read("+--------+")

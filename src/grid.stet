@@ -1,4 +1,7 @@
 // A sketch as rows of cells, each of which is blank, part of a wall, or lettering.
+//
+// It has two stages, each with its own type. A Grid, called `typed`, is the sketch as it was typed.
+// A Cornered, called `cornered`, has every corner marked, so that its walls can be followed.
 
 // A cell's place, counted from 0.
 pub data Spot { row: Int, column: Int }
@@ -57,23 +60,30 @@ pub fn Grid.past_one_blank(self, spot: Spot, direction: Direction) -> Spot {
 pub fn Grid.put(edit self, spot: Spot, mark: Mark) { @rows[spot.row][spot.column] = mark }
 
 // Where a bar and a dash run into each other there's a corner, even if nobody typed a plus.
-pub fn Grid.with_implied_corners(take self) -> Grid {
+pub fn Grid.implies_corner(self, spot: Spot) -> Bool {
+  mark = @at(spot)
+  mark is :dash | :bar and Direction.all.any(direction => {
+    mark == direction.line_across() and @at(spot.toward(direction)) == direction.line_along()
+  })
+}
+
+// Only `with_implied_corners` makes one.
+pub type Cornered { pub readonly grid: Grid }
+
+pub fn Cornered.at(self, spot: Spot) -> Mark { @grid.at(spot) }
+
+pub fn Grid.with_implied_corners(take self) -> Cornered {
   var implied = List<Spot>()
   for row, marks in @rows {
     for column, mark in marks {
-      if mark is not :dash | :bar { continue }
       spot = Spot { row, column }
-      is_met = Direction.all.any(direction => {
-        mark == direction.line_across() and @at(spot.toward(direction)) == direction.line_along()
-      })
-
-      if is_met { implied.push(spot) }
+      if mark is :dash | :bar and @implies_corner(spot) { implied.push(spot) }
     }
   }
 
-  var sketch = self
-  for spot in implied { sketch.put(spot, :corner('+')) }
-  sketch
+  var grid = self
+  for spot in implied { grid.put(spot, :corner('+')) }
+  Cornered { grid }
 }
 
 pub fn Direction.line_along(self) -> Mark {

@@ -5,19 +5,19 @@ import ./length
 import ./phrases { Word }
 
 // A dash isn't a wall in 2-STORY, in HOUSE - 2 FLOORS, or in 24'-6" however that's spaced.
-pub fn find(sketch: Grid) -> List<Spot> {
+pub fn find(typed: Grid) -> List<Spot> {
   var found = List<Spot>()
-  for row, marks in sketch.rows {
+  for row, marks in typed.rows {
     if not marks.has(:dash) { continue }
 
     // Every dash is still a wall here, so a hyphen is all that parts two phrases.
     in_row = phrases.in_row(row, marks)
     for at in 1..in_row.size {
       (west, east) = (in_row[at - 1], in_row[at])
-      dash = sketch.past_one_blank(end_of(west, :east), :east)
-      if sketch.at(dash) is :dash
-          and sketch.past_one_blank(dash, :east) == end_of(east, :west)
-          and is_hyphen(sketch, dash, west, east) {
+      dash = typed.past_one_blank(end_of(west, :east), :east)
+      if typed.at(dash) is :dash
+          and typed.past_one_blank(dash, :east) == end_of(east, :west)
+          and is_hyphen(typed, dash, west, east) {
         found.push(dash)
       }
     }
@@ -31,11 +31,11 @@ fn end_of(phrase: [Word], direction: Direction) -> Spot {
   if direction is :west { phrase[0].spot } else { phrase[phrase.size - 1].last_cell() }
 }
 
-fn is_hyphen(sketch: Grid, dash: Spot, before: [Word], after: [Word]) -> Bool {
-  (west, east) = (side(sketch, dash, :west, before), side(sketch, dash, :east, after))
+fn is_hyphen(typed: Grid, dash: Spot, before: [Word], after: [Word]) -> Bool {
+  (west, east) = (side(typed, dash, :west, before), side(typed, dash, :east, after))
 
   // As in -- 12 - 14 --, with a wall that leaves from between the two.
-  is_corner = (west.is_in_wall or east.is_in_wall) and is_met_by_wall(sketch, dash)
+  is_corner = (west.is_in_wall or east.is_in_wall) and is_met_by_wall(typed, dash)
   is_in_length = west.last_number() is some(feet)
     and east.first_number() is some(inches)
     and length.may_be_feet_and_inches(feet, inches)
@@ -49,13 +49,13 @@ fn is_hyphen(sketch: Grid, dash: Spot, before: [Word], after: [Word]) -> Bool {
 }
 
 // The wall may begin with its length. A bar with a dash beside it is a corner of some other wall.
-fn is_met_by_wall(sketch: Grid, dash: Spot) -> Bool {
+fn is_met_by_wall(typed: Grid, dash: Spot) -> Bool {
   [Direction.north, :south].any(direction => {
     spot =
-      dash.toward(direction, if sketch.at(dash.toward(direction)) is :letter(_) { 2 } else { 1 })
-    sketch.at(spot) is :bar
-      and sketch.at(spot.toward(:west)) is not :dash
-      and sketch.at(spot.toward(:east)) is not :dash
+      dash.toward(direction, if typed.at(dash.toward(direction)) is :letter(_) { 2 } else { 1 })
+    typed.at(spot) is :bar
+      and typed.at(spot.toward(:west)) is not :dash
+      and typed.at(spot.toward(:east)) is not :dash
   })
 }
 
@@ -63,12 +63,12 @@ fn is_met_by_wall(sketch: Grid, dash: Spot) -> Bool {
 // goes on beyond them.
 data Side { words: List<Text>, touches: Bool, is_in_wall: Bool }
 
-fn side(sketch: Grid, dash: Spot, direction: Direction, phrase: [Word]) -> Side {
+fn side(typed: Grid, dash: Spot, direction: Direction, phrase: [Word]) -> Side {
   words = phrase.map(word => copy unicode.trim_where(word.text, char => is_spare_mark(char)))
-  beyond = sketch.past_one_blank(end_of(phrase, direction), direction)
+  beyond = typed.past_one_blank(end_of(phrase, direction), direction)
   Side {
-    touches: sketch.at(dash.toward(direction)) is not :blank,
-    is_in_wall: is_number(words[0]) and sketch.at(beyond) is :dash | :corner(_),
+    touches: typed.at(dash.toward(direction)) is not :blank,
+    is_in_wall: is_number(words[0]) and typed.at(beyond) is :dash | :corner(_),
     words,
   }
 }

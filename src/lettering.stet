@@ -57,9 +57,9 @@ pub fn Item.says_only(self, keyword: Str) -> Bool {
 }
 
 // Returns the items in reading order.
-pub fn read(sketch: Grid) -> List<Item> {
+pub fn read(typed: Grid) -> List<Item> {
   var items = List<Item>()
-  for row, marks in sketch.rows {
+  for row, marks in typed.rows {
     var in_row = List<Item>()
     for phrase in phrases.in_row(row, marks) {
       in_phrase = read_phrase(phrase, :strict)

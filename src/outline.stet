@@ -1,5 +1,5 @@
 // Traces the walls of a sketch, from corner to corner.
-import ./grid { Direction, Grid, Mistake, Spot }
+import ./grid { Cornered, Direction, Mistake, Spot }
 import ./plan { Axis, Run }
 
 // `arms` has the stroke that leaves in each Direction, if there is one.
@@ -15,33 +15,32 @@ pub data Outline {
   stroke_at: Map<Spot, Size>,
 }
 
-pub fn trace(take drawn: Grid) -> Outline {
-  sketch = drawn.with_implied_corners()
-  var outline = Outline { joints: [], strokes: [], joint_at: Map(), stroke_at: Map() }
-  for row, marks in sketch.rows {
+pub fn trace(cornered: Cornered) -> Outline {
+  var traced = Outline { joints: [], strokes: [], joint_at: Map(), stroke_at: Map() }
+  for row, marks in cornered.grid.rows {
     for column, mark in marks {
       spot = Spot { row, column }
-      if is_loose_end(sketch, spot) {
+      if is_loose_end(cornered, spot) {
         fail Mistake { spot, message: "a wall stops here, so the outline doesn't close" }
       }
 
       if mark is :corner(_) {
-        outline.joint_at[spot] = outline.joints.size
-        outline.joints.push(Joint { spot, arms: [none; 4] })
+        traced.joint_at[spot] = traced.joints.size
+        traced.joints.push(Joint { spot, arms: [none; 4] })
       }
     }
   }
 
-  for from in 0..outline.joints.size {
-    outline.follow(sketch, from, :horizontal)
-    outline.follow(sketch, from, :vertical)
+  for from in 0..traced.joints.size {
+    traced.follow(cornered, from, :horizontal)
+    traced.follow(cornered, from, :vertical)
   }
 
-  outline
+  traced
 }
 
-fn is_linked(sketch: Grid, spot: Spot, direction: Direction) -> Bool {
-  (near, far) = (sketch.at(spot), sketch.at(spot.toward(direction)))
+fn is_linked(cornered: Cornered, spot: Spot, direction: Direction) -> Bool {
+  (near, far) = (cornered.at(spot), cornered.at(spot.toward(direction)))
   if near is :corner(_) and far is :corner(_) {
     return near.has_arm(direction) and far.has_arm(direction.opposite())
   }
@@ -49,18 +48,18 @@ fn is_linked(sketch: Grid, spot: Spot, direction: Direction) -> Bool {
   [near, far].all(end => end is :corner(_) or end == direction.line_along())
 }
 
-fn is_loose_end(sketch: Grid, spot: Spot) -> Bool {
-  sketch.at(spot) is :dash | :bar | :corner(_)
-    and Direction.all.count(direction => is_linked(sketch, spot, direction)) < 2
+fn is_loose_end(cornered: Cornered, spot: Spot) -> Bool {
+  cornered.at(spot) is :dash | :bar | :corner(_)
+    and Direction.all.count(direction => is_linked(cornered, spot, direction)) < 2
 }
 
 // Whether walls shut in a cell, even if others have loose ends. This goes from each cell's top left
 // point to the next, so that it can pass between walls that touch. `outdoors` has points that are
 // known to be outside, and gains those that this finds.
-pub fn is_enclosed(cornered: Grid, cell: Spot, edit outdoors: Set<Spot>) -> Bool {
+pub fn is_enclosed(cornered: Cornered, cell: Spot, edit outdoors: Set<Spot>) -> Bool {
   var seen = Set.of([cell]), waiting: List<Spot> = [cell]
   while waiting.pop() is some(point) {
-    if outdoors.has(point) or not cornered.has(point) {
+    if outdoors.has(point) or not cornered.grid.has(point) {
       outdoors.add_all(seen)
       return false
     }
@@ -83,14 +82,14 @@ pub fn is_enclosed(cornered: Grid, cell: Spot, edit outdoors: Set<Spot>) -> Bool
 }
 
 // Adds the stroke that leaves a joint to the east or to the south, if there is one.
-fn Outline.follow(edit self, sketch: Grid, from: Size, axis: Axis) {
+fn Outline.follow(edit self, cornered: Cornered, from: Size, axis: Axis) {
   onward: Direction = if axis is :horizontal { :east } else { :south }
   back: Direction = if axis is :horizontal { :west } else { :north }
-  if not is_linked(sketch, @joints[from].spot, onward) { return }
+  if not is_linked(cornered, @joints[from].spot, onward) { return }
 
   stroke = @strokes.size
   var spot = @joints[from].spot.toward(onward)
-  while sketch.at(spot) == onward.line_along() {
+  while cornered.at(spot) == onward.line_along() {
     @stroke_at[spot] = stroke
     spot = spot.toward(onward)
   }

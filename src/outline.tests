@@ -2,8 +2,10 @@ import random
 import ./buildings { Point, Side }
 import ./characters
 
+fn trace_text(text: Str) -> Outline { trace(characters.read(text).with_implied_corners()) }
+
 fn strokes_of(text: Str) -> Text {
-  trace(characters.read(text)).strokes
+  trace_text(text).strokes
     .map(stroke => {
       "{stroke.from}{if stroke.axis is :horizontal { "-" } else { "|" }}{stroke.to}"
     })
@@ -61,7 +63,7 @@ test "a sketch in box-drawing characters has just the walls that it shows, howev
 
   for at, bits in arms { page[at.row][at.column] = "{box_corners.char_list()[bits]}" }
 
-  drawn = trace(characters.read(page.map(row => row.join("")).join("\n")))
-  corners = drawn.joints.map(joint => Point { row: joint.spot.row, column: joint.spot.column })
-  expect drawn.strokes.map(run => Side { from: corners[run.from], to: corners[run.to] }) == sides
+  traced = trace_text(page.map(row => row.join("")).join("\n"))
+  corners = traced.joints.map(joint => Point { row: joint.spot.row, column: joint.spot.column })
+  expect traced.strokes.map(run => Side { from: corners[run.from], to: corners[run.to] }) == sides
 }

@@ -28,16 +28,23 @@ pub fn read(text: Str) -> Sketch {
   }
 
   typed = characters.read(text)
-  stray.refuse_lines(typed)
-  items = lettering.read(typed)
-  mended = gaps.mend_walls(typed, items)
-  gaps.refuse_filled_walls(mended, items)
-  drawn = outline.trace(mended)
-  shape = make_plan(drawn, spaces.find(drawn), items)
 
+  // Lines of marks go before the lettering, which would blame the 12 in == 12 ==.
+  stray.refuse_lines(typed)
+
+  // The lettering goes before the walls, since mending a wall draws over the length that's in it.
+  items = lettering.read(typed)
+  cornered = gaps.mend_walls(typed, items)
+
+  // A wall that its length fills may leave a loose end, which tracing would blame instead.
+  gaps.refuse_filled_walls(cornered, items)
+  traced = outline.trace(cornered)
+
+  // The plan goes before the numbers, since its lines say which ties between walls are harmless.
+  shape = make_plan(traced, spaces.find(traced), items)
   numbers = items.filter(item => item.meaning is :length(_))
   var measurements = List<Measurement>()
-  for index, run in placing.place(drawn, shape, numbers) {
+  for index, run in placing.place(traced, shape, numbers) {
     invariant measurements.size == index
     invariant every done, each in measurements { numbers[done].meaning == :length(each.inches) }
     invariant every done, each in measurements { numbers[done].rounded_by == each.rounded_by }
@@ -51,7 +58,7 @@ pub fn read(text: Str) -> Sketch {
     measurements,
     typed_at: numbers.map(number => number.spot),
     typed_as: numbers.map(number => number.text),
-    corner_at: drawn.joints.map(joint => joint.spot),
+    corner_at: traced.joints.map(joint => joint.spot),
   }
 }
 
@@ -67,9 +74,9 @@ pub spec fn has_every_length(drawn: Sketch, items: [Item]) -> Bool {
     }
 }
 
-fn make_plan(drawn: Outline, enclosed: Spaces, items: [Item]) -> Plan {
+fn make_plan(traced: Outline, enclosed: Spaces, items: [Item]) -> Plan {
   var sections = List<Section>(), section_of = List<Size?>()
-  for label in labels_by_space(drawn, enclosed, items) {
+  for label in labels_by_space(traced, enclosed, items) {
     match labels.read(label) {
       :section(section) => {
         section_of.push(sections.size)
@@ -87,7 +94,7 @@ fn make_plan(drawn: Outline, enclosed: Spaces, items: [Item]) -> Plan {
   }
 
   var walls = List<Wall>()
-  for index, run in drawn.strokes {
+  for index, run in traced.strokes {
     sides = enclosed.sides[index]
     walls.push(Wall {
       run,
@@ -96,9 +103,9 @@ fn make_plan(drawn: Outline, enclosed: Spaces, items: [Item]) -> Plan {
     })
   }
 
-  (xs, x_count) = number_lines(drawn, :vertical)
-  (ys, y_count) = number_lines(drawn, :horizontal)
-  corners = List.filled_by(drawn.joints.size, at => Corner {
+  (xs, x_count) = number_lines(traced, :vertical)
+  (ys, y_count) = number_lines(traced, :horizontal)
+  corners = List.filled_by(traced.joints.size, at => Corner {
     x: xs[at],
     y: x_count + ys[at],
     building: enclosed.building_of[at],
@@ -107,11 +114,11 @@ fn make_plan(drawn: Outline, enclosed: Spaces, items: [Item]) -> Plan {
   Plan { vertical_count: x_count, line_count: x_count + y_count, corners, walls, sections }
 }
 
-fn labels_by_space(drawn: Outline, enclosed: Spaces, items: [Item]) -> List<List<Item>> {
+fn labels_by_space(traced: Outline, enclosed: Spaces, items: [Item]) -> List<List<Item>> {
   var found = List.filled(enclosed.count, List<Item>())
   for item in items {
     if item.meaning is :length(_) { continue }
-    space = enclosed.around(drawn, item.spot)
+    space = enclosed.around(traced, item.spot)
       else fail item.mistake("isn't inside an outline. Begin a note with #")
     found[space].push(item)
   }
@@ -120,20 +127,20 @@ fn labels_by_space(drawn: Outline, enclosed: Spaces, items: [Item]) -> List<List
 }
 
 // Returns the line that runs through each joint along an axis, and how many such lines there are.
-fn number_lines(drawn: Outline, axis: Axis) -> (List<Line>, Size) {
+fn number_lines(traced: Outline, axis: Axis) -> (List<Line>, Size) {
   var joined = graph.UnionFind.new()
-  for stroke in drawn.strokes {
+  for stroke in traced.strokes {
     if stroke.axis == axis { _ = joined.union(stroke.from, stroke.to) }
   }
 
-  first_joints = joined.labels(drawn.joints.size)
+  first_joints = joined.labels(traced.joints.size)
 
   in_order = Set.of(first_joints).keys().sorted_by(joint => {
-    spot = drawn.joints[joint].spot
+    spot = traced.joints[joint].spot
     if axis is :vertical { spot.column } else { spot.row }
   })
 
-  var line_of: List<Line> = List.filled(drawn.joints.size, 0)
+  var line_of: List<Line> = List.filled(traced.joints.size, 0)
   for line, joint in in_order { line_of[joint] = line }
 
   (first_joints.map(joint => line_of[joint]), in_order.size)

@@ -10,18 +10,18 @@ pub data Sides { before: Size?, after: Size? }
 // goes by the number of its first joint.
 pub data Spaces { count: Size, sides: List<Sides>, building_of: List<Size> }
 
-pub fn find(drawn: Outline) -> Spaces {
+pub fn find(traced: Outline) -> Spaces {
   var joined = graph.UnionFind.new()
-  for stroke in drawn.strokes { _ = joined.union(stroke.from, stroke.to) }
-  building_of = joined.labels(drawn.joints.size)
+  for stroke in traced.strokes { _ = joined.union(stroke.from, stroke.to) }
+  building_of = joined.labels(traced.joints.size)
 
   // A building's first joint is its top left corner, so it has the outdoors all along its west.
   var first_joints = List<Joint>()
-  for index, joint in drawn.joints {
+  for index, joint in traced.joints {
     if building_of[index] == index { first_joints.push(joint) }
   }
 
-  rings = join_faces(drawn)
+  rings = join_faces(traced)
   outer_rings = Set.of(
     first_joints.map(
       joint => rings[2 * (joint.arm(:south) else panic("a top left corner has a wall below it"))]
@@ -37,14 +37,14 @@ pub fn find(drawn: Outline) -> Spaces {
     }
   }
 
-  sides = List.filled_by(drawn.strokes.size, stroke => Sides {
+  sides = List.filled_by(traced.strokes.size, stroke => Sides {
     before: space_of[2 * stroke],
     after: space_of[2 * stroke + 1],
   })
 
   spaces = Spaces { count: numbers.size, sides, building_of }
   for joint in first_joints {
-    if spaces.around(drawn, joint.spot) is not none {
+    if spaces.around(traced, joint.spot) is not none {
       fail Mistake {
         spot: joint.spot,
         message: "this outline floats inside another. Join the two with a wall",
@@ -57,9 +57,9 @@ pub fn find(drawn: Outline) -> Spaces {
 
 // Stroke n has the faces 2n, to its north or west, and 2n + 1. Two faces that meet in a corner look
 // onto the same space, so this returns a number for each face that's shared by its whole ring.
-fn join_faces(drawn: Outline) -> List<Size> {
+fn join_faces(traced: Outline) -> List<Size> {
   var rings = graph.UnionFind.new()
-  for joint in drawn.joints {
+  for joint in traced.joints {
     clockwise =
       Direction.all.filter_map(direction => joint.arm(direction).map(stroke => (direction, stroke)))
     for at, (direction, stroke) in clockwise {
@@ -71,7 +71,7 @@ fn join_faces(drawn: Outline) -> List<Size> {
     }
   }
 
-  rings.labels(2 * drawn.strokes.size)
+  rings.labels(2 * traced.strokes.size)
 }
 
 // Which face of an arm leads, as the arm sweeps clockwise around its joint.
@@ -81,16 +81,16 @@ table clockwise_face(arm: Direction) -> Int {
 }
 
 // The space that a cell is in, which is the one behind the first wall to its west.
-pub fn Spaces.around(self, drawn: Outline, spot: Spot) -> Size? {
+pub fn Spaces.around(self, traced: Outline, spot: Spot) -> Size? {
   for column in reverse 0..spot.column {
     cell = Spot { row: spot.row, column }
-    stroke = if drawn.joint_at.get(cell) is some(joint) {
-      drawn.joints[joint].arm(:south)
+    stroke = if traced.joint_at.get(cell) is some(joint) {
+      traced.joints[joint].arm(:south)
     } else {
-      drawn.stroke_at.get(cell)
+      traced.stroke_at.get(cell)
     }
 
-    if stroke is some(found) and drawn.strokes[found].axis is :vertical {
+    if stroke is some(found) and traced.strokes[found].axis is :vertical {
       return @sides[found].after
     }
   }

@@ -1,13 +1,15 @@
 import ./characters
 
+fn trace_text(text: Str) -> Outline { outline.trace(characters.read(text).with_implied_corners()) }
+
 // Checks that each digit in a sketch is in the space with that number, and each o is outdoors.
 fn expect_spaces(text: Str, count: Int) {
-  drawn = outline.trace(characters.read(text))
-  spaces = find(drawn)
+  traced = trace_text(text)
+  spaces = find(traced)
   expect spaces.count == count
   for row, line in text.lines() {
     for column, byte in line.bytes {
-      found = spaces.around(drawn, Spot { row, column })
+      found = spaces.around(traced, Spot { row, column })
       if byte == 'o' { expect found is none }
       if byte.to_digit(10) is some(number) { expect found is some(space) and space == number }
     }
@@ -55,8 +57,7 @@ test "an outline inside another has to be joined to it" {
   }
 }
 
-expect find(outline.trace(characters.read("++\n++"))).sides
-    .map(sides => (sides.before, sides.after))
+expect find(trace_text("++\n++")).sides.map(sides => (sides.before, sides.after))
   == [(none, 0), (none, 0), (0, none), (0, none)]
 
 test "pluses that touch are joined, even if no cell fits between their walls" {

@@ -8,7 +8,6 @@ import ./phrases { Word, punctuation }
 // A `stray` mark is in no word or length. An `in_word` one touches a word, like the : in NOTE:.
 type Cell = blank | wall | corner | letter | hyphen | in_length | in_word | stray
 
-// This comes before the lettering is read, which would blame the 12 in == 12 ==.
 pub fn refuse_lines(typed: Grid) {
   if not typed.rows.any(marks => may_have_stray(marks)) { return }
 
@@ -76,8 +75,8 @@ fn cell_at(cells: [List<Cell>], spot: Spot) -> Cell {
 
 fn classify(typed: Grid) -> List<List<Cell>> {
   lengths = find_lengths(typed)
-  mended = gaps.mend_walls(typed, lengths)
-  var cells = mended.rows.map(marks => marks.map(mark => cell_of(mark)))
+  cornered = gaps.mend_walls(typed, lengths)
+  var cells = cornered.grid.rows.map(marks => marks.map(mark => cell_of(mark)))
   for spot in lengths.flat_map(length => length.cells()) {
     edit cell = cells[spot.row][spot.column]
     if cell is not :wall | :corner { cell = :in_length }
