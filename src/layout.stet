@@ -15,15 +15,17 @@ import ./plan { Line, Measurement, Plan, Span }
 pub data Conflict { members: List<Size>, reason: Reason }
 
 pub type Reason =
-  | gap(Gap)
+  | mismatch(Mismatch)
   | collision(Size, Size)  // These two walls can't be kept apart, or not without others meeting.
 
 // Two ways between the same lines that can't be equally long. The longer is the measurements
 // `longer` and the walls `unmeasured`, and the other is the measurements `shorter`.
-pub data Gap { longer: List<Size>, unmeasured: List<Size>, shorter: List<Size> }
+pub data Mismatch { longer: List<Size>, unmeasured: List<Size>, shorter: List<Size> }
 
 // Whether it's only that the numbers don't add up.
-pub fn Conflict.is_sum(self) -> Bool { @reason is :gap(gap) and gap.unmeasured.is_empty() }
+pub fn Conflict.is_sum(self) -> Bool {
+  @reason is :mismatch(mismatch) and mismatch.unmeasured.is_empty()
+}
 
 // `places` has each line's place in inches. Where the measurements leave room, it's a guess.
 pub type Fit = places(List<Int>) | conflict(Conflict)
@@ -63,7 +65,7 @@ pub fn fit(shape: Plan, measurements: [Measurement], included: [Size], edit budg
   // Numbers that simply don't add up are the clearest kind of conflict, so they're looked for
   // first.
   if bounds.solve(shape.line_count, rules) is :contradiction(chain) {
-    return :conflict(gap_in(chain))
+    return :conflict(mismatch_in(chain))
   }
 
   for index, wall in shape.walls {
@@ -74,7 +76,7 @@ pub fn fit(shape: Plan, measurements: [Measurement], included: [Size], edit budg
   }
 
   if bounds.solve(shape.line_count, rules) is :contradiction(chain) {
-    return :conflict(gap_in(chain))
+    return :conflict(mismatch_in(chain))
   }
 
   group_of =
@@ -178,37 +180,44 @@ spec fn follows_as_typed(shape: Plan, typed: [Measurement], rule: Bound) -> Bool
     }
 }
 
-fn gap_in(chain: [Bound]) -> Conflict {
+fn mismatch_in(chain: [Bound]) -> Conflict {
   claim every bound in chain {
     if bound.cause is :measurement(index) { result.members.has(index) }
   }
 
   claim every index in result.members { chain.any(bound => bound.cause == :measurement(index)) }
 
-  var gap = Gap { longer: [], unmeasured: [], shorter: [] }
+  var mismatch = Mismatch { longer: [], unmeasured: [], shorter: [] }
   for at, bound in chain {
     invariant every done in chain[..at] {
-      if done.cause is :measurement(index) { gap.longer.has(index) or gap.shorter.has(index) }
+      if done.cause is :measurement(index) {
+        mismatch.longer.has(index) or mismatch.shorter.has(index)
+      }
     }
 
-    invariant every index in gap.longer { chain.any(each => each.cause == :measurement(index)) }
-    invariant every index in gap.shorter { chain.any(each => each.cause == :measurement(index)) }
+    invariant every index in mismatch.longer {
+      chain.any(each => each.cause == :measurement(index))
+    }
+
+    invariant every index in mismatch.shorter {
+      chain.any(each => each.cause == :measurement(index))
+    }
 
     match bound.cause {
       :measurement(index) => if bound.at_least > 0 {
-        gap.longer.push(index)
+        mismatch.longer.push(index)
       } else {
-        gap.shorter.push(index)
+        mismatch.shorter.push(index)
       }
-      :wall(index) => gap.unmeasured.push(index)
+      :wall(index) => mismatch.unmeasured.push(index)
       :choice(_) => panic("no choice has been made yet")
     }
   }
 
-  gap.longer.sort()
-  gap.unmeasured.sort()
-  gap.shorter.sort()
-  Conflict { members: (gap.longer + gap.shorter).sorted(), reason: :gap(gap) }
+  mismatch.longer.sort()
+  mismatch.unmeasured.sort()
+  mismatch.shorter.sort()
+  Conflict { members: (mismatch.longer + mismatch.shorter).sorted(), reason: :mismatch(mismatch) }
 }
 
 // A search that's stuck says which causes are to blame, and which two walls it couldn't separate.

@@ -35,13 +35,13 @@ expect lengths(ell.replace("TOP", "25-")) == [25, 30, 18, 15, 12, 40]
 
 expect fit_text(ell.replace("TOP", "26-")) == :conflict(Conflict {
   members: [0, 2, 4],
-  reason: :gap(Gap { longer: [0, 2], unmeasured: [], shorter: [4] }),
+  reason: :mismatch(Mismatch { longer: [0, 2], unmeasured: [], shorter: [4] }),
 })
 
 test "a wall that would have no length, or less, is a conflict" {
   expect fit_text(ell.replace("TOP", "---").replace("15", each("40", "41"))) == :conflict(Conflict {
     members: [1, 3],
-    reason: :gap(Gap { longer: [1], unmeasured: [0], shorter: [3] }),
+    reason: :mismatch(Mismatch { longer: [1], unmeasured: [0], shorter: [3] }),
   })
 }
 

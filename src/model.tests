@@ -288,16 +288,16 @@ fn expect_judged_right(trial: Trial) {
 
     // No bystander is blamed. A sum that doesn't close is shown whole, and any other conflict needs
     // each of its members.
-    if conflict.reason is :gap(sum) and sum.unmeasured.is_empty() {
+    if conflict.reason is :mismatch(sum) and sum.unmeasured.is_empty() {
       expect misclosure(drawn, conflict.members) is not none
     } else {
       expect conflict.members.all(index => fits[bits - (1 << index)])
     }
 
     // The report asks its reader to check this sum.
-    :gap(gap) = conflict.reason else continue
-    expect gap.longer.sum(index => typed[index].inches) + gap.unmeasured.size
-      > gap.shorter.sum(index => typed[index].inches)
+    :mismatch(mismatch) = conflict.reason else continue
+    expect mismatch.longer.sum(index => typed[index].inches) + mismatch.unmeasured.size
+      > mismatch.shorter.sum(index => typed[index].inches)
   }
 
   blocks = conflicts.cluster(found.conflicts).map(block => block.flat_map(each => each.members))

@@ -121,15 +121,15 @@ fn conflict_text(drawn: Sketch, cluster: [Conflict]) -> Text {
 
 fn explain(drawn: Sketch, conflict: Conflict) -> Text {
   match conflict.reason {
-    :gap(gap) => {
-      shorter = sum_text(drawn, gap.shorter)
-      if gap.unmeasured.is_empty() {
-        return "These have to be equal, but {sum_text(drawn, gap.longer)} and {shorter}."
+    :mismatch(mismatch) => {
+      shorter = sum_text(drawn, mismatch.shorter)
+      if mismatch.unmeasured.is_empty() {
+        return "These have to be equal, but {sum_text(drawn, mismatch.longer)} and {shorter}."
       }
 
-      squeezed = gap.unmeasured.map(wall => wall_name(drawn.plan, wall)).join(" + ")
-      if gap.longer.is_empty() { return "{shorter} leaves no room for {squeezed}." }
-      "{shorter} leaves no room for {squeezed} beside {sum_text(drawn, gap.longer)}."
+      squeezed = mismatch.unmeasured.map(wall => wall_name(drawn.plan, wall)).join(" + ")
+      if mismatch.longer.is_empty() { return "{shorter} leaves no room for {squeezed}." }
+      "{shorter} leaves no room for {squeezed} beside {sum_text(drawn, mismatch.longer)}."
     }
     :collision(one, other) => {
       "These make walls run into each other, such as {wall_name(drawn.plan, one)} and {wall_name(drawn.plan, other)}."
