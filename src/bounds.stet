@@ -5,7 +5,8 @@ import ./plan { Line }
 // Why a bound has to hold. A choice is one of the guesses that a search makes as it goes.
 pub type Cause = measurement(Size) | wall(Size) | choice(Size)
 
-// Line `to` is at least this many inches past line `from`. The number may be negative.
+// Line `to` is at least this far past line `from`. The number may be negative. Its unit is the
+// caller's, and is the same for all the bounds that are solved together, and for their places.
 pub data Bound { from: Line, to: Line, at_least: Offset, cause: Cause }
 
 pub type Offset = Int where -2_000_000_000 <= it <= 2_000_000_000

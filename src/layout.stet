@@ -60,7 +60,7 @@ pub fn fit(shape: Plan, measurements: [Measurement], included: [Size], edit budg
   claim if fails { budget.tries <= 0 and Budget.spend failed }
 
   budget.spend()
-  var rules = measured_rules(shape, measurements, included)
+  var rules = measured_rules(shape, measurements, included, :inches)
 
   // Numbers that simply don't add up are the clearest kind of conflict, so they're looked for
   // first.
@@ -68,19 +68,13 @@ pub fn fit(shape: Plan, measurements: [Measurement], included: [Size], edit budg
     return :conflict(mismatch_in(chain))
   }
 
-  for index, wall in shape.walls {
-    invariant every rule in rules { follows(shape, measurements, rule) }
-
-    Span { low, high } = shape.span(wall.run)
-    rules.push(Bound { from: low, to: high, at_least: 1, cause: :wall(index) })
-  }
-
+  rules.append(wall_rules(shape, :inches))
+  prove every rule in rules { follows(shape, measurements, rule) }
   if bounds.solve(shape.line_count, rules) is :contradiction(chain) {
     return :conflict(mismatch_in(chain))
   }
 
-  group_of =
-    groups.tie(shape.line_count, included.map(index => shape.span(measurements[index].run)))
+  group_of = tied_by(shape, measurements, included)
   match keep_apart(shape, group_of, edit rules, edit budget) {
     :places(places) => :places(places)
     :stuck(causes, walls) => {
@@ -92,55 +86,88 @@ pub fn fit(shape: Plan, measurements: [Measurement], included: [Size], edit budg
   }
 }
 
-fn measured_rules(shape: Plan, measurements: [Measurement], included: [Size]) -> List<Bound> {
-  claim every rule in result { follows(shape, measurements, rule) }
+// Whether a building could have these measurements as they were typed, before any was rounded.
+pub fn fit_as_typed(shape: Plan, typed: [Measurement], edit budget: Budget) -> Bool {
+  claim if succeeds and not result { is_impossible_as_typed(shape, typed) }
+
+  all: List<Size> = List.filled_by(typed.size, index => index)
+  var rules = measured_rules(shape, typed, all, :fifths)
+  rules.append(wall_rules(shape, :fifths))
+  keep_apart(shape, tied_by(shape, typed, all), edit rules, edit budget) is :places(_)
+}
+
+// What lines are placed in. A length is rounded in inches, and just as it was typed in fifths of
+// one.
+table Unit | per_inch: Int {
+  inches   | 1
+  fifths   | fifths_per_inch
+}
+
+// Each of these measurements is no shorter than it says, and no longer.
+fn measured_rules(
+  shape: Plan,
+  measurements: [Measurement],
+  included: [Size],
+  unit: Unit,
+) -> List<Bound> {
+  claim if unit is :inches {
+    every rule in result { follows(shape, measurements, rule) }
+  }
+
+  claim if unit is :fifths {
+    every rule in result { follows_as_typed(shape, measurements, rule) }
+  }
 
   var rules = List<Bound>()
   for index in included {
-    Span { low, high } = shape.span(measurements[index].run)
-    inches = measurements[index].inches
-    rules.push(Bound { from: low, to: high, at_least: inches, cause: :measurement(index) })
-    rules.push(Bound { from: high, to: low, at_least: -inches, cause: :measurement(index) })
+    each = measurements[index]
+    Span { low, high } = shape.span(each.run)
+    size: Int = if unit is :inches { each.inches } else { each.typed_fifths() }
+    rules.push(Bound { from: low, to: high, at_least: size, cause: :measurement(index) })
+    rules.push(Bound { from: high, to: low, at_least: -size, cause: :measurement(index) })
   }
 
   rules
 }
 
-// Whether a building could have these measurements as they were typed, before any was rounded. Its
-// lines are placed in fifths of an inch.
-pub fn fit_as_typed(shape: Plan, typed: [Measurement], edit budget: Budget) -> Bool {
-  claim if succeeds and not result { is_impossible_as_typed(shape, typed) }
+// Each wall is at least an inch long.
+fn wall_rules(shape: Plan, unit: Unit) -> List<Bound> {
+  claim every measurements: [Measurement] {
+    every rule in result {
+      if unit is :inches {
+        follows(shape, measurements, rule)
+      } else {
+        follows_as_typed(shape, measurements, rule)
+      }
+    }
+  }
 
   var rules = List<Bound>()
-  for index, each in typed {
-    invariant every rule in rules { follows_as_typed(shape, typed, rule) }
-
-    Span { low, high } = shape.span(each.run)
-    fifths = each.typed_fifths()
-    rules.push(Bound { from: low, to: high, at_least: fifths, cause: :measurement(index) })
-    rules.push(Bound { from: high, to: low, at_least: -fifths, cause: :measurement(index) })
-  }
-
   for index, wall in shape.walls {
-    invariant every rule in rules { follows_as_typed(shape, typed, rule) }
-
     Span { low, high } = shape.span(wall.run)
-    rules.push(Bound { from: low, to: high, at_least: fifths_per_inch, cause: :wall(index) })
+    rules.push(Bound { from: low, to: high, at_least: unit.per_inch, cause: :wall(index) })
   }
 
-  group_of = groups.tie(shape.line_count, typed.map(each => shape.span(each.run)))
-  keep_apart(shape, group_of, edit rules, edit budget) is :places(_)
+  rules
+}
+
+// Each line's group, among those that these measurements tie together.
+fn tied_by(shape: Plan, measurements: [Measurement], included: [Size]) -> List<Line> {
+  groups.tie(shape.line_count, included.map(index => shape.span(measurements[index].run)))
 }
 
 // Whether every sum of these measurements closes, even if no building could have them.
 pub fn add_up(shape: Plan, measurements: [Measurement], included: [Size]) -> Bool {
-  bounds.solve(shape.line_count, measured_rules(shape, measurements, included)) is :places(_)
+  bounds.solve(shape.line_count, measured_rules(shape, measurements, included, :inches))
+    is :places(_)
 }
 
 // Whether one of the `others` has to be right if all the `given` measurements are.
 pub fn imply_any(shape: Plan, measurements: [Measurement], given: [Size], others: [Size]) -> Bool {
-  :places(places) = bounds.solve(shape.line_count, measured_rules(shape, measurements, given))
-    else return not others.is_empty()
+  :places(places) = bounds.solve(
+    shape.line_count,
+    measured_rules(shape, measurements, given, :inches),
+  ) else return not others.is_empty()
 
   var tied = graph.UnionFind.new()
   for index in given {
