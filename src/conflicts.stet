@@ -10,8 +10,13 @@ import ./plan { Measurement, Plan }
 
 // Each of the conflicts has a suspect that none before it has, or links two that weren't linked. If
 // the search ran out of tries, it isn't complete, and any measurement may be in a conflict that it
-// didn't reach.
-pub data Disputes { conflicts: List<Conflict>, suspects: Set<Size>, is_complete: Bool }
+// didn't reach. `block_of` gives the same number to measurements that the conflicts link.
+pub data Disputes {
+  conflicts: List<Conflict>,
+  suspects: Set<Size>,
+  block_of: List<Size>,
+  is_complete: Bool,
+}
 
 // The suspects are just the members of the conflicts.
 pub spec fn Disputes.lists_its_suspects(self) -> Bool {
@@ -23,7 +28,8 @@ pub fn find(shape: Plan, measurements: [Measurement], tries: Int) -> Disputes {
   claim result.is_complete or Budget.spend failed
 
   var budget = Budget { tries }, seen = List<Conflict>()
-  var found = Disputes { conflicts: [], suspects: Set(), is_complete: true }
+  block_of = link([]).labels(measurements.size)
+  var found = Disputes { conflicts: [], suspects: Set(), block_of, is_complete: true }
   found.search(shape, measurements, Branch {}, edit seen, edit budget) catch OutOfTries(_) {
     found.is_complete = false
   }
@@ -66,6 +72,7 @@ fn Disputes.search(
     if not @are_shown_together(conflict.members) {
       @conflicts.push(conflict)
       @suspects.extend(conflict.members)
+      @block_of = link(@conflicts).labels(measurements.size)
     }
 
     members = conflict.members
@@ -97,18 +104,15 @@ fn Branch.narrowest(self, seen: [Conflict], wants_sum: Bool) -> List<Size>? {
 // all that this one would. They have to be shown with it already, or a link between two blocks of
 // conflicts could be missed.
 fn Disputes.is_redundant(self, shape: Plan, measurements: [Measurement], branch: Branch) -> Bool {
-  block_of = link(@conflicts).labels(measurements.size)
-  branch.spared.keys().group_by(index => block_of[index]).any((block, spared) => {
-    dropped = branch.dropped.keys().filter(index => block_of[index] == block)
+  branch.spared.keys().group_by(index => @block_of[index]).any((block, spared) => {
+    dropped = branch.dropped.keys().filter(index => @block_of[index] == block)
     layout.imply_any(shape, measurements, spared, dropped)
   })
 }
 
 // If these are, then a conflict among them would show nothing new.
 fn Disputes.are_shown_together(self, members: [Size]) -> Bool {
-  if not members.all(member => @suspects.has(member)) { return false }
-  var linked = link(@conflicts)
-  members.all(member => linked.find(member) == linked.find(members[0]))
+  members.all(member => @suspects.has(member) and @block_of[member] == @block_of[members[0]])
 }
 
 // Drops the members that a conflict doesn't need. Numbers that don't add up are left whole, since

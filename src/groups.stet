@@ -47,8 +47,9 @@ pub fn tie(line_count: Size, measured: [Span]) -> List<Line> {
   }
 
   var group_of: List<Line> = List.filled_by(line_count, line => line)
+  var members = List.filled(line_count, List<Line>())
   for span in measured {
-    invariant group_of.size == line_count
+    invariant group_of.size == line_count and lists_members(members, group_of)
 
     // A merge is safe because the span's two ends move together, and so their groups do.
     invariant every moves: Moves {
@@ -57,14 +58,57 @@ pub fn tie(line_count: Size, measured: [Span]) -> List<Line> {
       }
     }
 
-    kept = group_of[span.low]
-    merged = group_of[span.high]
-    if kept != merged {
-      group_of = group_of.map(group => if group == merged { kept } else { group })
+    (one, other) = (group_of[span.low], group_of[span.high])
+    if one == other { continue }
+
+    // The smaller group is the one that's renumbered, so that no line is renumbered often.
+    (kept, merged) = if members[one].size < members[other].size {
+      (other, one)
+    } else {
+      (one, other)
     }
+
+    merge(edit group_of, edit members, kept, merged)
   }
 
   group_of
+}
+
+fn merge(edit group_of: [Line], edit members: [List<Line>], kept: Line, merged: Line) {
+  proved require lists_members(members, group_of)
+  proved require kept < members.size and merged < members.size and kept != merged
+  proved require group_of[kept] == kept and group_of[merged] == merged
+  claim lists_members(members, group_of)
+  claim every line in 0..group_of.size {
+    group_of[line] == if (old group_of)[line] == merged { kept } else { (old group_of)[line] }
+  }
+
+  lines = replace(edit members[merged], [])
+  for done, line in lines {
+    invariant every each in 0..group_of.size {
+      group_of[each] == if lines[..done].has(each) { kept } else { (old group_of)[each] }
+    }
+
+    group_of[line] = kept
+  }
+
+  group_of[merged] = kept
+  members[kept].extend(lines)
+  members[kept].push(merged)
+}
+
+// Whether each group's list has just the lines that are in that group. It leaves out the one that
+// the group goes by, so that a line that's alone takes no memory.
+spec fn lists_members(members: [List<Line>], group_of: [Line]) -> Bool {
+  members.size == group_of.size
+    and (every line, group in group_of {
+      group < members.size
+        and group_of[group] == group
+        and (line == group or members[group].has(line))
+    })
+    and every group, lines in members {
+      every line in lines { line < group_of.size and group_of[line] == group }
+    }
 }
 
 // Returns a run's length if the measurements fix it. `places` is any one layout that has them.
@@ -125,4 +169,4 @@ pub spec fn keeps_axes_apart(shape: Plan, group_of: [Line]) -> Bool {
 }
 
 expect tie(5, [Span { low: 0, high: 2 }, Span { low: 3, high: 4 }, Span { low: 1, high: 2 }])
-  == [1, 1, 1, 3, 3]
+  == [0, 0, 0, 3, 3]

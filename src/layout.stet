@@ -1,6 +1,5 @@
 // Looks for a real building that has a plan's shape and some given measurements: one where every
 // outline closes, every wall is at least an inch long, and no two walls run into each other.
-import graph
 import ./bounds { Bound, Cause }
 import ./crossing
 import ./geometry {
@@ -164,20 +163,16 @@ pub fn add_up(shape: Plan, measurements: [Measurement], included: [Size]) -> Boo
 
 // Whether one of the `others` has to be right if all the `given` measurements are.
 pub fn imply_any(shape: Plan, measurements: [Measurement], given: [Size], others: [Size]) -> Bool {
+  if others.is_empty() { return false }
   :places(places) = bounds.solve(
     shape.line_count,
     measured_rules(shape, measurements, given, :inches),
-  ) else return not others.is_empty()
+  ) else return true
 
-  var tied = graph.UnionFind.new()
-  for index in given {
-    Span { low, high } = shape.span(measurements[index].run)
-    _ = tied.union(low, high)
-  }
-
+  group_of = tied_by(shape, measurements, given)
   others.any(index => {
-    Span { low, high } = shape.span(measurements[index].run)
-    tied.find(low) == tied.find(high) and places[high] - places[low] == measurements[index].inches
+    groups.fixed_length(shape, places, group_of, measurements[index].run)
+      == measurements[index].inches
   })
 }
 
