@@ -1,103 +1,14 @@
 // Tries rules 1 and 7 on cramped sketches, whose numbers are by corners, by other walls and by each
 // other, and may be marked OVERALL.
 import random { Rng }
-import ./buildings { Building, Point, Side }
 import ./grid { Spot }
-import ./model
-import ./sheets { Note, Sheet }
-import ./sketch { Sketch }
-import ./survey { Figures, Survey }
 import ./plan
-
-// What an assessor means to type: a length, by one face of a wall.
-pub data Intent { side: Side, face: Int, is_overall: Bool, inches: Int }
-
-fn Intent.measures(self, sheet: Sheet) -> Side {
-  if @is_overall { sheet.whole_side(@side, @face) } else { @side }
-}
-
-fn Intent.spelled(self, edit rng: Rng) -> Text {
-  (feet, inches) = (@inches / 12, @inches % 12)
-  spellings: List<Text> = match inches {
-    0 => ["{feet}", "{feet}", "{feet}'", "{feet} ft"]
-    6 => ["{feet}.5", "{feet}'6\""]
-    else => ["{feet}'{inches}\"", "{feet}'-{inches}\""]
-  }
-
-  spellings[rng.below(spellings.size)] + if @is_overall { " overall" } else { "" }
-}
-
-// Most of its lengths are whole feet, so that they're short enough to fit in.
-fn small_building(edit rng: Rng) -> Building {
-  building = model.new_building(edit rng, 1 + rng.below(4))
-  unit = [12, 12, 6, 1][rng.below(4)]
-  Building {
-    ..building,
-    xs: buildings.rising(edit rng, building.regions.size, 1, 20).map(x => x * unit),
-    ys: buildings.rising(edit rng, building.regions.size, 1, 20).map(y => y * unit),
-  }
-}
-
-// A true length for each wall, and for some whole sides, in no order.
-fn true_intents(edit rng: Rng, sheet: Sheet) -> List<Intent> {
-  var intents = List<Intent>()
-  for side in sheet.sides {
-    var intent = Intent { side, face: rng.below(3) - 1, is_overall: rng.chance(0.3), inches: 0 }
-    intent.inches = sheet.building.length(intent.measures(sheet))
-    intents.push(intent)
-  }
-
-  rng.shuffle(edit intents)
-  intents
-}
-
-// Types a number where it's nearest its own wall, if a few tries find such a place. It may be just
-// as near the walls that are `taken`. Returns whether it did.
-fn type_plainly(
-  edit rng: Rng,
-  edit sheet: Sheet,
-  intent: Intent,
-  taken: [Side],
-  tries: Int,
-) -> Bool {
-  for _ in 0..tries {
-    note = sheet.somewhere_near(edit rng, intent.side, intent.spelled(edit rng))
-    if sheet.face(note, intent.side) != intent.face or not sheet.is_beside(note, intent.side) {
-      continue
-    }
-
-    is_plain = sheet.rivals(note, intent.side).all(rival => {
-      rival_intent = Intent { ..intent, side: rival, face: sheet.face(note, rival) }
-      rival_intent.measures(sheet) == intent.measures(sheet)
-        or (taken.has(rival) and sheet.distance(note, rival) == sheet.distance(note, intent.side))
-    })
-
-    if is_plain and sheet.has_room(note) {
-      sheet.write(note)
-      return true
-    }
-  }
-
-  false
-}
-
-// Returns the numbers that there was room for. The last to be typed are those that can only be told
-// by which walls have no number yet.
-fn type_all(edit rng: Rng, edit sheet: Sheet, intents: [Intent]) -> List<Intent> {
-  var typed = List<Intent>(), left = List<Intent>()
-  for intent in intents {
-    edit list = if type_plainly(edit rng, edit sheet, intent, [], 4) { typed } else { left }
-    list.push(intent)
-  }
-
-  taken = typed.map(intent => intent.measures(sheet))
-  for intent in left {
-    if intent.is_overall or taken.has(intent.side) { continue }
-    if type_plainly(edit rng, edit sheet, intent, taken, 30) { typed.push(intent) }
-  }
-
-  typed
-}
+import ./sketch { Sketch }
+import ./survey { Figures }
+import ./testing/buildings { Point, Side }
+import ./testing/samples { Intent, filled_in, small_building, true_intents, type_plainly }
+import ./testing/sheets { Note, Sheet }
+import ./testing/surveys { Surveyed, expect_nothing_false, surveyed }
 
 fn point(spot: Spot) -> Point { Point { row: spot.row, column: spot.column } }
 
@@ -107,33 +18,18 @@ fn measured(drawn: Sketch, index: Size) -> Side {
   Side { from: point(drawn.corner_at[run.from]), to: point(drawn.corner_at[run.to]) }
 }
 
-pub fn surveyed(drawn: Sketch) -> (Survey, Figures) {
-  found = survey.make(drawn.plan, drawn.measurements, survey.usual_tries(drawn.plan))
-  (found, found.figures else panic("it ran out of tries"))
-}
-
-// A cramped sketch with true numbers, or with one wrong, and the numbers that are on it.
-pub fn filled_in(edit rng: Rng, has_wrong_number: Bool) -> (Sheet, List<Intent>) {
-  var sheet = sheets.draw(edit rng, small_building(edit rng), :cramped)
-  var intents = true_intents(edit rng, sheet)
-  if has_wrong_number { intents[0].inches = 12 * (1 + rng.below(40)) }
-  typed = type_all(edit rng, edit sheet, intents)
-  (sheet, typed)
-}
-
 test "in a cramped sketch, each number goes to the wall or the side that it's nearest" (seed: u64) {
   var rng = random.new(seed)
   (sheet, typed) = filled_in(edit rng, has_wrong_number: false)
-  drawn = sketch.read(sheet.text())
+  Surveyed { drawn, found, figures } = surveyed(sheet.text())
 
   expect drawn.measurements.size == typed.size
   expect Set.of(
     List.filled_by(typed.size, at => (measured(drawn, at), Int(drawn.measurements[at].inches)))
   ) == Set.of(typed.map(intent => (sheet.on_page(intent.measures(sheet)), intent.inches)))
 
-  (found, figures) = surveyed(drawn)
   expect found.conflicts == []
-  model.expect_nothing_false(sheet.building, figures)
+  expect_nothing_false(sheet.building, figures)
 }
 
 test "a cramped sketch has the same figures and conflicts as a roomy one" (seed: u64) {
@@ -144,15 +40,14 @@ test "a cramped sketch has the same figures and conflicts as a roomy one" (seed:
     expect type_plainly(edit rng, edit roomy, intent, [], 10_000)
   }
 
-  (one, other) = (sketch.read(cramped.text()), sketch.read(roomy.text()))
-  (one_found, one_figures) = surveyed(one)
-  (other_found, other_figures) = surveyed(other)
-  expect Figures { ..one_figures, places: [] } == Figures { ..other_figures, places: [] }
-  expect one_found.to_measure == other_found.to_measure
-  expect suspects(one, one_found) == suspects(other, other_found)
+  (one, other) = (surveyed(cramped.text()), surveyed(roomy.text()))
+  expect Figures { ..one.figures, places: [] } == Figures { ..other.figures, places: [] }
+  expect one.found.to_measure == other.found.to_measure
+  expect suspects(one) == suspects(other)
 }
 
-fn suspects(drawn: Sketch, found: Survey) -> Set<plan.Measurement> {
+fn suspects(outcome: Surveyed) -> Set<plan.Measurement> {
+  Surveyed { drawn, found, .. } = outcome
   Set.of(found.conflicts.flat_map(each => each.members).map(index => drawn.measurements[index]))
 }
 

@@ -1,18 +1,16 @@
 import random
-import ./cramped
-import ./sketch
-import ./survey
+import ./testing/samples
+import ./testing/surveys { Surveyed, surveyed }
 
 // The lines of a drawing, without its key.
-fn drawn(text: Str, width: Width = 40) -> Text {
-  given = sketch.read(text)
-  figures = survey.make(given.plan, given.measurements, 1000).figures else panic("it's small")
-  (_, picture) = draw(given.plan, figures, width).cut_text("\n\n")
+fn picture_of(text: Str, width: Width = 40) -> Text {
+  Surveyed { drawn, figures, .. } = surveyed(text, tries: 1000)
+  (_, picture) = draw(drawn.plan, figures, width).cut_text("\n\n")
   picture else panic("a blank line follows the key")
 }
 
 test "a tall, thin sketch of a wide building is drawn wide" {
-  expect drawn("  20\n +-+\n | |\n | |\n8| |\n | |\n | |\n +-+") == """
+  expect picture_of("  20\n +-+\n | |\n | |\n8| |\n | |\n | |\n +-+") == """
              A------- 20' -------B
              |                   |
           8' |        [1]        | (8')
@@ -23,7 +21,7 @@ test "a tall, thin sketch of a wide building is drawn wide" {
 }
 
 test "a guess is dotted, and separate buildings share a scale" {
-  expect drawn(" +--20--+  +--6--+\n4|      |  |     |\n +------+  +-----+") == """
+  expect picture_of(" +--20--+  +--6--+\n4|      |  |     |\n +------+  +-----+") == """
              A------- 20' -------B
           4' |        [1]        | (4')
              E------ (20') ------F
@@ -49,17 +47,19 @@ test "a wall that the scale hides is named" {
     40             |
      +-------------+
     """
-  expect drawn(text).ends_with("Too short to show without a larger --width: B-C\n")
-  expect not drawn(text, width: 1000).contains("Too short")
+  expect picture_of(text).ends_with("Too short to show without a larger --width: B-C\n")
+  expect not picture_of(text, width: 1000).contains("Too short")
 }
 
 test "any rectangle fits the width" (across: length.Inches, down: length.Inches, width: Width) {
   text = "  {across}\"\n+---+\n|   |\n|   |\n|   | {down}\"\n|   |\n|   |\n+---+"
-  expect drawn(text, width).lines().all(line => line.size <= width or line.contains("Too short"))
+  expect picture_of(text, width)
+    .lines()
+    .all(line => line.size <= width or line.contains("Too short"))
 }
 
 test "a section that's too thin to show doesn't put its name on its neighbor" {
-  picture = drawn(
+  picture = picture_of(
     """
        +--90--+--1"--+--90--+
        |      |      |      |
@@ -83,9 +83,9 @@ fn Segment.covers(self, spot: Spot) -> Bool {
 // Draws a made-up building, and reads the scale from the key.
 fn random_pictures(seed: u64) -> List<Picture> {
   var rng = random.new(seed)
-  (sheet, _) = cramped.filled_in(edit rng, has_wrong_number: rng.chance(0.3))
-  given = sketch.read(sheet.text())
-  (shape, figures) = (given.plan, cramped.surveyed(given).1)
+  (sheet, _) = samples.filled_in(edit rng, has_wrong_number: rng.chance(0.3))
+  Surveyed { drawn, figures, .. } = surveyed(sheet.text())
+  shape = drawn.plan
   width: Width = [40, 80, 80, 200][rng.below(4)]
   blocks = draw(shape, figures, width).split_text("\n\n").list()
 

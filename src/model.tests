@@ -1,96 +1,27 @@
 // Checks whole surveys against made-up buildings, whose true lengths and areas are known.
 import random { Rng }
-import ./buildings { Building, Point, Side }
 import ./conflicts
 import ./drawing
-import ./judge
 import ./layout { Budget }
 import ./sketch { Sketch }
 import ./survey { Area, Figures, Survey }
+import ./testing/buildings { Building, Point, Side, class_of, classes }
+import ./testing/judge
+import ./testing/samples { new_building, some_numbers }
+import ./testing/surveys { Surveyed, expect_nothing_false, surveyed }
 
-// Makes a building. One with an outline inside another has to be refused, and is made again.
-pub fn new_building(edit rng: Rng, size: Int) -> Building {
-  loop {
-    building = buildings.make(edit rng, size)
-    _ = sketch.read(building.sketch(edit rng, building.sides().map(_ => none))) catch mistake {
-      expect mistake.message.contains("floats inside") and has_separate_outlines(building)
-      continue
-    }
-
-    return building
-  }
-}
-
-fn has_separate_outlines(building: Building) -> Bool {
-  sides = building.sides()
-  class = classes(building, sides)
-  sides.any(side => class_of(class, side.from) != class_of(class, sides[0].from))
-}
-
-// Gives the same class to the crossings that these sides connect.
-fn classes(building: Building, links: [Side]) -> Map<Point, Int> {
-  var class = Map<Point, Int>()
-  for index, point in buildings.points(building.regions.size) { class[point] = index }
-  for link in links {
-    (kept, lost) = (class_of(class, link.from), class_of(class, link.to))
-    for point in class.keys() {
-      if class_of(class, point) == lost { class[point] = kept }
-    }
-  }
-
-  class
-}
-
-fn class_of(class: Map<Point, Int>, point: Point) -> Int {
-  class.get(point) else panic("it's in the table")
-}
-
-// The true lengths of some of the walls.
-pub fn some_numbers(edit rng: Rng, building: Building) -> List<Int?> {
-  share = rng.float()
-  var numbers = List<Int?>()
-  for side in building.sides() {
-    numbers.push(if rng.chance(share) { building.length(side) } else { none })
-  }
-
-  numbers
-}
-
-fn run(edit rng: Rng, building: Building, numbers: [Int?]) -> (Sketch, Survey, Figures) {
-  drawn = sketch.read(building.sketch(edit rng, numbers))
-  found = survey.make(drawn.plan, drawn.measurements, survey.usual_tries(drawn.plan))
-  figures = found.figures else panic("it ran out of tries")
-  _ = drawing.draw(drawn.plan, figures, 80)
-  (drawn, found, figures)
-}
-
-pub fn expect_nothing_false(building: Building, figures: Figures) {
-  for index, side in building.sides() {
-    if figures.lengths[index] is :measured(inches) | :deduced(inches) {
-      expect inches == building.length(side)
-    }
-  }
-
-  built = building.built()
-  expect figures.sections.size == built.size
-  for index, region in built { expect_area(figures.sections[index], building.area(region)) }
-  expect_area(figures.footprint, built.sum(region => building.area(region)))
-  for total in figures.totals {
-    use = total.kind.name.upper_ascii()
-    expect_area(total.ground, building.ground(use))
-    expect_area(total.quarter_floors, building.quarter_floors(use))
-  }
-}
-
-fn expect_area(given: Area, truth: Int) {
-  if given is :known(inches) { expect inches == truth }
+// Surveys a new sketch of a building. It's drawn too, which mustn't panic.
+fn run(edit rng: Rng, building: Building, numbers: [Int?]) -> Surveyed {
+  outcome = surveyed(building.sketch(edit rng, numbers))
+  _ = drawing.draw(outcome.drawn.plan, outcome.figures, 80)
+  outcome
 }
 
 test "true measurements give no conflict, and only true figures" (seed: u64) {
   var rng = random.new(seed)
   building = new_building(edit rng, 1 + rng.below(5))
   numbers = some_numbers(edit rng, building)
-  (drawn, found, figures) = run(edit rng, building, numbers)
+  Surveyed { drawn, found, figures } = run(edit rng, building, numbers)
 
   expect found.conflicts == []
   expect_nothing_false(building, figures)
@@ -104,7 +35,7 @@ test "a figure is given exactly when no wall can be moved to change it" (seed: u
   var rng = random.new(seed)
   building = new_building(edit rng, 1 + rng.below(4))
   numbers = some_numbers(edit rng, building)
-  (_, _, figures) = run(edit rng, building, numbers)
+  figures = run(edit rng, building, numbers).figures
 
   // Two corners move east together if a vertical wall or a measured one joins them.
   sides = building.sides()
@@ -144,8 +75,8 @@ test "stretching the sketch changes nothing" (seed: u64) {
   var rng = random.new(seed)
   building = new_building(edit rng, 1 + rng.below(4))
   numbers = some_numbers(edit rng, building)
-  (_, first, _) = run(edit rng, building, numbers)
-  (_, second, _) = run(edit rng, building, numbers)
+  first = run(edit rng, building, numbers).found
+  second = run(edit rng, building, numbers).found
   expect first.to_measure == second.to_measure
   expect first.figures?.lengths == second.figures?.lengths
   expect first.figures?.sections == second.figures?.sections
@@ -155,11 +86,11 @@ test "the walls that are asked for are enough, and each is needed" (seed: u64) {
   var rng = random.new(seed)
   building = new_building(edit rng, 1 + rng.below(4))
   var numbers = some_numbers(edit rng, building)
-  (_, found, _) = run(edit rng, building, numbers)
+  found = run(edit rng, building, numbers).found
 
   sides = building.sides()
   for wall in found.to_measure { numbers[wall] = building.length(sides[wall]) }
-  (_, after, figures) = run(edit rng, building, numbers)
+  Surveyed { found: after, figures, .. } = run(edit rng, building, numbers)
   expect after.to_measure == []
   expect figures.lengths.all(each => each is :measured(_) | :deduced(_))
   expect figures.sections.all(each => each is :known(_))
@@ -167,7 +98,7 @@ test "the walls that are asked for are enough, and each is needed" (seed: u64) {
 
   skipped = rng.choice(found.to_measure) else return
   numbers[skipped] = none
-  expect run(edit rng, building, numbers).2.lengths[skipped] == :unknown
+  expect run(edit rng, building, numbers).figures.lengths[skipped] == :unknown
 }
 
 test "a wrong number is in every conflict, and then no figure rests on it" (seed: u64) {
@@ -176,7 +107,7 @@ test "a wrong number is in every conflict, and then no figure rests on it" (seed
   var numbers = some_numbers(edit rng, building)
   wrong = rng.below(numbers.size)
   numbers[wrong] = 1 + rng.below(1100)
-  (drawn, found, figures) = run(edit rng, building, numbers)
+  Surveyed { drawn, found, figures } = run(edit rng, building, numbers)
 
   for conflict in found.conflicts {
     expect conflict.members.any(
@@ -195,11 +126,11 @@ test "what a wrong number takes away is marked as a conflict, and nothing is wit
   var numbers = some_numbers(edit rng, building)
   wrong = rng.below(numbers.size)
   numbers[wrong] = building.length(building.sides()[wrong])
-  (_, _, before) = run(edit rng, building, numbers)
+  before = run(edit rng, building, numbers).figures
   expect not before.lengths.has(:disputed) and not areas_in(before).has(:disputed)
 
   numbers[wrong] = 1 + rng.below(1100)
-  (_, found, after) = run(edit rng, building, numbers)
+  Surveyed { found, figures: after, .. } = run(edit rng, building, numbers)
   for wall, length in after.lengths {
     expect (length is :unknown) == (before.lengths[wall] is :unknown)
   }
@@ -240,7 +171,7 @@ fn random_trial(edit rng: Rng, size: Int) -> Trial {
   var numbers: List<Int?> = sides.map(_ => none)
   most = 2 + rng.below(5)
   for _ in 0..7 { numbers[rng.below(numbers.size)] = 1 + rng.below(most) }
-  (drawn, found, figures) = run(edit rng, building, numbers)
+  Surveyed { drawn, found, figures } = run(edit rng, building, numbers)
 
   typed = drawn.measurements.map(measurement => {
     wall = drawn.plan.walls.find_where(each => each.run == measurement.run)

@@ -1,5 +1,5 @@
 import random
-import ./buildings { Point, Side }
+import ./testing/buildings { Point, Side }
 import ./characters
 
 fn trace_text(text: Str) -> Outline { trace(characters.read(text).with_implied_corners()) }

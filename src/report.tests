@@ -1,10 +1,10 @@
 // Reads back the reports on made-up buildings, and compares them with their surveys.
 import random { Rng }
-import ./buildings { Building, Side }
-import ./cramped
-import ./model
-import ./sheets { Sheet }
 import ./grid
+import ./testing/buildings { Building, Side }
+import ./testing/samples
+import ./testing/sheets { Sheet }
+import ./testing/surveys { Surveyed, expect_nothing_false, surveyed }
 
 // `blocks` are the report's paragraphs, and `is_true` is set if no wrong number was typed.
 data Printed {
@@ -19,9 +19,8 @@ data Printed {
 fn random_report(seed: u64) -> Printed {
   var rng = random.new(seed)
   is_true = rng.chance(0.4)
-  (sheet, _) = cramped.filled_in(edit rng, has_wrong_number: not is_true)
-  drawn = sketch.read(sheet.text())
-  (found, figures) = cramped.surveyed(drawn)
+  (sheet, _) = samples.filled_in(edit rng, has_wrong_number: not is_true)
+  Surveyed { drawn, found, figures } = surveyed(sheet.text())
   blocks: List<Text> = write(drawn, found, 80).split_text("\n\n").map(block => "{block}")
   Printed { sheet, drawn, found, figures, blocks, is_true }
 }
@@ -69,7 +68,7 @@ test "the printed areas are the survey's" (seed: u64) {
   printed = random_report(seed)
   Printed { figures, sheet, .. } = printed
   building = sheet.building
-  if printed.is_true { model.expect_nothing_false(building, figures) }
+  if printed.is_true { expect_nothing_false(building, figures) }
 
   var totals: List<Text> = ["Ground sq ft / All floors sq ft"]
   for index, use in uses.words().list() {
@@ -105,10 +104,9 @@ test "the printed areas are the survey's" (seed: u64) {
 
 test "with layers, the printed totals are the true ones" (seed: u64) {
   var rng = random.new(seed)
-  building = model.new_building(edit rng, 1 + rng.below(4))
+  building = samples.new_building(edit rng, 1 + rng.below(4))
   numbers: List<Int?> = building.sides().map(side => some(building.length(side)))
-  drawn = sketch.read(building.sketch(edit rng, numbers))
-  (found, _) = cramped.surveyed(drawn)
+  Surveyed { drawn, found, .. } = surveyed(building.sketch(edit rng, numbers))
 
   var totals: List<Text> = ["AREAS", "Ground sq ft / All floors sq ft"]
   for index, use in uses.words().list() {

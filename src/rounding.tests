@@ -1,7 +1,7 @@
 import random
-import ./buildings
-import ./model
 import ./survey
+import ./testing/buildings
+import ./testing/samples
 
 type Verdict = fits | conflict | refused
 
@@ -104,10 +104,10 @@ test "with no tries left, only a conflict that has nothing rounded is shown" {
 // Its units are taken for tenths of a foot. Some of its walls are very short, and some unmeasured.
 test "a building that's truly measured in tenths never has a conflict" (seed: u64) {
   var rng = random.new(seed)
-  var building = model.new_building(edit rng, 1 + rng.below(3))
+  var building = samples.new_building(edit rng, 1 + rng.below(3))
   spread = [4, 300][rng.below(2)]
   building.xs = buildings.rising(edit rng, building.regions.size, 1, spread)
   building.ys = buildings.rising(edit rng, building.regions.size, 1, spread)
-  numbers = model.some_numbers(edit rng, building)
+  numbers = samples.some_numbers(edit rng, building)
   expect verdict(building.sketch(edit rng, numbers, is_in_tenths: true)) != :conflict
 }

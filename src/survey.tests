@@ -1,11 +1,12 @@
 import ./sketch
+import ./testing/surveys { surveyed }
 
-fn surveyed(text: Str) -> Survey {
-  drawn = sketch.read(text)
-  make(drawn.plan, drawn.measurements, 1000)
-}
+// These sketches are small, and mustn't need more.
+const few_tries = 1000
 
-fn figures(text: Str) -> Figures { surveyed(text).figures else panic("it ran out of tries") }
+fn figures(text: Str) -> Figures { surveyed(text, few_tries).figures }
+
+fn to_measure(text: Str) -> List<Size> { surveyed(text, few_tries).found.to_measure }
 
 fn square_feet(count: Int) -> Area { :known(count * 144) }
 
@@ -35,14 +36,14 @@ test "lengths are deduced, and floors are counted" {
   expect found.footprint == square_feet(1640)
   expect found.totals.map(total => total.quarter_floors)
     == [2400, 0, 440, 0, 0, 0, 0, 0, 0, 0].map(count => square_feet(4 * count))
-  expect surveyed(home).to_measure == []
+  expect to_measure(home) == []
 }
 
 test "a missing length withholds only the areas that need it" {
   text = home.replace("20", "--")
   expect figures(text).sections == [square_feet(1200), :unknown]
   expect figures(text).footprint == :unknown
-  expect surveyed(text).to_measure == [3]
+  expect to_measure(text) == [3]
 }
 
 test "a conflict withholds only the areas that rest on it" {
@@ -53,7 +54,7 @@ test "a conflict withholds only the areas that rest on it" {
   expect found.totals.map(total => total.quarter_floors)
     == [Area.disputed, square_feet(0), square_feet(4 * 440)] + List.filled(7, square_feet(0))
   expect found.lengths[0] == :disputed and found.lengths[6] == :disputed
-  expect surveyed(text).to_measure == []
+  expect to_measure(text) == []
 }
 
 test "an area is withheld if it needs a conflicting length from another section" {
@@ -68,8 +69,8 @@ test "an area is withheld if it needs a conflicting length from another section"
 }
 
 test "an outside wall is asked for rather than an inside one" {
-  expect surveyed(home.replace("22", "| ")).to_measure == [2]
-  expect surveyed("+-----+\n+--+--+\n|  |  |\n+--+--+").to_measure == [0, 1, 4, 8]
+  expect to_measure(home.replace("22", "| ")) == [2]
+  expect to_measure("+-----+\n+--+--+\n|  |  |\n+--+--+") == [0, 1, 4, 8]
 }
 
 test "nothing is given if the search is cut short" {

@@ -1,12 +1,11 @@
 // Draws the same building's walls in different ways, each of which has to be read alike or refused.
 import random { Rng }
-import ./buildings { Point, Side }
 import ./characters
-import ./cramped
 import ./grid { Mistake, Spot }
-import ./model
-import ./sheets { Note, Sheet }
 import ./sketch
+import ./testing/buildings { Point, Side }
+import ./testing/samples
+import ./testing/sheets { Note, Sheet }
 
 // Every box-drawing character that's a whole line or a corner, by the arms that its name in Unicode
 // gives it. North, east, south and west are the bits of an index, and the plain one comes first.
@@ -64,7 +63,7 @@ fn any_char(edit rng: Rng, choices: Str) -> Char {
 
 test "which box-drawing lines the walls are in never changes what's read" (seed: u64) {
   var rng = random.new(seed)
-  (sheet, _) = cramped.filled_in(edit rng, has_wrong_number: false)
+  (sheet, _) = samples.filled_in(edit rng, has_wrong_number: false)
   var changes = Map<Point, Char>()
   for cell, arms in arms_of(sheet) { changes[cell] = any_char(edit rng, box_shapes[arms]) }
   expect sketch.read(redrawn(sheet, changes)) == sketch.read(sheet.text())
@@ -74,7 +73,7 @@ test "which box-drawing lines the walls are in never changes what's read" (seed:
 test "corners that are drawn with - or | are read as pluses are, wherever a length is" (seed: u64) {
   var rng = random.new(seed)
   for _ in 0..10 {
-    var sheet = cramped.filled_in(edit rng, has_wrong_number: false).0
+    var sheet = samples.filled_in(edit rng, has_wrong_number: false).0
     if rng.choice(sheet.gaps()) is some(note) { sheet.write(note) }
 
     var changes = Map<Point, Char>()
@@ -125,7 +124,7 @@ test "the dash in feet and inches is no corner, even if a wall meets it" {
 }
 
 fn bare_sheet(edit rng: Rng) -> Sheet {
-  sheets.draw(edit rng, model.new_building(edit rng, 2 + rng.below(3)), :cramped)
+  sheets.draw(edit rng, samples.new_building(edit rng, 2 + rng.below(3)), :cramped)
 }
 
 fn is_refused_as_gap(text: Str, note: Note) -> Bool {
@@ -231,7 +230,7 @@ const other_marks = `:.=–—_~*!/\,;?^<>@$%&¦·•…≡▪`
 
 test "no wall is lost when it's drawn in some other mark" (seed: u64) {
   var rng = random.new(seed)
-  var sheet = sheets.draw(edit rng, model.new_building(edit rng, 1 + rng.below(3)), :roomy)
+  var sheet = sheets.draw(edit rng, samples.new_building(edit rng, 1 + rng.below(3)), :roomy)
   Side { from, to } = sheet.on_page(sheet.sides[rng.below(sheet.sides.size)])
   cells = arms_of(sheet).keys().filter(cell => {
     from.row <= cell.row <= to.row

@@ -197,3 +197,21 @@ pub fn Building.sketch(self, edit rng: Rng, numbers: [Int?], is_in_tenths: Bool 
 fn write(edit page: [List<u8>], row: Int, column: Int, text: Str) {
   for offset, byte in text.bytes { page[row][column + offset] = byte }
 }
+
+// Gives the same class to the crossings that these sides connect.
+pub fn classes(building: Building, links: [Side]) -> Map<Point, Int> {
+  var class = Map<Point, Int>()
+  for index, point in points(building.regions.size) { class[point] = index }
+  for link in links {
+    (kept, lost) = (class_of(class, link.from), class_of(class, link.to))
+    for point in class.keys() {
+      if class_of(class, point) == lost { class[point] = kept }
+    }
+  }
+
+  class
+}
+
+pub fn class_of(class: Map<Point, Int>, point: Point) -> Int {
+  class.get(point) else panic("it's in the table")
+}
