@@ -5,7 +5,7 @@ import ./grid { Spot }
 import ./plan
 import ./sketch { Sketch }
 import ./survey { Figures }
-import ./testing/buildings { Point, Side }
+import ./testing/pages { Point, Side }
 import ./testing/samples { Intent, filled_in, small_building, true_intents, type_plainly }
 import ./testing/sheets { Note, Sheet }
 import ./testing/surveys { Surveyed, expect_nothing_false, surveyed }

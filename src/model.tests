@@ -5,8 +5,9 @@ import ./drawing
 import ./layout { Budget }
 import ./sketch { Sketch }
 import ./survey { Area, Figures, Survey }
-import ./testing/buildings { Building, Point, Side, class_of, classes }
+import ./testing/buildings { Building, class_of, classes }
 import ./testing/judge
+import ./testing/pages { Point, Side }
 import ./testing/samples { new_building, some_numbers }
 import ./testing/surveys { Surveyed, expect_nothing_false, surveyed }
 

@@ -1,6 +1,7 @@
 import random
-import ./testing/buildings { Point, Side }
 import ./characters
+import ./testing/buildings
+import ./testing/pages { Point, Side, box_shapes }
 
 fn trace_text(text: Str) -> Outline { trace(characters.read(text).with_implied_corners()) }
 
@@ -36,9 +37,6 @@ test "box-drawing corners that turn away from each other aren't joined" {
   expect strokes_of("┌─┐┌─┐\n└─┘└─┘") == "0-1 0|4 1|5 2-3 2|6 3|7 4-5 6-7"
 }
 
-// By whether a wall leaves to the north, east, south and west, as the bits of an index.
-const box_corners = "???└??┌├?┘?┴┐┤┬┼"
-
 test "a sketch in box-drawing characters has just the walls that it shows, however tight" (
   seed: u64,
 ) {
@@ -46,24 +44,12 @@ test "a sketch in box-drawing characters has just the walls that it shows, howev
   building = buildings.make(edit rng, 1 + rng.below(5))
   rows = buildings.rising(edit rng, building.regions.size, 1, 2)
   columns = buildings.rising(edit rng, building.regions.size, 1, 2)
-  sides = building.sides().map(side => Side {
-    from: Point { row: rows[side.from.row], column: columns[side.from.column] },
-    to: Point { row: rows[side.to.row], column: columns[side.to.column] },
-  })
+  sides = building.sides().map(side => pages.on_page(side, rows, columns))
 
-  var page: List<List<Text>> =
-    List.filled(rows[rows.size - 1], List.filled(columns[columns.size - 1], " "))
-  var arms = Map<Point, Int>()
-  for side in sides {
-    for column in side.from.column..side.to.column { page[side.from.row][column] = "─" }
-    for row in side.from.row..side.to.row { page[row][side.from.column] = "│" }
-    arms.get_or_insert(side.from, 0) += if side.is_horizontal() { 2 } else { 4 }
-    arms.get_or_insert(side.to, 0) += if side.is_horizontal() { 8 } else { 1 }
-  }
+  var changes = Map<Point, Char>()
+  for cell, arms in pages.arms_of(sides) { changes[cell] = box_shapes[arms].char_list()[0] }
 
-  for at, bits in arms { page[at.row][at.column] = "{box_corners.char_list()[bits]}" }
-
-  traced = trace_text(page.map(row => row.join("")).join("\n"))
+  traced = trace_text(pages.redrawn(pages.draw_walls(building.sides(), rows, columns), changes))
   corners = traced.joints.map(joint => Point { row: joint.spot.row, column: joint.spot.column })
   expect traced.strokes.map(run => Side { from: corners[run.from], to: corners[run.to] }) == sides
 }

@@ -1,7 +1,8 @@
 // Reads back the reports on made-up buildings, and compares them with their surveys.
 import random { Rng }
 import ./grid
-import ./testing/buildings { Building, Side }
+import ./testing/buildings { Building }
+import ./testing/pages { Side }
 import ./testing/samples
 import ./testing/sheets { Sheet }
 import ./testing/surveys { Surveyed, expect_nothing_false, surveyed }

@@ -3,16 +3,9 @@ import random { Rng }
 import ./characters
 import ./grid { Mistake, Spot }
 import ./sketch
-import ./testing/buildings { Point, Side }
+import ./testing/pages { Point, Side, box_shapes, redrawn }
 import ./testing/samples
 import ./testing/sheets { Note, Sheet }
-
-// Every box-drawing character that's a whole line or a corner, by the arms that its name in Unicode
-// gives it. North, east, south and west are the bits of an index, and the plain one comes first.
-const box_shapes: List<Text> = [
-  "", "", "", "└┕┖┗╘╙╚╰", "", "│┃┆┇┊┋╎╏║╽╿", "┌┍┎┏╒╓╔╭", "├┝┞┟┠┡┢┣╞╟╠", "", "┘┙┚┛╛╜╝╯",
-  "─━┄┅┈┉╌╍═╼╾", "┴┵┶┷┸┹┺┻╧╨╩", "┐┑┒┓╕╖╗╮", "┤┥┦┧┨┩┪┫╡╢╣", "┬┭┮┯┰┱┲┳╤╥╦", "┼┽┾┿╀╁╂╃╄╅╆╇╈╉╊╋╪╫╬",
-]
 
 test "each box-drawing character is read as the plain one of its shape, or refused where it is" {
   char = Char.of(u32(each(0x2500..0x2580))) else panic("it's a character")
@@ -26,37 +19,6 @@ test "each box-drawing character is read as the plain one of its shape, or refus
   expect characters.read("|# {char}") == characters.read("|")
 }
 
-// The arms of each cell of a wall that has no lettering on it, as an index of `box_shapes`.
-fn arms_of(sheet: Sheet) -> Map<Point, Int> {
-  var arms = Map<Point, Int>()
-  for side in sheet.sides.map(each => sheet.on_page(each)) {
-    (onward, back) = if side.is_horizontal() { (2, 8) } else { (4, 1) }
-    for row in side.from.row..=side.to.row {
-      for column in side.from.column..=side.to.column {
-        cell = Point { row, column }
-        if sheet.notes.any(note => note.covers(cell)) { continue }
-        if cell != side.to { arms.get_or_insert(cell, 0) += onward }
-        if cell != side.from { arms.get_or_insert(cell, 0) += back }
-      }
-    }
-  }
-
-  arms
-}
-
-fn redrawn(sheet: Sheet, changes: Map<Point, Char>) -> Text {
-  var text = ""
-  for row, line in sheet.page {
-    for column, byte in line {
-      text.push_char(changes.get(Point { row, column }) else Char(byte))
-    }
-
-    text.add("\n")
-  }
-
-  text
-}
-
 fn any_char(edit rng: Rng, choices: Str) -> Char {
   choices.char_list()[rng.below(choices.char_count())]
 }
@@ -65,8 +27,8 @@ test "which box-drawing lines the walls are in never changes what's read" (seed:
   var rng = random.new(seed)
   (sheet, _) = samples.filled_in(edit rng, has_wrong_number: false)
   var changes = Map<Point, Char>()
-  for cell, arms in arms_of(sheet) { changes[cell] = any_char(edit rng, box_shapes[arms]) }
-  expect sketch.read(redrawn(sheet, changes)) == sketch.read(sheet.text())
+  for cell, arms in sheet.arms() { changes[cell] = any_char(edit rng, box_shapes[arms]) }
+  expect sketch.read(redrawn(sheet.page, changes)) == sketch.read(sheet.text())
 }
 
 // Rule 12. The sheet's numbers are anywhere, and one more is right between two of its corners.
@@ -77,7 +39,7 @@ test "corners that are drawn with - or | are read as pluses are, wherever a leng
     if rng.choice(sheet.gaps()) is some(note) { sheet.write(note) }
 
     var changes = Map<Point, Char>()
-    for cell, _ in arms_of(sheet) {
+    for cell, _ in sheet.arms() {
       if not sheet.may_lose_plus(cell) { continue }
 
       // The dash in 12'-8 is part of one length.
@@ -86,7 +48,7 @@ test "corners that are drawn with - or | are read as pluses are, wherever a leng
       changes[cell] = any_char(edit rng, if is_after_feet { "|" } else { "-|" })
     }
 
-    expect reading(redrawn(sheet, changes)) == reading(sheet.text())
+    expect reading(redrawn(sheet.page, changes)) == reading(sheet.text())
   }
 }
 
@@ -232,7 +194,7 @@ test "no wall is lost when it's drawn in some other mark" (seed: u64) {
   var rng = random.new(seed)
   var sheet = sheets.draw(edit rng, samples.new_building(edit rng, 1 + rng.below(3)), :roomy)
   Side { from, to } = sheet.on_page(sheet.sides[rng.below(sheet.sides.size)])
-  cells = arms_of(sheet).keys().filter(cell => {
+  cells = sheet.arms().keys().filter(cell => {
     from.row <= cell.row <= to.row
       and from.column <= cell.column <= to.column
       and cell != from
@@ -254,7 +216,7 @@ test "no wall is lost when it's drawn in some other mark" (seed: u64) {
     if not is_after_blank { first = first else cell }
   }
 
-  expect stray_line_at(redrawn(sheet, changes))
+  expect stray_line_at(redrawn(sheet.page, changes))
     == first.map(cell => Spot { row: cell.row, column: cell.column })
 }
 

@@ -1,6 +1,7 @@
 // Makes up buildings whose true sizes are known, and sketches them out of scale. It calls none of
 // the program's code.
 import random { Rng }
+import ./pages { Point, Side, write }
 
 // A building is a square table of cells, and a region is the cells of one color that touch. Region
 // 0 is the outdoors. `xs` and `ys` are the true places of the table's lines, in inches.
@@ -19,21 +20,14 @@ fn Room.label(self) -> Text {
 
 pub fn Room.floors(self) -> F64 { F64(@quarters) / 4.0 }
 
-// A cell, or the crossing at its top left.
-pub data Point { row: Int, column: Int }
-
-pub data Side { from: Point, to: Point }
-
-pub fn Side.is_horizontal(self) -> Bool { @from.row == @to.row }
-
 pub fn points(size: Int) -> List<Point> {
   List.filled_by(size * size, at => Point { row: at / size, column: at % size })
 }
 
-fn Point.neighbors(self) -> List<Point> {
+fn neighbors(cell: Point) -> List<Point> {
   [(-1, 0), (1, 0), (0, -1), (0, 1)].map(((down, across)) => Point {
-    row: @row + down,
-    column: @column + across,
+    row: cell.row + down,
+    column: cell.column + across,
   })
 }
 
@@ -60,7 +54,7 @@ pub fn make(edit rng: Rng, inner: Int) -> Building {
       if not (0 <= cell.row < size and 0 <= cell.column < size) { continue }
       if regions[cell.row][cell.column] >= 0 or colors[cell.row][cell.column] != color { continue }
       regions[cell.row][cell.column] = rooms.size
-      waiting.append(cell.neighbors())
+      waiting.append(neighbors(cell))
     }
 
     word = if color > 0 and rng.chance(0.25) { other_words[rng.below(4)] } else { words[color] }
@@ -164,15 +158,10 @@ pub fn Building.sketch(self, edit rng: Rng, numbers: [Int?], is_in_tenths: Bool 
   size = @regions.size
   columns = rising(edit rng, size, 22, 12)
   rows = rising(edit rng, size, 7, 4)
-  var page = List.filled(rows[size], List.filled(columns[size], u8(' ')))
-  for index, side in @sides() {
-    (top, bottom) = (rows[side.from.row], rows[side.to.row])
-    (left, right) = (columns[side.from.column], columns[side.to.column])
-    for column in left..right { page[top][column] = '-' }
-    for row in top..bottom { page[row][left] = '|' }
-    page[top][left] = '+'
-    page[bottom][right] = '+'
-
+  sides = @sides()
+  var page = pages.draw_walls(sides, rows, columns)
+  for index, side in sides {
+    (top, left) = (rows[side.from.row], columns[side.from.column])
     units = numbers[index] else continue
     number = if is_in_tenths { "{units / 10}.{units % 10}" } else { "{units / 12}'{units % 12}\"" }
     if side.is_horizontal() {
@@ -192,10 +181,6 @@ pub fn Building.sketch(self, edit rng: Rng, numbers: [Int?], is_in_tenths: Bool 
   }
 
   page.join("\n").utf8_lossy()
-}
-
-fn write(edit page: [List<u8>], row: Int, column: Int, text: Str) {
-  for offset, byte in text.bytes { page[row][column + offset] = byte }
 }
 
 // Gives the same class to the crossings that these sides connect.

@@ -1,6 +1,7 @@
 // Decides whether any real building has a made-up one's shape and some given lengths, by trying
 // every order that its walls could come in. It calls none of the program's code.
-import ./buildings { Building, Side }
+import ./buildings { Building }
+import ./pages { Side }
 
 pub data Number { side: Side, inches: Int }
 

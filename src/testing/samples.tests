@@ -1,7 +1,8 @@
 // Makes up buildings that the program accepts, and measurements to type on their sketches.
 import random { Rng }
 import ../sketch
-import ./buildings { Building, Side, class_of, classes }
+import ./buildings { Building, class_of, classes }
+import ./pages { Side }
 import ./sheets { Sheet }
 
 // Makes a building. One with an outline inside another has to be refused, and is made again.

@@ -1,7 +1,8 @@
 // Sketches a made-up building as tightly as an assessor would, and says which walls a number is
 // near. It calls none of the program's code.
 import random { Rng }
-import ./buildings { Building, Point, Side }
+import ./buildings { Building }
+import ./pages { Point, Side }
 
 // `rows` and `columns` say where the building's table is on the page. `bare` has only the walls.
 pub data Sheet {
@@ -53,7 +54,8 @@ pub fn draw(edit rng: Rng, building: Building, spacing: Spacing) -> Sheet {
     }
 
     if sheet.has_stray_joint() { continue }
-    sheet.draw_walls()
+    sheet.bare = pages.draw_walls(sheet.sides, sheet.rows, sheet.columns)
+    sheet.page = sheet.bare
     for region in 1..building.rooms.size { sheet.label(region) }
     return sheet
   }
@@ -69,11 +71,13 @@ fn spaced(edit rng: Rng, size: Int, margin: Int, range: (Int, Int)) -> List<Int>
   places + [places[size - 1] + margin]
 }
 
-pub fn Sheet.on_page(self, side: Side) -> Side {
-  Side {
-    from: Point { row: @rows[side.from.row], column: @columns[side.from.column] },
-    to: Point { row: @rows[side.to.row], column: @columns[side.to.column] },
-  }
+pub fn Sheet.on_page(self, side: Side) -> Side { pages.on_page(side, @rows, @columns) }
+
+// The arms of each cell of a wall that has no lettering on it, as an index of `box_shapes`.
+pub fn Sheet.arms(self) -> Map<Point, Int> {
+  var arms = pages.arms_of(@sides.map(side => @on_page(side)))
+  arms.retain((cell, _) => not @notes.any(note => note.covers(cell)))
+  arms
 }
 
 fn cells_long(wall: Side) -> Int {
@@ -89,20 +93,6 @@ fn Sheet.has_stray_joint(self) -> Bool {
       to => pluses.has(to) and not walls.has(Side { from, to })
     )
   })
-}
-
-fn Sheet.draw_walls(edit self) {
-  size = @building.regions.size
-  @bare = List.filled(@rows[size], List.filled(@columns[size], u8(' ')))
-  for side in @sides {
-    Side { from, to } = @on_page(side)
-    for column in from.column..to.column { @bare[from.row][column] = '-' }
-    for row in from.row..to.row { @bare[row][from.column] = '|' }
-    @bare[from.row][from.column] = '+'
-    @bare[to.row][to.column] = '+'
-  }
-
-  @page = @bare
 }
 
 // A label's lines go wherever there's room, in no set order, so it has just the ground layer.
@@ -137,7 +127,7 @@ fn Sheet.under(self, note: Note) -> Text {
 }
 
 pub fn Sheet.write(edit self, note: Note) {
-  for offset, byte in note.text.bytes { @page[note.at.row][note.at.column + offset] = byte }
+  pages.write(edit @page, note.at.row, note.at.column, note.text)
   @notes.push(note)
 }
 
