@@ -1,4 +1,10 @@
+import random { Rng }
 import ./characters
+import ./sketch
+import ./testing/pages { Point }
+import ./testing/readings { reading }
+import ./testing/samples
+import ./testing/sheets { Note, Sheet }
 
 fn mended(text: Str) -> Grid {
   typed = characters.read(text)
@@ -38,4 +44,48 @@ test "outdoors reaches between corners that touch, unless they're joined" {
     """
   expect refused_at(text) is none
   expect refused_at(text.replace("┐┌", "┬┬")) == Spot { row: 2, column: 4 }
+}
+
+fn bare_sheet(edit rng: Rng) -> Sheet {
+  sheets.draw(edit rng, samples.new_building(edit rng, 2 + rng.below(3)), :cramped)
+}
+
+fn is_refused_as_gap(text: Str, note: Note) -> Bool {
+  reading(text) is :refused(mistake)
+    and mistake.spot == Spot { row: note.at.row, column: note.at.column }
+    and mistake.message.contains("+-12-+")
+}
+
+test "no wall is lost when its length takes its place" (seed: u64) {
+  var rng = random.new(seed)
+  whole = bare_sheet(edit rng)
+  for side in whole.sides {
+    var sheet = copy whole
+    note = sheet.fill_wall(side) else continue
+
+    // With an outside wall gone, the length is outdoors.
+    Point { row, column } = side.from
+    (before, after) = (
+      if side.is_horizontal() {
+        whole.building.region(row - 1, column)
+      } else {
+        whole.building.region(row, column - 1)
+      },
+      whole.building.region(row, column),
+    )
+
+    expect is_refused_as_gap(sheet.text(), note) == (before != 0 and after != 0)
+  }
+}
+
+test "a length between two corners is refused just if it's inside, and makes no wall" (seed: u64) {
+  var rng = random.new(seed)
+  bare = bare_sheet(edit rng)
+  walls = sketch.read(bare.text()).plan
+  for note in bare.gaps() {
+    var sheet = copy bare
+    sheet.write(note)
+    expect is_refused_as_gap(sheet.text(), note) == sheet.is_inside(note.at)
+    if reading(sheet.text()) is :accepted(drawn) { expect drawn.plan == walls }
+  }
 }

@@ -133,3 +133,7 @@ pub fn filled_in(edit rng: Rng, has_wrong_number: Bool) -> (Sheet, List<Intent>)
   typed = type_all(edit rng, edit sheet, intents)
   (sheet, typed)
 }
+
+pub fn any_char(edit rng: Rng, choices: Str) -> Char {
+  choices.char_list()[rng.below(choices.char_count())]
+}
