@@ -1,14 +1,13 @@
 # floor-area
 
-Reads a building's outline that isn't drawn to scale, deduces the lengths of its unlabeled walls, and
-prints separate areas for the house, porch, garage and other uses. It also redraws the building to
-scale, shows measurements that conflict, and lists the walls that still need measuring.
+floor-area is a command for county assessors, who sketch a building as joined right-angled outlines and
+measure only some of its walls. It reads such a sketch from a text file, deduces the other lengths, and
+prints separate areas for the house, porch, garage and other uses. The sketch doesn't have to be to
+scale. The report also redraws the building to scale, shows any measurements that conflict, and lists
+the walls that still need measuring.
 
-    stet build
-    tmp/main examples/home.txt
-
-With no file, it reads standard input. `--width COLUMNS` sets the drawing's width, which is 80 unless
-you say. This is examples/home.txt:
+## Running it
+This sketch is in examples/home.txt:
 
 ```text
 # 14 Alder Lane
@@ -27,7 +26,12 @@ you say. This is examples/home.txt:
              16
 ```
 
-And this is how its report begins:
+Build the program and run it on that sketch, from the top of this project:
+
+    stet build
+    tmp/main examples/home.txt
+
+The report begins like this:
 
 ```text
 AREAS
@@ -71,8 +75,31 @@ WALLS
   A-B    40'  top of [1] HOUSE                  typed at line 2, column 13
   A-E    30'  left of [1] HOUSE                 typed at line 6, column 1
   B-C     8'  right of [1] HOUSE                deduced
-  ...
 ```
+
+With no file, the program reads standard input. `--width COLUMNS` sets the drawing's width, which is 80
+unless you say. There are more sketches in examples/, each with its report in a .out file.
+
+## Your first sketch
+1. **Draw the walls** with `-` and `|`, and put a `+` at each corner. A wall runs from one `+` to the
+   next, and every outline has to close. Buildings may stand apart. Box-drawing characters work too.
+2. **Label each section** by typing its use inside it, such as `HOUSE`, `PORCH`, `GARAGE` or `DECK`. It
+   has one floor unless you add a count, such as `2 FLOORS`, `TWO-STORY` or `1 1/2 STORY`. A count alone
+   is living space. Label enclosed open ground `COURTYARD`, which is in no area.
+3. **Type the lengths that you measured,** such as `24`, `24.5`, `24'6"`, `24 ft 6 in` or `294"`. Put
+   each on either side of its wall, or in a gap in the wall, as in `+-- 24 --+`. It goes to the nearest
+   wall. Keep it two spaces from any word, or across a wall from it. A length has to be in whole inches
+   or in tenths of a foot, which are taken to the nearest inch.
+4. **Add `overall` to the length of a whole side** that other walls divide, as in `40 overall`. That
+   runs both ways along the face that it's typed on, until the side turns or a wall blocks it.
+5. **Put anything else in a note,** which begins with `#` and runs to the end of the line.
+
+If the program can't read a sketch, it refuses it, and gives the line, the column and the reason.
+
+## Reading the report
+AREAS has the totals for each use. It always lists house, porch and garage, and lists another use only
+if the sketch has it. SECTIONS shows how each label was read, and WALLS shows which wall each length
+went to, so check those two against what you meant.
 
 The report for examples/conflict.txt gives the garage's area but not the house's, and says why:
 
@@ -95,39 +122,7 @@ STILL TO MEASURE
 | 2 | The sketch or the command line can't be read, or a length can't be used. The message says where. |
 | 3 | The report couldn't be written. |
 
-## Drawing a sketch
-- **Walls** are `-` and `|`, with `+` at the corners. A wall runs from one `+` to the next, and every
-  outline has to close. Buildings may stand apart. A corner that's drawn with `-` or `|` is read as
-  one with a plus, even beside a length.
-- **Box-drawing characters** work too, whether they're plain, heavy, double, dashed or rounded, and
-  may be mixed. Diagonals and half lines, such as `╱` and `╴`, are refused.
-- **A line of any other mark,** such as `:`, `.`, `=` or `–`, is refused if it runs straight from wall
-  to wall, even if a length or single blanks break it. Draw it with `-` or `|`. One mark alone is a
-  line only between two corners, and marks in a word or a length are no line.
-- **Lengths** look like `24`, `24.5`, `24'6"`, `24 ft 6 in` or `294"`, and have to be whole inches
-  or tenths of a foot. Type one on either side of its wall, or in a gap in the wall, as in
-  `+-- 24 --+`. It goes to the nearest wall, and the report's WALLS list says which that was.
-- **A length between two corners** makes no wall. Inside the outline, one that fills the gap between
-  them is refused, across or down, as in `+ 12 +`. Draw some of the wall, as in `+-12-+`, or move the
-  length. Outdoors, it may stand in the mouth of a notch.
-- **Tenths of a foot** are taken to the nearest inch, so `40.3`, `40.30'` and `40.3 ft` are all 40'4".
-  They may be mixed with feet and inches. The report works from the inches, so an area can differ a
-  little from the product of the typed decimals: `40.3` by `30.2` is 1,216.72 square feet, and not
-  1,217.06. A deduced length can be a little off their sum or difference too.
-- **Feet and inches** with a space between them need both marks, so `24' 6` and `24 6"` are refused.
-  `24'6` and `24' 6"` are one length, and `12 8` and `12' 8'` are two.
-- **One dash** may go between feet and inches, in a wall or beside it, so `24'-6"`, `24' - 6"`,
-  `24'- 6"` and `24' -6"` are one length. With a space they need both marks, so `24'- 6` is refused.
-- **Keep a length two spaces from any word,** or across a wall from it. `16' DOOR`, `DOOR: 16'`,
-  `DOOR - 16'` and `PORCH 8` are all refused. If it isn't a wall's length, put it in a note. A
-  length's units and its `overall` are part of it, and `2 CAR GARAGE` is a label.
-- **A whole side** that other walls divide is measured by `40 overall`. That runs both ways along the
-  face that it's typed on, until the side turns or a wall blocks it.
-- **Labels** go inside. Each needs a use in it, such as `HOUSE`, `PORCH`, `GARAGE` or `DECK`, and may
-  say `2 FLOORS`, `TWO-STORY` or `1 1/2 STORY`. Label enclosed open ground `COURTYARD`.
-- **Notes** begin with `#`, and run to the end of the line.
-
-### Layers
+## Sections with layers
 `OVER` divides a label into layers, top first, and each covers the whole section. This is
 examples/layers.txt:
 
@@ -166,29 +161,12 @@ SECTIONS
   Footprint                                                             1,728.00       248,832
 ```
 
-- **Each layer is read like a whole label,** with its own use and count. A count alone is living space,
-  and `BONUS ROOM OVER GARAGE` has an unlabeled layer.
-- **What follows the last OVER is no layer** if it has SLAB, CRAWL or CRAWLSPACE, and no use or count.
+- **Each layer is read like a whole label,** with one use and its own count. Put the count just before
+  the use, as in `2 STORY HOUSE OVER 1/2 STORY BSMT`.
 - **Ground** counts a section under the use of its ground layer, which is the lowest that isn't a
   basement. **All floors** counts each layer under its own use, as the section's area times its floors.
-- **AREAS** always lists house, porch and garage, and lists another use only if some layer has it.
 
-These are refused:
-- an OVER with nothing on one side, or in a courtyard's label
-- a basement that isn't the lowest layer
-- a section whose ground layer is missing, is an attic, or has less than one floor
-- two uses in one layer, as in `HOUSE WITH BASEMENT`
-- ABOVE, BELOW or UNDER, anywhere in a label. Write the layers top first, with OVER.
-- WITH, WITHOUT, W/, W/O, ON, AND, NO, NOT, `&` or a lone `/` between a layer's count and its use,
-  unless that use is house. So `2 STORY W/O GARAGE` is refused, while `2 STORY FRAME GARAGE` and
-  `HOUSE WITH 2 FLOORS` are read.
-- after an OVER, a count that follows its layer's use, unless that use is house. Write
-  `2 STORY HOUSE OVER 1/2 STORY BSMT`, with each count before its use.
-- a count in a courtyard's label, as in `2 STORY COURTYARD UNIT`
-- HALF or PARTIAL in a layer that has a count, or is a basement or an attic. Write `1 1/2 STORY`, or
-  draw that part as its own section.
-
-### The words that it knows
+## The words that it knows
 These lists are closed, and any other word changes nothing. So `TWO FAMILY HOUSE` and `BILEVEL HOUSE`
 are houses with one floor, and `PART BASEMENT` and `HALF LIVING OVER GARAGE` count whole floors.
 Capitals don't matter.
@@ -206,20 +184,17 @@ Capitals don't matter.
 | basement | BASEMENT, BSMT, CELLAR |
 | in no area | COURTYARD |
 
-- **No use counts** right after NON, NOT or NO.
-- **Floors** are FLOOR, FLOORS, FLR, FLRS, LEVEL, LEVELS, STORY, STORIES, STOREY, STOREYS, STORIED,
-  STY and ST. Each needs a count just before it. So `2 ST.` is two floors, and `BI-LEVEL` and
+- **A use doesn't count** right after NON, NOT or NO.
+- **The words for floors** are FLOOR, FLOORS, FLR, FLRS, LEVEL, LEVELS, STORY, STORIES, STOREY, STOREYS,
+  STORIED, STY and ST. Each needs a count just before it. So `2 ST.` is two floors, and `BI-LEVEL` and
   `SPLIT LEVEL` are refused.
 - **A count** is ONE to TEN, SINGLE, or any multiple of a quarter from 0.25 to 999, written like `2`,
-  `1.75`, `1 3/4`, `1-3/4`, `1¾`, `3/4` or `¾`. Other fractions are refused.
-- **A count is refused** if its layer has SINGLE or ONE to TEN, and then `&`, AND, OR or TO, just before
-  it, as in `ONE & TWO STORY`. Draw each part as its own section. Other number words stay words, as in
-  `THREE SEASON PORCH`.
-- **For layers,** it knows OVER, SLAB, CRAWL, CRAWLSPACE, and the words that are refused above.
-- **With a number,** it also knows units, OVERALL, the CAR in `2 CAR`, and the X or BY in a size,
-  which is refused.
+  `1.75`, `1 3/4`, `1-3/4`, `1¾`, `3/4` or `¾`.
 
-### Limits
+[NOTES.md](NOTES.md) has the finer rules for walls, lengths, labels and layers, with the few other words
+that they use. Look there when a sketch is refused and you want to know why.
+
+## Limits
 - **A number measures one wall** unless it's marked `overall`. A `60` that's meant for a house and its
   garage together goes to one of them, with no warning.
 - **A number that stands by itself near a wall is a length,** even if it was meant as a year or an
@@ -234,6 +209,9 @@ Capitals don't matter.
 - **Tenths that fit only before they're rounded are refused.** `10.3` and `10.3` make `20.6`, but 10'4"
   and 10'4" don't make 20'7". That's no conflict, and nothing says which wall should lose the inch.
   Move one of them to a note, or write them in feet and inches that fit.
+- **Tenths are rounded before any sum or product,** so an area can differ a little from the product of
+  the typed decimals. `40.3` by `30.2` is 1,216.72 square feet, and not 1,217.06. A deduced length can
+  be a little off their sum or difference too.
 - **Rounding can hide a small difference.** `10.2` and `10.2` agree with `20.3`, since both come to
   20'4".
 - **A whole number one space before a fraction is part of the count.** `20 1/2 STORY` is 20.5 floors,
@@ -243,11 +221,13 @@ Capitals don't matter.
 - **Two counts that are joined some other way aren't noticed.** `ONE - TWO STORY` and `ONE / TWO STORY`
   get two floors, with no warning.
 - **Inches after a decimal are another length.** `24.5' 6"` is two lengths, and in a corner they can go
-  to two walls, with no warning.
-- **A layer with no known use is unlabeled,** as a `GAZEBO` is. Those have their own total, and are in
-  the footprint.
-
-NOTES.md has the finer rules.
+  to two walls, with no warning. `24.5'- 6"` in a wall is two lengths too.
+- **Only a word parts POOL from HOUSE.** An `&` or a count doesn't, so `POOL & 2 STORY HOUSE` is two
+  floors of outbuilding, with no warning.
+- **A row of letters such as `xxxx` is a word,** so a shared wall that's drawn that way can be lost,
+  with no warning.
+- **A layer with no known use is unlabeled,** as a `GAZEBO` is, or the top of
+  `BONUS ROOM OVER GARAGE`. Those have their own total, and are in the footprint.
 
 ## How sure the answers are
 The proofs start from the walls, labels and numbers as they were read, and stop before the report is
@@ -259,7 +239,7 @@ and a *figure* is a length, an area or a total. An area is what the surveyor's f
 section's walls. src/geometry.stet has the exact terms, and most of the claims are at the top of `make`
 in src/survey.stet.
 
-**Proved**
+### What is proved
 - A figure that's given is the same in every layout that has your measurements, leaving out those that
   are shown in a conflict. So no figure rests on one of those.
 - The report has no figures at all only if the search for conflicts ran out of tries. Nothing proves
@@ -285,8 +265,8 @@ in src/survey.stet.
   its digits and units is only tested.
 - A sketch with no rounded length is never refused because of rounding.
 
-**Checked on every run,** by checks that are proved to pass nothing wrong. If one fails, the program
-stops with no report.
+### What is checked on every run
+These checks are proved to pass nothing wrong. If one fails, the program stops with no report.
 - If there are figures, some real building has all the measurements that aren't shown in a conflict.
   It has no wall under an inch, and no walls that touch or cross.
 - No real building has all the measurements of a conflict, whether they don't add up or would make
@@ -294,9 +274,11 @@ stops with no report.
 - If a conflict that's shown has a rounded length, then no building has its lengths as they were typed
   either, with walls placed to a fifth of an inch. If this check fails, the sketch is refused.
 
-**Only tested,** mostly against made-up buildings whose true sizes are known
-- Reading the sketch: its walls, each section's layers with their uses and floors, and which wall or
-  whole side each number belongs to. That's tried on roomy sketches, and without layers on cramped
+### What is only tested
+Most of these are tested against made-up buildings whose true sizes are known. The helpers that make
+those are in src/testing/, and `stet test --scripts` runs all the tests.
+- The program reads the sketch's walls, each section's layers with their uses and floors, and which wall
+  or whole side each number belongs to. That's tried on roomy sketches, and without layers on cramped
   ones, but on none from a real assessor. A misread sketch gives wrong areas that no proof would
   notice, so check the report's SECTIONS and WALLS against what you meant.
 - A word for floors is counted or refused, and a length that's one space from a word is refused, as
@@ -312,7 +294,7 @@ stops with no report.
 - Unless the search gives up, every set of measurements that can't all be right is shown in one block,
   and no conflict includes a measurement that has no part in it. That's compared with a search of every
   order that the walls could come in, for up to seven numbers.
-- Whether a withheld figure is called a conflict or unknown, and the sentence that explains a conflict.
+- A withheld figure is rightly called a conflict or unknown, and a conflict's explanation is true.
 - No wall that it asks for would follow from the others that it asks for.
 - The figures are printed as they were worked out, and the exit code agrees with them.
 - The drawing is to the scale that it states, with each length by its wall and each name in its
