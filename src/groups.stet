@@ -49,6 +49,7 @@ pub fn tie(line_count: Size, measured: [Span]) -> List<Line> {
   var group_of: List<Line> = List.filled_by(line_count, line => line)
   var members = List.filled(line_count, List<Line>())
   for span in measured {
+    // The lists stay in step with the groups, so a merge finds every line that it has to renumber.
     invariant group_of.size == line_count and lists_members(members, group_of)
 
     // A merge is safe because the span's two ends move together, and so their groups do.

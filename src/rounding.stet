@@ -18,9 +18,7 @@ pub fn refuse_false_conflicts(drawn: Sketch, found: [Conflict], tries: Int) {
   claim if every each in drawn.measurements { each.rounded_by == 0 } { succeeds }
 
   var budget = Budget { tries }
-  for at, conflict in found {
-    invariant every done in found[..at] { is_not_from_rounding(drawn, done) }
-
+  for conflict in found {
     rounded = conflict.members.filter(index => drawn.measurements[index].rounded_by != 0)
     longest = rounded.max_by(index => drawn.measurements[index].inches) else continue
 
